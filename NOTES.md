@@ -1,0 +1,25 @@
+# Notes
+
+## Open questions about the spec
+- **May one claim's surplus cover another's shortfall inside a package?** Here it may not. A package
+  settles only if every claim in it overlaps, so nobody gets less than their limit on any one claim.
+- **Is tying claims later a move away from the other side?** Here it is, because it puts a condition
+  on an amount that had none. A side ties claims in its first offer, and after that can only split
+  or drop its packages.
+- **What is a side's final figure?** Here it's the last amount that the side sealed. If it never
+  sealed one, it's the whole amount claimed for the dealer, and nothing for the workshop.
+- **Does a package bind the arbitrator to one side?** Here it doesn't. The arbitrator isn't shown
+  packages, and picks a side for each claim. One ruling covers all leftover claims, so a package
+  still ends whole.
+- **What if the arbitrator accepts and then never rules?** The spec has no deadline or substitute,
+  so the leftover claims wait.
+
+## Rules that must always hold
+1. No negotiated settlement is worse for me than the limit that I sealed.
+2. A package that I tied settles whole or not at all.
+3. Whatever overlaps at a closing, and isn't held back by a package, settles at the midpoint.
+4. Offers only move toward the other side, and nobody but me can move mine.
+5. Each claim is settled once, and what was settled never changes.
+6. The other side isn't shown my offers, and the arbitrator sees only my final figures for the
+   leftover claims.
+7. An award is one side's final figure, and only the arbitrator that we agreed on makes it.
