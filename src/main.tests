@@ -1,0 +1,113 @@
+// These tests run the real server on a simulated network, disk and clock.
+import json
+import server/access_test { Customer }
+import server/request_search
+import server/scenarios { Reply, TestClient, anonymous, as_user, kill, start }
+
+fn with_server(scenario: fn()) { scenarios.run(main, scenario) }
+
+fn sign_up(name: Str) -> TestClient {
+  as_user(name).with_login(anonymous().post("/join", "name={name}&password={name}+password", :form))
+}
+
+data Parties { dealer: TestClient, workshop: TestClient, arbitrator: TestClient }
+
+fn sign_up_parties(prefix: Str = "") -> Parties {
+  Parties {
+    dealer: sign_up("{prefix}dana"),
+    workshop: sign_up("{prefix}loom"),
+    arbitrator: sign_up("{prefix}arda"),
+  }
+}
+
+// Three claims of 1,000 each, over three rounds of a day.
+fn Parties.proposal(self, order: Str = "PO-1") -> Text {
+  claims = json
+    .object()
+    .object("late", json.object().put("kind", "late_delivery").put("amount", 1_000))
+    .object("size", json.object().put("kind", "wrong_size").put("amount", 1_000))
+    .object("color", json.object().put("kind", "faded_color").put("amount", 1_000))
+  json.object()
+    .put("order", order)
+    .put("currency", "EUR")
+    .put("workshop", @workshop.name)
+    .put("arbitrator", @arbitrator.name)
+    .object("claims", claims)
+    .put("rounds", 3)
+    .put("round_hours", 24)
+    .finish()
+}
+
+// Returns the new dispute's path.
+fn Parties.propose(self, order: Str = "PO-1") -> Text {
+  "/disputes/{@dealer.post("/disputes", @proposal(order)).text_at("id")}"
+}
+
+fn refusal(reply: Reply) -> Text { "{reply.status()} {reply.text_at("error")}" }
+
+// ## Opening a dispute
+
+test "a proposal that doesn't make sense is refused" with scenarios {
+  with_server(() => {
+    parties = sign_up_parties()
+    for (good, bad) in [
+      (`"loom"`, `"nobody"`),
+      (`"loom"`, `"DANA"`),
+      (`"arda"`, `"dana"`),
+      (`"arda"`, `"loom"`),
+      (`"EUR"`, `"euro"`),
+      (`"PO-1"`, `" "`),
+      (`"late"`, `"Late"`),
+      (`"late"`, `"size"`),
+      (`"wrong_size"`, `"moths"`),
+      (`1000`, `-1`),
+      (`1000`, `10.5`),
+      (`1000`, `1000000000001`),
+      (`"rounds":3`, `"rounds":0`),
+      (`"round_hours":24`, `"round_hours":0`),
+    ] {
+      expect parties.dealer.post("/disputes", parties.proposal().replace(good, bad)).status() == 400
+    }
+
+    expect anonymous().post("/disputes", parties.proposal()).status() == 401
+    expect parties.dealer.post("/disputes", parties.proposal()).status() == 201
+  })
+}
+
+test "a claim is filed once, however its order is spelled, even after a crash" with scenarios {
+  with_server(() => {
+    parties = sign_up_parties()
+    _ = parties.propose("PO-1")
+    kill()
+    start([])
+    again = parties.proposal(each("PO-1", " po-1 "))
+    expect refusal(parties.dealer.post("/disputes", again)) == "409 already_filed"
+
+    // Other claims on that order are new, and so are another dealer's.
+    others = again.replace(`"late"`, `"a"`).replace(`"size"`, `"b"`).replace(`"color"`, `"c"`)
+    expect parties.dealer.post("/disputes", others).status() == 201
+    expect sign_up("dirk").post("/disputes", again).status() == 201
+  })
+}
+
+// ## Every route
+
+fn set_up_customer(name: Str) -> Customer {
+  parties = sign_up_parties(name)
+  _ = parties.propose("{name} 1")
+  Customer { people: [parties.dealer, parties.workshop, parties.arbitrator] }
+}
+
+test "each route keeps outsiders from a dispute" with scenarios {
+  set_time_limit(5m)
+
+  // A dealer may propose a dispute to any members whose names it knows.
+  access_test.run(with_server, set_up_customer, [
+    :shared_input("POST /disputes", "workshop"),
+    :shared_input("POST /disputes", "arbitrator"),
+  ])
+}
+
+test "no sequence of requests breaks a rule" (seed: request_search.Seed) with scenarios {
+  request_search.run(with_server, seed, set_up_customer)
+}

@@ -1,0 +1,59 @@
+// The routes for disputes.
+import codec
+import error
+import json { Json }
+import server/http { Created, Reply, Request, Response, SignedIn }
+import server/saved_state { Tx }
+import server/verbs { Verbs }
+import ./dispute { Dispute }
+import ./state { database }
+import ./terms { Claims, Currency, OrderReference, Person, Round, RoundHours, Terms }
+
+pub fn add_routes(edit router: http.Router<Text>) {
+  // The most claims with the longest details fit, even if every character is escaped.
+  router.with(http.Options { max_body: 400_000 }, group => group.write("POST /disputes", open))
+}
+
+// `workshop` and `arbitrator` are members' names.
+data Proposal is Json {
+  order: OrderReference,
+  currency: Currency,
+  workshop: Text,
+  arbitrator: Text,
+  claims: Claims,
+  rounds: Round = 3,
+  round_hours: RoundHours = 72,
+}
+
+data Opened is Json { id: Text }
+
+fn open(caller: SignedIn<Text>, request: Request, proposal: Proposal) -> Response {
+  // The store's own ids begin with a counter, which would show how many disputes others have.
+  id = codec.hex(Random.bytes(16))
+  database.write(request, caller, (state, tx) => {
+    state.add_dispute(id, Dispute(terms_of(proposal, tx), tx.now))
+    Created(Opened { id }).respond()
+  })
+}
+
+fn terms_of(proposal: Proposal, tx: Tx) -> Terms {
+  member = tx.members.get(tx.user_id) else panic("accounts are never removed")
+  dealer = Person { id: tx.user_id, name: member.name }
+  workshop = person_named(proposal.workshop, "workshop", tx)
+  arbitrator = person_named(proposal.arbitrator, "arbitrator", tx)
+  if dealer.id == workshop.id or dealer.id == arbitrator.id or workshop.id == arbitrator.id {
+    fail error.bad_request("a dispute needs three different members", code: "same_member")
+  }
+
+  Proposal { order, currency, claims, rounds, round_hours, .. } = proposal
+  Terms { order, currency, dealer, workshop, arbitrator, claims, rounds, round_hours }
+}
+
+fn person_named(name: Str, field: Str, tx: Tx) -> Person {
+  member = tx.members.by_name(name) else fail error.with_field(
+    error.bad_request("nobody has that name", code: "unknown_member"),
+    field,
+  )
+
+  Person { id: member.id, name: member.name }
+}

@@ -1,0 +1,20 @@
+// Values that several files' tests start from.
+import ./terms { Claim, Person, Terms }
+
+// Three claims of 1,000 each, over three rounds of a day. Each member's id is their role's name.
+pub fn sample_terms() -> Terms {
+  Terms {
+    order: "PO-1",
+    currency: "EUR",
+    dealer: Person { id: "dealer", name: "dana" },
+    workshop: Person { id: "workshop", name: "loom" },
+    arbitrator: Person { id: "arbitrator", name: "arda" },
+    claims: Map.of_pairs([
+      ("late", Claim { kind: :late_delivery, amount: 1_000 }),
+      ("size", Claim { kind: :wrong_size, amount: 1_000 }),
+      ("color", Claim { kind: :faded_color, amount: 1_000 }),
+    ]),
+    rounds: 3,
+    round_hours: 24,
+  }
+}

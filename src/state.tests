@@ -1,0 +1,35 @@
+// These tests break each rule in `State.rules` on purpose. The routes never do, so nothing else
+// would notice if a rule were weakened or removed.
+import ./samples { sample_terms }
+import ./terms { Terms }
+
+fn proposed(order: Str = "PO-1") -> Dispute {
+  Dispute(Terms { ..sample_terms(), order }, Moment.epoch())
+}
+
+// Returns the rule that stops this member from changing a dispute from `was` to `now`, if any does.
+fn broken_rule(member_id: Str, was: Dispute?, now: Dispute?) -> Text? {
+  var before = State {}, after = State {}, tx = saved_state.fake_tx(member_id, Moment.epoch())
+  if was is some(dispute) { before.disputes.put("id", dispute) }
+  after = copy before
+  if now is some(dispute) { after.disputes.put("id", dispute) } else { after.disputes.remove("id") }
+  saved_state.run_rules(before, after, edit tx)
+  tx.broken_rule.map(rule => "{rule.text()}")
+}
+
+test "only its dealer opens a dispute" {
+  expect broken_rule("dealer", none, proposed()) is none
+  expect broken_rule("workshop", none, proposed()) == "only its dealer opens a dispute"
+}
+
+test "a dispute is never removed, and its terms never change" {
+  rule = "a dispute is never removed, and its terms never change"
+  expect broken_rule("dealer", proposed(), none) == rule
+  expect broken_rule("dealer", proposed(), proposed("PO-2")) == rule
+}
+
+test "a dealer may open 1,000 disputes" {
+  var state = State {}
+  for number in 0..1_000 { state.add_dispute("{number}", proposed("PO-{number}")) }
+  expect state.add_dispute("more", proposed("PO-more")) fails error.Error { status: 409, .. }
+}

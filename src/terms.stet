@@ -1,0 +1,54 @@
+// What a dispute is about, and who takes part. None of this changes once the dispute is open.
+import json { Json }
+
+// Money, in the smallest unit of the dispute's currency. With this limit, a dispute's total is
+// still exact in a client that reads JSON numbers as floats.
+pub type Amount = Int where 0 <= it <= 1_000_000_000_000
+
+const capitals = ascii_set_where(c => c is 'A'..='Z')
+const name_characters = ascii_set_where(c => c is 'a'..='z' | '0'..='9' | '-' | '_')
+
+pub type Currency = Text
+  where it.size == 3 and it.skip(0, capitals) == it.size, "must be three capitals, such as EUR"
+
+pub type OrderReference = Text
+  where not it.is_blank() and it.char_count() <= 80, "must have 1 to 80 characters"
+
+pub type ClaimName = Text
+  where 1 <= it.size <= 40 and it.skip(0, name_characters) == it.size,
+    "must be 1 to 40 of a-z, 0-9, - and _"
+
+pub type Details = Text where it.char_count() <= 500, "must have at most 500 characters"
+pub type Kind = late_delivery | wrong_size | faded_color | other
+
+// One complaint about the order. `amount` is what the dealer openly asks for it.
+pub data Claim is Json { kind: Kind, details: Details = "", amount: Amount }
+
+pub type Claims = Map<ClaimName, Claim> where 1 <= it.size <= 50, "must have 1 to 50 claims"
+pub type Round = Int where 1 <= it <= 20
+pub type RoundHours = Int where 1 <= it <= 2_160
+
+pub type Role = dealer | workshop | arbitrator
+pub data Person { id: Text, name: Text }
+
+pub data Terms {
+  order: OrderReference,
+  currency: Currency,
+  dealer: Person,
+  workshop: Person,
+  arbitrator: Person,
+  claims: Claims,
+  rounds: Round,
+  round_hours: RoundHours,
+} where dealer.id != workshop.id and dealer.id != arbitrator.id and workshop.id != arbitrator.id
+
+// Returns none for a member who has no part in the dispute.
+pub fn Terms.role_of(self, member_id: Str) -> Role? {
+  claim (result == :dealer) == (member_id == @dealer.id)
+  claim (result == :workshop) == (member_id == @workshop.id)
+  claim (result == :arbitrator) == (member_id == @arbitrator.id)
+
+  if member_id == @dealer.id { return :dealer }
+  if member_id == @workshop.id { return :workshop }
+  if member_id == @arbitrator.id { :arbitrator } else { none }
+}
