@@ -2,7 +2,7 @@
 import json
 import server/access_test { Customer }
 import server/request_search
-import server/scenarios { Reply, TestClient, anonymous, as_user, kill, start }
+import server/scenarios { Reply, TestClient, anonymous, as_user, kill, start, wait }
 
 fn with_server(scenario: fn()) { scenarios.run(main, scenario) }
 
@@ -20,13 +20,17 @@ fn sign_up_parties(prefix: Str = "") -> Parties {
   }
 }
 
+fn complaint(kind: Str, details: Str) -> json.Writer {
+  json.object().put("kind", kind).put("details", details).put("amount", 1_000)
+}
+
 // Three claims of 1,000 each, over three rounds of a day.
 fn Parties.proposal(self, order: Str = "PO-1") -> Text {
   claims = json
     .object()
-    .object("late", json.object().put("kind", "late_delivery").put("amount", 1_000))
-    .object("size", json.object().put("kind", "wrong_size").put("amount", 1_000))
-    .object("color", json.object().put("kind", "faded_color").put("amount", 1_000))
+    .object("late", complaint("late_delivery", "{order} came in May"))
+    .object("size", complaint("wrong_size", "{order} is too short"))
+    .object("color", complaint("faded_color", "{order} has turned pink"))
   json.object()
     .put("order", order)
     .put("currency", "EUR")
@@ -87,6 +91,38 @@ test "a claim is filed once, however its order is spelled, even after a crash" w
     others = again.replace(`"late"`, `"a"`).replace(`"size"`, `"b"`).replace(`"color"`, `"c"`)
     expect parties.dealer.post("/disputes", others).status() == 201
     expect sign_up("dirk").post("/disputes", again).status() == 201
+  })
+}
+
+test "a dispute is shown to its three members, and to nobody else" with scenarios {
+  with_server(() => {
+    parties = sign_up_parties()
+    path = parties.propose()
+    expect parties.dealer.get(path).text_at("role") == "dealer"
+    expect parties.workshop.get(path).text_at("role") == "workshop"
+    expect parties.arbitrator.get(path).text_at("role") == "arbitrator"
+    expect parties.workshop.get(path).int_at("claims.size.amount") == 1_000
+
+    rival = sign_up("dirk")
+    expect rival.get(path).status() == 404
+    expect rival.get("/disputes").int_at("disputes.size") == 0
+  })
+}
+
+test "a member's disputes are listed in pages, newest first" with scenarios {
+  with_server(() => {
+    parties = sign_up_parties()
+    for order in ["PO-1", "PO-2", "PO-3"] {
+      _ = parties.propose(order)
+      wait(1s)
+    }
+
+    for client in [parties.dealer, parties.workshop, parties.arbitrator] {
+      first = client.get("/disputes?limit=2")
+      expect first.text_at("disputes.0.order") == "PO-3" and first.int_at("disputes.size") == 2
+      second = client.get("/disputes?limit=2&from={first.text_at("next")}")
+      expect second.text_at("disputes.0.order") == "PO-1" and second.json_at("next") == "null"
+    }
   })
 }
 

@@ -5,13 +5,15 @@ import json { Json }
 import server/http { Created, Reply, Request, Response, SignedIn }
 import server/saved_state { Tx }
 import server/verbs { Verbs }
-import ./dispute { Dispute }
+import ./dispute { Overview }
 import ./state { database }
 import ./terms { Claims, Currency, OrderReference, Person, Round, RoundHours, Terms }
 
 pub fn add_routes(edit router: http.Router<Text>) {
   // The most claims with the longest details fit, even if every character is escaped.
   router.with(http.Options { max_body: 400_000 }, group => group.write("POST /disputes", open))
+  router.read("GET /disputes", list)
+  router.read("GET /disputes/:id", show)
 }
 
 // `workshop` and `arbitrator` are members' names.
@@ -25,14 +27,11 @@ data Proposal is Json {
   round_hours: RoundHours = 72,
 }
 
-data Opened is Json { id: Text }
-
 fn open(caller: SignedIn<Text>, request: Request, proposal: Proposal) -> Response {
   // The store's own ids begin with a counter, which would show how many disputes others have.
   id = codec.hex(Random.bytes(16))
   database.write(request, caller, (state, tx) => {
-    state.add_dispute(id, Dispute(terms_of(proposal, tx), tx.now))
-    Created(Opened { id }).respond()
+    Created(state.open(tx, id, terms_of(proposal, tx))).respond()
   })
 }
 
@@ -56,4 +55,19 @@ fn person_named(name: Str, field: Str, tx: Tx) -> Person {
   )
 
   Person { id: member.id, name: member.name }
+}
+
+type PageSize = Int where 1 <= it <= 200
+data Paging is http.Query { from: Text = "", limit: PageSize = 50 }
+
+data Listing { disputes: List<Overview>, next: Text? }
+Listing is Json { writes_null = true }
+
+fn list(caller: SignedIn<Text>, request: Request, paging: Paging) -> Listing {
+  page = database.read(request, state => state.overviews(caller, paging.from, paging.limit))
+  Listing { disputes: page.items, next: page.next }
+}
+
+fn show(caller: SignedIn<Text>, request: Request, id: Str) -> Overview {
+  database.read(request, state => state.overview(caller, id))
 }

@@ -1,12 +1,18 @@
-// The stored data, and the rules that every change to it has to follow.
+// The stored data, and the rules that every change to it has to follow. access.stet says who may
+// see and do what.
+part access
+
 import error
 import unicode
+import server/http { SignedIn }
 import server/saved_state { Tx }
 import server/store
-import ./dispute { Dispute }
+import ./dispute { Dispute, Overview }
+import ./terms { Role, Terms }
 
 pub data DisputeIndexes {
   dealer: store.Index<Text>,
+  party: store.Index<(Text, Moment)>,  // by each member's id, and then when it was opened
   // A claim is known by its dealer, its workshop, its order and its name.
   filed: store.Index<(Text, Text, Text, Text)>,
 }
@@ -15,6 +21,10 @@ pub DisputeIndexes is store.Indexes<Text, Dispute> {
   fn add_keys(edit self, _id: Text, dispute: Dispute) {
     terms = dispute.terms
     @dealer.add(terms.dealer.id)
+    for party in [terms.dealer, terms.workshop, terms.arbitrator] {
+      @party.add((party.id, dispute.opened_at))
+    }
+
     order = unicode.name_key(terms.order)
     for name, _ in terms.claims {
       @filed.add_unique((terms.dealer.id, terms.workshop.id, order, name))
@@ -29,23 +39,6 @@ pub type State {
 pub State is store.Tables
 
 pub const database = saved_state.Database<State>.new()
-
-const max_disputes_per_dealer = 1_000
-
-pub fn State.add_dispute(edit self, id: Str, take dispute: Dispute) {
-  if @disputes.count_by(it => it.dealer, dispute.terms.dealer.id) >= max_disputes_per_dealer {
-    fail error.conflict("a dealer may open {max_disputes_per_dealer} disputes", code: "over_quota")
-  }
-
-  if @disputes.has_conflict(id, dispute) {
-    fail error.conflict(
-      "one of these claims is already filed for this order",
-      code: "already_filed",
-    )
-  }
-
-  @disputes.insert(id, dispute)
-}
 
 pub State is saved_state.Stored {
   keeps_members = true

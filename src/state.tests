@@ -30,6 +30,10 @@ test "a dispute is never removed, and its terms never change" {
 
 test "a dealer may open 1,000 disputes" {
   var state = State {}
-  for number in 0..1_000 { state.add_dispute("{number}", proposed("PO-{number}")) }
-  expect state.add_dispute("more", proposed("PO-more")) fails error.Error { status: 409, .. }
+  tx = saved_state.fake_tx("dealer", Moment.epoch())
+  for number in 0..1_000 {
+    _ = state.open(tx, "{number}", proposed("PO-{number}").terms)
+  }
+
+  expect state.open(tx, "more", proposed("PO-more").terms) fails error.Error { status: 409, .. }
 }

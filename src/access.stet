@@ -1,0 +1,51 @@
+// Who may see and do what. State's table is private, so a route never holds a whole Dispute, and
+// can't choose whose view of one it gets.
+part of state
+
+// To an outsider, a dispute doesn't exist.
+fn State.find(self, member_id: Str, id: Str) -> (Dispute, Role) {
+  dispute = error.found(@disputes.get(id))
+  role = error.found(dispute.terms.role_of(member_id))
+  (dispute, role)
+}
+
+// ## Reading
+
+pub fn State.overview(self, caller: SignedIn<Text>, id: Str) -> Overview {
+  (dispute, role) = @find(caller.id, id)
+  dispute.overview(id, role)
+}
+
+// One page of the caller's disputes, newest first.
+pub fn State.overviews(
+  self,
+  caller: SignedIn<Text>,
+  cursor: Str,
+  limit: Int,
+) -> store.Page<Overview> {
+  rows = @disputes.all_by(it => it.party).under(caller.id).reversed()
+  rows.page(cursor, limit, (id, dispute) => {
+    role = dispute.terms.role_of(caller.id) else panic("a dispute is indexed by its members")
+    dispute.overview(id, role)
+  })
+}
+
+// ## Changing
+
+const max_disputes_per_dealer = 1_000
+
+pub fn State.open(edit self, tx: Tx, id: Str, take terms: Terms) -> Overview {
+  require terms.dealer.id == tx.user_id
+
+  if @disputes.count_by(it => it.dealer, tx.user_id) >= max_disputes_per_dealer {
+    fail error.conflict("a dealer may open {max_disputes_per_dealer} disputes", code: "over_quota")
+  }
+
+  dispute = Dispute(terms, tx.now)
+  if @disputes.has_conflict(id, dispute) {
+    fail error.conflict("one of these claims is already filed", code: "already_filed")
+  }
+
+  @disputes.insert(id, dispute)
+  dispute.overview(id, :dealer)
+}

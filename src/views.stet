@@ -1,0 +1,33 @@
+// What a dispute's members are shown of it.
+part of dispute
+
+// What all three may see.
+pub data Overview is Json {
+  id: Text,
+  role: Role,
+  opened_at: Moment,
+  order: Text,
+  currency: Text,
+  dealer: Text,
+  workshop: Text,
+  arbitrator: Text,
+  rounds: Int,
+  round_hours: Int,
+  claims: Claims,
+}
+
+pub fn Dispute.overview(self, id: Str, role: Role) -> Overview {
+  Overview {
+    id,
+    role,
+    opened_at: @opened_at,
+    order: @terms.order,
+    currency: @terms.currency,
+    dealer: @terms.dealer.name,
+    workshop: @terms.workshop.name,
+    arbitrator: @terms.arbitrator.name,
+    rounds: @terms.rounds,
+    round_hours: @terms.round_hours,
+    claims: @terms.claims,
+  }
+}
