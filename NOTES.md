@@ -23,3 +23,9 @@
 6. The other side isn't shown my offers, and the arbitrator sees only my final figures for the
    leftover claims.
 7. An award is one side's final figure, and only the arbitrator that we agreed on makes it.
+
+## Other rules
+- A claim is known by its dealer, workshop, order and name. An order's case and spacing are ignored.
+  Nothing notices the same complaint under a new name, so the workshop should cancel that proposal.
+- A proposal never expires. It waits until it's accepted or canceled.
+- An account can't be renamed or deleted, and a dispute is kept for good.

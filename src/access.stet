@@ -49,3 +49,27 @@ pub fn State.open(edit self, tx: Tx, id: Str, take terms: Terms) -> Overview {
   @disputes.insert(id, dispute)
   dispute.overview(id, :dealer)
 }
+
+pub fn State.accept(edit self, tx: Tx, id: Str) -> Overview {
+  (dispute, role) = @change(tx, id, (edit draft, by) => draft.accept(by, tx.now))
+  dispute.overview(id, role)
+}
+
+pub fn State.cancel(edit self, tx: Tx, id: Str) -> Overview {
+  (dispute, role) = @change(tx, id, (edit draft, by) => draft.cancel(by))
+  dispute.overview(id, role)
+}
+
+// Acts on a dispute in the role that the change's member has in it, and returns what was saved.
+fn State.change(
+  edit self,
+  tx: Tx,
+  id: Str,
+  act: fn(edit Dispute, Role) fails Refusal,
+) -> (Dispute, Role) {
+  (found, role) = @find(tx.user_id, id)
+  var dispute = copy found
+  act(edit dispute, role) catch refusal { fail refusal.to_error() }
+  @disputes.put(id, dispute)
+  (dispute, role)
+}

@@ -47,6 +47,13 @@ fn Parties.propose(self, order: Str = "PO-1") -> Text {
   "/disputes/{@dealer.post("/disputes", @proposal(order)).text_at("id")}"
 }
 
+// Returns the path of a new dispute whose first round is open.
+fn Parties.begin(self, order: Str = "PO-1") -> Text {
+  path = @propose(order)
+  for client in [@workshop, @arbitrator] { expect client.post("{path}/accept", "").status() == 200 }
+  path
+}
+
 fn refusal(reply: Reply) -> Text { "{reply.status()} {reply.text_at("error")}" }
 
 // ## Opening a dispute
@@ -126,11 +133,39 @@ test "a member's disputes are listed in pages, newest first" with scenarios {
   })
 }
 
+// ## Agreeing to the terms
+
+test "the first round opens once the workshop and the arbitrator accept" with scenarios {
+  with_server(() => {
+    parties = sign_up_parties()
+    path = parties.propose()
+    expect refusal(parties.dealer.post("{path}/accept", "")) == "409 not_awaited"
+    expect parties.workshop.post("{path}/accept", "").json_at("stage")
+      == `{"name":"proposed","waiting_for":["arbitrator"]}`
+    expect refusal(parties.workshop.post("{path}/accept", "")) == "409 not_awaited"
+    expect parties.arbitrator.post("{path}/accept", "").int_at("stage.round") == 1
+    expect refusal(parties.workshop.post("{path}/cancel", "")) == "409 not_proposed"
+  })
+}
+
+test "any member can cancel a proposal, and its claims can then be filed again" with scenarios {
+  with_server(() => {
+    parties = sign_up_parties()
+    for client in [parties.dealer, parties.workshop, parties.arbitrator] {
+      path = parties.propose()
+      canceled = client.post("{path}/cancel", "")
+      expect canceled.text_at("stage.by") == canceled.text_at("role")
+      expect refusal(parties.workshop.post("{path}/accept", "")) == "409 not_proposed"
+    }
+  })
+}
+
 // ## Every route
 
 fn set_up_customer(name: Str) -> Customer {
   parties = sign_up_parties(name)
   _ = parties.propose("{name} 1")
+  _ = parties.begin("{name} 2")
   Customer { people: [parties.dealer, parties.workshop, parties.arbitrator] }
 }
 

@@ -14,6 +14,8 @@ pub fn add_routes(edit router: http.Router<Text>) {
   router.with(http.Options { max_body: 400_000 }, group => group.write("POST /disputes", open))
   router.read("GET /disputes", list)
   router.read("GET /disputes/:id", show)
+  router.write("POST /disputes/:id/accept", accept)
+  router.write("POST /disputes/:id/cancel", cancel)
 }
 
 // `workshop` and `arbitrator` are members' names.
@@ -70,4 +72,12 @@ fn list(caller: SignedIn<Text>, request: Request, paging: Paging) -> Listing {
 
 fn show(caller: SignedIn<Text>, request: Request, id: Str) -> Overview {
   database.read(request, state => state.overview(caller, id))
+}
+
+fn accept(caller: SignedIn<Text>, request: Request, id: Str) -> Response {
+  database.write(request, caller, (state, tx) => http.json_of(200, state.accept(tx, id)))
+}
+
+fn cancel(caller: SignedIn<Text>, request: Request, id: Str) -> Response {
+  database.write(request, caller, (state, tx) => http.json_of(200, state.cancel(tx, id)))
 }

@@ -8,6 +8,7 @@ import server/http { SignedIn }
 import server/saved_state { Tx }
 import server/store
 import ./dispute { Dispute, Overview }
+import ./refusal { Refusal }
 import ./terms { Role, Terms }
 
 pub data DisputeIndexes {
@@ -25,6 +26,8 @@ pub DisputeIndexes is store.Indexes<Text, Dispute> {
       @party.add((party.id, dispute.opened_at))
     }
 
+    // A canceled dispute settled nothing, so its claims may be filed again.
+    if dispute.stage is :canceled(_) { return }
     order = unicode.name_key(terms.order)
     for name, _ in terms.claims {
       @filed.add_unique((terms.dealer.id, terms.workshop.id, order, name))

@@ -5,6 +5,7 @@ part of dispute
 pub data Overview is Json {
   id: Text,
   role: Role,
+  stage: Stage,
   opened_at: Moment,
   order: Text,
   currency: Text,
@@ -20,6 +21,7 @@ pub fn Dispute.overview(self, id: Str, role: Role) -> Overview {
   Overview {
     id,
     role,
+    stage: @stage,
     opened_at: @opened_at,
     order: @terms.order,
     currency: @terms.currency,
