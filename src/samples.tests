@@ -1,5 +1,6 @@
 // Values that several files' tests start from.
-import ./terms { Claim, Person, Terms }
+import ./offer { Offer, Package }
+import ./terms { Amount, Claim, Person, Terms }
 
 // Three claims of 1,000 each, over three rounds of a day. Each member's id is their role's name.
 pub fn sample_terms() -> Terms {
@@ -17,4 +18,14 @@ pub fn sample_terms() -> Terms {
     rounds: 3,
     round_hours: 24,
   }
+}
+
+// An offer on the sample's claims.
+pub fn sample_offer(
+  late: Amount,
+  size: Amount,
+  color: Amount,
+  packages: List<Package> = [],
+) -> Offer {
+  Offer { amounts: Map.of_pairs([("late", late), ("size", size), ("color", color)]), packages }
 }
