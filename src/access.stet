@@ -9,6 +9,14 @@ fn State.find(self, member_id: Str, id: Str) -> (Dispute, Role) {
   (dispute, role)
 }
 
+fn side_of(role: Role) -> Side {
+  match role {
+    :dealer => :dealer
+    :workshop => :workshop
+    :arbitrator => fail Refusal.not_a_side.to_error()
+  }
+}
+
 // ## Reading
 
 pub fn State.overview(self, caller: SignedIn<Text>, id: Str) -> Overview {
@@ -28,6 +36,11 @@ pub fn State.overviews(
     role = dispute.terms.role_of(caller.id) else panic("a dispute is indexed by its members")
     dispute.overview(id, role)
   })
+}
+
+pub fn State.position(self, caller: SignedIn<Text>, id: Str) -> Position {
+  (dispute, role) = @find(caller.id, id)
+  dispute.position(side_of(role))
 }
 
 // ## Changing
@@ -51,25 +64,29 @@ pub fn State.open(edit self, tx: Tx, id: Str, take terms: Terms) -> Overview {
 }
 
 pub fn State.accept(edit self, tx: Tx, id: Str) -> Overview {
-  (dispute, role) = @change(tx, id, (edit draft, by) => draft.accept(by, tx.now))
-  dispute.overview(id, role)
+  (dispute, role) = @find(tx.user_id, id)
+  @change(id, dispute, (edit draft) => draft.accept(role, tx.now)).overview(id, role)
 }
 
 pub fn State.cancel(edit self, tx: Tx, id: Str) -> Overview {
-  (dispute, role) = @change(tx, id, (edit draft, by) => draft.cancel(by))
-  dispute.overview(id, role)
+  (dispute, role) = @find(tx.user_id, id)
+  @change(id, dispute, (edit draft) => draft.cancel(role)).overview(id, role)
 }
 
-// Acts on a dispute in the role that the change's member has in it, and returns what was saved.
+pub fn State.seal(edit self, tx: Tx, id: Str, round: Round, offer: Offer) -> Position {
+  (dispute, role) = @find(tx.user_id, id)
+  side = side_of(role)
+  @change(id, dispute, (edit draft) => draft.seal(side, round, offer, tx.now)).position(side)
+}
+
+// Saves and returns the dispute as `act` leaves it, or turns a refusal into its response.
 fn State.change(
   edit self,
-  tx: Tx,
   id: Str,
-  act: fn(edit Dispute, Role) fails Refusal,
-) -> (Dispute, Role) {
-  (found, role) = @find(tx.user_id, id)
-  var dispute = copy found
-  act(edit dispute, role) catch refusal { fail refusal.to_error() }
+  take dispute: Dispute,
+  act: fn(edit Dispute) fails Refusal,
+) -> Dispute {
+  act(edit dispute) catch refusal { fail refusal.to_error() }
   @disputes.put(id, dispute)
-  (dispute, role)
+  dispute
 }

@@ -1,10 +1,11 @@
 // One dispute, from its proposal to its end. Nothing here uses a port.
-part views
+part rules, views
 
 import json { Json }
 import server/store
+import ./offer { Offer }
 import ./refusal { Refusal }
-import ./terms { Claims, Role, Round, Terms }
+import ./terms { ClaimName, Claims, Role, Round, Side, Terms }
 
 pub type Stage = proposed(Proposed) | canceled(Canceled) | negotiating(OpenRound)
 pub Stage is Json { tag = :member("name") }
@@ -13,10 +14,15 @@ pub data Proposed { waiting_for: List<Role> }
 pub data Canceled { by: Role }
 pub data OpenRound { round: Round, closes_at: Moment }
 
+// A side's latest offer, which stands until it seals another. Earlier ones aren't kept.
+pub data Sealed is Json { round: Round, offer: Offer }
+
 pub type Dispute {
   pub readonly terms: Terms,
   pub readonly opened_at: Moment,
   pub readonly stage: Stage = :proposed(Proposed { waiting_for: [:workshop, :arbitrator] }),
+  dealer_sealed: Sealed? = none,
+  workshop_sealed: Sealed? = none,
 }
 
 pub Dispute is store.Row
@@ -41,6 +47,32 @@ pub fn Dispute.cancel(edit self, role: Role) {
   if @stage is not :proposed(_) { fail Refusal.not_proposed }
   @stage = :canceled(Canceled { by: role })
 }
+
+// The caller names the round, so that an offer which arrives late can't land in the next one.
+pub fn Dispute.seal(edit self, side: Side, round: Round, take offer: Offer, now: Moment) {
+  is_open = @stage is :negotiating(open) and open.round == round and now < open.closes_at
+  if not is_open { fail Refusal.round_not_open }
+  if @sealed_by(side)?.round == round { fail Refusal.already_sealed }
+  if offer.misfit(@open_claims(), @terms.claims) is some(refusal) { fail refusal }
+  if @sealed_by(side) is some(earlier)
+      and offer.retreat_from(earlier.offer, side) is some(refusal) {
+    fail refusal
+  }
+
+  match side {
+    :dealer => @dealer_sealed = Sealed { round, offer }
+    :workshop => @workshop_sealed = Sealed { round, offer }
+  }
+}
+
+fn Dispute.sealed_by(self, side: Side) -> Sealed? {
+  match side {
+    :dealer => @dealer_sealed
+    :workshop => @workshop_sealed
+  }
+}
+
+fn Dispute.open_claims(self) -> List<ClaimName> { @terms.claims.keys() }
 
 fn round_opening(terms: Terms, round: Round, now: Moment) -> Stage {
   :negotiating(OpenRound { round, closes_at: now + 1h * terms.round_hours })

@@ -3,6 +3,9 @@ import json
 import server/access_test { Customer }
 import server/request_search
 import server/scenarios { Reply, TestClient, anonymous, as_user, kill, start, wait }
+import server/two_worlds
+import ./offer { Offer }
+import ./samples { sample_offer }
 
 fn with_server(scenario: fn()) { scenarios.run(main, scenario) }
 
@@ -52,6 +55,10 @@ fn Parties.begin(self, order: Str = "PO-1") -> Text {
   path = @propose(order)
   for client in [@workshop, @arbitrator] { expect client.post("{path}/accept", "").status() == 200 }
   path
+}
+
+fn seal(client: TestClient, path: Str, round: Int, offer: Offer) -> Reply {
+  client.post("{path}/rounds/{round}/offer", json.encode(offer))
 }
 
 fn refusal(reply: Reply) -> Text { "{reply.status()} {reply.text_at("error")}" }
@@ -160,12 +167,52 @@ test "any member can cancel a proposal, and its claims can then be filed again" 
   })
 }
 
+// ## Sealing offers
+
+test "a side seals one offer in the open round, and can read it back" with scenarios {
+  with_server(() => {
+    parties = sign_up_parties()
+    offer = sample_offer(900, 800, 700, [["late", "size"]])
+    expect refusal(seal(parties.dealer, parties.propose("PO-0"), 1, offer)) == "409 round_not_open"
+
+    path = parties.begin()
+    expect refusal(seal(parties.arbitrator, path, 1, offer)) == "403 not_a_side"
+    expect refusal(seal(parties.dealer, path, 2, offer)) == "409 round_not_open"
+    expect refusal(seal(parties.dealer, path, 1, sample_offer(1_001, 0, 0))) == "400 over_claimed"
+    no_packages = `{"amounts":{"late":1,"size":1,"color":1}}`
+    expect parties.dealer.post("{path}/rounds/1/offer", no_packages).status() == 400
+
+    expect seal(parties.dealer, path, 1, offer).status() == 200
+    expect refusal(seal(parties.dealer, path, 1, offer)) == "409 already_sealed"
+    expect parties.dealer.get("{path}/position").json_at("sealed.offer") == json.encode(offer)
+    expect refusal(parties.arbitrator.get("{path}/position")) == "403 not_a_side"
+  })
+}
+
+// ## Secrets
+
+// An outsider who seals too would close the round, which is meant to tell them something.
+const sealing = "POST /disputes/:id/rounds/:round/offer"
+
+test "in an open round, nobody else can tell that a side has sealed" with scenarios {
+  two_worlds.run(with_server, except: [sealing], worlds => {
+    parties = sign_up_parties()
+    path = parties.begin()
+    _ = worlds.secretly(
+      owner: parties.dealer,
+      outsiders: [parties.workshop, parties.arbitrator],
+      () => seal(parties.dealer, path, 1, sample_offer(900, 800, 700)),
+    )
+  })
+}
+
 // ## Every route
 
 fn set_up_customer(name: Str) -> Customer {
   parties = sign_up_parties(name)
   _ = parties.propose("{name} 1")
-  _ = parties.begin("{name} 2")
+  path = parties.begin("{name} 2")
+  _ = seal(parties.dealer, path, 1, sample_offer(900, 800, 700, [["late", "size"]]))
   Customer { people: [parties.dealer, parties.workshop, parties.arbitrator] }
 }
 

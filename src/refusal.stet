@@ -4,6 +4,14 @@ import error
 pub table Refusal | status: u16 | message: Literal {
   not_proposed    | 409         | "the dispute has already begun or been canceled"
   not_awaited     | 409         | "you have already agreed to these terms"
+  not_a_side      | 403         | "only the dealer and the workshop may do this"
+  round_not_open  | 409         | "that round isn't open"
+  already_sealed  | 409         | "you have already sealed an offer in this round"
+  wrong_claims    | 409         | "an offer needs an amount for each open claim, and for no other"
+  over_claimed    | 400         | "an amount is more than what was claimed"
+  bad_package     | 400         | "a package needs two or more open claims, and none may be tied twice"
+  moves_away      | 409         | "an amount can only move toward the other side"
+  new_tie         | 409         | "after your first offer, a package can only be kept, split or dropped"
 }
 
 pub fn Refusal.to_error(self) -> error.Error { error.new(@status, "{@message}", code: "{self}") }

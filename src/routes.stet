@@ -5,7 +5,8 @@ import json { Json }
 import server/http { Created, Reply, Request, Response, SignedIn }
 import server/saved_state { Tx }
 import server/verbs { Verbs }
-import ./dispute { Overview }
+import ./dispute { Overview, Position }
+import ./offer { Offer }
 import ./state { database }
 import ./terms { Claims, Currency, OrderReference, Person, Round, RoundHours, Terms }
 
@@ -16,6 +17,8 @@ pub fn add_routes(edit router: http.Router<Text>) {
   router.read("GET /disputes/:id", show)
   router.write("POST /disputes/:id/accept", accept)
   router.write("POST /disputes/:id/cancel", cancel)
+  router.write("POST /disputes/:id/rounds/:round/offer", seal)
+  router.read("GET /disputes/:id/position", show_position)
 }
 
 // `workshop` and `arbitrator` are members' names.
@@ -80,4 +83,16 @@ fn accept(caller: SignedIn<Text>, request: Request, id: Str) -> Response {
 
 fn cancel(caller: SignedIn<Text>, request: Request, id: Str) -> Response {
   database.write(request, caller, (state, tx) => http.json_of(200, state.cancel(tx, id)))
+}
+
+fn seal(caller: SignedIn<Text>, request: Request, id: Str, round: Round, offer: Offer) -> Response {
+  database.write(
+    request,
+    caller,
+    (state, tx) => http.json_of(200, state.seal(tx, id, round, offer)),
+  )
+}
+
+fn show_position(caller: SignedIn<Text>, request: Request, id: Str) -> Position {
+  database.read(request, state => state.position(caller, id))
 }

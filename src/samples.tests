@@ -1,6 +1,7 @@
 // Values that several files' tests start from.
+import ./dispute { Dispute }
 import ./offer { Offer, Package }
-import ./terms { Amount, Claim, Person, Terms }
+import ./terms { Amount, Claim, Person, Role, Terms }
 
 // Three claims of 1,000 each, over three rounds of a day. Each member's id is their role's name.
 pub fn sample_terms() -> Terms {
@@ -28,4 +29,11 @@ pub fn sample_offer(
   packages: List<Package> = [],
 ) -> Offer {
   Offer { amounts: Map.of_pairs([("late", late), ("size", size), ("color", color)]), packages }
+}
+
+// The sample dispute in its first round, which opened at the epoch.
+pub fn sample_dispute() -> Dispute {
+  var dispute = Dispute(sample_terms(), Moment.epoch())
+  for role in [Role.workshop, :arbitrator] { dispute.accept(role, Moment.epoch()) }
+  dispute
 }

@@ -7,9 +7,10 @@ import unicode
 import server/http { SignedIn }
 import server/saved_state { Tx }
 import server/store
-import ./dispute { Dispute, Overview }
+import ./dispute { Dispute, Overview, Position, offers_only_concede, only_sides_move_their_offers }
+import ./offer { Offer }
 import ./refusal { Refusal }
-import ./terms { Role, Terms }
+import ./terms { Role, Round, Side, Terms }
 
 pub data DisputeIndexes {
   dealer: store.Index<Text>,
@@ -62,5 +63,19 @@ pub State is saved_state.Stored {
     })
 
     tx.guard_rule("a dispute is never removed, and its terms never change", terms_are_fixed)
+
+    moved_by_owner =
+      all_edits(before, after, (was, now) => only_sides_move_their_offers(was, now, tx.user_id))
+    tx.guard_rule("only a side moves its own offer", moved_by_owner)
+
+    conceded = all_edits(before, after, (was, now) => offers_only_concede(was, now))
+    tx.guard_rule("offers only move toward the other side", conceded)
   }
+}
+
+// Tests each dispute that a change edited, as it was and as it is now.
+fn all_edits(before: State, after: State, rule: fn(Dispute, Dispute) -> Bool) -> Bool {
+  after.disputes.all_changes(before.disputes, (_, old_row, new_row) => {
+    if old_row is some(was) and new_row is some(now) { rule(was, now) } else { true }
+  })
 }

@@ -1,6 +1,6 @@
 // These tests break each rule in `State.rules` on purpose. The routes never do, so nothing else
 // would notice if a rule were weakened or removed.
-import ./samples { sample_terms }
+import ./samples { sample_dispute, sample_offer, sample_terms }
 import ./terms { Terms }
 
 fn proposed(order: Str = "PO-1") -> Dispute {
@@ -26,6 +26,32 @@ test "a dispute is never removed, and its terms never change" {
   rule = "a dispute is never removed, and its terms never change"
   expect broken_rule("dealer", proposed(), none) == rule
   expect broken_rule("dealer", proposed(), proposed("PO-2")) == rule
+}
+
+// The sample dispute once one side has sealed in the first round.
+fn sealed(side: Side, take offer: Offer) -> Dispute {
+  var dispute = sample_dispute()
+  dispute.seal(side, 1, offer, Moment.epoch())
+  dispute
+}
+
+test "only a side moves its own offer" {
+  (side, member_id) = (each(Side.all), each("dealer", "workshop", "arbitrator", ""))
+  rule = broken_rule(member_id, sample_dispute(), sealed(side, sample_offer(5, 5, 5)))
+  expect rule == if member_id == side.name { none } else { "only a side moves its own offer" }
+}
+
+test "offers only move toward the other side" {
+  rule = "offers only move toward the other side"
+  (low, high) = (sample_offer(5, 5, 5), sample_offer(5, 6, 5))
+  expect broken_rule("dealer", sealed(:dealer, high), sealed(:dealer, low)) is none
+  expect broken_rule("dealer", sealed(:dealer, low), sealed(:dealer, high)) == rule
+  expect broken_rule("workshop", sealed(:workshop, low), sealed(:workshop, high)) is none
+  expect broken_rule("workshop", sealed(:workshop, high), sealed(:workshop, low)) == rule
+  expect broken_rule("dealer", sealed(:dealer, low), sample_dispute()) == rule
+
+  tied = sample_offer(5, 5, 5, [["late", "size"]])
+  expect broken_rule("dealer", sealed(:dealer, low), sealed(:dealer, tied)) == rule
 }
 
 test "a dealer may open 1,000 disputes" {

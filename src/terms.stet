@@ -29,6 +29,7 @@ pub type Round = Int where 1 <= it <= 20
 pub type RoundHours = Int where 1 <= it <= 2_160
 
 pub type Role = dealer | workshop | arbitrator
+pub type Side = dealer | workshop
 pub data Person { id: Text, name: Text }
 
 pub data Terms {

@@ -33,3 +33,10 @@ pub fn Dispute.overview(self, id: Str, role: Role) -> Overview {
     claims: @terms.claims,
   }
 }
+
+// Where one side stands. Nothing in it shows what the other side has sealed, or whether it has.
+pub data Position is Json { stage: Stage, open: List<ClaimName>, sealed: Sealed? }
+
+pub fn Dispute.position(self, side: Side) -> Position {
+  Position { stage: @stage, open: @open_claims(), sealed: @sealed_by(side) }
+}
