@@ -29,3 +29,7 @@
   Nothing notices the same complaint under a new name, so the workshop should cancel that proposal.
 - A proposal never expires. It waits until it's accepted or canceled.
 - An account can't be renamed or deleted, and a dispute is kept for good.
+- A round takes no offer from its deadline on. The next one runs for its full time from the closing,
+  even if the server was down at the deadline.
+- A side can infer some things from a closing: the other's limit on a claim that settled, and that
+  the other had sealed if the round closes early.

@@ -3,16 +3,28 @@ part rules, views
 
 import json { Json }
 import server/store
+import ./closing
 import ./offer { Offer }
 import ./refusal { Refusal }
-import ./terms { ClaimName, Claims, Role, Round, Side, Terms }
+import ./terms { Amount, ClaimName, Claims, Role, Round, Side, Terms }
 
-pub type Stage = proposed(Proposed) | canceled(Canceled) | negotiating(OpenRound)
+pub type Stage =
+  | proposed(Proposed)
+  | canceled(Canceled)
+  | negotiating(OpenRound)
+  | arbitrating
+  | settled(Settled)
+
 pub Stage is Json { tag = :member("name") }
 
 pub data Proposed { waiting_for: List<Role> }
 pub data Canceled { by: Role }
 pub data OpenRound { round: Round, closes_at: Moment }
+pub data Settled { at: Moment }
+
+// What the workshop owes the dealer for one claim.
+pub data Settlement is Json { amount: Amount, basis: Basis }
+pub type Basis = negotiated_in_round(Round)
 
 // A side's latest offer, which stands until it seals another. Earlier ones aren't kept.
 pub data Sealed is Json { round: Round, offer: Offer }
@@ -23,6 +35,7 @@ pub type Dispute {
   pub readonly stage: Stage = :proposed(Proposed { waiting_for: [:workshop, :arbitrator] }),
   dealer_sealed: Sealed? = none,
   workshop_sealed: Sealed? = none,
+  settlements: Map<ClaimName, Settlement> = Map(),
 }
 
 pub Dispute is store.Row
@@ -63,6 +76,34 @@ pub fn Dispute.seal(edit self, side: Side, round: Round, take offer: Offer, now:
     :dealer => @dealer_sealed = Sealed { round, offer }
     :workshop => @workshop_sealed = Sealed { round, offer }
   }
+
+  if @dealer_sealed?.round == round and @workshop_sealed?.round == round { @close(round, now) }
+}
+
+// When the open round closes, even if a side hasn't sealed in it.
+pub fn Dispute.deadline(self) -> Moment? {
+  if @stage is :negotiating(open) { open.closes_at } else { none }
+}
+
+pub fn Dispute.close_if_due(edit self, now: Moment) {
+  if @stage is :negotiating(open) and now >= open.closes_at { @close(open.round, now) }
+}
+
+// The next round runs from now and not from the deadline, so an outage can't use up the rounds.
+fn Dispute.close(edit self, round: Round, now: Moment) {
+  if @dealer_sealed is some(dealer) and @workshop_sealed is some(workshop) {
+    for name, amount in closing.settle(@open_claims(), dealer.offer, workshop.offer) {
+      @settlements[name] = Settlement { amount, basis: :negotiated_in_round(round) }
+    }
+  }
+
+  @stage = if @open_claims().is_empty() {
+    :settled(Settled { at: now })
+  } else if round < @terms.rounds {
+    round_opening(@terms, round + 1, now)
+  } else {
+    :arbitrating
+  }
 }
 
 fn Dispute.sealed_by(self, side: Side) -> Sealed? {
@@ -72,7 +113,9 @@ fn Dispute.sealed_by(self, side: Side) -> Sealed? {
   }
 }
 
-fn Dispute.open_claims(self) -> List<ClaimName> { @terms.claims.keys() }
+fn Dispute.open_claims(self) -> List<ClaimName> {
+  @terms.claims.keys().filter(name => not @settlements.has(name))
+}
 
 fn round_opening(terms: Terms, round: Round, now: Moment) -> Stage {
   :negotiating(OpenRound { round, closes_at: now + 1h * terms.round_hours })

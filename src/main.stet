@@ -11,11 +11,12 @@ import server/members
 import server/saved_state
 import ./accounts
 import ./routes
-import ./state { database }
+import ./state { close_rounds_when_due, database }
 
 fn add_routes(edit router: http.Router<Text>) {
   accounts.add_routes(edit router)
   routes.add_routes(edit router)
+  router.background(() => close_rounds_when_due())
   router.health("/healthz", () => true)
 }
 

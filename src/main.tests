@@ -6,6 +6,7 @@ import server/scenarios { Reply, TestClient, anonymous, as_user, kill, start, wa
 import server/two_worlds
 import ./offer { Offer }
 import ./samples { sample_offer }
+import ./terms { Amount }
 
 fn with_server(scenario: fn()) { scenarios.run(main, scenario) }
 
@@ -59,6 +60,11 @@ fn Parties.begin(self, order: Str = "PO-1") -> Text {
 
 fn seal(client: TestClient, path: Str, round: Int, offer: Offer) -> Reply {
   client.post("{path}/rounds/{round}/offer", json.encode(offer))
+}
+
+// An offer for when "late" has settled.
+fn rest(size: Amount, color: Amount) -> Offer {
+  Offer { amounts: Map.of_pairs([("size", size), ("color", color)]), packages: [] }
 }
 
 fn refusal(reply: Reply) -> Text { "{reply.status()} {reply.text_at("error")}" }
@@ -189,6 +195,48 @@ test "a side seals one offer in the open round, and can read it back" with scena
   })
 }
 
+// ## Closing rounds
+
+test "a round closes once both sides have sealed, and what overlaps settles" with scenarios {
+  with_server(() => {
+    parties = sign_up_parties()
+    path = parties.begin()
+    _ = seal(parties.dealer, path, 1, sample_offer(400, 800, 700, [["size", "color"]]))
+    closed = seal(parties.workshop, path, 1, sample_offer(600, 900, 100))
+    expect closed.json_at("settled") == `{"late":{"amount":500,"basis":{"negotiated_in_round":1}}}`
+    expect closed.json_at("open") == `["size","color"]` and closed.int_at("stage.round") == 2
+
+    expect refusal(seal(parties.dealer, path, 1, rest(800, 700))) == "409 round_not_open"
+    expect refusal(seal(parties.dealer, path, 2, sample_offer(0, 0, 0))) == "409 wrong_claims"
+    expect refusal(seal(parties.dealer, path, 2, rest(801, 0))) == "409 moves_away"
+    expect refusal(seal(parties.workshop, path, 2, rest(900, 99))) == "409 moves_away"
+    tied = Offer { ..rest(900, 700), packages: [["size", "color"]] }
+    expect refusal(seal(parties.workshop, path, 2, tied)) == "409 new_tie"
+
+    _ = seal(parties.workshop, path, 2, rest(900, 700))
+    ended = seal(parties.dealer, path, 2, Offer { ..tied, amounts: rest(800, 700).amounts })
+    expect ended.text_at("stage.name") == "settled" and ended.int_at("settled.size.amount") == 850
+  })
+}
+
+test "at a deadline, a silent side's last offer stands, even after a crash" with scenarios {
+  with_server(() => {
+    parties = sign_up_parties()
+    path = parties.begin()
+    _ = seal(parties.workshop, path, 1, sample_offer(600, 100, 100))
+    wait(24h + 1m)
+    expect seal(parties.dealer, path, 2, sample_offer(400, 800, 700)).json_at("settled") == "\{}"
+
+    kill()
+    start([])
+    wait(24h)
+    position = parties.workshop.get("{path}/position")
+    expect position.int_at("settled.late.amount") == 500 and position.int_at("stage.round") == 3
+    wait(24h)
+    expect parties.arbitrator.get(path).text_at("stage.name") == "arbitrating"
+  })
+}
+
 // ## Secrets
 
 // An outsider who seals too would close the round, which is meant to tell them something.
@@ -203,6 +251,24 @@ test "in an open round, nobody else can tell that a side has sealed" with scenar
       outsiders: [parties.workshop, parties.arbitrator],
       () => seal(parties.dealer, path, 1, sample_offer(900, 800, 700)),
     )
+    for client in [parties.workshop, parties.arbitrator] { _ = client.post("{path}/cancel", "") }
+  })
+}
+
+test "a closing doesn't show whether a claim was far apart, close, or held by a package"
+    with scenarios {
+  other = each(sample_offer(400, 501, 501), sample_offer(400, 0, 501, [["size", "color"]]))
+  two_worlds.run(with_server, except: [sealing], worlds => {
+    parties = sign_up_parties()
+    path = parties.begin()
+    _ = worlds.secretly_either(
+      owner: parties.dealer,
+      outsiders: [parties.workshop, parties.arbitrator],
+      () => seal(parties.dealer, path, 1, sample_offer(400, 1_000, 1_000)),
+      () => seal(parties.dealer, path, 1, other),
+    )
+    expect seal(parties.workshop, path, 1, sample_offer(500, 500, 500)).int_at("stage.round") == 2
+    for client in [parties.workshop, parties.arbitrator] { _ = client.post("{path}/cancel", "") }
   })
 }
 

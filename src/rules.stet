@@ -26,3 +26,28 @@ fn concedes(was: Sealed?, now: Sealed?, side: Side) -> Bool {
 
   moves_closer and ties_nothing_new
 }
+
+pub fn keeps_settlements(was: Dispute, now: Dispute) -> Bool {
+  was.settlements.all((name, settlement) => now.settlements.get(name) == settlement)
+}
+
+pub fn negotiates_within_limits(was: Dispute, now: Dispute) -> Bool {
+  now.settlements.all((name, settlement) => {
+    was.settlements.has(name)
+      or (limit(now.dealer_sealed, name) is some(least)
+        and limit(now.workshop_sealed, name) is some(most)
+        and least <= settlement.amount <= most)
+  })
+}
+
+fn limit(sealed: Sealed?, name: ClaimName) -> Amount? { (try sealed).offer.amounts.get(name) }
+
+pub fn keeps_packages_whole(now: Dispute) -> Bool {
+  is_whole(now.dealer_sealed, now.settlements) and is_whole(now.workshop_sealed, now.settlements)
+}
+
+fn is_whole(sealed: Sealed?, settlements: Map<ClaimName, Settlement>) -> Bool {
+  (sealed else return true).offer.packages.all(package => {
+    package.all(name => settlements.has(name)) or package.all(name => not settlements.has(name))
+  })
+}

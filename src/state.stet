@@ -5,14 +5,19 @@ part access
 import error
 import unicode
 import server/http { SignedIn }
+import server/jobs
 import server/saved_state { Tx }
 import server/store
-import ./dispute { Dispute, Overview, Position, offers_only_concede, only_sides_move_their_offers }
+import ./dispute {
+  Dispute, Overview, Position, keeps_packages_whole, keeps_settlements, negotiates_within_limits,
+  offers_only_concede, only_sides_move_their_offers,
+}
 import ./offer { Offer }
 import ./refusal { Refusal }
 import ./terms { Role, Round, Side, Terms }
 
 pub data DisputeIndexes {
+  deadline: store.Due,
   dealer: store.Index<Text>,
   party: store.Index<(Text, Moment)>,  // by each member's id, and then when it was opened
   // A claim is known by its dealer, its workshop, its order and its name.
@@ -22,6 +27,7 @@ pub data DisputeIndexes {
 pub DisputeIndexes is store.Indexes<Text, Dispute> {
   fn add_keys(edit self, _id: Text, dispute: Dispute) {
     terms = dispute.terms
+    @deadline.add(dispute.deadline())
     @dealer.add(terms.dealer.id)
     for party in [terms.dealer, terms.workshop, terms.arbitrator] {
       @party.add((party.id, dispute.opened_at))
@@ -43,6 +49,17 @@ pub type State {
 pub State is store.Tables
 
 pub const database = saved_state.Database<State>.new()
+
+// Closes each round whose time has run out, for as long as the server runs.
+pub fn close_rounds_when_due() {
+  jobs.when_due(database, state => state.disputes.times(it => it.deadline), State.close_round)
+}
+
+fn State.close_round(edit self, edit tx: Tx, id: Str) {
+  var dispute = @disputes.get(id) else panic("a row that's due is there")
+  dispute.close_if_due(tx.now)
+  @disputes.put(id, dispute)
+}
 
 pub State is saved_state.Stored {
   keeps_members = true
@@ -70,6 +87,15 @@ pub State is saved_state.Stored {
 
     conceded = all_edits(before, after, (was, now) => offers_only_concede(was, now))
     tx.guard_rule("offers only move toward the other side", conceded)
+
+    within_limits = all_edits(before, after, (was, now) => negotiates_within_limits(was, now))
+    tx.guard_rule("a negotiated settlement is within both sides' limits", within_limits)
+
+    packages_whole = all_edits(before, after, (_, now) => keeps_packages_whole(now))
+    tx.guard_rule("a package settles whole or not at all", packages_whole)
+
+    settled_once = all_edits(before, after, (was, now) => keeps_settlements(was, now))
+    tx.guard_rule("a settlement never changes", settled_once)
   }
 }
 

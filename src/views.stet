@@ -34,9 +34,14 @@ pub fn Dispute.overview(self, id: Str, role: Role) -> Overview {
   }
 }
 
-// Where one side stands. Nothing in it shows what the other side has sealed, or whether it has.
-pub data Position is Json { stage: Stage, open: List<ClaimName>, sealed: Sealed? }
+// Where one side stands. Of a claim that's open, it says nothing but that.
+pub data Position is Json {
+  stage: Stage,
+  settled: Map<ClaimName, Settlement>,
+  open: List<ClaimName>,
+  sealed: Sealed?,
+}
 
 pub fn Dispute.position(self, side: Side) -> Position {
-  Position { stage: @stage, open: @open_claims(), sealed: @sealed_by(side) }
+  Position { stage: @stage, settled: @settlements, open: @open_claims(), sealed: @sealed_by(side) }
 }

@@ -1,0 +1,59 @@
+import ./samples { sample_dispute, sample_offer }
+
+const start = Moment.epoch()
+
+test "a round takes no offer from its deadline on, even before it has been closed" {
+  var dispute = sample_dispute()
+  dispute.seal(:dealer, 1, sample_offer(5, 5, 5), start + 24h - 1ms)
+  expect dispute.seal(:workshop, 1, sample_offer(5, 5, 5), start + 24h) fails Refusal.round_not_open
+}
+
+test "a round doesn't close early, and one that closes late leaves the next its full time" {
+  var dispute = sample_dispute()
+  dispute.close_if_due(start + 24h - 1ms)
+  expect dispute == sample_dispute()
+  dispute.close_if_due(start + 500h)
+  expect dispute.stage == :negotiating(OpenRound { round: 2, closes_at: start + 524h })
+}
+
+test "nothing is negotiated for a side that never sealed" {
+  var dispute = sample_dispute()
+  dispute.seal(:dealer, 1, sample_offer(0, 0, 0), start)
+  for day in 1..=3 { dispute.close_if_due(start + 24h * day) }
+  expect dispute.settlements.is_empty() and dispute.stage == :arbitrating
+}
+
+// ## The rules refuse what the code never does
+
+// The dealer has sealed 400 for each claim and tied "late" to "size". The workshop has sealed 600.
+fn with_settlements(amounts: [(ClaimName, Amount)]) -> Dispute {
+  Dispute {
+    ..sample_dispute(),
+    dealer_sealed: Sealed { round: 1, offer: sample_offer(400, 400, 400, [["late", "size"]]) },
+    workshop_sealed: Sealed { round: 1, offer: sample_offer(600, 600, 600) },
+    settlements: Map.of(
+      amounts,
+      ((name, amount)) => (name, Settlement { amount, basis: :negotiated_in_round(1) }),
+    ),
+  }
+}
+
+test "a negotiated settlement is within both sides' limits" {
+  amount: Amount = each(399, 400, 600, 601)
+  now = with_settlements([("color", amount)])
+  expect negotiates_within_limits(sample_dispute(), now) == (amount is 400 | 600)
+  expect not negotiates_within_limits(sample_dispute(), Dispute { ..now, workshop_sealed: none })
+}
+
+test "a package settles whole or not at all" {
+  expect keeps_packages_whole(with_settlements([("color", 500)]))
+  expect keeps_packages_whole(with_settlements([("late", 500), ("size", 500)]))
+  expect not keeps_packages_whole(with_settlements([("late", 500)]))
+}
+
+test "a settlement never changes" {
+  was = with_settlements([("color", 500)])
+  expect keeps_settlements(was, with_settlements([("color", 500), ("late", 500), ("size", 500)]))
+  expect not keeps_settlements(was, with_settlements([("color", 501)]))
+  expect not keeps_settlements(was, with_settlements([]))
+}
