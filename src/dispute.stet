@@ -92,7 +92,12 @@ pub fn Dispute.close_if_due(edit self, now: Moment) {
 // The next round runs from now and not from the deadline, so an outage can't use up the rounds.
 fn Dispute.close(edit self, round: Round, now: Moment) {
   if @dealer_sealed is some(dealer) and @workshop_sealed is some(workshop) {
-    for name, amount in closing.settle(@open_claims(), dealer.offer, workshop.offer) {
+    open = @open_claims()
+    deal = closing.settle(open, dealer.offer, workshop.offer)
+
+    // The deal's own order would show which claims overlapped and were then held back.
+    for name in open {
+      amount = deal.get(name) else continue
       @settlements[name] = Settlement { amount, basis: :negotiated_in_round(round) }
     }
   }

@@ -1,4 +1,5 @@
-import ./samples { sample_dispute, sample_offer }
+import ./samples { sample_dispute, sample_offer, sample_terms }
+import ./terms { Claim }
 
 const start = Moment.epoch()
 
@@ -21,6 +22,27 @@ test "nothing is negotiated for a side that never sealed" {
   dispute.seal(:dealer, 1, sample_offer(0, 0, 0), start)
   for day in 1..=3 { dispute.close_if_due(start + 24h * day) }
   expect dispute.settlements.is_empty() and dispute.stage == :arbitrating
+}
+
+// The workshop's position once its 500 for each of four claims has met the dealer's offer.
+fn position_against(first: Amount) -> Text {
+  names: List<ClaimName> = ["a", "b", "c", "d"]
+  claims = Map.of(names, name => (name, Claim { kind: :other, amount: 1_000 }))
+  var dispute = Dispute { ..sample_dispute(), terms: Terms { ..sample_terms(), claims } }
+  amounts: Map<ClaimName, Amount> =
+    Map.of_pairs([("a", first), ("b", 1_000), ("c", 500), ("d", 500)])
+  dispute.seal(:dealer, 1, Offer { amounts, packages: [["a", "b"]] }, start)
+  dispute.seal(
+    :workshop,
+    1,
+    Offer { amounts: Map.of(names, name => (name, 500)), packages: [] },
+    start,
+  )
+  json.encode(dispute.position(:workshop))
+}
+
+test "the order of the settlements doesn't show that a claim overlapped and was held back" {
+  expect position_against(500) == position_against(501)
 }
 
 // ## The rules refuse what the code never does
