@@ -17,6 +17,10 @@ fn side_of(role: Role) -> Side {
   }
 }
 
+fn check_arbitrator(role: Role) {
+  if role is not :arbitrator { fail Refusal.not_arbitrator.to_error() }
+}
+
 // ## Reading
 
 pub fn State.overview(self, caller: SignedIn<Text>, id: Str) -> Overview {
@@ -41,6 +45,12 @@ pub fn State.overviews(
 pub fn State.position(self, caller: SignedIn<Text>, id: Str) -> Position {
   (dispute, role) = @find(caller.id, id)
   dispute.position(side_of(role))
+}
+
+pub fn State.docket(self, caller: SignedIn<Text>, id: Str) -> Docket {
+  (dispute, role) = @find(caller.id, id)
+  check_arbitrator(role)
+  dispute.docket() catch refusal { fail refusal.to_error() }
 }
 
 // ## Changing
@@ -77,6 +87,12 @@ pub fn State.seal(edit self, tx: Tx, id: Str, round: Round, offer: Offer) -> Pos
   (dispute, role) = @find(tx.user_id, id)
   side = side_of(role)
   @change(id, dispute, (edit draft) => draft.seal(side, round, offer, tx.now)).position(side)
+}
+
+pub fn State.rule(edit self, tx: Tx, id: Str, ruling: Ruling) -> Overview {
+  (dispute, role) = @find(tx.user_id, id)
+  check_arbitrator(role)
+  @change(id, dispute, (edit draft) => draft.rule(ruling, tx.now)).overview(id, role)
 }
 
 // Saves and returns the dispute as `act` leaves it, or turns a refusal into its response.

@@ -6,7 +6,7 @@ import server/store
 import ./closing
 import ./offer { Offer }
 import ./refusal { Refusal }
-import ./terms { Amount, ClaimName, Claims, Role, Round, Side, Terms }
+import ./terms { Amount, ClaimName, Claims, Role, Round, Side, Terms, names_just }
 
 pub type Stage =
   | proposed(Proposed)
@@ -24,10 +24,13 @@ pub data Settled { at: Moment }
 
 // What the workshop owes the dealer for one claim.
 pub data Settlement is Json { amount: Amount, basis: Basis }
-pub type Basis = negotiated_in_round(Round)
+pub type Basis = negotiated_in_round(Round) | final_figure_of(Side)
 
 // A side's latest offer, which stands until it seals another. Earlier ones aren't kept.
 pub data Sealed is Json { round: Round, offer: Offer }
+
+// The arbitrator names a side for each claim, and has no way to name an amount.
+pub data Ruling is Json { awards: Map<ClaimName, Side> }
 
 pub type Dispute {
   pub readonly terms: Terms,
@@ -108,6 +111,32 @@ fn Dispute.close(edit self, round: Round, now: Moment) {
     round_opening(@terms, round + 1, now)
   } else {
     :arbitrating
+  }
+}
+
+// One ruling covers every leftover claim, so it can't split a package.
+pub fn Dispute.rule(edit self, ruling: Ruling, now: Moment) {
+  if @stage is not :arbitrating { fail Refusal.not_arbitrating }
+  open = @open_claims()
+  if not names_just(ruling.awards, open) { fail Refusal.wrong_awards }
+
+  for name in open {
+    side = ruling.awards[name]
+    @settlements[name] = Settlement {
+      amount: @final_figure(side, name),
+      basis: :final_figure_of(side),
+    }
+  }
+
+  @stage = :settled(Settled { at: now })
+}
+
+// A side that never sealed has conceded nothing.
+fn Dispute.final_figure(self, side: Side, name: ClaimName) -> Amount {
+  if @sealed_by(side) is some(sealed) { return sealed.offer.amounts[name] }
+  match side {
+    :dealer => @terms.claims[name].amount
+    :workshop => 0
   }
 }
 

@@ -24,6 +24,12 @@ test "nothing is negotiated for a side that never sealed" {
   expect dispute.settlements.is_empty() and dispute.stage == :arbitrating
 }
 
+test "a side that never sealed has conceded nothing before the arbitrator" {
+  var dispute = sample_dispute()
+  for day in 1..=3 { dispute.close_if_due(start + 24h * day) }
+  expect dispute.docket().final_figures["late"] == FinalFigures { dealer: 1_000, workshop: 0 }
+}
+
 // The workshop's position once its 500 for each of four claims has met the dealer's offer.
 fn position_against(first: Amount) -> Text {
   names: List<ClaimName> = ["a", "b", "c", "d"]
@@ -78,4 +84,15 @@ test "a settlement never changes" {
   expect keeps_settlements(was, with_settlements([("color", 500), ("late", 500), ("size", 500)]))
   expect not keeps_settlements(was, with_settlements([("color", 501)]))
   expect not keeps_settlements(was, with_settlements([]))
+}
+
+test "an award is a side's final figure, chosen by the arbitrator" {
+  was = Dispute { ..with_settlements([]), stage: :arbitrating }
+  (side, amount) = (each(Side.all), each(400, 500, 600))
+  var now = copy was
+  now.settlements["color"] = Settlement { amount, basis: :final_figure_of(side) }
+  is_figure = (side, amount) is (:dealer, 400) | (:workshop, 600)
+  expect awards_final_figures(was, now, "arbitrator") == is_figure
+  expect not awards_final_figures(was, now, each("dealer", "workshop", ""))
+  expect not awards_final_figures(with_settlements([]), now, "arbitrator")
 }

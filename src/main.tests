@@ -58,6 +58,24 @@ fn Parties.begin(self, order: Str = "PO-1") -> Text {
   path
 }
 
+// Returns the path of a new dispute in which "late" has settled at 500, and the rest is left over.
+fn Parties.reach_arbitration(self, order: Str = "PO-1") -> Text {
+  path = @begin(order)
+  _ = seal(@dealer, path, 1, sample_offer(400, 900, 900, [["size", "color"]]))
+  _ = seal(@workshop, path, 1, sample_offer(600, 100, 100))
+  @finish_rounds(path)
+  path
+}
+
+fn Parties.finish_rounds(self, path: Str) {
+  for round in 2..=3 {
+    expect seal(@dealer, path, round, rest(800, 700)).status() == 200
+    expect seal(@workshop, path, round, rest(200, 100 * round)).status() == 200
+  }
+}
+
+const split_ruling = `{"awards":{"size":"dealer","color":"workshop"}}`
+
 fn seal(client: TestClient, path: Str, round: Int, offer: Offer) -> Reply {
   client.post("{path}/rounds/{round}/offer", json.encode(offer))
 }
@@ -237,6 +255,44 @@ test "at a deadline, a silent side's last offer stands, even after a crash" with
   })
 }
 
+// ## Arbitration
+
+test "the arbitrator picks one side's final figure for each leftover claim, once" with scenarios {
+  with_server(() => {
+    parties = sign_up_parties()
+    (arbitrator, path) = (parties.arbitrator, parties.reach_arbitration())
+    expect arbitrator.get("{path}/docket").json_at("final_figures")
+      == `{"size":{"dealer":800,"workshop":200},"color":{"dealer":700,"workshop":300}}`
+    expect refusal(seal(parties.dealer, path, 4, rest(0, 0))) == "409 round_not_open"
+    for side in [parties.dealer, parties.workshop] {
+      expect refusal(side.get("{path}/docket")) == "403 not_arbitrator"
+      expect refusal(side.post("{path}/ruling", split_ruling)) == "403 not_arbitrator"
+    }
+
+    for awards in [
+      `{"awards":{"size":"dealer"}}`,
+      split_ruling.replace(`"size"`, `"late":"dealer","size"`),
+    ] {
+      expect refusal(arbitrator.post("{path}/ruling", awards)) == "409 wrong_awards"
+    }
+
+    expect arbitrator.post("{path}/ruling", split_ruling.replace(`"dealer"`, "500")).status() == 400
+    expect arbitrator.post("{path}/ruling", split_ruling).text_at("stage.name") == "settled"
+    expect refusal(arbitrator.post("{path}/ruling", split_ruling)) == "409 not_arbitrating"
+    expect parties.dealer.get("{path}/position").json_at("settled.color")
+      == `{"amount":300,"basis":{"final_figure_of":"workshop"}}`
+  })
+}
+
+test "the arbitrator has no part until the rounds are over" with scenarios {
+  with_server(() => {
+    parties = sign_up_parties()
+    path = parties.begin()
+    expect refusal(parties.arbitrator.get("{path}/docket")) == "409 not_arbitrating"
+    expect refusal(parties.arbitrator.post("{path}/ruling", split_ruling)) == "409 not_arbitrating"
+  })
+}
+
 // ## Secrets
 
 // An outsider who seals too would close the round, which is meant to tell them something.
@@ -272,6 +328,23 @@ test "a closing doesn't show whether a claim was far apart, close, or held by a 
   })
 }
 
+test "the arbitrator can't tell what was offered earlier, or what was negotiated" with scenarios {
+  two_worlds.run(with_server, worlds => {
+    parties = sign_up_parties()
+    path = parties.begin()
+    _ = worlds.secretly_either(
+      owner: parties.dealer,
+      outsiders: [parties.arbitrator],
+      () => seal(parties.dealer, path, 1, sample_offer(400, 900, 900, [["size", "color"]])),
+      () => seal(parties.dealer, path, 1, sample_offer(0, 800, 1_000)),
+    )
+    _ = seal(parties.workshop, path, 1, sample_offer(600, 100, 100))
+    parties.finish_rounds(path)
+    expect parties.arbitrator.get("{path}/docket").status() == 200
+    expect parties.arbitrator.post("{path}/ruling", split_ruling).status() == 200
+  })
+}
+
 // ## Every route
 
 fn set_up_customer(name: Str) -> Customer {
@@ -279,6 +352,8 @@ fn set_up_customer(name: Str) -> Customer {
   _ = parties.propose("{name} 1")
   path = parties.begin("{name} 2")
   _ = seal(parties.dealer, path, 1, sample_offer(900, 800, 700, [["late", "size"]]))
+  _ = parties.reach_arbitration("{name} 3")
+  _ = parties.arbitrator.post("{parties.reach_arbitration("{name} 4")}/ruling", split_ruling)
   Customer { people: [parties.dealer, parties.workshop, parties.arbitrator] }
 }
 

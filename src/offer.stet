@@ -1,7 +1,7 @@
 // What one side seals in a round.
 import json { Json }
 import ./refusal { Refusal }
-import ./terms { Amount, ClaimName, Claims, Side }
+import ./terms { Amount, ClaimName, Claims, Side, names_just }
 
 // The dealer's amount is the least that it would take, and the workshop's is the most that it would
 // pay. `packages` has no default, so that leaving it out can't untie anything by accident.
@@ -12,9 +12,7 @@ pub type Package = List<ClaimName>
 
 // Says why an offer doesn't suit the claims that are open, if it doesn't.
 pub fn Offer.misfit(self, open: [ClaimName], claims: Claims) -> Refusal? {
-  names_just_those =
-    open.all(name => @amounts.has(name)) and @amounts.all((name, _) => open.has(name))
-  if not names_just_those { return :wrong_claims }
+  if not names_just(@amounts, open) { return :wrong_claims }
   if @amounts.any((name, amount) => amount > claims[name].amount) { return :over_claimed }
 
   var tied = Set<ClaimName>()

@@ -12,6 +12,9 @@ pub table Refusal | status: u16 | message: Literal {
   bad_package     | 400         | "a package needs two or more open claims, and none may be tied twice"
   moves_away      | 409         | "an amount can only move toward the other side"
   new_tie         | 409         | "after your first offer, a package can only be kept, split or dropped"
+  not_arbitrator  | 403         | "only the arbitrator may do this"
+  not_arbitrating | 409         | "the dispute isn't before the arbitrator"
+  wrong_awards    | 409         | "a ruling needs a side for each leftover claim, and for no other"
 }
 
 pub fn Refusal.to_error(self) -> error.Error { error.new(@status, "{@message}", code: "{self}") }

@@ -5,7 +5,7 @@ import json { Json }
 import server/http { Created, Reply, Request, Response, SignedIn }
 import server/saved_state { Tx }
 import server/verbs { Verbs }
-import ./dispute { Overview, Position }
+import ./dispute { Docket, Overview, Position, Ruling }
 import ./offer { Offer }
 import ./state { database }
 import ./terms { Claims, Currency, OrderReference, Person, Round, RoundHours, Terms }
@@ -19,6 +19,8 @@ pub fn add_routes(edit router: http.Router<Text>) {
   router.write("POST /disputes/:id/cancel", cancel)
   router.write("POST /disputes/:id/rounds/:round/offer", seal)
   router.read("GET /disputes/:id/position", show_position)
+  router.read("GET /disputes/:id/docket", show_docket)
+  router.write("POST /disputes/:id/ruling", rule)
 }
 
 // `workshop` and `arbitrator` are members' names.
@@ -95,4 +97,12 @@ fn seal(caller: SignedIn<Text>, request: Request, id: Str, round: Round, offer: 
 
 fn show_position(caller: SignedIn<Text>, request: Request, id: Str) -> Position {
   database.read(request, state => state.position(caller, id))
+}
+
+fn show_docket(caller: SignedIn<Text>, request: Request, id: Str) -> Docket {
+  database.read(request, state => state.docket(caller, id))
+}
+
+fn rule(caller: SignedIn<Text>, request: Request, id: Str, ruling: Ruling) -> Response {
+  database.write(request, caller, (state, tx) => http.json_of(200, state.rule(tx, id, ruling)))
 }

@@ -34,6 +34,7 @@ pub fn keeps_settlements(was: Dispute, now: Dispute) -> Bool {
 pub fn negotiates_within_limits(was: Dispute, now: Dispute) -> Bool {
   now.settlements.all((name, settlement) => {
     was.settlements.has(name)
+      or settlement.basis is :final_figure_of(_)
       or (limit(now.dealer_sealed, name) is some(least)
         and limit(now.workshop_sealed, name) is some(most)
         and least <= settlement.amount <= most)
@@ -50,4 +51,20 @@ fn is_whole(sealed: Sealed?, settlements: Map<ClaimName, Settlement>) -> Bool {
   (sealed else return true).offer.packages.all(package => {
     package.all(name => settlements.has(name)) or package.all(name => not settlements.has(name))
   })
+}
+
+pub fn awards_final_figures(was: Dispute, now: Dispute, member_id: Str) -> Bool {
+  may_award = was.stage is :arbitrating and member_id == was.terms.arbitrator.id
+  now.settlements.all((name, settlement) => {
+    :final_figure_of(side) = settlement.basis else return true
+    was.settlements.has(name) or (may_award and last_word(was, side, name) == settlement.amount)
+  })
+}
+
+fn last_word(dispute: Dispute, side: Side, name: ClaimName) -> Amount? {
+  match (side, dispute.dealer_sealed, dispute.workshop_sealed) {
+    (:dealer, some(sealed), _) | (:workshop, _, some(sealed)) => sealed.offer.amounts.get(name)
+    (:dealer, none, _) => dispute.terms.claims.get(name)?.amount
+    (:workshop, _, none) => 0
+  }
 }

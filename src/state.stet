@@ -9,8 +9,8 @@ import server/jobs
 import server/saved_state { Tx }
 import server/store
 import ./dispute {
-  Dispute, Overview, Position, keeps_packages_whole, keeps_settlements, negotiates_within_limits,
-  offers_only_concede, only_sides_move_their_offers,
+  Dispute, Docket, Overview, Position, Ruling, awards_final_figures, keeps_packages_whole,
+  keeps_settlements, negotiates_within_limits, offers_only_concede, only_sides_move_their_offers,
 }
 import ./offer { Offer }
 import ./refusal { Refusal }
@@ -96,6 +96,10 @@ pub State is saved_state.Stored {
 
     settled_once = all_edits(before, after, (was, now) => keeps_settlements(was, now))
     tx.guard_rule("a settlement never changes", settled_once)
+
+    awarded_fairly =
+      all_edits(before, after, (was, now) => awards_final_figures(was, now, tx.user_id))
+    tx.guard_rule("an award is a side's final figure, chosen by the arbitrator", awarded_fairly)
   }
 }
 

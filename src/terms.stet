@@ -53,3 +53,8 @@ pub fn Terms.role_of(self, member_id: Str) -> Role? {
   if member_id == @workshop.id { return :workshop }
   if member_id == @arbitrator.id { :arbitrator } else { none }
 }
+
+// Whether there's an entry for each of these claims, and for no other.
+pub fn names_just<T: Any>(entries: Map<ClaimName, T>, names: [ClaimName]) -> Bool {
+  names.all(name => entries.has(name)) and entries.all((name, _) => names.has(name))
+}

@@ -45,3 +45,24 @@ pub data Position is Json {
 pub fn Dispute.position(self, side: Side) -> Position {
   Position { stage: @stage, settled: @settlements, open: @open_claims(), sealed: @sealed_by(side) }
 }
+
+// What the arbitrator chooses between, for each leftover claim. It leaves out the negotiated
+// settlements, since a midpoint says something about the offers that made it.
+pub data Docket is Json { final_figures: Map<ClaimName, FinalFigures> }
+pub data FinalFigures { dealer: Amount, workshop: Amount }
+
+pub fn Dispute.docket(self) -> Docket {
+  if @stage is not :arbitrating { fail Refusal.not_arbitrating }
+
+  final_figures = Map.of(@open_claims(), name => {
+    (
+      name,
+      FinalFigures {
+        dealer: @final_figure(:dealer, name),
+        workshop: @final_figure(:workshop, name),
+      },
+    )
+  })
+
+  Docket { final_figures }
+}
