@@ -53,6 +53,13 @@ pub fn State.docket(self, caller: SignedIn<Text>, id: Str) -> Docket {
   dispute.docket() catch refusal { fail refusal.to_error() }
 }
 
+// The arbitrator doesn't get one, since it has the negotiated amounts.
+pub fn State.statement(self, caller: SignedIn<Text>, id: Str) -> Statement {
+  (dispute, role) = @find(caller.id, id)
+  _ = side_of(role)
+  dispute.statement() catch refusal { fail refusal.to_error() }
+}
+
 // ## Changing
 
 const max_disputes_per_dealer = 1_000

@@ -6,7 +6,7 @@ import server/store
 import ./closing
 import ./offer { Offer }
 import ./refusal { Refusal }
-import ./terms { Amount, ClaimName, Claims, Role, Round, Side, Terms, names_just }
+import ./terms { Amount, Claim, ClaimName, Claims, Kind, Role, Round, Side, Terms, names_just }
 
 pub type Stage =
   | proposed(Proposed)

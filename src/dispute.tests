@@ -1,5 +1,4 @@
 import ./samples { sample_dispute, sample_offer, sample_terms }
-import ./terms { Claim }
 
 const start = Moment.epoch()
 

@@ -293,10 +293,40 @@ test "the arbitrator has no part until the rounds are over" with scenarios {
   })
 }
 
+// ## The statement
+
+test "both sides get the same statement once every claim is settled" with scenarios {
+  with_server(() => {
+    parties = sign_up_parties()
+    path = parties.reach_arbitration()
+    expect refusal(parties.dealer.get("{path}/statement")) == "409 not_settled"
+    settled_at = parties.arbitrator.post("{path}/ruling", split_ruling).text_at("stage.at")
+
+    statement = parties.dealer.get("{path}/statement")
+    expect statement.text_at("payer") == "loom" and statement.text_at("payee") == "dana"
+    expect statement.text_at("order") == "PO-1" and statement.text_at("currency") == "EUR"
+    expect statement.text_at("settled_at") == settled_at
+    expect statement.json_at("lines.0")
+      == `{"name":"late","kind":"late_delivery","claimed":1000,"amount":500,"basis":{"negotiated_in_round":1}}`
+    expect statement.int_at("lines.size") == 3 and statement.int_at("total") == 500 + 800 + 300
+    expect parties.workshop.get("{path}/statement").body == statement.body
+    expect refusal(parties.arbitrator.get("{path}/statement")) == "403 not_a_side"
+    expect refusal(parties.dealer.post("/disputes", parties.proposal())) == "409 already_filed"
+  })
+}
+
 // ## Secrets
 
 // An outsider who seals too would close the round, which is meant to tell them something.
 const sealing = "POST /disputes/:id/rounds/:round/offer"
+
+// `two_worlds` can't make these requests up by itself.
+fn try_other_writes(outsiders: [TestClient], path: Str) {
+  for client in outsiders {
+    _ = client.post("{path}/cancel", "")
+    _ = client.post("{path}/ruling", split_ruling)
+  }
+}
 
 test "in an open round, nobody else can tell that a side has sealed" with scenarios {
   two_worlds.run(with_server, except: [sealing], worlds => {
@@ -307,7 +337,7 @@ test "in an open round, nobody else can tell that a side has sealed" with scenar
       outsiders: [parties.workshop, parties.arbitrator],
       () => seal(parties.dealer, path, 1, sample_offer(900, 800, 700)),
     )
-    for client in [parties.workshop, parties.arbitrator] { _ = client.post("{path}/cancel", "") }
+    try_other_writes([parties.workshop, parties.arbitrator], path)
   })
 }
 
@@ -324,7 +354,7 @@ test "a closing doesn't show whether a claim was far apart, close, or held by a 
       () => seal(parties.dealer, path, 1, other),
     )
     expect seal(parties.workshop, path, 1, sample_offer(500, 500, 500)).int_at("stage.round") == 2
-    for client in [parties.workshop, parties.arbitrator] { _ = client.post("{path}/cancel", "") }
+    try_other_writes([parties.workshop, parties.arbitrator], path)
   })
 }
 
@@ -341,7 +371,8 @@ test "the arbitrator can't tell what was offered earlier, or what was negotiated
     _ = seal(parties.workshop, path, 1, sample_offer(600, 100, 100))
     parties.finish_rounds(path)
     expect parties.arbitrator.get("{path}/docket").status() == 200
-    expect parties.arbitrator.post("{path}/ruling", split_ruling).status() == 200
+    try_other_writes([parties.arbitrator], path)
+    expect parties.arbitrator.get(path).text_at("stage.name") == "settled"
   })
 }
 

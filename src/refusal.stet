@@ -15,6 +15,7 @@ pub table Refusal | status: u16 | message: Literal {
   not_arbitrator  | 403         | "only the arbitrator may do this"
   not_arbitrating | 409         | "the dispute isn't before the arbitrator"
   wrong_awards    | 409         | "a ruling needs a side for each leftover claim, and for no other"
+  not_settled     | 409         | "there's no statement until every claim is settled"
 }
 
 pub fn Refusal.to_error(self) -> error.Error { error.new(@status, "{@message}", code: "{self}") }

@@ -5,7 +5,7 @@ import json { Json }
 import server/http { Created, Reply, Request, Response, SignedIn }
 import server/saved_state { Tx }
 import server/verbs { Verbs }
-import ./dispute { Docket, Overview, Position, Ruling }
+import ./dispute { Docket, Overview, Position, Ruling, Statement }
 import ./offer { Offer }
 import ./state { database }
 import ./terms { Claims, Currency, OrderReference, Person, Round, RoundHours, Terms }
@@ -21,6 +21,7 @@ pub fn add_routes(edit router: http.Router<Text>) {
   router.read("GET /disputes/:id/position", show_position)
   router.read("GET /disputes/:id/docket", show_docket)
   router.write("POST /disputes/:id/ruling", rule)
+  router.read("GET /disputes/:id/statement", show_statement)
 }
 
 // `workshop` and `arbitrator` are members' names.
@@ -105,4 +106,8 @@ fn show_docket(caller: SignedIn<Text>, request: Request, id: Str) -> Docket {
 
 fn rule(caller: SignedIn<Text>, request: Request, id: Str, ruling: Ruling) -> Response {
   database.write(request, caller, (state, tx) => http.json_of(200, state.rule(tx, id, ruling)))
+}
+
+fn show_statement(caller: SignedIn<Text>, request: Request, id: Str) -> Statement {
+  database.read(request, state => state.statement(caller, id))
 }

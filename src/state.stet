@@ -9,8 +9,9 @@ import server/jobs
 import server/saved_state { Tx }
 import server/store
 import ./dispute {
-  Dispute, Docket, Overview, Position, Ruling, awards_final_figures, keeps_packages_whole,
-  keeps_settlements, negotiates_within_limits, offers_only_concede, only_sides_move_their_offers,
+  Dispute, Docket, Overview, Position, Ruling, Statement, awards_final_figures,
+  keeps_packages_whole, keeps_settlements, negotiates_within_limits, offers_only_concede,
+  only_sides_move_their_offers,
 }
 import ./offer { Offer }
 import ./refusal { Refusal }

@@ -66,3 +66,35 @@ pub fn Dispute.docket(self) -> Docket {
 
   Docket { final_figures }
 }
+
+// What the workshop owes the dealer. Both sides get the same one.
+pub data Statement is Json {
+  order: Text,
+  currency: Text,
+  payer: Text,
+  payee: Text,
+  settled_at: Moment,
+  lines: List<Line>,
+  total: Int,
+}
+
+pub data Line { name: ClaimName, kind: Kind, claimed: Amount, amount: Amount, basis: Basis }
+
+pub fn Dispute.statement(self) -> Statement {
+  :settled(settled) = @stage else fail Refusal.not_settled
+  lines = @terms.claims.keys().map(name => {
+    Claim { kind, amount: claimed, .. } = @terms.claims[name]
+    Settlement { amount, basis } = @settlements[name]
+    Line { name, kind, claimed, amount, basis }
+  })
+
+  Statement {
+    order: @terms.order,
+    currency: @terms.currency,
+    payer: @terms.workshop.name,
+    payee: @terms.dealer.name,
+    settled_at: settled.at,
+    lines,
+    total: lines.sum(line => Int(line.amount)),
+  }
+}
