@@ -91,12 +91,7 @@ spec fn splits_none(deal: Deal, packages: [Package]) -> Bool {
 }
 
 // The deal has every claim that any allowed deal has.
-pub spec fn leaves_nothing_out(
-  deal: Deal,
-  open: [ClaimName],
-  dealer: Offer,
-  workshop: Offer,
-) -> Bool {
+spec fn leaves_nothing_out(deal: Deal, open: [ClaimName], dealer: Offer, workshop: Offer) -> Bool {
   every other: Deal {
     if is_allowed(other, open, dealer, workshop) {
       every name, _ in other { deal.has(name) }

@@ -3,7 +3,7 @@ part rules, views
 
 import json { Json }
 import server/store
-import ./closing
+import ./closing { Deal }
 import ./offer { Offer }
 import ./refusal { Refusal }
 import ./terms { Amount, Claim, ClaimName, Claims, Kind, Role, Round, Side, Terms, names_just }
@@ -25,6 +25,7 @@ pub data Settled { at: Moment }
 // What the workshop owes the dealer for one claim.
 pub data Settlement is Json { amount: Amount, basis: Basis }
 pub type Basis = negotiated_in_round(Round) | final_figure_of(Side)
+pub type Settlements = Map<ClaimName, Settlement>
 
 // A side's latest offer, which stands until it seals another. Earlier ones aren't kept.
 pub data Sealed is Json { round: Round, offer: Offer }
@@ -38,8 +39,24 @@ pub type Dispute {
   pub readonly stage: Stage = :proposed(Proposed { waiting_for: [:workshop, :arbitrator] }),
   dealer_sealed: Sealed? = none,
   workshop_sealed: Sealed? = none,
-  settlements: Map<ClaimName, Settlement> = Map(),
+  settlements: Settlements = Map(),
 }
+  claim fits_claims(@dealer_sealed, @terms.claims, @settlements)
+  claim fits_claims(@workshop_sealed, @terms.claims, @settlements)
+
+  // A package settles whole or not at all.
+  claim is_whole(@dealer_sealed, @settlements) and is_whole(@workshop_sealed, @settlements)
+
+  // A canceled dispute's claims can be filed again, so it must never have settled any.
+  claim if @stage is :proposed(_) | :canceled(_) { @settlements.is_empty() }
+  claim if @stage is :settled(_) {
+    every name, _ in @terms.claims { @settlements.has(name) }
+  }
+  claim every method { offers_only_concede(old self, self) }
+  claim every method { keeps_settlements(old self, self) }
+  claim every method { negotiates_within_limits(old self, self) }
+  claim every method { negotiates_at_midpoints(old self, self) }
+  claim every method { closes_on_all_that_overlaps(old self, self) }
 
 pub Dispute is store.Row
 
@@ -66,6 +83,10 @@ pub fn Dispute.cancel(edit self, role: Role) {
 
 // The caller names the round, so that an offer which arrives late can't land in the next one.
 pub fn Dispute.seal(edit self, side: Side, round: Round, take offer: Offer, now: Moment) {
+  claim if succeeds {
+    @sealed_by(side) is some(sealed) and sealed.offer == old offer
+  }
+
   is_open = @stage is :negotiating(open) and open.round == round and now < open.closes_at
   if not is_open { fail Refusal.round_not_open }
   if @sealed_by(side)?.round == round { fail Refusal.already_sealed }
@@ -94,15 +115,11 @@ pub fn Dispute.close_if_due(edit self, now: Moment) {
 
 // The next round runs from now and not from the deadline, so an outage can't use up the rounds.
 fn Dispute.close(edit self, round: Round, now: Moment) {
+  require @stage is :negotiating(current) and current.round == round
+
   if @dealer_sealed is some(dealer) and @workshop_sealed is some(workshop) {
     open = @open_claims()
-    deal = closing.settle(open, dealer.offer, workshop.offer)
-
-    // The deal's own order would show which claims overlapped and were then held back.
-    for name in open {
-      amount = deal.get(name) else continue
-      @settlements[name] = Settlement { amount, basis: :negotiated_in_round(round) }
-    }
+    record(edit @settlements, open, closing.settle(open, dealer.offer, workshop.offer), round)
   }
 
   @stage = if @open_claims().is_empty() {
@@ -114,21 +131,49 @@ fn Dispute.close(edit self, round: Round, now: Moment) {
   }
 }
 
-// One ruling covers every leftover claim, so it can't split a package.
-pub fn Dispute.rule(edit self, ruling: Ruling, now: Moment) {
-  if @stage is not :arbitrating { fail Refusal.not_arbitrating }
-  open = @open_claims()
-  if not names_just(ruling.awards, open) { fail Refusal.wrong_awards }
+// This goes in the claims' order, since the deal's own would show which claims overlapped and were
+// then held back.
+fn record(edit settlements: Settlements, open: [ClaimName], deal: Deal, round: Round) {
+  claim every name: ClaimName {
+    settlements.get(name)
+      == if open.has(name) and deal.get(name) is some(amount) {
+        Settlement { amount, basis: :negotiated_in_round(round) }
+      } else {
+        (old settlements).get(name)
+      }
+  }
 
   for name in open {
-    side = ruling.awards[name]
-    @settlements[name] = Settlement {
-      amount: @final_figure(side, name),
-      basis: :final_figure_of(side),
+    amount = deal.get(name) else continue
+    settlements[name] = Settlement { amount, basis: :negotiated_in_round(round) }
+  }
+}
+
+// One ruling covers every leftover claim, so it can't split a package.
+pub fn Dispute.rule(edit self, ruling: Ruling, now: Moment) {
+  choices = @docket().final_figures
+  if not names_just(ruling.awards, choices.keys()) { fail Refusal.wrong_awards }
+
+  award(edit @settlements, choices, ruling)
+  @stage = :settled(Settled { at: now })
+}
+
+fn award(edit settlements: Settlements, choices: Map<ClaimName, FinalFigures>, ruling: Ruling) {
+  claim every name: ClaimName {
+    if choices.get(name) is some(figures) {
+      settlements.get(name) is some(Settlement { amount, basis: :final_figure_of(side) })
+        and ruling.awards.get(name) == side
+        and amount == if side is :dealer { figures.dealer } else { figures.workshop }
+    } else {
+      settlements.get(name) == (old settlements).get(name)
     }
   }
 
-  @stage = :settled(Settled { at: now })
+  for name, figures in choices {
+    side = ruling.awards[name]
+    amount = if side is :dealer { figures.dealer } else { figures.workshop }
+    settlements[name] = Settlement { amount, basis: :final_figure_of(side) }
+  }
 }
 
 // A side that never sealed has conceded nothing.
@@ -148,6 +193,10 @@ fn Dispute.sealed_by(self, side: Side) -> Sealed? {
 }
 
 fn Dispute.open_claims(self) -> List<ClaimName> {
+  claim every name: ClaimName {
+    result.has(name) == (@terms.claims.has(name) and not @settlements.has(name))
+  }
+
   @terms.claims.keys().filter(name => not @settlements.has(name))
 }
 

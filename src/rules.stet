@@ -27,6 +27,13 @@ fn concedes(was: Sealed?, now: Sealed?, side: Side) -> Bool {
   moves_closer and ties_nothing_new
 }
 
+// A side can't back out of an open claim by leaving it out, or tie one to a claim that isn't there.
+fn fits_claims(sealed: Sealed?, claims: Claims, settlements: Settlements) -> Bool {
+  offer = (sealed else return true).offer
+  claims.all((name, _) => settlements.has(name) or offer.amounts.has(name))
+    and offer.packages.all(package => package.all(name => claims.has(name)))
+}
+
 pub fn keeps_settlements(was: Dispute, now: Dispute) -> Bool {
   was.settlements.all((name, settlement) => now.settlements.get(name) == settlement)
 }
@@ -47,7 +54,7 @@ pub fn keeps_packages_whole(now: Dispute) -> Bool {
   is_whole(now.dealer_sealed, now.settlements) and is_whole(now.workshop_sealed, now.settlements)
 }
 
-fn is_whole(sealed: Sealed?, settlements: Map<ClaimName, Settlement>) -> Bool {
+fn is_whole(sealed: Sealed?, settlements: Settlements) -> Bool {
   (sealed else return true).offer.packages.all(package => {
     package.all(name => settlements.has(name)) or package.all(name => not settlements.has(name))
   })
@@ -66,5 +73,29 @@ fn last_word(dispute: Dispute, side: Side, name: ClaimName) -> Amount? {
     (:dealer, some(sealed), _) | (:workshop, _, some(sealed)) => sealed.offer.amounts.get(name)
     (:dealer, none, _) => dispute.terms.claims.get(name)?.amount
     (:workshop, _, none) => 0
+  }
+}
+
+// ## Rules that are only for proofs
+
+spec fn negotiates_at_midpoints(was: Dispute, now: Dispute) -> Bool {
+  every name, settlement in now.settlements {
+    if not was.settlements.has(name) and settlement.basis is :negotiated_in_round(_) {
+      now.dealer_sealed?.offer.amounts.get(name) is some(least)
+        and now.workshop_sealed?.offer.amounts.get(name) is some(most)
+        and settlement.amount == (least + most) / 2
+    }
+  }
+}
+
+// When a round ends, no claim stays open that the two offers and their packages would let settle.
+spec fn closes_on_all_that_overlaps(was: Dispute, now: Dispute) -> Bool {
+  has_closed = was.stage is :negotiating(_) and now.stage != was.stage
+  if has_closed and now.dealer_sealed is some(dealer) and now.workshop_sealed is some(workshop) {
+    every deal: Deal {
+      if closing.is_allowed(deal, was.open_claims(), dealer.offer, workshop.offer) {
+        every name, _ in deal { now.settlements.has(name) }
+      }
+    }
   }
 }

@@ -37,7 +37,7 @@ pub fn Dispute.overview(self, id: Str, role: Role) -> Overview {
 // Where one side stands. Of a claim that's open, it says nothing but that.
 pub data Position is Json {
   stage: Stage,
-  settled: Map<ClaimName, Settlement>,
+  settled: Settlements,
   open: List<ClaimName>,
   sealed: Sealed?,
 }
@@ -52,6 +52,20 @@ pub data Docket is Json { final_figures: Map<ClaimName, FinalFigures> }
 pub data FinalFigures { dealer: Amount, workshop: Amount }
 
 pub fn Dispute.docket(self) -> Docket {
+  claim succeeds == (@stage is :arbitrating)
+  claim if succeeds {
+    every name: ClaimName {
+      if result.final_figures.get(name) is some(figures) {
+        @terms.claims.has(name)
+          and not @settlements.has(name)
+          and last_word(self, :dealer, name) == figures.dealer
+          and last_word(self, :workshop, name) == figures.workshop
+      } else {
+        not @terms.claims.has(name) or @settlements.has(name)
+      }
+    }
+  }
+
   if @stage is not :arbitrating { fail Refusal.not_arbitrating }
 
   final_figures = Map.of(@open_claims(), name => {
@@ -81,6 +95,15 @@ pub data Statement is Json {
 pub data Line { name: ClaimName, kind: Kind, claimed: Amount, amount: Amount, basis: Basis }
 
 pub fn Dispute.statement(self) -> Statement {
+  claim succeeds == (@stage is :settled(_))
+
+  // Each claim is on it once, for what it was settled at, and the total is their sum.
+  claim if succeeds {
+    result.lines.map(line => line.name) == @terms.claims.keys()
+      and result.lines.all(line => @settlements.get(line.name)?.amount == line.amount)
+      and result.total == result.lines.sum(line => line.amount)
+  }
+
   :settled(settled) = @stage else fail Refusal.not_settled
   lines = @terms.claims.keys().map(name => {
     Claim { kind, amount: claimed, .. } = @terms.claims[name]
