@@ -74,33 +74,44 @@ pub State is saved_state.Stored {
       was is not none or (now is some(dispute) and dispute.terms.dealer.id == tx.user_id)
     })
 
-    tx.guard_rule("only its dealer opens a dispute", opened_by_dealer)
+    kept_opened_by_dealer = tx.keeps_rule("only its dealer opens a dispute", opened_by_dealer)
+    proved require kept_opened_by_dealer
 
     terms_are_fixed = disputes.all_changes(before.disputes, (_, was, now) => {
       was is none or now?.terms == was?.terms
     })
 
-    tx.guard_rule("a dispute is never removed, and its terms never change", terms_are_fixed)
+    kept_terms_are_fixed =
+      tx.keeps_rule("a dispute is never removed, and its terms never change", terms_are_fixed)
+    proved require kept_terms_are_fixed
 
     moved_by_owner =
       all_edits(before, after, (was, now) => only_sides_move_their_offers(was, now, tx.user_id))
-    tx.guard_rule("only a side moves its own offer", moved_by_owner)
+    kept_moved_by_owner = tx.keeps_rule("only a side moves its own offer", moved_by_owner)
+    proved require kept_moved_by_owner
 
     conceded = all_edits(before, after, (was, now) => offers_only_concede(was, now))
-    tx.guard_rule("offers only move toward the other side", conceded)
+    kept_conceded = tx.keeps_rule("offers only move toward the other side", conceded)
+    proved require kept_conceded
 
     within_limits = all_edits(before, after, (was, now) => negotiates_within_limits(was, now))
-    tx.guard_rule("a negotiated settlement is within both sides' limits", within_limits)
+    kept_within_limits =
+      tx.keeps_rule("a negotiated settlement is within both sides' limits", within_limits)
+    proved require kept_within_limits
 
+    // This one is proved as a claim on Dispute.
     packages_whole = all_edits(before, after, (_, now) => keeps_packages_whole(now))
     tx.guard_rule("a package settles whole or not at all", packages_whole)
 
     settled_once = all_edits(before, after, (was, now) => keeps_settlements(was, now))
-    tx.guard_rule("a settlement never changes", settled_once)
+    kept_settled_once = tx.keeps_rule("a settlement never changes", settled_once)
+    proved require kept_settled_once
 
     awarded_fairly =
       all_edits(before, after, (was, now) => awards_final_figures(was, now, tx.user_id))
-    tx.guard_rule("an award is a side's final figure, chosen by the arbitrator", awarded_fairly)
+    kept_awarded_fairly =
+      tx.keeps_rule("an award is a side's final figure, chosen by the arbitrator", awarded_fairly)
+    proved require kept_awarded_fairly
   }
 }
 

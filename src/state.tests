@@ -54,6 +54,32 @@ test "offers only move toward the other side" {
   expect broken_rule("dealer", sealed(:dealer, low), sealed(:dealer, tied)) == rule
 }
 
+// The sample dispute before the arbitrator, with no offers sealed.
+fn arbitrating() -> Dispute {
+  var dispute = sample_dispute()
+  for day in 1..=3 { dispute.close_if_due(Moment.epoch() + 24h * day) }
+  dispute
+}
+
+fn awarded_to(side: Side) -> Dispute {
+  var dispute = arbitrating()
+  awards = Map.of(dispute.terms.claims.keys(), name => (name, side))
+  dispute.rule(Ruling { awards }, Moment.epoch())
+  dispute
+}
+
+test "only the arbitrator makes an award" {
+  expect broken_rule("arbitrator", arbitrating(), awarded_to(:dealer)) is none
+  expect broken_rule(each("dealer", "workshop", ""), arbitrating(), awarded_to(:dealer))
+    == "an award is a side's final figure, chosen by the arbitrator"
+}
+
+test "not even the arbitrator can change a settlement" {
+  rule = "a settlement never changes"
+  expect broken_rule("arbitrator", awarded_to(:dealer), awarded_to(:workshop)) == rule
+  expect broken_rule("arbitrator", awarded_to(:dealer), arbitrating()) == rule
+}
+
 test "a dealer may open 1,000 disputes" {
   var state = State {}
   tx = saved_state.fake_tx("dealer", Moment.epoch())
