@@ -43,11 +43,19 @@ pub fn State.overviews(
 }
 
 pub fn State.position(self, caller: SignedIn<Text>, id: Str) -> Position {
+  claim if succeeds {
+    @disputes.row(id) is some(row)
+      and ((caller.id == row.terms.dealer.id and result == row.position(:dealer))
+        or (caller.id == row.terms.workshop.id and result == row.position(:workshop)))
+  }
+
   (dispute, role) = @find(caller.id, id)
   dispute.position(side_of(role))
 }
 
 pub fn State.docket(self, caller: SignedIn<Text>, id: Str) -> Docket {
+  claim if succeeds { @disputes.row(id)?.terms.arbitrator.id == caller.id }
+
   (dispute, role) = @find(caller.id, id)
   check_arbitrator(role)
   dispute.docket() catch refusal { fail refusal.to_error() }
@@ -55,6 +63,11 @@ pub fn State.docket(self, caller: SignedIn<Text>, id: Str) -> Docket {
 
 // The arbitrator doesn't get one, since it has the negotiated amounts.
 pub fn State.statement(self, caller: SignedIn<Text>, id: Str) -> Statement {
+  claim if succeeds {
+    @disputes.row(id) is some(row)
+      and (caller.id == row.terms.dealer.id or caller.id == row.terms.workshop.id)
+  }
+
   (dispute, role) = @find(caller.id, id)
   _ = side_of(role)
   dispute.statement() catch refusal { fail refusal.to_error() }

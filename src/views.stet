@@ -121,3 +121,37 @@ pub fn Dispute.statement(self) -> Statement {
     total: lines.sum(line => Int(line.amount)),
   }
 }
+
+// ## What each view hides
+// Each of these takes two disputes that agree on what a member may know, and may differ in anything
+// else. The member is shown the same thing in both.
+
+pub proof fn overview_hides_offers_and_settlements(a: Dispute, b: Dispute, id: Str, role: Role) {
+  require identical(a.terms, b.terms), a.opened_at == b.opened_at, a.stage == b.stage
+
+  claim identical(a.overview(id, role), b.overview(id, role))
+}
+
+pub proof fn position_hides_the_other_offer(a: Dispute, b: Dispute, side: Side) {
+  require identical(a.terms, b.terms), a.stage == b.stage, identical(a.settlements, b.settlements)
+  require side is not :dealer or identical(a.dealer_sealed, b.dealer_sealed)
+  require side is not :workshop or identical(a.workshop_sealed, b.workshop_sealed)
+
+  claim identical(a.position(side), b.position(side))
+}
+
+pub proof fn docket_hides_all_but_final_figures(a: Dispute, b: Dispute) {
+  require a.open_claims() == b.open_claims()
+  require every name in a.open_claims() {
+    last_word(a, :dealer, name) == last_word(b, :dealer, name)
+      and last_word(a, :workshop, name) == last_word(b, :workshop, name)
+  }
+
+  claim if a.docket() returns first and b.docket() returns second { first == second }
+}
+
+pub proof fn statement_hides_offers(a: Dispute, b: Dispute) {
+  require identical(a.terms, b.terms), a.stage == b.stage, identical(a.settlements, b.settlements)
+
+  claim if a.statement() returns first and b.statement() returns second { first == second }
+}
