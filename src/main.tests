@@ -4,9 +4,10 @@ import server/access_test { Customer }
 import server/request_search
 import server/scenarios { Reply, TestClient, anonymous, as_user, kill, start, wait }
 import server/two_worlds
+import ./model { Bid, Model, claim_names }
 import ./offer { Offer }
 import ./samples { sample_offer }
-import ./terms { Amount }
+import ./terms { Amount, Side }
 
 fn with_server(scenario: fn()) { scenarios.run(main, scenario) }
 
@@ -373,6 +374,79 @@ test "the arbitrator can't tell what was offered earlier, or what was negotiated
     expect parties.arbitrator.get("{path}/docket").status() == 200
     try_other_writes([parties.arbitrator], path)
     expect parties.arbitrator.get(path).text_at("stage.name") == "settled"
+  })
+}
+
+// ## Against a model
+
+// How far a side moves toward the other on one claim, in steps of 333. So two sides often meet
+// exactly, and a midpoint is often between two units.
+type Steps = Int where -1 <= it <= 2
+type Action = bid(Side, [Steps; 3], [Bool; 3]) | deadline | ruling([Side; 3]) | crash
+type Actions = List<Action> where it.size <= 14
+
+fn next_bid(model: Model, side: Side, steps: [Steps], is_tied: [Bool]) -> Bid {
+  (start, step) = if side is :dealer { (999, -333) } else { (0, 333) }
+  last = model.bids[Int(side)]
+  amounts = [0, 1, 2].map(at => (last.map(bid => bid.amounts[at]) else start) + steps[at] * step)
+  tied = model.open().filter(at => is_tied[at])
+  Bid { round: model.round, amounts, tied: if tied.size >= 2 { tied } else { [] } }
+}
+
+fn Parties.play(self, edit model: Model, path: Str, action: Action) {
+  match action {
+    :bid(side, steps, is_tied) => {
+      bid = next_bid(model, side, steps, is_tied)
+      amounts = Map.of(model.open(), at => (copy claim_names[at], bid.amounts[at]))
+      tied = bid.tied.map(at => copy claim_names[at])
+      packages: List<List<Text>> = if tied.is_empty() { [] } else { [tied] }
+      body = json.object().put("amounts", amounts).put("packages", packages).finish()
+      client = if side is :dealer { @dealer } else { @workshop }
+      status = client.post("{path}/rounds/{bid.round}/offer", body).status()
+      expect if model.seal(Int(side), bid) { status == 200 } else { status is 400 | 409 }
+    }
+    :deadline => {
+      wait(24h + 1s)
+      model.close()
+    }
+    :ruling(sides) => {
+      awards = Map.of(model.open(), at => (copy claim_names[at], copy sides[at].name))
+      reply = @arbitrator.post("{path}/ruling", json.object().put("awards", awards).finish())
+      expect reply.status() == if model.rule(sides.map(side => Int(side))) { 200 } else { 409 }
+    }
+    :crash => {
+      kill()
+      start([])
+    }
+  }
+
+  for client in [@dealer, @workshop] {
+    position = client.get("{path}/position")
+    expect position.text_at("stage.name") == model.stage()
+    if model.stage() == "negotiating" { expect position.int_at("stage.round") == model.round }
+    expect position.json_at("open") == json.encode(model.open().map(at => copy claim_names[at]))
+    for at, settled in model.settled {
+      if settled is some(amount) {
+        expect position.int_at("settled.{claim_names[at]}.amount") == amount
+      }
+    }
+  }
+}
+
+test "the server agrees with a plain model, through to the statement" (
+  actions: Actions,
+  winners: [Side; 3],
+) with scenarios {
+  with_server(() => {
+    parties = sign_up_parties()
+    path = parties.begin()
+    var model = Model {}
+    for action in actions { parties.play(edit model, path, action) }
+    while model.stage() == "negotiating" { parties.play(edit model, path, :deadline) }
+    parties.play(edit model, path, :ruling(winners))
+
+    total = model.settled.sum(amount => amount else panic("a ruling settles what's left"))
+    expect parties.workshop.get("{path}/statement").int_at("total") == total
   })
 }
 
