@@ -1,5 +1,6 @@
 // These tests run the real server on a simulated network, disk and clock.
 import json
+import tasks
 import server/access_test { Customer }
 import server/request_search
 import server/scenarios { Reply, TestClient, anonymous, as_user, kill, start, wait }
@@ -374,6 +375,73 @@ test "the arbitrator can't tell what was offered earlier, or what was negotiated
     expect parties.arbitrator.get("{path}/docket").status() == 200
     try_other_writes([parties.arbitrator], path)
     expect parties.arbitrator.get(path).text_at("stage.name") == "settled"
+  })
+}
+
+// ## Races and failures
+
+// Both sides seal in the first round at once, and every claim overlaps around 500.
+fn Parties.seal_together(self, path: Str) -> List<Reply> {
+  tasks.map([(@dealer, 400), (@workshop, 600)], ((client, amount)) => {
+    seal(client.with_header("idempotency-key", "k"), path, 1, sample_offer(amount, amount, amount))
+  })
+}
+
+test "whatever fails, an acknowledged offer is kept, and a retry settles once" with scenarios {
+  with_server(() => {
+    parties = sign_up_parties()
+    path = parties.begin()
+    replies = simulate(() => parties.seal_together(path))
+    for at, client in [parties.dealer, parties.workshop] {
+      if replies[at].end is :status(200) {
+        expect client.get("{path}/position").int_at("sealed.round") == 1
+      }
+    }
+
+    expect parties.seal_together(path).all(reply => reply.status() == 200)
+    expect parties.dealer.get("{path}/statement").int_at("total") == 1_500
+  })
+}
+
+test "whatever fails at a deadline, the round closes once" with scenarios {
+  with_server(() => {
+    parties = sign_up_parties()
+    path = parties.begin()
+    wait(24h - 10s)
+    simulate(() => wait(20s))
+    wait(1h)
+    expect parties.dealer.get(path).int_at("stage.round") == 2
+  })
+}
+
+test "of two rulings sent at once, just one stands" with scenarios {
+  with_server(() => {
+    parties = sign_up_parties()
+    path = parties.reach_arbitration()
+    statuses = simulate(only: [], () => tasks.map(Side.all, side => {
+      ruling = split_ruling.replace("workshop", side.name)
+      parties.arbitrator.post("{path}/ruling", ruling).status()
+    }))
+
+    expect statuses.sorted() == [200, 409]
+    expect parties.dealer.get("{path}/statement").int_at("lines.2.amount")
+      == if statuses[0] == 200 { 700 } else { 300 }
+  })
+}
+
+test "a proposal that's accepted and canceled at once ends up as just one of those" with scenarios {
+  with_server(() => {
+    parties = sign_up_parties()
+    path = parties.propose()
+    _ = parties.arbitrator.post("{path}/accept", "")
+    calls = [(parties.workshop, "accept"), (parties.dealer, "cancel")]
+    statuses = simulate(only: [], () => {
+      tasks.map(calls, ((client, verb)) => client.post("{path}/{verb}", "").status())
+    })
+
+    expect statuses.sorted() == [200, 409]
+    expect parties.dealer.get(path).text_at("stage.name")
+      == if statuses[0] == 200 { "negotiating" } else { "canceled" }
   })
 }
 
