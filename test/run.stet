@@ -1,11 +1,25 @@
-// Runs the built server, for what a simulation can't show: real sockets and files.
+// Takes the largest dispute that the limits allow through the built server, which is killed twice
+// on the way.
 import exec
 import json { Json }
 import settings
 import web
 
+const claim_count = 50
+const rounds = 20
+const most = 1_000_000_000_000
+
 data Login is Json { name: Text, password: Text }
 data Joined is Json { token: Text }
+data Claim is Json { kind: Text, details: Text, amount: Int }
+data Overview is Json { id: Text, claims: Map<Text, Claim> }
+data Listing is Json { disputes: List<Overview> }
+data Offer is Json { amounts: Map<Text, Int>, packages: List<List<Text>> }
+data Position is Json { open: List<Text> }
+data Figures is Json { dealer: Int, workshop: Int }
+data Docket is Json { final_figures: Map<Text, Figures> }
+data Ruling is Json { awards: Map<Text, Text> }
+data Statement is Json { total: Int }
 
 // Starts the server, and waits until it says that it's ready.
 fn start() -> exec.Child {
@@ -16,17 +30,74 @@ fn start() -> exec.Child {
   server
 }
 
-fn main() {
-  url = settings.url("URL") else panic("URL isn't set")
-  api = web.Client { site: web.site(url) }
-  login = json.encode(Login { name: "dana", password: "a long password" })
-  var server = start()
-  _ = api.post_json<Joined>("/join", login)
-
-  // The account is really on the disk.
+fn restart(take server: exec.Child) -> exec.Child {
   _ = exec.stop(server, :kill, 0s)
-  server = start()
-  _ = api.post_json<Joined>("/login", login)
+  start()
+}
+
+fn join(name: Str) -> web.Client {
+  url = settings.url("URL") else panic("URL isn't set")
+  var api = web.Client { site: web.site(url) }
+  login = Login { name, password: "a long password" }
+  token = api.post_json<Joined>("/join", json.encode(login)).token
+  api.auth = web.bearer_from_secret(copy token, url)
+  api
+}
+
+// Each character of the details is sent as two escapes, which is the longest that one can be.
+fn propose(dealer: web.Client, names: [Text]) -> Text {
+  complaint = Claim { kind: "other", details: "🧶".repeat(500), amount: most }
+  proposal = json.object()
+    .put("order", "🧶".repeat(80))
+    .put("currency", "IRR")
+    .put("workshop", "loom")
+    .put("arbitrator", "arda")
+    .put("claims", Map.of(names, name => (name, complaint)))
+    .put("rounds", rounds)
+    .put("round_hours", 2_160)
+    .finish()
+  escaped = json.decode<json.RawJson>(proposal.replace("🧶", `\ud83e\uddf6`))
+  dealer.post_json<Overview>("/disputes", json.encode(escaped)).id
+}
+
+// Ties the claims in pairs, beginning at `first`.
+fn paired_offer(names: [Text], first: Int, amount: Int) -> Offer {
+  var packages = List<List<Text>>()
+  for at in first..(names.size - 1) by 2 { packages.push([names[at], names[at + 1]]) }
+  Offer { amounts: Map.of(names, name => (name, amount)), packages }
+}
+
+fn main() {
+  var server = start()
+  (dealer, workshop, arbitrator) = (join("dana"), join("loom"), join("arda"))
+  names = List.filled_by(claim_count, number => number.zero_pad(40))
+  id = propose(dealer, names)
+  _ = workshop.post_json<Overview>("/disputes/{id}/accept", "\{}")
+  _ = arbitrator.post_json<Overview>("/disputes/{id}/accept", "\{}")
+
+  // The two sides' packages make one chain, and only its last claim doesn't overlap.
+  asked = paired_offer(names, 0, most)
+  var offered = paired_offer(names, 1, most)
+  offered.amounts[names[claim_count - 1]] = 0
+  for round in 1..=rounds {
+    _ = dealer.post_json<Position>("/disputes/{id}/rounds/{round}/offer", json.encode(asked))
+    if round == 2 { server = restart(server) }
+    closed =
+      workshop.post_json<Position>("/disputes/{id}/rounds/{round}/offer", json.encode(offered))
+    if closed.open != names { panic("part of the chain settled") }
+  }
+
+  figures = arbitrator.get_json<Docket>("/disputes/{id}/docket").final_figures
+  if figures.keys() != names { panic("the docket is missing a claim") }
+  ruling = Ruling { awards: Map.of(names, name => (name, "dealer")) }
+  _ = arbitrator.post_json<Overview>("/disputes/{id}/ruling", json.encode(ruling))
+
+  server = restart(server)
+  total = workshop.get_json<Statement>("/disputes/{id}/statement").total
+  if total != claim_count * most { panic("the total is wrong") }
+  if workshop.get_json<Listing>("/disputes").disputes.size != 1 {
+    panic("the dispute isn't listed")
+  }
 
   if exec.stop(server, :term, 10s) is not :exited(0) { panic("the server didn't stop cleanly") }
 }
