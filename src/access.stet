@@ -43,13 +43,18 @@ pub fn State.overviews(
 }
 
 pub fn State.position(self, caller: SignedIn<Text>, id: Str) -> Position {
+  @position_of(caller.id, id)
+}
+
+// Every position that's sent comes from here.
+fn State.position_of(self, member_id: Str, id: Str) -> Position {
   claim if succeeds {
     @disputes.row(id) is some(row)
-      and ((caller.id == row.terms.dealer.id and result == row.position(:dealer))
-        or (caller.id == row.terms.workshop.id and result == row.position(:workshop)))
+      and ((member_id == row.terms.dealer.id and result == row.position(:dealer))
+        or (member_id == row.terms.workshop.id and result == row.position(:workshop)))
   }
 
-  (dispute, role) = @find(caller.id, id)
+  (dispute, role) = @find(member_id, id)
   dispute.position(side_of(role))
 }
 
@@ -106,7 +111,8 @@ pub fn State.cancel(edit self, tx: Tx, id: Str) -> Overview {
 pub fn State.seal(edit self, tx: Tx, id: Str, round: Round, offer: Offer) -> Position {
   (dispute, role) = @find(tx.user_id, id)
   side = side_of(role)
-  @change(id, dispute, (edit draft) => draft.seal(side, round, offer, tx.now)).position(side)
+  _ = @change(id, dispute, (edit draft) => draft.seal(side, round, offer, tx.now))
+  @position_of(tx.user_id, id)
 }
 
 pub fn State.rule(edit self, tx: Tx, id: Str, ruling: Ruling) -> Overview {
