@@ -11,6 +11,8 @@
 - **Does a package bind the arbitrator to one side?** Here it doesn't. The arbitrator isn't shown
   packages, and picks a side for each claim. One ruling covers all leftover claims, so a package
   still ends whole.
+- **Can the workshop claim against a dealer?** Here the dealer always opens the dispute and the
+  workshop always pays, as in the spec's examples.
 - **What if the arbitrator accepts and then never rules?** The spec has no deadline or substitute,
   so the leftover claims wait.
 
@@ -33,3 +35,5 @@
   even if the server was down at the deadline.
 - A side can infer some things from a closing: the other's limit on a claim that settled, and that
   the other had sealed if the round closes early.
+- Canceled and settled disputes count toward a dealer's quota.
+- A page of large disputes may be shorter than its `limit`. Only a null `next` ends the list.

@@ -1,4 +1,94 @@
 # Blind Offers on Disputed Orders
 
-An HTTP service that settles order disputes when two sides' hidden offers cross, and sends what
-remains to an arbitrator who must choose one final offer.
+An HTTP service that settles a dealer's claims against a carpet workshop. In each round, both sides
+seal an amount for every open claim. Claims whose amounts overlap settle at the midpoint. After the
+last round, an arbitrator picks one side's final figure for each claim that's left, and both sides
+get a statement.
+
+## Running it
+
+    stet build && tmp/main
+
+It listens on 127.0.0.1:8080 and keeps its data in data/. Set `HOST`, `PORT` or `DATA` to change that.
+This takes one dispute from start to finish:
+
+```sh
+url=http://127.0.0.1:8080
+field() { python3 -c "import json, sys; print(json.load(sys.stdin)['$1'])"; }
+join() { curl -s $url/join --json "{\"name\": \"$1\", \"password\": \"a long password\"}" | field token; }
+get() { curl -s -H "Authorization: Bearer $1" "$url$2"; echo; }
+post() { curl -s -H "Authorization: Bearer $1" "$url$2" --json "$3"; echo; }
+dealer=$(join dana); workshop=$(join loom); arbitrator=$(join arda)
+
+id=$(post $dealer /disputes '{
+  "order": "PO-117", "currency": "EUR", "workshop": "loom", "arbitrator": "arda", "rounds": 1,
+  "claims": {
+    "late":  {"kind": "late_delivery", "amount": 50000, "details": "Six weeks late"},
+    "size":  {"kind": "wrong_size",    "amount": 80000},
+    "color": {"kind": "faded_color",   "amount": 90000}}}' | field id)
+post $workshop /disputes/$id/accept '{}'
+post $arbitrator /disputes/$id/accept '{}'
+
+# "late" settles at 25000. "size" overlaps too, but the dealer has tied it to "color".
+post $dealer /disputes/$id/rounds/1/offer \
+  '{"amounts": {"late": 20000, "size": 40000, "color": 70000}, "packages": [["size", "color"]]}'
+post $workshop /disputes/$id/rounds/1/offer \
+  '{"amounts": {"late": 30000, "size": 45000, "color": 10000}, "packages": []}'
+
+get $arbitrator /disputes/$id/docket
+post $arbitrator /disputes/$id/ruling '{"awards": {"size": "dealer", "color": "workshop"}}'
+get $dealer /disputes/$id/statement  # The total is 75000.
+```
+
+## The API
+
+| Request | Who | What it does |
+|-|-|-|
+| `POST /join`, `/login`, `/logout` | Anyone | Manages an account. The first two return a bearer token |
+| `POST /disputes` | The dealer | Proposes a dispute. By default it has 3 `rounds`, with `round_hours` of 72 |
+| `GET /disputes?from=&limit=` | Any member | Lists their disputes, newest first. Pass a page's `next` as `from` |
+| `GET /disputes/:id` | All three | Shows the terms and the stage |
+| `POST /disputes/:id/accept` | Workshop, arbitrator | Agrees to the terms. Round 1 opens once both have |
+| `POST /disputes/:id/cancel` | All three | Calls it off, until round 1 opens |
+| `POST /disputes/:id/rounds/:round/offer` | Either side | Seals that side's one offer for the round |
+| `GET /disputes/:id/position` | Either side | Shows what's settled, what's open, and their own offer |
+| `GET /disputes/:id/docket` | The arbitrator | Shows the two final figures for each leftover claim |
+| `POST /disputes/:id/ruling` | The arbitrator | Picks a side for every leftover claim |
+| `GET /disputes/:id/statement` | Either side | Shows what the workshop owes, once all is settled |
+
+- **Amounts** are whole numbers of the currency's smallest unit. The dealer seals the least it would
+  take, and the workshop the most it would pay, up to the amount claimed. A midpoint rounds down.
+- **A round closes** when both sides have sealed, or at its deadline. A silent side's last offer stands.
+- **A package** settles only if all its claims overlap, along with any that the other side has tied
+  to them. Tie claims in your first offer. Later offers can keep, split or drop a package.
+- **A refusal** looks like `{"error": "moves_away", "message": "…"}`. Outsiders get 404. Send an
+  `Idempotency-Key` header to make a write safe to repeat.
+- **A claim** has a name of up to 40 of `a-z0-9_-`, a `kind` (one of the three above, or `other`), an
+  `amount` of up to 10^12, and `details` of up to 500 characters.
+- **Limits.** A dispute has up to 50 claims, and up to 20 rounds of up to 2,160 hours. A dealer may
+  open 1,000 disputes.
+
+NOTES.md has the choices that were made where the spec is silent.
+
+## What's proved
+
+These hold for every route and for the deadline job, given that sign-in and the store work:
+- A negotiated settlement is at the midpoint of the two sealed amounts, and worse than neither.
+- A closing settles every claim that the two offers and their packages allow.
+- Each package in a side's standing offer is wholly settled or wholly open.
+- Only a side changes its own offer. Its amounts never move away from the other side, and it ties
+  nothing new after its first offer.
+- Within a dispute, a claim's settlement never changes. The terms never do either.
+- An award is the chosen side's final figure. Only the named arbitrator makes one, and only while
+  the dispute is in arbitration.
+- A statement has each claim once, at its settled amount, and its total is their sum.
+- Only the arbitrator gets the docket, which has the leftover claims' final figures and nothing
+  else. Only the sides get a position or a statement, and neither shows anything of the other's
+  offer beyond the settlements and the stage.
+
+The store checks at every change that a claim isn't filed in two disputes, unless one was canceled.
+
+Only tested: that a valid request is accepted, that rounds open and close at the right times, that
+outsiders can't see a dispute, that refusals and the order of the settlements give nothing away, and
+that crashes, retries and races lose or repeat nothing. The tests also compare the server with a
+plain model of the spec.
