@@ -166,6 +166,95 @@ test "a member's disputes are listed in pages, newest first" with scenarios {
   })
 }
 
+// ## Filing a claim once
+
+// Proposes a dispute over these claims, of 1,000 each.
+fn Parties.file(self, order: Str, names: [Str] = ["late"]) -> Reply {
+  var claims = json.object()
+  for name in names { claims = claims.object(name, complaint("late_delivery", "")) }
+  proposal = json.object()
+    .put("order", order)
+    .put("currency", "EUR")
+    .put("workshop", @workshop.name)
+    .put("arbitrator", @arbitrator.name)
+    .object("claims", claims)
+  @dealer.post("/disputes", proposal.finish())
+}
+
+fn path_of(filed: Reply) -> Text { "/disputes/{filed.text_at("id")}" }
+
+// An offer on "late" alone.
+fn late_at(amount: Amount) -> Offer {
+  Offer { amounts: Map.of_pairs([("late", amount)]), packages: [] }
+}
+
+// Takes a proposal of "late" alone to a settlement at 500, and returns the statement.
+fn Parties.settle_late(self, path: Str) -> Reply {
+  for client in [@workshop, @arbitrator] { expect client.post("{path}/accept", "").status() == 200 }
+  expect seal(@dealer, path, 1, late_at(400)).status() == 200
+  expect seal(@workshop, path, 1, late_at(600)).status() == 200
+  @workshop.get("{path}/statement")
+}
+
+test "a settled claim can't be filed again with other spacing, even after a crash" with scenarios {
+  with_server(() => {
+    parties = sign_up_parties()
+    statement = parties.settle_late(path_of(parties.file("PO 200")))
+    expect statement.text_at("order") == "PO 200" and statement.int_at("total") == 500
+
+    for _ in 0..2 {
+      for order in ["PO200", "po  200", " P O 2 0 0 ", "PO\t200", "PO\u{a0}200"] {
+        expect refusal(parties.file(order)) == "409 already_filed"
+      }
+
+      kill()
+      start([])
+    }
+
+    expect parties.dealer.get("/disputes").int_at("disputes.size") == 1
+  })
+}
+
+test "a proposal with one claim that's already filed is refused whole" with scenarios {
+  with_server(() => {
+    parties = sign_up_parties()
+    _ = parties.settle_late(path_of(parties.file("PO 200")))
+    expect refusal(parties.file("PO200", ["late", "size"])) == "409 already_filed"
+    size_alone = parties.file("PO200", ["size"])
+    expect size_alone.status() == 201 and size_alone.text_at("order") == "PO200"
+  })
+}
+
+test "other punctuation, digits, dealers and workshops make other claims" with scenarios {
+  with_server(() => {
+    parties = sign_up_parties()
+    for order in ["PO 200", "PO-200", "PO 0200"] { expect parties.file(order).status() == 201 }
+    expect Parties { ..parties, dealer: sign_up("dirk") }.file("PO200").status() == 201
+    expect Parties { ..parties, workshop: sign_up("weft") }.file("PO200").status() == 201
+  })
+}
+
+test "a canceled claim can be filed again with other spacing, once" with scenarios {
+  with_server(() => {
+    parties = sign_up_parties()
+    expect parties.workshop.post("{path_of(parties.file("PO 300"))}/cancel", "").status() == 200
+    again = parties.file("po300")
+    expect again.status() == 201 and again.text_at("order") == "po300"
+    expect refusal(parties.file("PO 300")) == "409 already_filed"
+  })
+}
+
+test "of two spellings of a claim filed at once, just one stands" with scenarios {
+  with_server(() => {
+    parties = sign_up_parties()
+    statuses = simulate(only: [], () => {
+      tasks.map(["PO 200", "PO200"], order => parties.file(order).status())
+    })
+
+    expect statuses.sorted() == [201, 409]
+  })
+}
+
 // ## Agreeing to the terms
 
 test "the first round opens once the workshop and the arbitrator accept" with scenarios {
