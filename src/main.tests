@@ -1,6 +1,7 @@
 // These tests run the real server on a simulated network, disk and clock.
 import json
 import tasks
+import unicode
 import server/access_test { Customer }
 import server/request_search
 import server/scenarios { Reply, TestClient, anonymous, as_user, kill, start, wait }
@@ -252,6 +253,75 @@ test "of two spellings of a claim filed at once, just one stands" with scenarios
     })
 
     expect statuses.sorted() == [201, 409]
+  })
+}
+
+// No two of these are the same order.
+const orders: [Str] = ["po20", "po-20", "po020", "é20", "e20"]
+
+// Every character that Unicode counts as white space.
+const white_space = " \t\n\u{b}\u{c}\r\u{85}\u{a0}\u{1680}\u{2028}\u{2029}\u{202f}\u{205f}\u{3000}"
+  + "\u{2000}\u{2001}\u{2002}\u{2003}\u{2004}\u{2005}\u{2006}\u{2007}\u{2008}\u{2009}\u{200a}"
+
+// How one character of an order is typed. Each of `spaces` picks a white space to put before it.
+data Keystroke { spaces: List<u8>, is_capital: Bool } where spaces.size <= 2
+
+// The keystroke after the order's last character adds only its spaces.
+fn retype(order: Str, keystrokes: [Keystroke; 6]) -> Text {
+  (characters, spaces) = (order.char_list(), white_space.char_list())
+  var typed = ""
+  for at, keystroke in keystrokes[..characters.size + 1] {
+    for pick in keystroke.spaces { typed.push_char(spaces[Int(pick) % spaces.size]) }
+    character = characters.get(at) else break
+    typed.push_char(if keystroke.is_capital { unicode.upper_char(character) } else { character })
+  }
+
+  typed
+}
+
+type OrderNumber = Int where 0 <= it < orders.size
+
+table Complaints | names: List<Text> {
+  late           | ["late"]
+  size           | ["size"]
+  both           | ["late", "size"]
+}
+
+// `cancel` picks one of the disputes that stand.
+type FilingStep = file(OrderNumber, [Keystroke; 6], Complaints) | cancel(u8) | crash
+type FilingSteps = List<FilingStep> where it.size <= 14
+
+// The test knows an order by its number, so it needs no rule for comparing spellings.
+data Standing { path: Text, order: OrderNumber, names: List<Text> }
+
+test "however an order is typed, a claim is refused just when a standing dispute has it" (
+  steps: FilingSteps,
+) with scenarios {
+  with_server(() => {
+    parties = sign_up_parties()
+    var standing = List<Standing>()
+    for step in steps {
+      match step {
+        :file(order, keystrokes, complaints) => {
+          (typed, names) = (retype(orders[order], keystrokes), complaints.names)
+          reply = parties.file(typed, names.map(name => name[..]))
+          if standing.any(it => it.order == order and names.any(name => it.names.has(name))) {
+            expect refusal(reply) == "409 already_filed"
+          } else {
+            expect reply.status() == 201 and reply.text_at("order") == typed
+            standing.push(Standing { path: path_of(reply), order, names })
+          }
+        }
+        :cancel(pick) => if not standing.is_empty() {
+          path = standing.remove(Int(pick) % standing.size).path
+          expect parties.workshop.post("{path}/cancel", "").status() == 200
+        }
+        :crash => {
+          kill()
+          start([])
+        }
+      }
+    }
   })
 }
 
