@@ -325,6 +325,67 @@ test "however an order is typed, a claim is refused just when a standing dispute
   })
 }
 
+// ## Saved duplicates
+
+// The data folder of a release that told orders apart by their inner spacing. dana has filed "late"
+// against loom six times: PO 200 and PO200 are settled at 500, PO 400 and PO400 are proposed, and
+// in PO 500 and PO500 she has sealed 400 in round 1.
+const saved_duplicates = embed "../test/saved_duplicates/"
+
+fn with_saved_duplicates(scene: fn(Parties)) {
+  paths = saved_duplicates.map(((name, _)) => "data/{name}")
+  files = List.filled_by(paths.size, at => (paths[at][..], saved_duplicates[at].1))
+  scenarios.run(main, files: files, () => {
+    scene(Parties { dealer: log_in("dana"), workshop: log_in("loom"), arbitrator: log_in("arda") })
+  })
+}
+
+fn log_in(name: Str) -> TestClient {
+  as_user(name)
+    .with_login(anonymous().post("/login", "name={name}&password={name}+password", :form))
+}
+
+// Returns the path of the dealer's dispute whose order was typed just like this.
+fn Parties.find(self, order: Str) -> Text {
+  listing = @dealer.get("/disputes")
+  for at in 0..listing.int_at("disputes.size") {
+    if listing.text_at("disputes.{at}.order") == order {
+      return "/disputes/{listing.text_at("disputes.{at}.id")}"
+    }
+  }
+
+  panic("no dispute has that order")
+}
+
+test "saved duplicates keep their statements and offers, and can be carried on" with scenarios {
+  with_saved_duplicates(parties => {
+    expect parties.dealer.get("/disputes").int_at("disputes.size") == 6
+    for (order, statement) in [
+      (
+        "PO 200",
+        `{"order":"PO 200","currency":"EUR","payer":"loom","payee":"dana","settled_at":"2027-03-01T09:00:00.123Z","lines":[{"name":"late","kind":"late_delivery","claimed":1000,"amount":500,"basis":{"negotiated_in_round":1}}],"total":500}`,
+      ),
+      (
+        "PO200",
+        `{"order":"PO200","currency":"EUR","payer":"loom","payee":"dana","settled_at":"2027-03-01T09:00:00.169Z","lines":[{"name":"late","kind":"late_delivery","claimed":1000,"amount":500,"basis":{"negotiated_in_round":1}}],"total":500}`,
+      ),
+    ] {
+      expect parties.workshop.get("{parties.find(order)}/statement").body == statement
+    }
+
+    for order in ["PO 400", "PO400"] {
+      expect parties.settle_late(parties.find(order)).int_at("total") == 500
+    }
+
+    // Of the two that are in round 1, an offer ends one, and deadlines and a ruling end the other.
+    (sealed, ruled) = (parties.find("PO 500"), parties.find("PO500"))
+    expect seal(parties.workshop, sealed, 1, late_at(600)).int_at("settled.late.amount") == 500
+    for _ in 1..=3 { wait(72h + 1m) }
+    expect parties.arbitrator.post("{ruled}/ruling", `{"awards":{"late":"dealer"}}`).status() == 200
+    expect parties.workshop.get("{ruled}/statement").int_at("total") == 400
+  })
+}
+
 // ## Agreeing to the terms
 
 test "the first round opens once the workshop and the arbitrator accept" with scenarios {

@@ -1,0 +1,2 @@
+
+7354340 12273 28 2 3956
