@@ -90,7 +90,7 @@ pub fn State.open(edit self, tx: Tx, id: Str, take terms: Terms) -> Overview {
   }
 
   dispute = Dispute(terms, tx.now)
-  if @disputes.has_conflict(id, dispute) {
+  if filings(dispute).any(filing => @disputes.count_by(it => it.filed, filing) > 0) {
     fail error.conflict("one of these claims is already filed", code: "already_filed")
   }
 

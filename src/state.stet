@@ -17,16 +17,32 @@ import ./offer { Offer }
 import ./refusal { Refusal }
 import ./terms { Role, Round, Side, Terms }
 
+// A claim is known by its dealer, its workshop, its order and its name.
+pub type Filing = (Text, Text, Text, Text)
+
+// The claims that a dispute keeps others from filing. A canceled one settled nothing, so it has
+// none.
+fn filings(dispute: Dispute) -> List<Filing> {
+  if dispute.stage is :canceled(_) { return [] }
+  terms = dispute.terms
+  order = unicode.name_key(terms.order)
+  terms.claims.keys().map(name => (terms.dealer.id, terms.workshop.id, order, name))
+}
+
 pub data DisputeIndexes {
   deadline: store.Due,
   dealer: store.Index<Text>,
   party: store.Index<(Text, Moment)>,  // by each member's id, and then when it was opened
-  // A claim is known by its dealer, its workshop, its order and its name.
-  filed: store.Index<(Text, Text, Text, Text)>,
+  // This isn't unique, since saved disputes may share a claim. `rules` keeps new ones from it.
+  filed: store.Index<Filing>,
 }
 
 pub DisputeIndexes is store.Indexes<Text, Dispute> {
   fn add_keys(edit self, _id: Text, dispute: Dispute) {
+    claim every filing: Filing {
+      @filed.has(filing) == ((old self).filed.has(filing) or filings(dispute).has(filing))
+    }
+
     terms = dispute.terms
     @deadline.add(dispute.deadline())
     @dealer.add(terms.dealer.id)
@@ -34,12 +50,7 @@ pub DisputeIndexes is store.Indexes<Text, Dispute> {
       @party.add((party.id, dispute.opened_at))
     }
 
-    // A canceled dispute settled nothing, so its claims may be filed again.
-    if dispute.stage is :canceled(_) { return }
-    order = unicode.name_key(terms.order)
-    for name, _ in terms.claims {
-      @filed.add_unique((terms.dealer.id, terms.workshop.id, order, name))
-    }
+    for filing in filings(dispute) { @filed.add(filing) }
   }
 }
 
@@ -84,6 +95,16 @@ pub State is saved_state.Stored {
     kept_terms_are_fixed =
       tx.keeps_rule("a dispute is never removed, and its terms never change", terms_are_fixed)
     proved require kept_terms_are_fixed
+
+    // Terms are fixed, so a dispute can only gain a claim by being opened or brought back.
+    filed_once = disputes.all_changes(before.disputes, (_, was, now) => {
+      if was is some(earlier) and earlier.stage is not :canceled(_) { return true }
+      dispute = now else return true
+      filings(dispute).all(filing => disputes.count_by(it => it.filed, filing) == 1)
+    })
+
+    kept_filed_once = tx.keeps_rule("a claim isn't filed again unless it was canceled", filed_once)
+    proved require kept_filed_once
 
     moved_by_owner =
       all_edits(before, after, (was, now) => only_sides_move_their_offers(was, now, tx.user_id))

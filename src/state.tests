@@ -8,8 +8,9 @@ fn proposed(order: Str = "PO-1") -> Dispute {
 }
 
 // Returns the rule that stops this member from changing a dispute from `was` to `now`, if any does.
-fn broken_rule(member_id: Str, was: Dispute?, now: Dispute?) -> Text? {
+fn broken_rule(member_id: Str, was: Dispute?, now: Dispute?, others: [Dispute] = []) -> Text? {
   var before = State {}, after = State {}, tx = saved_state.fake_tx(member_id, Moment.epoch())
+  for number, other in others { before.disputes.put("{number}", other) }
   if was is some(dispute) { before.disputes.put("id", dispute) }
   after = copy before
   if now is some(dispute) { after.disputes.put("id", dispute) } else { after.disputes.remove("id") }
@@ -26,6 +27,19 @@ test "a dispute is never removed, and its terms never change" {
   rule = "a dispute is never removed, and its terms never change"
   expect broken_rule("dealer", proposed(), none) == rule
   expect broken_rule("dealer", proposed(), proposed("PO-2")) == rule
+}
+
+test "a claim isn't filed again unless it was canceled" {
+  rule = "a claim isn't filed again unless it was canceled"
+  var canceled = proposed()
+  canceled.cancel(:workshop)
+  expect broken_rule("dealer", none, proposed(), [proposed("po-1")]) == rule
+  expect broken_rule("dealer", none, proposed(), [canceled, sample_dispute()]) == rule
+  expect broken_rule("dealer", canceled, proposed(), [proposed()]) == rule
+  expect broken_rule("dealer", none, proposed(), [canceled, proposed("PO-2")]) is none
+
+  // A duplicate that's already saved may go on.
+  expect broken_rule("arbitrator", proposed(), sample_dispute(), [proposed()]) is none
 }
 
 // The sample dispute once one side has sealed in the first round.
