@@ -21,14 +21,20 @@
 2. A package that I tied settles whole or not at all.
 3. Whatever overlaps at a closing, and isn't held back by a package, settles at the midpoint.
 4. Offers only move toward the other side, and nobody but me can move mine.
-5. Each claim is settled once, and what was settled never changes.
+5. Each claim is settled once, and what was settled never changes. The one exception is duplicates
+   that are already saved, below.
 6. The other side isn't shown my offers, and the arbitrator sees only my final figures for the
    leftover claims.
 7. An award is one side's final figure, and only the arbitrator that we agreed on makes it.
+8. However I space or capitalize its order, I can't file a claim again unless every dispute that has
+   it was canceled.
+9. No dispute, offer or settlement that's already saved is lost or changed by an upgrade.
 
 ## Other rules
-- A claim is known by its dealer, workshop, order and name. An order's case and spacing are ignored.
-  Nothing notices the same complaint under a new name, so the workshop should cancel that proposal.
+- Nothing notices the same complaint under a new claim name, so the workshop should cancel that
+  proposal.
+- Saved data may hold several disputes over one claim. Each can be read and carried on, even to a
+  statement of its own, and the claim can't be filed again until all of them are canceled.
 - A proposal never expires. It waits until it's accepted or canceled.
 - An account can't be renamed or deleted, and a dispute is kept for good.
 - A round takes no offer from its deadline on. The next one runs for its full time from the closing,

@@ -65,6 +65,14 @@ get $dealer /disputes/$id/statement  # The total is 75000.
   `Idempotency-Key` header to make a write safe to repeat.
 - **A claim** has a name of up to 40 of `a-z0-9_-`, a `kind` (one of the three above, or `other`), an
   `amount` of up to 10^12, and `details` of up to 500 characters.
+- **A claim is filed once.** It's known by its dealer, workshop, order and name. A proposal with any
+  claim that another dispute has is refused whole, with 409 `already_filed`, unless every such
+  dispute was canceled.
+- **An order** is shown as it was typed, and compared without its case or any of Unicode's white
+  space, such as tabs and no-break spaces. So `PO 200` and `po200` are one order. Punctuation and
+  digits still count, so `PO-200` and `PO 0200` are other orders, and a claim on one of those isn't
+  noticed as a duplicate. Accents count too, and so do invisible characters that aren't white space,
+  such as U+200B.
 - **Limits.** A dispute has up to 50 claims, and up to 20 rounds of up to 2,160 hours. A dealer may
   open 1,000 disputes.
 
@@ -78,6 +86,8 @@ These hold for every route and for the deadline job, given that sign-in and the 
 - Each package in a side's standing offer is wholly settled or wholly open.
 - Only a side changes its own offer. Its amounts never move away from the other side, and it ties
   nothing new after its first offer.
+- A dispute is never opened with a claim that another has, unless that one was canceled. Which
+  spellings name the same order is only tested.
 - Within a dispute, a claim's settlement never changes. The terms never do either.
 - An award is the chosen side's final figure. Only the named arbitrator makes one, and only while
   the dispute is in arbitration.
@@ -86,9 +96,7 @@ These hold for every route and for the deadline job, given that sign-in and the 
   else. Only the sides get a position or a statement, and neither shows anything of the other's
   offer beyond the settlements and the stage.
 
-The store checks at every change that a claim isn't filed in two disputes, unless one was canceled.
-
 Only tested: that a valid request is accepted, that rounds open and close at the right times, that
-outsiders can't see a dispute, that refusals and the order of the settlements give nothing away, and
-that crashes, retries and races lose or repeat nothing. The tests also compare the server with a
-plain model of the spec.
+outsiders can't see a dispute, that refusals and the order of the settlements give nothing away, that
+crashes, retries and races lose or repeat nothing, and that saved data with duplicate claims opens
+unchanged. The tests also compare the server with a plain model of the spec.

@@ -386,6 +386,24 @@ test "saved duplicates keep their statements and offers, and can be carried on" 
   })
 }
 
+test "a claim with saved duplicates is refused until all of them are canceled" with scenarios {
+  with_saved_duplicates(parties => {
+    expect refusal(parties.file("P O200")) == "409 already_filed"
+    expect parties.workshop.post("{parties.find("PO 400")}/cancel", "").status() == 200
+    expect refusal(parties.file("PO 400")) == "409 already_filed"
+
+    other = parties.find("PO400")
+    expect parties.workshop.post("{other}/accept", "").status() == 200
+    if each(true, false) {
+      expect parties.arbitrator.post("{other}/accept", "").int_at("stage.round") == 1
+      expect refusal(parties.file("PO 400")) == "409 already_filed"
+    } else {
+      expect parties.arbitrator.post("{other}/cancel", "").status() == 200
+      expect parties.file("PO 400").status() == 201
+    }
+  })
+}
+
 // ## Agreeing to the terms
 
 test "the first round opens once the workshop and the arbitrator accept" with scenarios {

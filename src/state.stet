@@ -3,7 +3,6 @@
 part access
 
 import error
-import unicode
 import server/http { SignedIn }
 import server/jobs
 import server/saved_state { Tx }
@@ -15,7 +14,7 @@ import ./dispute {
 }
 import ./offer { Offer }
 import ./refusal { Refusal }
-import ./terms { Role, Round, Side, Terms }
+import ./terms { Role, Round, Side, Terms, order_key }
 
 // A claim is known by its dealer, its workshop, its order and its name.
 pub type Filing = (Text, Text, Text, Text)
@@ -25,7 +24,7 @@ pub type Filing = (Text, Text, Text, Text)
 fn filings(dispute: Dispute) -> List<Filing> {
   if dispute.stage is :canceled(_) { return [] }
   terms = dispute.terms
-  order = unicode.name_key(terms.order)
+  order = order_key(terms.order)
   terms.claims.keys().map(name => (terms.dealer.id, terms.workshop.id, order, name))
 }
 

@@ -1,5 +1,6 @@
 // What a dispute is about, and who takes part. None of this changes once the dispute is open.
 import json { Json }
+import unicode
 
 // Money, in the smallest unit of the dispute's currency. With this limit, a dispute's total is
 // still exact in a client that reads JSON numbers as floats.
@@ -13,6 +14,10 @@ pub type Currency = Text
 
 pub type OrderReference = Text
   where not it.is_blank() and it.char_count() <= 80, "must have 1 to 80 characters"
+
+// Two references name the same order if they have the same key, which ignores case and all white
+// space.
+pub fn order_key(order: Str) -> Text { unicode.name_key(unicode.words(order).join("")) }
 
 pub type ClaimName = Text
   where 1 <= it.size <= 40 and it.skip(0, name_characters) == it.size,
