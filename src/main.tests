@@ -245,6 +245,15 @@ test "a canceled claim can be filed again with other spacing, once" with scenari
   })
 }
 
+test "a claim can't be filed again in Turkish capitals" with scenarios {
+  (order, in_capitals) = each(("halı 7", "HALI 7"), ("kilim 7", "KİLİM 7"))
+  with_server(() => {
+    parties = sign_up_parties()
+    expect parties.file(order).status() == 201
+    expect refusal(parties.file(in_capitals)) == "409 already_filed"
+  })
+}
+
 test "of two spellings of a claim filed at once, just one stands" with scenarios {
   with_server(() => {
     parties = sign_up_parties()
