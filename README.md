@@ -72,7 +72,7 @@ get $dealer /disputes/$id/statement  # The total is 75000.
   space, such as tabs and no-break spaces. So `PO 200` and `po200` are one order. Punctuation and
   digits still count, so `PO-200` and `PO 0200` are other orders, and a claim on one of those isn't
   noticed as a duplicate. Accents count too, and so do invisible characters that aren't white space,
-  such as U+200B.
+  such as U+200B. The Turkish `ı` and `İ` are cases of `i`.
 - **Limits.** A dispute has up to 50 claims, and up to 20 rounds of up to 2,160 hours. A dealer may
   open 1,000 disputes.
 

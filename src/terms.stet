@@ -17,7 +17,12 @@ pub type OrderReference = Text
 
 // Two references name the same order if they have the same key, which ignores case and all white
 // space.
-pub fn order_key(order: Str) -> Text { unicode.name_key(unicode.words(order).join("")) }
+pub fn order_key(order: Str) -> Text {
+  // Turkish pairs ı with I and i with İ, so all four have to be one letter. `name_key` keeps ı, and
+  // turns İ into an i and a dot.
+  unspaced = unicode.words(order).join("")
+  unicode.name_key(unspaced.replace("ı", "i")).replace("i\u{307}", "i")
+}
 
 pub type ClaimName = Text
   where 1 <= it.size <= 40 and it.skip(0, name_characters) == it.size,
