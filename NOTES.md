@@ -1,20 +1,8 @@
 # Notes
 
 ## Open questions about the spec
-- **May one claim's surplus cover another's shortfall inside a package?** Here it may not. A package
-  settles only if every claim in it overlaps, so nobody gets less than their limit on any one claim.
-- **Is tying claims later a move away from the other side?** Here it is, because it puts a condition
-  on an amount that had none. A side ties claims in its first offer, and after that can only split
-  or drop its packages.
-- **What is a side's final figure?** Here it's the last amount that the side sealed. If it never
-  sealed one, it's the whole amount claimed for the dealer, and nothing for the workshop.
-- **Does a package bind the arbitrator to one side?** Here it doesn't. The arbitrator isn't shown
-  packages, and picks a side for each claim. One ruling covers all leftover claims, so a package
-  still ends whole.
-- **Can the workshop claim against a dealer?** Here the dealer always opens the dispute and the
-  workshop always pays, as in the spec's examples.
-- **What if the arbitrator accepts and then never rules?** The spec has no deadline or substitute,
-  so the leftover claims wait.
+- **Does ignoring an order's case cover Turkish?** Here it does, so that `halı 7` can't be filed again
+  as `HALI 7`. The price is that two orders which differ only in the dot on an i count as one.
 
 ## Rules that must always hold
 1. No negotiated settlement is worse for me than the limit that I sealed.
@@ -31,6 +19,16 @@
 9. No dispute, offer or settlement that's already saved is lost or changed by an upgrade.
 
 ## Other rules
+- One claim's surplus never covers another's shortfall. A package settles only if every claim in it
+  overlaps, so nobody gets less than their limit on any one claim.
+- Tying claims later is a move away from the other side. A side ties claims in its first offer, and
+  after that can only split or drop its packages.
+- A side's final figure is the last amount that it sealed. If it never sealed one, it's the whole
+  amount claimed for the dealer, and nothing for the workshop.
+- A package doesn't bind the arbitrator, who isn't shown packages and picks a side for each claim.
+  One ruling covers all leftover claims, so a package still ends whole.
+- The dealer always opens the dispute, and the workshop always pays.
+- The arbitrator has no deadline or substitute. If they never rule, the leftover claims wait.
 - Nothing notices the same complaint under a new claim name, so the workshop should cancel that
   proposal.
 - Saved data may hold several disputes over one claim. Each can be read and carried on, even to a
