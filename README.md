@@ -97,6 +97,6 @@ These hold for every route and for the deadline job, given that sign-in and the 
   offer beyond the settlements and the stage.
 
 Only tested: that a valid request is accepted, that rounds open and close at the right times, that
-outsiders can't see a dispute, that refusals and the order of the settlements give nothing away, that
-crashes, retries and races lose or repeat nothing, and that saved data with duplicate claims opens
-unchanged. The tests also compare the server with a plain model of the spec.
+outsiders can't see a dispute, that refusals and the order of the settlements give nothing away,
+that crashes, retries and races lose or repeat nothing, and that saved data with duplicate claims
+opens unchanged. The tests also compare the server with a plain model of the spec.

@@ -22,6 +22,14 @@ pub type Filing = (Text, Text, Text, Text)
 // The claims that a dispute keeps others from filing. A canceled one settled nothing, so it has
 // none.
 fn filings(dispute: Dispute) -> List<Filing> {
+  // The rule about filing shares this function with the code that it judges, so it must miss none.
+  claim every name, _ in dispute.terms.claims {
+    dispute.stage is :canceled(_)
+      or result.has(
+        (dispute.terms.dealer.id, dispute.terms.workshop.id, order_key(dispute.terms.order), name)
+      )
+  }
+
   if dispute.stage is :canceled(_) { return [] }
   terms = dispute.terms
   order = order_key(terms.order)
