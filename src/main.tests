@@ -9,7 +9,7 @@ import server/two_worlds
 import ./model { Bid, Model, claim_names }
 import ./offer { Offer }
 import ./samples { sample_offer }
-import ./terms { Amount, Side }
+import ./terms { Amount, ClaimName, Side }
 
 fn with_server(scenario: fn()) { scenarios.run(main, scenario) }
 
@@ -341,10 +341,15 @@ test "however an order is typed, a claim is refused just when a standing dispute
 // in PO 500 and PO500 she has sealed 400 in round 1.
 const saved_duplicates = embed "../test/saved_duplicates/"
 
-fn with_saved_duplicates(scene: fn(Parties)) {
-  paths = saved_duplicates.map(((name, _)) => "data/{name}")
-  files = List.filled_by(paths.size, at => (paths[at][..], saved_duplicates[at].1))
-  scenarios.run(main, files: files, () => {
+fn with_saved_duplicates(scene: fn(Parties)) { with_saved(saved_duplicates, scene) }
+
+// Starts the server on an earlier release's data folder, two hours after its first row was saved.
+fn with_saved(folder: [(Str, [u8])], scene: fn(Parties)) {
+  paths = folder.map(((name, _)) => "data/{name}")
+  files = List.filled_by(paths.size, at => (paths[at][..], folder[at].1))
+  scenarios.run(main, autostart: false, files: files, () => {
+    wait(2h)
+    start([])
     scene(Parties { dealer: log_in("dana"), workshop: log_in("loom"), arbitrator: log_in("arda") })
   })
 }
@@ -410,6 +415,108 @@ test "a claim with saved duplicates is refused until all of them are canceled" w
       expect parties.arbitrator.post("{other}/cancel", "").status() == 200
       expect parties.file("PO 400").status() == 201
     }
+  })
+}
+
+// ## Saved disputes at every stage
+
+// The data folder of an earlier release, with ten disputes whose orders say how far each has got.
+// Never write it again with newer code, since it stands for what's already on people's disks.
+const saved_stages = embed "../test/saved_stages/"
+
+// What that release showed of them. Each line has a member's name, a path and the reply.
+const saved_replies: Str = embed "../test/saved_stages.replies"
+
+fn Parties.expect_saved_replies(self) {
+  for line in saved_replies.lines() {
+    (name, request) = line.cut(' ')
+    (path, reply) = (request else panic("a line has a path")).cut(' ')
+    client = [@dealer, @workshop, @arbitrator].first_where(it => it.name == name)
+      else panic("a line names one of the three")
+    expect client.get(path).body == reply
+  }
+}
+
+test "saved disputes at every stage read as they did, before and after a new write" with scenarios {
+  with_saved(saved_stages, parties => {
+    parties.expect_saved_replies()
+    for client in [parties.dealer, parties.workshop, parties.arbitrator] {
+      expect client.get("/disputes").int_at("disputes.size") == 10
+    }
+
+    expect parties.file("PO-new").status() == 201
+    scenarios.power_loss()
+    start([])
+    parties.expect_saved_replies()
+  })
+}
+
+// In "Tied", round 2 is open. The dealer has sealed in it, with the packages size + color and
+// fringe + moths. The workshop's offer from round 1 ties color to fringe. Only moths is apart.
+test "saved offers still bind their sides, and their packages still hold" with scenarios {
+  with_saved(saved_stages, parties => {
+    path = parties.find("Tied")
+    amounts: Map<ClaimName, Amount> =
+      Map.of_pairs([("size", 501), ("color", 500), ("fringe", 350), ("moths", 100)])
+    untied = Offer { amounts, packages: [] }
+    var lower = copy untied
+    lower.amounts["moths"] = 99
+    expect refusal(seal(parties.dealer, path, 2, untied)) == "409 already_sealed"
+    expect refusal(seal(parties.workshop, path, 2, lower)) == "409 moves_away"
+    expect refusal(seal(parties.workshop, path, 2, Offer {
+      amounts,
+      packages: [["size", "color"]],
+    })) == "409 new_tie"
+
+    wait(70h - 1m)
+    expect parties.dealer.get(path).int_at("stage.round") == 2
+    wait(2m)
+    closed = parties.dealer.get("{path}/position")
+    expect closed.int_at("stage.round") == 3 and closed.int_at("open.size") == 4
+
+    expect seal(parties.workshop, path, 3, untied).status() == 200
+    wait(72h)
+    ended = parties.dealer.get("{path}/position")
+    expect ended.json_at("open") == `["fringe","moths"]`
+    expect ended.int_at("settled.size.amount") == 450
+  })
+}
+
+test "saved disputes that are before the arbitrator can be ruled on, once" with scenarios {
+  with_saved(saved_stages, parties => {
+    awards = `{"awards":{"size":"dealer","color":"workshop","fringe":"dealer","moths":"workshop"}}`
+    for (order, ruling, total) in [
+      ("Arbitrating", awards, 999_999_999_999 + 400 + 520 + 300 + 200),
+      ("Silent", split_ruling, 800 + 90),  // The dealer never sealed.
+    ] {
+      path = parties.find(order)
+      expect parties.arbitrator.post("{path}/ruling", ruling).status() == 200
+      expect parties.workshop.get("{path}/statement").int_at("total") == total
+    }
+
+    for order in ["Arbitrating", "Silent", "Awarded", "Negotiated"] {
+      expect refusal(parties.arbitrator.post("{parties.find(order)}/ruling", awards))
+        == "409 not_arbitrating"
+    }
+  })
+}
+
+test "saved proposals can be accepted, and only canceled claims filed again" with scenarios {
+  with_saved(saved_stages, parties => {
+    for order in ["Proposed", "Half accepted", "Tied", "Arbitrating", "Awarded", "Negotiated"] {
+      expect refusal(parties.file(order, ["size"])) == "409 already_filed"
+    }
+
+    for order in ["Canceled 1", "Canceled 2", "Canceled 3"] {
+      expect refusal(parties.workshop.post("{parties.find(order)}/accept", ""))
+        == "409 not_proposed"
+      expect parties.file(order, ["size"]).status() == 201
+    }
+
+    expect parties.arbitrator.post("{parties.find("Proposed")}/accept", "").json_at("stage")
+      == `{"name":"proposed","waiting_for":["workshop"]}`
+    half_accepted = parties.find("Half accepted")
+    expect parties.arbitrator.post("{half_accepted}/accept", "").int_at("stage.round") == 1
   })
 }
 
