@@ -52,6 +52,55 @@ test "the order of the settlements doesn't show that a claim overlapped and was 
 
 // ## The rules refuse what the code never does
 
+fn in_round(round: Round, closes_at: Moment = start + 24h) -> Stage {
+  :negotiating(OpenRound { round, closes_at })
+}
+
+test "a new dispute has no offer in it" {
+  proposal = Dispute(sample_terms(), start)
+  sealed = Sealed { round: 1, offer: sample_offer(5, 5, 5) }
+  expect is_new_proposal(proposal)
+  expect not is_new_proposal(Dispute { ..proposal, dealer_sealed: sealed })
+  expect not is_new_proposal(Dispute { ..proposal, workshop_sealed: sealed })
+}
+
+test "of every pair of stages, only a step forward is allowed" {
+  stages: List<(Str, Stage)> = [
+    ("proposed", :proposed(Proposed { waiting_for: [:workshop, :arbitrator] })),
+    ("half accepted", :proposed(Proposed { waiting_for: [:arbitrator] })),
+    ("canceled", :canceled(Canceled { by: :dealer })),
+    ("canceled by another", :canceled(Canceled { by: :workshop })),
+    ("round 1", in_round(1)),
+    ("round 2", in_round(2)),
+    ("round 2, put off", in_round(2, start + 25h)),
+    ("round 3", in_round(3)),
+    ("round 4", in_round(4)),
+    ("arbitrating", :arbitrating),
+    ("settled", :settled(Settled { at: start })),
+    ("settled later", :settled(Settled { at: start + 1h })),
+  ]
+
+  next_steps: Map<Text, List<Text>> = Map.of_pairs([
+    ("proposed", ["half accepted", "canceled", "canceled by another", "round 1"]),
+    ("half accepted", ["canceled", "canceled by another", "round 1"]),
+    ("round 1", ["round 2", "round 2, put off", "settled", "settled later"]),
+    ("round 2", ["round 3", "settled", "settled later"]),
+    ("round 2, put off", ["round 3", "settled", "settled later"]),
+    ("round 3", ["arbitrating", "settled", "settled later"]),
+    ("round 4", ["arbitrating", "settled", "settled later"]),
+    ("arbitrating", ["settled", "settled later"]),
+  ])
+
+  for (from, was) in stages {
+    for (to, now) in stages {
+      expect stage_moves_forward(at_stage(was), at_stage(now))
+        == (from == to or next_steps.get(from)?.has(to) == true)
+    }
+  }
+}
+
+fn at_stage(stage: Stage) -> Dispute { Dispute { ..sample_dispute(), stage } }
+
 // The dealer has sealed 400 for each claim and tied "late" to "size". The workshop has sealed 600.
 fn with_settlements(amounts: [(ClaimName, Amount)]) -> Dispute {
   Dispute {

@@ -2,6 +2,55 @@
 // written apart from the code that they judge, so that one slip can't change both.
 part of dispute
 
+// ## Stages
+
+// The other rules compare a dispute with what it was, so none of them looks at a new one.
+pub fn is_new_proposal(dispute: Dispute) -> Bool {
+  is_awaited(dispute.stage, :workshop)
+    and is_awaited(dispute.stage, :arbitrator)
+    and dispute.dealer_sealed is none
+    and dispute.workshop_sealed is none
+    and dispute.settlements.is_empty()
+}
+
+fn is_awaited(stage: Stage, role: Role) -> Bool {
+  stage is :proposed(proposed) and proposed.waiting_for.has(role)
+}
+
+// No round is skipped, repeated or added, no deadline moves, and an ended dispute stays as it is.
+pub fn stage_moves_forward(was: Dispute, now: Dispute) -> Bool {
+  match (was.stage, now.stage) {
+    (:proposed(_), :proposed(_)) =>
+      Role.all.all(role => is_awaited(was.stage, role) or not is_awaited(now.stage, role))
+    (:proposed(_), :canceled(_)) => true
+    (:proposed(_), :negotiating(first)) => first.round == 1
+    (:negotiating(earlier), :negotiating(later)) =>
+      later == earlier or (later.round == earlier.round + 1 and later.round <= was.terms.rounds)
+    (:negotiating(last), :arbitrating) => last.round >= was.terms.rounds
+    (:negotiating(_), :settled(_)) | (:arbitrating, :settled(_)) => true
+    else => now.stage == was.stage
+  }
+}
+
+// Nobody is bound by terms, or to an arbitrator, that someone else accepted for them.
+pub fn members_answer_for_themselves(was: Dispute, now: Dispute, member_id: Str) -> Bool {
+  if was.stage is not :proposed(_) { return true }
+  if now.stage is :canceled(canceled) { return plays(was.terms, canceled.by, member_id) }
+  Role.all.all(role => {
+    is_awaited(was.stage, role) == is_awaited(now.stage, role) or plays(was.terms, role, member_id)
+  })
+}
+
+fn plays(terms: Terms, role: Role, member_id: Str) -> Bool {
+  match role {
+    :dealer => member_id == terms.dealer.id
+    :workshop => member_id == terms.workshop.id
+    :arbitrator => member_id == terms.arbitrator.id
+  }
+}
+
+// ## Offers
+
 pub fn only_sides_move_their_offers(was: Dispute, now: Dispute, member_id: Str) -> Bool {
   (now.dealer_sealed == was.dealer_sealed or member_id == was.terms.dealer.id)
     and (now.workshop_sealed == was.workshop_sealed or member_id == was.terms.workshop.id)
@@ -33,6 +82,8 @@ fn fits_claims(sealed: Sealed?, claims: Claims, settlements: Settlements) -> Boo
   claims.all((name, _) => settlements.has(name) or offer.amounts.has(name))
     and offer.packages.all(package => package.all(name => claims.has(name)))
 }
+
+// ## Settlements
 
 pub fn keeps_settlements(was: Dispute, now: Dispute) -> Bool {
   was.settlements.all((name, settlement) => now.settlements.get(name) == settlement)

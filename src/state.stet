@@ -10,7 +10,7 @@ import server/store
 import ./dispute {
   Dispute, Docket, Overview, Position, Ruling, Statement, awards_final_figures,
   keeps_packages_whole, keeps_settlements, negotiates_within_limits, offers_only_concede,
-  only_sides_move_their_offers,
+  only_sides_move_their_offers, is_new_proposal, members_answer_for_themselves, stage_moves_forward,
 }
 import ./offer { Offer }
 import ./refusal { Refusal }
@@ -140,6 +140,23 @@ pub State is saved_state.Stored {
     kept_awarded_fairly =
       tx.keeps_rule("an award is a side's final figure, chosen by the arbitrator", awarded_fairly)
     proved require kept_awarded_fairly
+
+    begins_proposed = disputes.all_changes(before.disputes, (_, was, now) => {
+      was is not none or (now is some(dispute) and is_new_proposal(dispute))
+    })
+
+    kept_begins_proposed = tx.keeps_rule("a dispute begins as a bare proposal", begins_proposed)
+    proved require kept_begins_proposed
+
+    moved_forward = all_edits(before, after, (was, now) => stage_moves_forward(was, now))
+    kept_moved_forward = tx.keeps_rule("a stage only moves forward, by one step", moved_forward)
+    proved require kept_moved_forward
+
+    answered_in_person =
+      all_edits(before, after, (was, now) => members_answer_for_themselves(was, now, tx.user_id))
+    kept_answered_in_person =
+      tx.keeps_rule("a member accepts or cancels only for themselves", answered_in_person)
+    proved require kept_answered_in_person
   }
 }
 

@@ -39,7 +39,41 @@ test "a claim isn't filed again unless it was canceled" {
   expect broken_rule("dealer", none, proposed(), [canceled, proposed("PO-2")]) is none
 
   // A duplicate that's already saved may go on.
-  expect broken_rule("arbitrator", proposed(), sample_dispute(), [proposed()]) is none
+  expect broken_rule("arbitrator", accepted_by(:workshop), sample_dispute(), [proposed()]) is none
+}
+
+fn accepted_by(role: Role) -> Dispute {
+  var dispute = proposed()
+  dispute.accept(role, Moment.epoch())
+  dispute
+}
+
+test "a dispute begins as a bare proposal" {
+  dispute = each(accepted_by(:workshop), accepted_by(:arbitrator), awarded_to(:dealer))
+  expect broken_rule("dealer", none, dispute) == "a dispute begins as a bare proposal"
+}
+
+test "a stage only moves forward, by one step" {
+  rule = "a stage only moves forward, by one step"
+  expect broken_rule("workshop", accepted_by(:workshop), proposed()) == rule
+  expect broken_rule("dealer", sample_dispute(), proposed()) == rule
+  expect broken_rule("dealer", arbitrating(), sample_dispute()) == rule
+  expect broken_rule("dealer", sample_dispute(), arbitrating()) == rule
+}
+
+test "a member accepts or cancels only for themselves" {
+  member_id = each("dealer", "workshop", "arbitrator", "")
+  var canceled = proposed()
+  canceled.cancel(:dealer)
+  for (actor, was, now) in [
+    ("dealer", proposed(), canceled),
+    ("workshop", proposed(), accepted_by(:workshop)),
+    ("workshop", accepted_by(:arbitrator), sample_dispute()),
+    ("arbitrator", accepted_by(:workshop), sample_dispute()),
+  ] {
+    expect broken_rule(member_id, was, now)
+      == if member_id == actor { none } else { "a member accepts or cancels only for themselves" }
+  }
 }
 
 // The sample dispute once one side has sealed in the first round.
