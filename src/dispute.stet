@@ -56,6 +56,7 @@ pub type Dispute {
   claim every method { keeps_settlements(old self, self) }
   claim every method { negotiates_within_limits(old self, self) }
   claim every method { negotiates_at_midpoints(old self, self) }
+  claim every method { negotiates_only_at_closings(old self, self) }
   claim every method { closes_on_all_that_overlaps(old self, self) }
 
 pub Dispute is store.Row

@@ -121,6 +121,30 @@ test "a negotiated settlement is within both sides' limits" {
   expect not negotiates_within_limits(sample_dispute(), Dispute { ..now, workshop_sealed: none })
 }
 
+test "a side can't seal before the first round, or after the last" {
+  stage = each(Dispute(sample_terms(), start).stage, Stage.arbitrating)
+  now = Dispute { ..with_settlements([]), stage }
+  expect not seals_once_in_a_round(at_stage(stage), now, start)
+}
+
+test "one side's offer doesn't close a round" {
+  both = Dispute { ..with_settlements([]), stage: in_round(2) }
+  expect rounds_get_their_time(sample_dispute(), both, start)
+  expect not rounds_get_their_time(sample_dispute(), Dispute { ..both, dealer_sealed: none }, start)
+  expect not rounds_get_their_time(
+    sample_dispute(),
+    Dispute { ..both, workshop_sealed: none },
+    start,
+  )
+}
+
+test "a negotiated settlement is made only at the closing of the round that it names" {
+  (was, now) = (each(in_round(1), in_round(2), Stage.arbitrating), each(1, 2, 3))
+  settled = Dispute { ..with_settlements([("color", 500)]), stage: in_round(now) }
+  expect negotiates_only_at_closings(at_stage(was), settled) == (was == in_round(1) and now != 1)
+  expect negotiates_only_at_closings(Dispute { ..settled, stage: was }, settled)
+}
+
 test "a package settles whole or not at all" {
   expect keeps_packages_whole(with_settlements([("color", 500)]))
   expect keeps_packages_whole(with_settlements([("late", 500), ("size", 500)]))

@@ -49,6 +49,52 @@ fn plays(terms: Terms, role: Role, member_id: Str) -> Bool {
   }
 }
 
+// ## Rounds
+
+// A side that could seal twice in a round could change its mind unseen, and one that could seal
+// between rounds could change its final figure.
+pub fn seals_once_in_a_round(was: Dispute, now: Dispute, at: Moment) -> Bool {
+  is_sealed_in_turn(was.dealer_sealed, now.dealer_sealed, was.stage, at)
+    and is_sealed_in_turn(was.workshop_sealed, now.workshop_sealed, was.stage, at)
+}
+
+fn is_sealed_in_turn(was: Sealed?, now: Sealed?, stage: Stage, at: Moment) -> Bool {
+  if now == was { return true }
+  :negotiating(open) = stage else return false
+  at < open.closes_at and was?.round != open.round and now?.round == open.round
+}
+
+// Returns the round that a change closed, if it closed one.
+fn closed_round(was: Dispute, now: Dispute) -> OpenRound? {
+  if was.stage is :negotiating(open) and now.stage != was.stage { open } else { none }
+}
+
+// Neither side is cut off before it has sealed or had the round's full time.
+pub fn rounds_get_their_time(was: Dispute, now: Dispute, at: Moment) -> Bool {
+  closes_in_time = if closed_round(was, now) is some(closed) {
+    at >= closed.closes_at
+      or (now.dealer_sealed?.round == closed.round and now.workshop_sealed?.round == closed.round)
+  } else {
+    true
+  }
+
+  opens_in_full = if now.stage is :negotiating(opened) and now.stage != was.stage {
+    opened.closes_at == at + 1h * was.terms.round_hours
+  } else {
+    true
+  }
+
+  closes_in_time and opens_in_full
+}
+
+// A settlement at any other time would tell a side that its offer had crossed, with no round spent.
+pub fn negotiates_only_at_closings(was: Dispute, now: Dispute) -> Bool {
+  now.settlements.all((name, settlement) => {
+    :negotiated_in_round(round) = settlement.basis else return true
+    was.settlements.has(name) or closed_round(was, now)?.round == round
+  })
+}
+
 // ## Offers
 
 pub fn only_sides_move_their_offers(was: Dispute, now: Dispute, member_id: Str) -> Bool {
@@ -141,7 +187,7 @@ spec fn negotiates_at_midpoints(was: Dispute, now: Dispute) -> Bool {
 
 // When a round ends, no claim stays open that the two offers and their packages would let settle.
 spec fn closes_on_all_that_overlaps(was: Dispute, now: Dispute) -> Bool {
-  has_closed = was.stage is :negotiating(_) and now.stage != was.stage
+  has_closed = closed_round(was, now) is not none
   if has_closed and now.dealer_sealed is some(dealer) and now.workshop_sealed is some(workshop) {
     every deal: Deal {
       if closing.is_allowed(deal, was.open_claims(), dealer.offer, workshop.offer) {

@@ -11,6 +11,7 @@ import ./dispute {
   Dispute, Docket, Overview, Position, Ruling, Statement, awards_final_figures,
   keeps_packages_whole, keeps_settlements, negotiates_within_limits, offers_only_concede,
   only_sides_move_their_offers, is_new_proposal, members_answer_for_themselves, stage_moves_forward,
+  seals_once_in_a_round, rounds_get_their_time, negotiates_only_at_closings,
 }
 import ./offer { Offer }
 import ./refusal { Refusal }
@@ -157,6 +158,20 @@ pub State is saved_state.Stored {
     kept_answered_in_person =
       tx.keeps_rule("a member accepts or cancels only for themselves", answered_in_person)
     proved require kept_answered_in_person
+
+    sealed_once = all_edits(before, after, (was, now) => seals_once_in_a_round(was, now, tx.now))
+    kept_sealed_once = tx.keeps_rule("a side seals once in a round, while it's open", sealed_once)
+    proved require kept_sealed_once
+
+    given_time = all_edits(before, after, (was, now) => rounds_get_their_time(was, now, tx.now))
+    kept_given_time =
+      tx.keeps_rule("a round runs its full time, unless both sides seal", given_time)
+    proved require kept_given_time
+
+    at_closings = all_edits(before, after, (was, now) => negotiates_only_at_closings(was, now))
+    kept_at_closings =
+      tx.keeps_rule("a negotiated settlement is made only at a closing", at_closings)
+    proved require kept_at_closings
   }
 }
 

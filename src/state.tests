@@ -8,8 +8,14 @@ fn proposed(order: Str = "PO-1") -> Dispute {
 }
 
 // Returns the rule that stops this member from changing a dispute from `was` to `now`, if any does.
-fn broken_rule(member_id: Str, was: Dispute?, now: Dispute?, others: [Dispute] = []) -> Text? {
-  var before = State {}, after = State {}, tx = saved_state.fake_tx(member_id, Moment.epoch())
+fn broken_rule(
+  member_id: Str,
+  was: Dispute?,
+  now: Dispute?,
+  others: [Dispute] = [],
+  at: Moment = Moment.epoch(),
+) -> Text? {
+  var before = State {}, after = State {}, tx = saved_state.fake_tx(member_id, at)
   for number, other in others { before.disputes.put("{number}", other) }
   if was is some(dispute) { before.disputes.put("id", dispute) }
   after = copy before
@@ -89,17 +95,61 @@ test "only a side moves its own offer" {
   expect rule == if member_id == side.name { none } else { "only a side moves its own offer" }
 }
 
+const first_deadline = Moment.epoch() + 24h
+
+// The sample dispute in round 2. One side has sealed in round 1, and perhaps again since.
+fn in_round_two(side: Side, take first: Offer, take second: Offer? = none) -> Dispute {
+  var dispute = sealed(side, first)
+  dispute.close_if_due(first_deadline)
+  if second is some(offer) { dispute.seal(side, 2, offer, first_deadline) }
+  dispute
+}
+
 test "offers only move toward the other side" {
   rule = "offers only move toward the other side"
   (low, high) = (sample_offer(5, 5, 5), sample_offer(5, 6, 5))
-  expect broken_rule("dealer", sealed(:dealer, high), sealed(:dealer, low)) is none
+  expect broken_rule("dealer", in_round_two(:dealer, high), in_round_two(:dealer, high, low))
+    is none
   expect broken_rule("dealer", sealed(:dealer, low), sealed(:dealer, high)) == rule
-  expect broken_rule("workshop", sealed(:workshop, low), sealed(:workshop, high)) is none
+  expect broken_rule("workshop", in_round_two(:workshop, low), in_round_two(:workshop, low, high))
+    is none
   expect broken_rule("workshop", sealed(:workshop, high), sealed(:workshop, low)) == rule
   expect broken_rule("dealer", sealed(:dealer, low), sample_dispute()) == rule
 
   tied = sample_offer(5, 5, 5, [["late", "size"]])
   expect broken_rule("dealer", sealed(:dealer, low), sealed(:dealer, tied)) == rule
+}
+
+test "a side seals once in a round, while it's open" {
+  rule = "a side seals once in a round, while it's open"
+  side = each(Side.all)
+  (first, closer) = (sample_offer(5, 5, 5), sample_offer(5, 5, if side is :dealer { 4 } else { 6 }))
+  (was, now) = (sample_dispute(), sealed(side, first))
+  expect broken_rule(side.name, was, now, at: first_deadline - 1ms) is none
+  expect broken_rule(side.name, was, now, at: first_deadline) == rule
+  expect broken_rule(side.name, now, sealed(side, closer)) == rule
+
+  // Nor may it slip an offer into a round that has closed, or the one that the same change opens.
+  expect broken_rule(side.name, in_round_two(side, first), in_round_two(side, closer)) == rule
+  expect broken_rule(side.name, now, in_round_two(side, first, closer)) == rule
+}
+
+test "a round runs its full time, unless both sides seal" {
+  rule = "a round runs its full time, unless both sides seal"
+  offer = sample_offer(5, 5, 5)
+  side = each(Side.all)
+  expect broken_rule("", sealed(side, offer), in_round_two(side, offer), at: first_deadline) is none
+
+  // Round 2 has its full time from neither of these.
+  for at in [first_deadline - 1ms, first_deadline + 1ms] {
+    expect broken_rule("", sealed(side, offer), in_round_two(side, offer), at: at) == rule
+  }
+
+  // The last round opens no other, so only its own deadline is at stake.
+  var last_round = sample_dispute()
+  for day in 1..=2 { last_round.close_if_due(Moment.epoch() + 24h * day) }
+  expect broken_rule("", last_round, arbitrating(), at: Moment.epoch() + 72h) is none
+  expect broken_rule("", last_round, arbitrating(), at: Moment.epoch() + 72h - 1ms) == rule
 }
 
 // The sample dispute before the arbitrator, with no offers sealed.
