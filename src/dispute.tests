@@ -121,6 +121,13 @@ test "a negotiated settlement is within both sides' limits" {
   expect not negotiates_within_limits(sample_dispute(), Dispute { ..now, workshop_sealed: none })
 }
 
+test "a negotiated settlement is at the midpoint" {
+  amount: Amount = each(400, 499, 500, 501, 600)
+  now = with_settlements([("color", amount)])
+  expect negotiates_at_midpoints(sample_dispute(), now) == (amount == 500)
+  expect not negotiates_at_midpoints(sample_dispute(), Dispute { ..now, dealer_sealed: none })
+}
+
 test "a side can't seal before the first round, or after the last" {
   stage = each(Dispute(sample_terms(), start).stage, Stage.arbitrating)
   now = Dispute { ..with_settlements([]), stage }

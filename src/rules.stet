@@ -145,6 +145,16 @@ pub fn negotiates_within_limits(was: Dispute, now: Dispute) -> Bool {
   })
 }
 
+pub fn negotiates_at_midpoints(was: Dispute, now: Dispute) -> Bool {
+  now.settlements.all((name, settlement) => {
+    was.settlements.has(name)
+      or settlement.basis is :final_figure_of(_)
+      or (limit(now.dealer_sealed, name) is some(least)
+        and limit(now.workshop_sealed, name) is some(most)
+        and settlement.amount == (least + most) / 2)
+  })
+}
+
 fn limit(sealed: Sealed?, name: ClaimName) -> Amount? { (try sealed).offer.amounts.get(name) }
 
 pub fn keeps_packages_whole(now: Dispute) -> Bool {
@@ -175,18 +185,8 @@ fn last_word(dispute: Dispute, side: Side, name: ClaimName) -> Amount? {
 
 // ## Rules that are only for proofs
 
-spec fn negotiates_at_midpoints(was: Dispute, now: Dispute) -> Bool {
-  every name, settlement in now.settlements {
-    if not was.settlements.has(name) and settlement.basis is :negotiated_in_round(_) {
-      now.dealer_sealed?.offer.amounts.get(name) is some(least)
-        and now.workshop_sealed?.offer.amounts.get(name) is some(most)
-        and settlement.amount == (least + most) / 2
-    }
-  }
-}
-
 // When a round ends, no claim stays open that the two offers and their packages would let settle.
-spec fn closes_on_all_that_overlaps(was: Dispute, now: Dispute) -> Bool {
+pub spec fn closes_on_all_that_overlaps(was: Dispute, now: Dispute) -> Bool {
   has_closed = closed_round(was, now) is not none
   if has_closed and now.dealer_sealed is some(dealer) and now.workshop_sealed is some(workshop) {
     every deal: Deal {

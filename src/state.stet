@@ -11,7 +11,8 @@ import ./dispute {
   Dispute, Docket, Overview, Position, Ruling, Statement, awards_final_figures,
   keeps_packages_whole, keeps_settlements, negotiates_within_limits, offers_only_concede,
   only_sides_move_their_offers, is_new_proposal, members_answer_for_themselves, stage_moves_forward,
-  seals_once_in_a_round, rounds_get_their_time, negotiates_only_at_closings,
+  closes_on_all_that_overlaps, negotiates_at_midpoints, seals_once_in_a_round,
+  rounds_get_their_time, negotiates_only_at_closings,
 }
 import ./offer { Offer }
 import ./refusal { Refusal }
@@ -128,6 +129,10 @@ pub State is saved_state.Stored {
       tx.keeps_rule("a negotiated settlement is within both sides' limits", within_limits)
     proved require kept_within_limits
 
+    at_midpoints = all_edits(before, after, (was, now) => negotiates_at_midpoints(was, now))
+    kept_at_midpoints = tx.keeps_rule("a negotiated settlement is at the midpoint", at_midpoints)
+    proved require kept_at_midpoints
+
     // This one is proved as a claim on Dispute.
     packages_whole = all_edits(before, after, (_, now) => keeps_packages_whole(now))
     tx.guard_rule("a package settles whole or not at all", packages_whole)
@@ -172,6 +177,15 @@ pub State is saved_state.Stored {
     kept_at_closings =
       tx.keeps_rule("a negotiated settlement is made only at a closing", at_closings)
     proved require kept_at_closings
+
+    // This rule is about every deal that could be made, so it's proved and never run.
+    if not tx.skips_proof {
+      proved require every id: Text {
+        if before.disputes.row(id) is some(was) and disputes.row(id) is some(now) {
+          closes_on_all_that_overlaps(was, now)
+        }
+      }
+    }
   }
 }
 
