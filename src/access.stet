@@ -24,6 +24,9 @@ fn check_arbitrator(role: Role) {
 // ## Reading
 
 pub fn State.overview(self, caller: SignedIn<Text>, id: Str) -> Overview {
+  claim succeeds == (@disputes.row(id)?.terms.role_of(caller.id) is not none)
+  claim if succeeds { @is_overview_for(caller.id, id, result) }
+
   (dispute, role) = @find(caller.id, id)
   dispute.overview(id, role)
 }
@@ -35,9 +38,15 @@ pub fn State.overviews(
   cursor: Str,
   limit: Int,
 ) -> store.Page<Overview> {
+  claim if succeeds {
+    every overview in result.items { @is_overview_for(caller.id, overview.id, overview) }
+  }
+
   rows = @disputes.all_by(it => it.party).under(caller.id).reversed()
   rows.page(cursor, limit, (id, dispute) => {
-    role = dispute.terms.role_of(caller.id) else panic("a dispute is indexed by its members")
+    // This is a bug, and gets 500. It isn't a panic, since the claim can't see past one here.
+    role =
+      dispute.terms.role_of(caller.id) else fail error.other("a dispute is indexed by its members")
     dispute.overview(id, role)
   })
 }
@@ -48,6 +57,7 @@ pub fn State.position(self, caller: SignedIn<Text>, id: Str) -> Position {
 
 // Every position that's sent comes from here.
 fn State.position_of(self, member_id: Str, id: Str) -> Position {
+  claim succeeds == (@disputes.row(id) is some(row) and is_side(member_id, row))
   claim if succeeds {
     @disputes.row(id) is some(row)
       and ((member_id == row.terms.dealer.id and result == row.position(:dealer))
@@ -59,7 +69,13 @@ fn State.position_of(self, member_id: Str, id: Str) -> Position {
 }
 
 pub fn State.docket(self, caller: SignedIn<Text>, id: Str) -> Docket {
-  claim if succeeds { @disputes.row(id)?.terms.arbitrator.id == caller.id }
+  claim succeeds
+    == (@disputes.row(id) is some(row)
+      and caller.id == row.terms.arbitrator.id
+      and row.stage is :arbitrating)
+  claim if succeeds {
+    @disputes.row(id) is some(row) and row.docket() returns docket and result == docket
+  }
 
   (dispute, role) = @find(caller.id, id)
   check_arbitrator(role)
@@ -68,9 +84,10 @@ pub fn State.docket(self, caller: SignedIn<Text>, id: Str) -> Docket {
 
 // The arbitrator doesn't get one, since it has the negotiated amounts.
 pub fn State.statement(self, caller: SignedIn<Text>, id: Str) -> Statement {
+  claim succeeds
+    == (@disputes.row(id) is some(row) and is_side(caller.id, row) and row.stage is :settled(_))
   claim if succeeds {
-    @disputes.row(id) is some(row)
-      and (caller.id == row.terms.dealer.id or caller.id == row.terms.workshop.id)
+    @disputes.row(id) is some(row) and row.statement() returns statement and result == statement
   }
 
   (dispute, role) = @find(caller.id, id)
@@ -131,4 +148,16 @@ fn State.change(
   act(edit dispute) catch refusal { fail refusal.to_error() }
   @disputes.put(id, dispute)
   dispute
+}
+
+// ## The terms that the claims use
+
+spec fn is_side(member_id: Str, dispute: Dispute) -> Bool {
+  member_id == dispute.terms.dealer.id or member_id == dispute.terms.workshop.id
+}
+
+spec fn State.is_overview_for(self, member_id: Str, id: Str, overview: Overview) -> Bool {
+  @disputes.row(id) is some(row)
+    and row.terms.role_of(member_id) is some(role)
+    and overview == row.overview(id, role)
 }

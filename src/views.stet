@@ -104,6 +104,24 @@ pub fn Dispute.statement(self) -> Statement {
       and result.total == result.lines.sum(line => line.amount)
   }
 
+  // A line says which complaint it's for, and how that was settled.
+  claim if succeeds {
+    every line in result.lines {
+      @settlements.get(line.name)?.basis == line.basis
+        and @terms.claims.get(line.name)?.kind == line.kind
+        and @terms.claims.get(line.name)?.amount == line.claimed
+    }
+  }
+
+  // The workshop pays the dealer, for this order and in its currency.
+  claim if succeeds {
+    result.payer == @terms.workshop.name
+      and result.payee == @terms.dealer.name
+      and result.order == @terms.order
+      and result.currency == @terms.currency
+      and @stage == :settled(Settled { at: result.settled_at })
+  }
+
   :settled(settled) = @stage else fail Refusal.not_settled
   lines = @terms.claims.keys().map(name => {
     Claim { kind, amount: claimed, .. } = @terms.claims[name]
