@@ -1,6 +1,6 @@
 // The stored data, and the rules that every change to it has to follow. access.stet says who may
 // see and do what.
-part access
+part access, privacy
 
 import error
 import server/http { SignedIn }
@@ -32,6 +32,9 @@ fn filings(dispute: Dispute) -> List<Filing> {
       )
   }
 
+  // It never stands in another dealer's way.
+  claim every filing in result { filing.0 == dispute.terms.dealer.id }
+
   if dispute.stage is :canceled(_) { return [] }
   terms = dispute.terms
   order = order_key(terms.order)
@@ -50,6 +53,11 @@ pub DisputeIndexes is store.Indexes<Text, Dispute> {
   fn add_keys(edit self, _id: Text, dispute: Dispute) {
     claim every filing: Filing {
       @filed.has(filing) == ((old self).filed.has(filing) or filings(dispute).has(filing))
+    }
+
+    claim every member_id: Text {
+      @dealer.has(member_id)
+        == ((old self).dealer.has(member_id) or member_id == dispute.terms.dealer.id)
     }
 
     terms = dispute.terms
