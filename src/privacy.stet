@@ -111,3 +111,73 @@ fn reply_to_proposal(state: State, tx: Tx, id: Str, terms: Terms) -> Reply {
   // allow(lost-edit): Only the reply is compared.
   Reply.overview(draft.open(tx, id, terms)) catch refusal { :refused(refusal) }
 }
+
+fn State.replacing(self, id: Str, dispute: Dispute) -> State {
+  var other = copy self
+  other.disputes.put(id, dispute)
+  other
+}
+
+spec fn look_alike_to_caller(a: Dispute, b: Dispute, member_id: Str) -> Bool {
+  (member_id == a.terms.dealer.id and look_alike_to_side(a, b, :dealer))
+    or (member_id == a.terms.workshop.id and look_alike_to_side(a, b, :workshop))
+}
+
+pub fn offer_is_hidden_from_the_other_side(
+  state: State,
+  a: Dispute,
+  b: Dispute,
+  caller: SignedIn<Text>,
+  tx: Tx,
+  id: Str,
+  request: Request,
+) -> ProofOnly<Bool> fails nothing {
+  claim result
+
+  // Sealing has the next proof.
+  if tx.user_id != caller.id or request is :seal(_, _) { return proof_only(true) }
+  first = reply_to(state.replacing(id, a), caller, tx, id, request)
+  second = reply_to(state.replacing(id, b), caller, tx, id, request)
+  prove if look_alike_to_caller(a, b, caller.id) { identical(first, second) } by { cases request }
+  proof_only(if look_alike_to_caller(a, b, caller.id) { identical(first, second) })
+}
+
+// Whether an offer is refused, and why, doesn't depend on the other side's. One that's accepted may
+// close the round, which is meant to tell the side something.
+pub fn refusing_an_offer_hides_the_other(
+  state: State,
+  a: Dispute,
+  b: Dispute,
+  caller: SignedIn<Text>,
+  tx: Tx,
+  id: Str,
+  round: Round,
+  offer: Offer,
+) -> ProofOnly<Bool> fails nothing {
+  claim result
+
+  first = reply_to(state.replacing(id, a), caller, tx, id, :seal(round, offer))
+  second = reply_to(state.replacing(id, b), caller, tx, id, :seal(round, offer))
+  is_refused = first is :refused(_) or second is :refused(_)
+  proof_only(if is_refused and look_alike_to_caller(a, b, tx.user_id) { identical(first, second) })
+}
+
+// This covers the order of the docket, and the refusal of a ruling that names the wrong claims.
+pub fn earlier_offers_are_hidden_from_the_arbitrator(
+  state: State,
+  a: Dispute,
+  b: Dispute,
+  caller: SignedIn<Text>,
+  tx: Tx,
+  id: Str,
+  request: Request,
+) -> ProofOnly<Bool> fails nothing {
+  claim result
+
+  if tx.user_id != caller.id or caller.id != a.terms.arbitrator.id { return proof_only(true) }
+  proof if look_alike_to_arbitrator(a, b) { dockets_agree(a, b) }
+  first = reply_to(state.replacing(id, a), caller, tx, id, request)
+  second = reply_to(state.replacing(id, b), caller, tx, id, request)
+  prove if look_alike_to_arbitrator(a, b) { identical(first, second) } by { cases request }
+  proof_only(if look_alike_to_arbitrator(a, b) { identical(first, second) })
+}

@@ -53,6 +53,7 @@ pub data FinalFigures { dealer: Amount, workshop: Amount }
 
 pub fn Dispute.docket(self) -> Docket {
   claim succeeds == (@stage is :arbitrating)
+  claim if succeeds { result.final_figures.keys() == @open_claims() }
   claim if succeeds {
     every name: ClaimName {
       if result.final_figures.get(name) is some(figures) {
@@ -165,11 +166,59 @@ pub proof fn docket_hides_all_but_final_figures(a: Dispute, b: Dispute) {
       and last_word(a, :workshop, name) == last_word(b, :workshop, name)
   }
 
-  claim if a.docket() returns first and b.docket() returns second { first == second }
+  claim if a.docket() returns first and b.docket() returns second { identical(first, second) }
+
+  maps_go_by_entries()
 }
 
 pub proof fn statement_hides_offers(a: Dispute, b: Dispute) {
   require identical(a.terms, b.terms), a.stage == b.stage, identical(a.settlements, b.settlements)
 
   claim if a.statement() returns first and b.statement() returns second { first == second }
+}
+
+// ## What each member may know
+// privacy.stet proves that no reply to a member depends on anything else.
+
+// A side knows everything but the other's offer, and not even whether there is one.
+pub spec fn look_alike_to_side(a: Dispute, b: Dispute, side: Side) -> Bool {
+  have_same_overview(a, b) and identical(a.settlements, b.settlements) and match side {
+    :dealer => identical(a.dealer_sealed, b.dealer_sealed)
+    :workshop => identical(a.workshop_sealed, b.workshop_sealed)
+  }
+}
+
+// The arbitrator knows of no offer or settlement, except for the leftover claims' final figures
+// while they wait for a ruling.
+pub spec fn look_alike_to_arbitrator(a: Dispute, b: Dispute) -> Bool {
+  have_same_overview(a, b)
+    and if a.stage is :arbitrating {
+      every name, _ in a.terms.claims {
+        a.settlements.has(name) == b.settlements.has(name)
+          and if not a.settlements.has(name) {
+            last_word(a, :dealer, name) == last_word(b, :dealer, name)
+              and last_word(a, :workshop, name) == last_word(b, :workshop, name)
+          }
+      }
+    }
+}
+
+pub proof fn dockets_agree(a: Dispute, b: Dispute) {
+  require look_alike_to_arbitrator(a, b)
+
+  claim if a.docket() returns first and b.docket() returns second { identical(first, second) }
+
+  if a.stage is :arbitrating {
+    filter_same(
+      a.terms.claims.keys(),
+      name => not a.settlements.has(name),
+      name => not b.settlements.has(name),
+    )
+    prove a.open_claims() == b.open_claims()
+    docket_hides_all_but_final_figures(a, b)
+  }
+}
+
+spec fn have_same_overview(a: Dispute, b: Dispute) -> Bool {
+  identical(a.terms, b.terms) and a.opened_at == b.opened_at and a.stage == b.stage
 }
