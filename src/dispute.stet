@@ -58,6 +58,8 @@ pub type Dispute {
   claim every method { negotiates_at_midpoints(old self, self) }
   claim every method { negotiates_only_at_closings(old self, self) }
   claim every method { closes_on_all_that_overlaps(old self, self) }
+  claim every method except [rule] { settles_in_claims_order(old self, self) }
+  claim every method except [rule] { makes_no_award(old self, self) }
 
 pub Dispute is store.Row
 
@@ -135,6 +137,9 @@ fn Dispute.close(edit self, round: Round, now: Moment) {
 // This goes in the claims' order, since the deal's own would show which claims overlapped and were
 // then held back.
 fn record(edit settlements: Settlements, open: [ClaimName], deal: Deal, round: Round) {
+  proved require open.all_distinct(name => name)
+    and every name in open { not settlements.has(name) }
+  claim adds_in_order(old settlements, settlements, open)
   claim every name: ClaimName {
     settlements.get(name)
       == if open.has(name) and deal.get(name) is some(amount) {
@@ -144,10 +149,15 @@ fn record(edit settlements: Settlements, open: [ClaimName], deal: Deal, round: R
       }
   }
 
-  for name in open {
+  for at, name in open {
+    invariant settlements.keys()
+      == (old settlements).keys() + open[..at].filter(done => deal.has(done))
+
     amount = deal.get(name) else continue
     settlements[name] = Settlement { amount, basis: :negotiated_in_round(round) }
   }
+
+  proof filter_same(open, name => deal.has(name), name => settlements.has(name))
 }
 
 // One ruling covers every leftover claim, so it can't split a package.

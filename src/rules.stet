@@ -196,3 +196,21 @@ pub spec fn closes_on_all_that_overlaps(was: Dispute, now: Dispute) -> Bool {
     }
   }
 }
+
+spec fn makes_no_award(was: Dispute, now: Dispute) -> Bool {
+  every name, settlement in now.settlements {
+    was.settlements.has(name) or settlement.basis is :negotiated_in_round(_)
+  }
+}
+
+// New settlements follow the old, in the order that their claims were filed. So their order shows
+// nothing of the offers, such as which claims overlapped and were then held back.
+spec fn settles_in_claims_order(was: Dispute, now: Dispute) -> Bool {
+  identical(now.settlements, was.settlements)
+    or adds_in_order(was.settlements, now.settlements, was.open_claims())
+}
+
+spec fn adds_in_order(was: Settlements, now: Settlements, open: [ClaimName]) -> Bool {
+  opaque
+  now.keys() == was.keys() + open.filter(name => now.has(name))
+}
