@@ -116,16 +116,38 @@ pub fn State.open(edit self, tx: Tx, id: Str, take terms: Terms) -> Overview {
 }
 
 pub fn State.accept(edit self, tx: Tx, id: Str) -> Overview {
+  claim succeeds
+    == ((old self).disputes.row(id) is some(row)
+      and row.terms.role_of(tx.user_id) is some(role)
+      and row.stage is :proposed(proposed)
+      and proposed.waiting_for.has(role))
+
   (dispute, role) = @find(tx.user_id, id)
   @change(id, dispute, (edit draft) => draft.accept(role, tx.now)).overview(id, role)
 }
 
 pub fn State.cancel(edit self, tx: Tx, id: Str) -> Overview {
+  claim succeeds
+    == ((old self).disputes.row(id) is some(row)
+      and row.terms.role_of(tx.user_id) is not none
+      and row.stage is :proposed(_))
+
   (dispute, role) = @find(tx.user_id, id)
   @change(id, dispute, (edit draft) => draft.cancel(role)).overview(id, role)
 }
 
 pub fn State.seal(edit self, tx: Tx, id: Str, round: Round, offer: Offer) -> Position {
+  claim succeeds
+    == ((old self).disputes.row(id) is some(row)
+      and side_played(tx.user_id, row) is some(side)
+      and may_seal(row, side, round, offer, tx.now))
+  claim if succeeds {
+    @disputes.row(id) is some(row)
+      and side_played(tx.user_id, row) is some(side)
+      and has_sealed(row, side, round, offer)
+      and result == row.position(side)
+  }
+
   (dispute, role) = @find(tx.user_id, id)
   side = side_of(role)
   _ = @change(id, dispute, (edit draft) => draft.seal(side, round, offer, tx.now))
@@ -133,6 +155,14 @@ pub fn State.seal(edit self, tx: Tx, id: Str, round: Round, offer: Offer) -> Pos
 }
 
 pub fn State.rule(edit self, tx: Tx, id: Str, ruling: Ruling) -> Overview {
+  claim succeeds
+    == ((old self).disputes.row(id) is some(row)
+      and tx.user_id == row.terms.arbitrator.id
+      and may_rule(row, ruling))
+  claim if succeeds {
+    @disputes.row(id) is some(row) and follows_ruling(row, ruling)
+  }
+
   (dispute, role) = @find(tx.user_id, id)
   check_arbitrator(role)
   @change(id, dispute, (edit draft) => draft.rule(ruling, tx.now)).overview(id, role)
@@ -154,6 +184,11 @@ fn State.change(
 
 spec fn is_side(member_id: Str, dispute: Dispute) -> Bool {
   member_id == dispute.terms.dealer.id or member_id == dispute.terms.workshop.id
+}
+
+spec fn side_played(member_id: Str, dispute: Dispute) -> Side? {
+  if member_id == dispute.terms.dealer.id { return :dealer }
+  if member_id == dispute.terms.workshop.id { :workshop } else { none }
 }
 
 spec fn State.is_overview_for(self, member_id: Str, id: Str, overview: Overview) -> Bool {

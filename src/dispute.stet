@@ -67,6 +67,12 @@ pub fn Dispute.new(take terms: Terms, now: Moment) -> Dispute { Dispute { terms,
 
 // The first round opens once the workshop and the arbitrator have both accepted.
 pub fn Dispute.accept(edit self, role: Role, now: Moment) {
+  claim succeeds == is_awaited(old @stage, role)
+  claim if succeeds {
+    not is_awaited(@stage, role)
+      and (@stage is :negotiating(_) or any other: Role { is_awaited(@stage, other) })
+  }
+
   :proposed(proposed) = @stage else fail Refusal.not_proposed
   if not proposed.waiting_for.has(role) { fail Refusal.not_awaited }
 
@@ -80,14 +86,21 @@ pub fn Dispute.accept(edit self, role: Role, now: Moment) {
 
 // Any of the three may back out until the first round opens, and nobody may after that.
 pub fn Dispute.cancel(edit self, role: Role) {
+  claim succeeds == (old @stage is :proposed(_))
+  claim if succeeds { @stage == :canceled(Canceled { by: role }) }
+
   if @stage is not :proposed(_) { fail Refusal.not_proposed }
   @stage = :canceled(Canceled { by: role })
 }
 
 // The caller names the round, so that an offer which arrives late can't land in the next one.
 pub fn Dispute.seal(edit self, side: Side, round: Round, take offer: Offer, now: Moment) {
-  claim if succeeds {
-    @sealed_by(side) is some(sealed) and sealed.offer == old offer
+  claim succeeds == may_seal(old self, side, round, old offer, now)
+  claim if succeeds { has_sealed(self, side, round, old offer) }
+
+  // The second offer in a round closes it.
+  claim if succeeds and @dealer_sealed?.round == round and @workshop_sealed?.round == round {
+    @stage != old @stage
   }
 
   is_open = @stage is :negotiating(open) and open.round == round and now < open.closes_at
@@ -113,6 +126,8 @@ pub fn Dispute.deadline(self) -> Moment? {
 }
 
 pub fn Dispute.close_if_due(edit self, now: Moment) {
+  claim (@stage != old @stage) == (old @stage is :negotiating(open) and now >= open.closes_at)
+
   if @stage is :negotiating(open) and now >= open.closes_at { @close(open.round, now) }
 }
 
@@ -162,6 +177,9 @@ fn record(edit settlements: Settlements, open: [ClaimName], deal: Deal, round: R
 
 // One ruling covers every leftover claim, so it can't split a package.
 pub fn Dispute.rule(edit self, ruling: Ruling, now: Moment) {
+  claim succeeds == may_rule(old self, ruling)
+  claim if succeeds { @stage is :settled(_) and follows_ruling(self, ruling) }
+
   choices = @docket().final_figures
   if not names_just(ruling.awards, choices.keys()) { fail Refusal.wrong_awards }
 

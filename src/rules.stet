@@ -214,3 +214,35 @@ spec fn adds_in_order(was: Settlements, now: Settlements, open: [ClaimName]) -> 
   opaque
   now.keys() == was.keys() + open.filter(name => now.has(name))
 }
+
+// ## What has to be accepted
+// Code that refused every request would keep all of the rules above.
+
+pub spec fn may_seal(dispute: Dispute, side: Side, round: Round, offer: Offer, at: Moment) -> Bool {
+  earlier = if side is :dealer { dispute.dealer_sealed } else { dispute.workshop_sealed }
+  dispute.stage is :negotiating(open)
+    and open.round == round
+    and at < open.closes_at
+    and earlier?.round != round
+    and offer.suits(dispute.open_claims(), dispute.terms.claims)
+    and concedes(earlier, Sealed { round, offer }, side)
+}
+
+pub spec fn may_rule(dispute: Dispute, ruling: Ruling) -> Bool {
+  dispute.stage is :arbitrating and every name: ClaimName {
+    ruling.awards.has(name)
+      == (dispute.terms.claims.has(name) and not dispute.settlements.has(name))
+  }
+}
+
+// Each claim went to the side that the arbitrator named for it.
+pub spec fn follows_ruling(dispute: Dispute, ruling: Ruling) -> Bool {
+  every name, side in ruling.awards {
+    dispute.settlements.get(name)?.basis == :final_figure_of(side)
+  }
+}
+
+pub spec fn has_sealed(dispute: Dispute, side: Side, round: Round, offer: Offer) -> Bool {
+  (if side is :dealer { dispute.dealer_sealed } else { dispute.workshop_sealed })
+    == Sealed { round, offer }
+}

@@ -11,9 +11,9 @@ import ./dispute {
   Dispute, Docket, Overview, Position, Ruling, Statement, awards_final_figures,
   keeps_packages_whole, keeps_settlements, negotiates_within_limits, offers_only_concede,
   only_sides_move_their_offers, is_new_proposal, members_answer_for_themselves, stage_moves_forward,
-  dockets_agree, look_alike_to_side, look_alike_to_arbitrator, closes_on_all_that_overlaps,
-  negotiates_at_midpoints, seals_once_in_a_round, rounds_get_their_time,
-  negotiates_only_at_closings,
+  may_seal, may_rule, follows_ruling, has_sealed, dockets_agree, look_alike_to_side,
+  look_alike_to_arbitrator, closes_on_all_that_overlaps, negotiates_at_midpoints,
+  seals_once_in_a_round, rounds_get_their_time, negotiates_only_at_closings,
 }
 import ./offer { Offer }
 import ./refusal { Refusal }
