@@ -6,7 +6,7 @@ import server/access_test { Customer }
 import server/request_search
 import server/scenarios { Reply, TestClient, anonymous, as_user, kill, start, wait }
 import server/two_worlds
-import ./model { Bid, Model, claim_names }
+import ./model { Bid, Model, Outcome, claim_names, packages_by }
 import ./offer { Offer }
 import ./samples { sample_offer }
 import ./terms { Amount, ClaimName, Side }
@@ -170,7 +170,7 @@ test "a member's disputes are listed in pages, newest first" with scenarios {
 // ## Filing a claim once
 
 // Proposes a dispute over these claims, of 1,000 each.
-fn Parties.file(self, order: Str, names: [Str] = ["late"]) -> Reply {
+fn Parties.file(self, order: Str, names: [Str] = ["late"], round_hours: Int = 72) -> Reply {
   var claims = json.object()
   for name in names { claims = claims.object(name, complaint("late_delivery", "")) }
   proposal = json.object()
@@ -179,6 +179,7 @@ fn Parties.file(self, order: Str, names: [Str] = ["late"]) -> Reply {
     .put("workshop", @workshop.name)
     .put("arbitrator", @arbitrator.name)
     .object("claims", claims)
+    .put("round_hours", round_hours)
   @dealer.post("/disputes", proposal.finish())
 }
 
@@ -804,28 +805,55 @@ test "a proposal that's accepted and canceled at once ends up as just one of tho
 // How far a side moves toward the other on one claim, in steps of 333. So two sides often meet
 // exactly, and a midpoint is often between two units.
 type Steps = Int where -1 <= it <= 2
-type Action = bid(Side, [Steps; 3], [Bool; 3]) | deadline | ruling([Side; 3]) | crash
+type Label = Int where 0 <= it <= 2
+
+// `tie` makes a package of each label but 0, whatever the side tied before. `split` cuts each of
+// its last packages by label, and in a first offer cuts up one that has every claim.
+type Tying = tie([Label; 6]) | split([Label; 6])
+
+// A careful move never goes back or out of range, so that more disputes reach their later rounds.
+data Move { steps: [Steps; 6], tying: Tying, is_careful: Bool = true }
+
+type Action = bid(Side, Move) | both_bid(Move, Move) | deadline | ruling([Side; 6]) | crash
 type Actions = List<Action> where it.size <= 14
 
-fn next_bid(model: Model, side: Side, steps: [Steps], is_tied: [Bool]) -> Bid {
+fn next_bid(model: Model, side: Side, move: Move) -> Bid {
   (start, step) = if side is :dealer { (999, -333) } else { (0, 333) }
-  last = model.bids[Int(side)]
-  amounts = [0, 1, 2].map(at => (last.map(bid => bid.amounts[at]) else start) + steps[at] * step)
-  tied = model.open().filter(at => is_tied[at])
-  Bid { round: model.round, amounts, tied: if tied.size >= 2 { tied } else { [] } }
+  (last, open) = (model.bids[Int(side)], model.open())
+  amounts = List.filled_by(6, at => {
+    from = last.map(bid => bid.amounts[at]) else start
+    steps = move.steps[at]
+    if move.is_careful { (from + steps.abs() * step).clamp(0, 999) } else { from + steps * step }
+  })
+
+  packages = match move.tying {
+    :tie(labels) => packages_by(open.filter(at => labels[at] != 0), at => labels[at])
+    :split(labels) => (last.map(bid => copy bid.packages) else [open]).flat_map(tied => {
+      packages_by(tied.filter(at => open.has(at)), at => labels[at])
+    })
+  }
+
+  Bid { round: model.round, amounts, packages }
+}
+
+fn names_of(claims: [Int]) -> List<Text> { claims.map(at => copy claim_names[at]) }
+
+fn Parties.bid(self, edit model: Model, path: Str, side: Side, move: Move) {
+  bid = next_bid(model, side, move)
+  amounts = Map.of(model.open(), at => (copy claim_names[at], bid.amounts[at]))
+  packages = bid.packages.map(tied => names_of(tied))
+  body = json.object().put("amounts", amounts).put("packages", packages).finish()
+  client = if side is :dealer { @dealer } else { @workshop }
+  status = client.post("{path}/rounds/{bid.round}/offer", body).status()
+  expect if model.seal(Int(side), bid) { status == 200 } else { status is 400 | 409 }
 }
 
 fn Parties.play(self, edit model: Model, path: Str, action: Action) {
   match action {
-    :bid(side, steps, is_tied) => {
-      bid = next_bid(model, side, steps, is_tied)
-      amounts = Map.of(model.open(), at => (copy claim_names[at], bid.amounts[at]))
-      tied = bid.tied.map(at => copy claim_names[at])
-      packages: List<List<Text>> = if tied.is_empty() { [] } else { [tied] }
-      body = json.object().put("amounts", amounts).put("packages", packages).finish()
-      client = if side is :dealer { @dealer } else { @workshop }
-      status = client.post("{path}/rounds/{bid.round}/offer", body).status()
-      expect if model.seal(Int(side), bid) { status == 200 } else { status is 400 | 409 }
+    :bid(side, move) => @bid(edit model, path, side, move)
+    :both_bid(dealers, workshops) => {
+      @bid(edit model, path, :dealer, dealers)
+      @bid(edit model, path, :workshop, workshops)
     }
     :deadline => {
       wait(24h + 1s)
@@ -842,33 +870,85 @@ fn Parties.play(self, edit model: Model, path: Str, action: Action) {
     }
   }
 
+  @expect_views(model, path)
+}
+
+fn Parties.expect_views(self, model: Model, path: Str) {
   for client in [@dealer, @workshop] {
     position = client.get("{path}/position")
     expect position.text_at("stage.name") == model.stage()
     if model.stage() == "negotiating" { expect position.int_at("stage.round") == model.round }
-    expect position.json_at("open") == json.encode(model.open().map(at => copy claim_names[at]))
+    expect position.json_at("open") == json.encode(names_of(model.open()))
     for at, settled in model.settled {
-      if settled is some(amount) {
-        expect position.int_at("settled.{claim_names[at]}.amount") == amount
+      if settled is some(outcome) {
+        expect_outcome(position, "settled.{claim_names[at]}", outcome)
+      }
+    }
+  }
+
+  if model.stage() == "arbitrating" {
+    docket = @arbitrator.get("{path}/docket")
+    for at in model.open() {
+      for side in Side.all {
+        expect docket.int_at("final_figures.{claim_names[at]}.{side.name}")
+          == model.figure(Int(side), at)
       }
     }
   }
 }
 
+fn expect_outcome(reply: Reply, field: Str, outcome: Outcome) {
+  expect reply.int_at("{field}.amount") == outcome.amount
+  match outcome.basis {
+    :round(round) => expect reply.int_at("{field}.basis.negotiated_in_round") == round
+    :award(side) => expect reply.text_at("{field}.basis.final_figure_of") == Side.all[side].name
+  }
+}
+
+// Takes a new dispute through the actions and on to its statement, and returns how each claim
+// ended.
+fn compare_with_model(claim_count: Int, actions: [Action], winners: [Side; 6]) -> List<Outcome> {
+  parties = sign_up_parties()
+  path = path_of(parties.file("PO-1", claim_names[..claim_count], round_hours: 24))
+  for client in [parties.workshop, parties.arbitrator] { _ = client.post("{path}/accept", "") }
+  var model = Model(claim_count)
+  for action in actions { parties.play(edit model, path, action) }
+  while model.stage() == "negotiating" { parties.play(edit model, path, :deadline) }
+  parties.play(edit model, path, :ruling(winners))
+
+  outcomes = model.settled.map(outcome => outcome else panic("a ruling settles what's left"))
+  statement = parties.workshop.get("{path}/statement")
+  for at, outcome in outcomes { expect_outcome(statement, "lines.{at}", outcome) }
+  expect statement.int_at("total") == outcomes.sum(outcome => outcome.amount)
+  outcomes
+}
+
 test "the server agrees with a plain model, through to the statement" (
   actions: Actions,
-  winners: [Side; 3],
+  winners: [Side; 6],
 ) with scenarios {
-  with_server(() => {
-    parties = sign_up_parties()
-    path = parties.begin()
-    var model = Model {}
-    for action in actions { parties.play(edit model, path, action) }
-    while model.stage() == "negotiating" { parties.play(edit model, path, :deadline) }
-    parties.play(edit model, path, :ruling(winners))
+  claim_count = each(3, 6)
+  with_server(() => { _ = compare_with_model(claim_count, actions, winners) })
+}
 
-    total = model.settled.sum(amount => amount else panic("a ruling settles what's left"))
-    expect parties.workshop.get("{path}/statement").int_at("total") == total
+test "a chain of packages holds until the two sides have split it" with scenarios {
+  still: [Steps; 6] = [0; 6]
+  with_server(() => {
+    actions: List<Action> = [
+      // Only claim 5 is apart. It's tied to 4, 4 to 3, and 3 to the rest.
+      :both_bid(
+        Move { steps: [2, 2, 2, 2, 2, 0], tying: :tie([1, 1, 1, 1, 2, 2]) },
+        Move { steps: [2; 6], tying: :tie([0, 0, 0, 1, 1, 0]) },
+      ),
+      // The dealer splits its four into two pairs, and the workshop's offer stands.
+      :bid(:dealer, Move { steps: still, tying: :split([0, 0, 1, 1, 0, 0]) }),
+      :deadline,
+      // The workshop drops the link between the other pair and the last two.
+      :bid(:workshop, Move { steps: still, tying: :tie([0; 6]) }),
+    ]
+
+    expect compare_with_model(6, actions, [:dealer; 6]).map(outcome => outcome.basis)
+      == [:round(2), :round(2), :round(3), :round(3), :award(0), :award(0)]
   })
 }
 
