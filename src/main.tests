@@ -685,6 +685,70 @@ fn try_other_writes(outsiders: [TestClient], path: Str) {
   }
 }
 
+// A new route has to be added here, and to `Request` in privacy.stet, whose proofs list routes by
+// hand.
+test "the privacy proofs know of every route for disputes" with scenarios {
+  with_server(() => {
+    routes = scenarios.served_routes().map(((method, pattern)) => "{method} {pattern}")
+    expect routes.filter(route => route.contains("/disputes")).sorted() == [
+      "GET /disputes",
+      "GET /disputes/:id",
+      "GET /disputes/:id/docket",
+      "GET /disputes/:id/position",
+      "GET /disputes/:id/statement",
+      "POST /disputes",
+      "POST /disputes/:id/accept",
+      "POST /disputes/:id/cancel",
+      "POST /disputes/:id/rounds/:round/offer",
+      "POST /disputes/:id/ruling",
+    ]
+  })
+}
+
+// The proofs leave out the handlers, and which of the caller's own disputes are on which page.
+test "an outsider can't tell that a dispute exists, even by its own proposals and pages"
+    with scenarios {
+  two_worlds.run(with_server, worlds => {
+    parties = sign_up_parties()
+    rival = Parties { ..parties, dealer: sign_up("dirk") }
+    _ = rival.propose("PO-0")
+    hidden = worlds.secretly(owner: parties.dealer, outsiders: [rival.dealer, anonymous()], () => {
+      parties.dealer.get(parties.reach_arbitration("PO-1"))
+    })
+
+    _ = rival.propose("PO-1")
+    first_page = rival.dealer.get("/disputes?limit=1")
+    worlds.also_get(["/disputes?limit=1&from={first_page.text_at("next")}"])
+    try_other_writes([rival.dealer], path_of(hidden))
+    _ = seal(rival.dealer, path_of(hidden), 1, rest(0, 0))
+  })
+}
+
+test "refusing an offer shows nothing of the other side's" with scenarios {
+  two_worlds.run(with_server, except: [sealing], worlds => {
+    parties = sign_up_parties()
+    (workshop, path) = (parties.workshop, parties.begin())
+    _ = seal(workshop, path, 1, sample_offer(500, 500, 500))
+    wait(24h + 1m)
+    _ = worlds.secretly(owner: parties.dealer, outsiders: [workshop], () => {
+      seal(parties.dealer, path, 2, sample_offer(400, 600, 900, [["late", "size"]]))
+    })
+
+    for (round, offer, refused) in [
+      (1, sample_offer(500, 500, 500), "409 round_not_open"),
+      (2, rest(500, 500), "409 wrong_claims"),
+      (2, sample_offer(500, 500, 1_001), "400 over_claimed"),
+      (2, sample_offer(500, 500, 500, [["late"]]), "400 bad_package"),
+      (2, sample_offer(499, 500, 500), "409 moves_away"),
+      (2, sample_offer(500, 500, 500, [["late", "size"]]), "409 new_tie"),
+    ] {
+      expect refusal(seal(workshop, path, round, offer)) == refused
+    }
+
+    try_other_writes([workshop], path)
+  })
+}
+
 test "in an open round, nobody else can tell that a side has sealed" with scenarios {
   two_worlds.run(with_server, except: [sealing], worlds => {
     parties = sign_up_parties()
