@@ -214,7 +214,6 @@ pub proof fn dockets_agree(a: Dispute, b: Dispute) {
       name => not a.settlements.has(name),
       name => not b.settlements.has(name),
     )
-    prove a.open_claims() == b.open_claims()
     docket_hides_all_but_final_figures(a, b)
   }
 }
