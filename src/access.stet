@@ -145,6 +145,7 @@ pub fn State.seal(edit self, tx: Tx, id: Str, round: Round, offer: Offer) -> Pos
     @disputes.row(id) is some(row)
       and side_played(tx.user_id, row) is some(side)
       and has_sealed(row, side, round, offer)
+      and is_closed_if_both_sealed(row, round)
       and result == row.position(side)
   }
 

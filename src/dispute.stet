@@ -97,11 +97,7 @@ pub fn Dispute.cancel(edit self, role: Role) {
 pub fn Dispute.seal(edit self, side: Side, round: Round, take offer: Offer, now: Moment) {
   claim succeeds == may_seal(old self, side, round, old offer, now)
   claim if succeeds { has_sealed(self, side, round, old offer) }
-
-  // The second offer in a round closes it.
-  claim if succeeds and @dealer_sealed?.round == round and @workshop_sealed?.round == round {
-    @stage != old @stage
-  }
+  claim if succeeds { is_closed_if_both_sealed(self, round) }
 
   is_open = @stage is :negotiating(open) and open.round == round and now < open.closes_at
   if not is_open { fail Refusal.round_not_open }

@@ -246,3 +246,9 @@ pub spec fn has_sealed(dispute: Dispute, side: Side, round: Round, offer: Offer)
   (if side is :dealer { dispute.dealer_sealed } else { dispute.workshop_sealed })
     == Sealed { round, offer }
 }
+
+pub spec fn is_closed_if_both_sealed(dispute: Dispute, round: Round) -> Bool {
+  if dispute.dealer_sealed?.round == round and dispute.workshop_sealed?.round == round {
+    not (dispute.stage is :negotiating(open) and open.round == round)
+  }
+}

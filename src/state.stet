@@ -9,11 +9,11 @@ import server/saved_state { Tx }
 import server/store
 import ./dispute {
   Dispute, Docket, Overview, Position, Ruling, Statement, awards_final_figures,
-  keeps_packages_whole, keeps_settlements, negotiates_within_limits, offers_only_concede,
-  only_sides_move_their_offers, is_new_proposal, members_answer_for_themselves, stage_moves_forward,
-  may_seal, may_rule, follows_ruling, has_sealed, dockets_agree, look_alike_to_side,
-  look_alike_to_arbitrator, closes_on_all_that_overlaps, negotiates_at_midpoints,
-  seals_once_in_a_round, rounds_get_their_time, negotiates_only_at_closings,
+  closes_on_all_that_overlaps, dockets_agree, follows_ruling, has_sealed, is_closed_if_both_sealed,
+  is_new_proposal, keeps_packages_whole, keeps_settlements, look_alike_to_arbitrator,
+  look_alike_to_side, may_rule, may_seal, members_answer_for_themselves, negotiates_at_midpoints,
+  negotiates_only_at_closings, negotiates_within_limits, offers_only_concede,
+  only_sides_move_their_offers, rounds_get_their_time, seals_once_in_a_round, stage_moves_forward,
 }
 import ./offer { Offer }
 import ./refusal { Refusal }
@@ -86,6 +86,11 @@ pub fn close_rounds_when_due() {
 }
 
 fn State.close_round(edit self, edit tx: Tx, id: Str) {
+  claim if (old self).disputes.row(id)?.stage is some(:negotiating(open))
+      and tx.now >= open.closes_at {
+    @disputes.row(id)?.stage != :negotiating(open)
+  }
+
   var dispute = @disputes.get(id) else panic("a row that's due is there")
   dispute.close_if_due(tx.now)
   @disputes.put(id, dispute)
