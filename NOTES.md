@@ -17,6 +17,10 @@
 8. However I space or capitalize its order, I can't file a claim again unless every dispute that has
    it was canceled.
 9. No dispute, offer or settlement that's already saved is lost or changed by an upgrade.
+10. A dispute only moves forward, and nobody accepts or cancels it in my name.
+11. Each side seals once in a round, and I get the round's full time to do it. Nothing is negotiated
+    except at a closing.
+12. Someone who has no part in my dispute can't tell that it exists.
 
 ## Other rules
 - One claim's surplus never covers another's shortfall. A package settles only if every claim in it

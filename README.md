@@ -80,23 +80,62 @@ NOTES.md has the choices that were made where the spec is silent.
 
 ## What's proved
 
-These hold for every route and for the deadline job, given that sign-in and the store work:
-- A negotiated settlement is at the midpoint of the two sealed amounts, and worse than neither.
-- A closing settles every claim that the two offers and their packages allow.
-- Each package in a side's standing offer is wholly settled or wholly open.
-- Only a side changes its own offer. Its amounts never move away from the other side, and it ties
-  nothing new after its first offer.
+The proofs take it as given that sign-in and the store work, and say nothing of a request that panics.
+
+**What's saved.** These hold for every route and for the deadline job. All but the one that's marked
+are also checked at each change, which isn't saved if it breaks one.
+- A dispute is opened by its dealer, with no acceptance, offer or settlement. It's never removed, and
+  its terms never change.
 - A dispute is never opened with a claim that another has, unless that one was canceled. Which
   spellings name the same order is only tested.
-- Within a dispute, a claim's settlement never changes. The terms never do either.
-- An award is the chosen side's final figure. Only the named arbitrator makes one, and only while
-  the dispute is in arbitration.
-- A statement has each claim once, at its settled amount, and its total is their sum.
-- Only the arbitrator gets the docket, which has the leftover claims' final figures and nothing
-  else. Only the sides get a position or a statement, and neither shows anything of the other's
-  offer beyond the settlements and the stage.
+- A member accepts or cancels only for themselves, and round 1 opens only once the workshop and the
+  arbitrator have accepted.
+- A stage only moves forward. No round is skipped, repeated or added, arbitration comes only after
+  the last, and a canceled or settled dispute stays so.
+- A round gets its full time from when it opens, and closes early only once both sides have sealed.
+- Only a side changes its own offer, once in a round and before the deadline. Its amounts never move
+  away from the other side, and it ties nothing new after its first offer.
+- A negotiated settlement is made only at the closing of the round that it names. It's at the
+  midpoint of the two sealed amounts, and worse than neither.
+- A closing settles every claim that the two offers and their packages allow (proved, not checked).
+- Each package in a side's standing offer is wholly settled or wholly open.
+- Within a dispute, a claim's settlement never changes.
+- An award is one side's final figure. Only the named arbitrator makes one, and only while the
+  dispute is in arbitration.
 
-Only tested: that a valid request is accepted, that rounds open and close at the right times, that
-outsiders can't see a dispute, that refusals and the order of the settlements give nothing away,
-that crashes, retries and races lose or repeat nothing, and that saved data with duplicate claims
-opens unchanged. The tests also compare the server with a plain model of the spec.
+**What's answered.** These are proved of the functions that the handlers call. That a handler passes
+on the real caller, id and body, and sends the answer as JSON, is only tested.
+- An acceptance, a cancel, an offer or a ruling is accepted just when it's valid. The offer that's
+  saved is the caller's, and each award goes to the side that the ruling names.
+- A round's second offer closes it. So does the deadline job, if it runs once the round is due.
+- An overview, a position, a docket or a statement is the one for the dispute that was asked for, and
+  is given just to those who may have it. A list has only the caller's own disputes.
+- The docket has the leftover claims' final figures, and nothing else.
+- A statement has each claim once, with its kind, what was claimed, and the amount and basis that it
+  was settled at. Its total is their sum, which the workshop pays the dealer, for that order and in
+  its currency.
+
+**What's hidden.** These are proved of the same functions, and cover refusals too.
+- An outsider gets the replies that they would if the dispute didn't exist, to a new proposal and to
+  every request under `/disputes/:id`.
+- No refusal that a side gets depends on the other's offer, or on whether there is one. Nor does a
+  position or any other reply about that dispute, beyond the settlements and the stage. The order
+  of a closing's settlements doesn't depend on what was held back.
+- The arbitrator's replies about a dispute depend on no offer or settlement, beyond the stage and,
+  during arbitration, which claims are left over and their final figures.
+
+These proofs compare one request at a time, and don't cover the list's pages or a reply that's
+repeated for an `Idempotency-Key`. Nothing proves or tests that a reply's timing gives nothing away.
+
+## What's only tested
+
+- That a valid proposal is accepted, and saved with the terms that were sent.
+- That the deadline job runs when a round is due.
+- That an overview and a position have the right contents, and that a list misses no dispute.
+- That a list's pages give nothing away, and that the secrets above are kept over a whole dispute.
+- That crashes, retries and races lose or repeat nothing.
+- That an upgrade loses nothing. Two data folders from earlier releases have to read as they did, and
+  be carried on. One has duplicate claims, and the other has every stage, packages and awards.
+
+The tests also compare the server with a plain model of the spec, on disputes of three and six claims
+whose packages are split, and chained across the two sides.
