@@ -255,6 +255,21 @@ test "a claim can't be filed again in Turkish capitals" with scenarios {
   })
 }
 
+test "a settled claim can't be filed again with an invisible character in its order"
+    with scenarios {
+  with_server(() => {
+    parties = sign_up_parties()
+    _ = parties.settle_late(path_of(parties.file("PO 200")))
+    for order in ["PO 200\u{200e}", "PO\u{200b}200", "\u{feff}PO 200", "P\u{ad}O 200"] {
+      expect refusal(parties.file(order)) == "409 already_filed"
+    }
+
+    // Persian is typed with a space, a half space (U+200C) or neither before a suffix.
+    expect parties.file("فرش ها 7").status() == 201
+    expect refusal(parties.file("فرش\u{200c}ها 7")) == "409 already_filed"
+  })
+}
+
 test "of two spellings of a claim filed at once, just one stands" with scenarios {
   with_server(() => {
     parties = sign_up_parties()
