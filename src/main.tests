@@ -288,15 +288,21 @@ const orders: [Str] = ["po20", "po-20", "po020", "é20", "e20"]
 const white_space = " \t\n\u{b}\u{c}\r\u{85}\u{a0}\u{1680}\u{2028}\u{2029}\u{202f}\u{205f}\u{3000}"
   + "\u{2000}\u{2001}\u{2002}\u{2003}\u{2004}\u{2005}\u{2006}\u{2007}\u{2008}\u{2009}\u{200a}"
 
-// How one character of an order is typed. Each of `spaces` picks a white space to put before it.
-data Keystroke { spaces: List<u8>, is_capital: Bool } where spaces.size <= 2
+// What pasting can bring along unseen: zero-width spaces and joiners, a soft hyphen, direction
+// marks, a variation selector and control characters.
+const invisible = "\u{200b}\u{200c}\u{200d}\u{2060}\u{feff}\u{ad}\u{200e}\u{200f}\u{61c}\u{202a}"
+  + "\u{202c}\u{2066}\u{2069}\u{fe0f}\u{0}\u{1f}\u{7f}"
 
-// The keystroke after the order's last character adds only its spaces.
+// How one character of an order is typed. Each of `blanks` picks a white space or an invisible
+// character to put before it.
+data Keystroke { blanks: List<u8>, is_capital: Bool } where blanks.size <= 2
+
+// The keystroke after the order's last character adds only its blanks.
 fn retype(order: Str, keystrokes: [Keystroke; 6]) -> Text {
-  (characters, spaces) = (order.char_list(), white_space.char_list())
+  (characters, blanks) = (order.char_list(), (white_space + invisible).char_list())
   var typed = ""
   for at, keystroke in keystrokes[..characters.size + 1] {
-    for pick in keystroke.spaces { typed.push_char(spaces[Int(pick) % spaces.size]) }
+    for pick in keystroke.blanks { typed.push_char(blanks[Int(pick) % blanks.size]) }
     character = characters.get(at) else break
     typed.push_char(if keystroke.is_capital { unicode.upper_char(character) } else { character })
   }
