@@ -68,11 +68,11 @@ get $dealer /disputes/$id/statement  # The total is 75000.
 - **A claim is filed once.** It's known by its dealer, workshop, order and name. A proposal with any
   claim that another dispute has is refused whole, with 409 `already_filed`, unless every such
   dispute was canceled.
-- **An order** is shown as it was typed, and compared without its case or any of Unicode's white
-  space, such as tabs and no-break spaces. So `PO 200` and `po200` are one order. Punctuation and
-  digits still count, so `PO-200` and `PO 0200` are other orders, and a claim on one of those isn't
-  noticed as a duplicate. Accents count too, and so do invisible characters that aren't white space,
-  such as U+200B. The Turkish `ı` and `İ` are cases of `i`.
+- **An order** is shown as it was typed. It's compared without its case, its white space (tabs and
+  no-break spaces too) or its invisible characters, such as zero-width spaces and direction marks.
+  So `PO 200` and `po200` are one order. Punctuation, digits and accents still count, so `PO-200`
+  and `PO 0200` are other orders, and a claim on one of those isn't noticed as a duplicate. The
+  Turkish `ı` and `İ` are cases of `i`.
 - **Limits.** A dispute has up to 50 claims, and up to 20 rounds of up to 2,160 hours. A dealer may
   open 1,000 disputes.
 

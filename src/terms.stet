@@ -15,13 +15,18 @@ pub type Currency = Text
 pub type OrderReference = Text
   where not it.is_blank() and it.char_count() <= 80, "must have 1 to 80 characters"
 
-// Two references name the same order if they have the same key, which ignores case and all white
-// space.
+// Two references name the same order if they have the same key, which ignores case and all that
+// can't be seen.
 pub fn order_key(order: Str) -> Text {
+  visible = unicode.split_where(order, c => is_unseen(c)).join("")
+
   // Turkish pairs ı with I and i with İ, so all four have to be one letter. `name_key` keeps ı, and
   // turns İ into an i and a dot.
-  unspaced = unicode.words(order).join("")
-  unicode.name_key(unspaced.replace("ı", "i")).replace("i\u{307}", "i")
+  unicode.name_key(visible.replace("ı", "i")).replace("i\u{307}", "i")
+}
+
+fn is_unseen(c: Char) -> Bool {
+  c.is_space() or unicode.is_default_ignorable(c) or unicode.category(c) is :control
 }
 
 pub type ClaimName = Text
