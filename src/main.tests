@@ -247,7 +247,11 @@ test "a canceled claim can be filed again with other spacing, once" with scenari
 }
 
 test "a claim can't be filed again in Turkish capitals" with scenarios {
-  (order, in_capitals) = each(("halı 7", "HALI 7"), ("kilim 7", "KİLİM 7"))
+  (order, in_capitals) = each(
+    ("halı 7", "HALI 7"),
+    ("kilim 7", "KİLİM 7"),
+    ("millî 7", "MİLLİ\u{302} 7"),  // The accent was a character of its own when i became İ.
+  )
   with_server(() => {
     parties = sign_up_parties()
     expect parties.file(order).status() == 201
