@@ -19,10 +19,19 @@ pub type OrderReference = Text
 // can't be seen.
 pub fn order_key(order: Str) -> Text {
   visible = unicode.split_where(order, c => is_unseen(c)).join("")
+  without_dots_on_i(unicode.name_key(visible))
+}
 
-  // Turkish pairs ı with I and i with İ, so all four have to be one letter. `name_key` keeps ı, and
-  // turns İ into an i and a dot.
-  unicode.name_key(visible.replace("ı", "i")).replace("i\u{307}", "i")
+// Turkish pairs ı with I and i with İ, so all four have to be one letter. Unicode's lower case of İ
+// is an i with a dot added, which may stand anywhere among that i's accents.
+fn without_dots_on_i(lowered: Str) -> Text {
+  var plain = "", is_on_i = false
+  for c in unicode.nfd(lowered.replace("ı", "i")).chars {
+    if unicode.category(c) is not :nonspacing_mark { is_on_i = c == 'i' }
+    if not (is_on_i and c == '\u{307}') { plain.push_char(c) }
+  }
+
+  plain
 }
 
 fn is_unseen(c: Char) -> Bool {
