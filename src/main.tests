@@ -90,6 +90,21 @@ fn rest(size: Amount, color: Amount) -> Offer {
 
 fn refusal(reply: Reply) -> Text { "{reply.status()} {reply.text_at("error")}" }
 
+// ## Joining
+
+fn login_of(name: Str) -> Text {
+  json.object().put("name", name).put("password", "wool and silk").finish()
+}
+
+test "a name that looks like an email address is refused, since no proposal could find it"
+    with scenarios {
+  name = each("loom@example.com", "Rugs @ Home")
+  with_server(() => {
+    expect refusal(anonymous().post("/join", login_of(name))) == "400 bad_name"
+    expect anonymous().post("/login", login_of(name)).status() == 401
+  })
+}
+
 // ## Opening a dispute
 
 test "a proposal that doesn't make sense is refused" with scenarios {
