@@ -105,6 +105,46 @@ test "a name that looks like an email address is refused, since no proposal coul
   })
 }
 
+const name_parts: [Str] = [
+  "rug",
+  "@",
+  "example.com",
+  " ",
+  "-",
+  "/",
+  "7",
+  "HALI",
+  "İß",
+  "e\u{301}",
+  "فرش",
+  "\u{200c}",
+]
+
+// Each picks one of `name_parts`.
+type NamePicks = List<u8> where 1 <= it.size <= 4
+
+test "whoever can join can be brought into a dispute by their name" (picks: NamePicks)
+    with scenarios {
+  name = picks.map(pick => name_parts[Int(pick) % name_parts.size]).join("")
+  with_server(() => {
+    parties = sign_up_parties()
+    joined = anonymous().post("/join", login_of(name))
+    if joined.status() != 200 {
+      expect refusal(joined) == "400 bad_name"
+      expect not name.chars.all(c => unicode.is_letter(c) or c.is_digit())
+      return
+    }
+
+    member = as_user(name).with_login(joined)
+    for (role, named) in [
+      ("workshop", Parties { ..parties, workshop: member }),
+      ("arbitrator", Parties { ..parties, arbitrator: member }),
+    ] {
+      expect member.get(named.propose()).text_at("role") == role
+    }
+  })
+}
+
 // ## Opening a dispute
 
 test "a proposal that doesn't make sense is refused" with scenarios {
