@@ -39,6 +39,8 @@
   statement of its own, and the claim can't be filed again until all of them are canceled.
 - A proposal never expires. It waits until it's accepted or canceled.
 - An account can't be renamed or deleted, and a dispute is kept for good.
+- Saved data may hold accounts whose names are email addresses. They can log in and act as dealers,
+  but no proposal can name them. To be a workshop or an arbitrator, join under another name.
 - A round takes no offer from its deadline on. The next one runs for its full time from the closing,
   even if the server was down at the deadline.
 - A side can infer some things from a closing: the other's limit on a claim that settled, and that

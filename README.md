@@ -56,6 +56,8 @@ get $dealer /disputes/$id/statement  # The total is 75000.
 | `POST /disputes/:id/ruling` | The arbitrator | Picks a side for every leftover claim |
 | `GET /disputes/:id/statement` | Either side | Shows what the workshop owes, once all is settled |
 
+- **A member's name** is how a proposal finds them, in any case. It can't be an email address, or
+  have an `@` anywhere after its first character.
 - **Amounts** are whole numbers of the currency's smallest unit. The dealer seals the least it would
   take, and the workshop the most it would pay, up to the amount claimed. A midpoint rounds down.
 - **A round closes** when both sides have sealed, or at its deadline. A silent side's last offer stands.

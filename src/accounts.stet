@@ -1,5 +1,6 @@
 // Signing up and logging in. An account can't be deleted or renamed, since other people's disputes
 // name it.
+import error
 import server/http { Anyone, NoLimit, Request, Response, SignedIn }
 import server/members
 import server/verbs { Verbs }
@@ -17,7 +18,15 @@ pub fn add_routes(edit router: http.Router<Text>) {
 
 // server/members limits the rate of these two itself.
 fn join(_: Anyone<NoLimit>, request: Request) -> Response {
-  members.sign_up_by_name(request, database)
+  login = members.login_in(request, "name")
+  members.sign_up_and_log_in(request, login, database, (_, member) => {
+    // A proposal finds a member by an address only once it's confirmed, and nothing here does that.
+    if member.unconfirmed {
+      fail error.bad_request("a name can't have an @ after its first character", code: "bad_name")
+    }
+
+    member.to_member().to_response()
+  })
 }
 
 fn log_in(_: Anyone<NoLimit>, request: Request) -> Response {
