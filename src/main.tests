@@ -174,6 +174,25 @@ test "a proposal that doesn't make sense is refused" with scenarios {
   })
 }
 
+test "a proposal is saved with the terms that were sent" with scenarios {
+  claims = `{"worn":{"kind":"other","details":"Bald","amount":7},`
+    + `"dye":{"kind":"faded_color","details":"","amount":0}}`
+  (timing, rounds, round_hours) = each(("", 3, 72), (`,"rounds":5,"round_hours":11`, 5, 11))
+  with_server(() => {
+    parties = sign_up_parties()
+    terms = `"order":"Po 9","currency":"TRY","workshop":"LOOM","arbitrator":"Arda"`
+    path = path_of(parties.dealer.post("/disputes", "\{{terms},\"claims\":{claims}{timing}}"))
+    kill()
+    start([])
+
+    shown = parties.workshop.get(path)
+    expect ["order", "currency", "dealer", "workshop", "arbitrator"].map(it => shown.text_at(it))
+      == ["Po 9", "TRY", "dana", "loom", "arda"]
+    expect shown.json_at("claims") == claims
+    expect shown.int_at("rounds") == rounds and shown.int_at("round_hours") == round_hours
+  })
+}
+
 test "a claim is filed once, however its order is spelled, even after a crash" with scenarios {
   with_server(() => {
     parties = sign_up_parties()
