@@ -1,6 +1,24 @@
 # Notes
 
 ## Open questions about the spec
+- **May anyone join?** Here they may, so a stranger can fill the store. An account can hold 125 MB
+  or more for good, and five of them fill a server with 1 GB in under ten seconds. Offers in real
+  disputes then mostly get 507, and their deadlines don't move. A smaller quota wouldn't help while
+  accounts are free. The alternative is to join by invitation.
+- **Who vouches for a name?** Here nobody does. A dealer can join again as `ardа`, with a Cyrillic
+  last letter, and name that account as the arbitrator. A workshop that takes it for `arda` and
+  accepts has let the dealer rule on its own claims. Invitations would cure this too.
+- **Should an outage extend a round?** Here it doesn't, so rule 11's full time includes any time when
+  the server is down or full. A workshop that misses its only round that way has a final figure of
+  nothing. The alternative is to give the lost time back.
+- **Should a proposal expire?** Here it doesn't, and nobody is notified of anything. So an arbitrator
+  who accepts months late starts a round that a side may never notice.
+- **Should orders that only look alike be one order?** Here they aren't. A settled claim on `PO 200`
+  can be filed again in Cyrillic letters (`РО 200`), wide ones (`ＰＯ２００`) or Persian digits
+  (`PO ۲۰۰`). So can one under a new claim name, or from a new account. The alternative is to have
+  the workshop register its orders.
+- **Are invisible characters part of an order?** Here they aren't, since pasting brings them along.
+  The price is that two orders which differ only in one, such as a Persian half space, count as one.
 - **Does ignoring an order's case cover Turkish?** Here it does, so that `halı 7` can't be filed again
   as `HALI 7`. The price is that two orders which differ only in the dot on an i count as one.
 
@@ -31,6 +49,8 @@
   amount claimed for the dealer, and nothing for the workshop.
 - A package doesn't bind the arbitrator, who isn't shown packages and picks a side for each claim.
   One ruling covers all leftover claims, so a package still ends whole.
+- A package can bring a claim to the arbitrator with figures that have crossed. Picking the dealer's
+  figure then gives the dealer less than picking the workshop's.
 - The dealer always opens the dispute, and the workshop always pays.
 - The arbitrator has no deadline or substitute. If they never rule, the leftover claims wait.
 - Nothing notices the same complaint under a new claim name, so the workshop should cancel that

@@ -10,6 +10,9 @@ get a statement.
     stet build && tmp/main
 
 It listens on 127.0.0.1:8080 and keeps its data in data/. Set `HOST`, `PORT` or `DATA` to change that.
+Anyone who can reach it may join under any free name, and can fill its memory with proposals. So keep
+strangers from `/join` until the first two questions in NOTES.md are answered.
+
 This takes one dispute from start to finish:
 
 ```sh
@@ -94,7 +97,8 @@ are also checked at each change, which isn't saved if it breaks one.
   arbitrator have accepted.
 - A stage only moves forward. No round is skipped, repeated or added, arbitration comes only after
   the last, and a canceled or settled dispute stays so.
-- A round gets its full time from when it opens, and closes early only once both sides have sealed.
+- A round's deadline is its full time after it opens, and it closes early only once both sides have
+  sealed. The time runs even while the server is down or full, and can't take an offer.
 - Only a side changes its own offer, once in a round and before the deadline. Its amounts never move
   away from the other side, and it ties nothing new after its first offer.
 - A negotiated settlement is made only at the closing of the round that it names. It's at the
@@ -127,11 +131,13 @@ on the real caller, id and body, and sends the answer as JSON, is only tested.
   during arbitration, which claims are left over and their final figures.
 
 These proofs compare one request at a time, and don't cover the list's pages or a reply that's
-repeated for an `Idempotency-Key`. Nothing proves or tests that a reply's timing gives nothing away.
+repeated for an `Idempotency-Key`. They don't cover timing either, and a side that times
+thousands of reads from close by can tell that the other has sealed a large offer.
 
 ## What's only tested
 
 - That a valid proposal is accepted, and saved with the terms that were sent.
+- That whoever joins can be named in a proposal.
 - That the deadline job runs when a round is due.
 - That an overview and a position have the right contents, and that a list misses no dispute.
 - That a list's pages give nothing away, and that the secrets above are kept over a whole dispute.
