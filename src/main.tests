@@ -620,6 +620,33 @@ test "saved proposals can be accepted, and only canceled claims filed again" wit
   })
 }
 
+// ## Saved accounts and sessions
+
+// The data folder of a release that let anyone join. In its one dispute, round 1 is open, and dana
+// has sealed 400 on "late". These are the tokens that it gave her, loom and arda.
+const saved_sessions = embed "../test/saved_sessions/"
+
+fn saved_tokens() -> Parties {
+  Parties {
+    dealer: as_user("dana")
+      .with_header("authorization", "Bearer [REDACTED]"),
+    workshop: as_user("loom")
+      .with_header("authorization", "Bearer [REDACTED]"),
+    arbitrator: as_user("arda")
+      .with_header("authorization", "Bearer [REDACTED]"),
+  }
+}
+
+test "saved tokens and passwords work, and their dispute carries on" with scenarios {
+  with_saved(saved_sessions, by_password => {
+    parties = each(by_password, saved_tokens())
+    path = parties.find("PO-1")
+    expect parties.arbitrator.get(path).int_at("stage.round") == 1
+    expect seal(parties.workshop, path, 1, late_at(600)).status() == 200
+    expect parties.dealer.get("{path}/statement").int_at("total") == 500
+  })
+}
+
 // ## Agreeing to the terms
 
 test "the first round opens once the workshop and the arbitrator accept" with scenarios {
