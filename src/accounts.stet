@@ -1,12 +1,18 @@
-// Signing up and logging in. An account can't be deleted or renamed, since other people's disputes
-// name it.
+// Inviting, joining and logging in. An account can't be deleted or renamed, since other people's
+// disputes name it.
+import codec
 import error
-import server/http { Anyone, NoLimit, Request, Response, SignedIn }
+import json { Json }
+import sha256
+import server/account
+import server/http { Anyone, Created, NoLimit, Reply, Request, Response, SignedIn }
 import server/members
+import server/saved_state { Tx }
 import server/verbs { Verbs }
-import ./state { database }
+import ./state { CodeHash, database, operator_role }
 
 pub fn add_routes(edit router: http.Router<Text>) {
+  router.write("POST /invitations", invite)
   router.write("POST /logout", log_out)
 
   // These hash a password, so they get a longer time limit.
@@ -16,15 +22,47 @@ pub fn add_routes(edit router: http.Router<Text>) {
   })
 }
 
+data Invited is Json { name: Text, code: Text }
+
+fn invite(caller: SignedIn<Text>, request: Request) -> Response {
+  code = codec.hex(Random.bytes(32))
+  database.write(request, caller, (state, tx) => {
+    if tx.role < operator_role {
+      fail error.new(403, "only the operator may invite", code: "not_operator")
+    }
+
+    name = account.text_if_sent(request, "name") else ""
+    check_could_join(tx, name)
+    state.invite(tx, name, hash_of(code))
+    tx.mark_response_secret()
+    Created(Invited { name, code }).respond()
+  })
+}
+
+fn hash_of(code: Str) -> CodeHash { sha256.sha256(code) }
+
+// Fails with 400 `bad_name` or 409 `taken`, as a join would. server/members only judges a name as
+// it adds an account, so this adds one to a copy, which is thrown away.
+fn check_could_join(tx: Tx, name: Str) {
+  check_not_an_address(name)
+  var trial = copy tx
+
+  // allow(lost-edit): Only the refusal matters.
+  _ = members.add_account(edit trial, name, members.no_password(), database)
+}
+
+// A proposal finds a member by an address only once it's confirmed, and nothing here does that.
+fn check_not_an_address(name: Str) {
+  if name.find_last('@') is some(at) and at > 0 {
+    fail error.bad_request("a name can't have an @ after its first character", code: "bad_name")
+  }
+}
+
 // server/members limits the rate of these two itself.
 fn join(_: Anyone<NoLimit>, request: Request) -> Response {
   login = members.login_in(request, "name")
   members.sign_up_and_log_in(request, login, database, (_, member) => {
-    // A proposal finds a member by an address only once it's confirmed, and nothing here does that.
-    if member.unconfirmed {
-      fail error.bad_request("a name can't have an @ after its first character", code: "bad_name")
-    }
-
+    check_not_an_address(member.name)
     member.to_member().to_response()
   })
 }

@@ -11,7 +11,10 @@ import ./offer { Offer }
 import ./samples { sample_offer }
 import ./terms { Amount, ClaimName, Side }
 
-fn with_server(scenario: fn()) { scenarios.run(main, scenario) }
+fn with_server(scenario: fn()) {
+  settings: [Str] = ["OPERATOR_NAME=olga", "OPERATOR_PASSWORD=olga password"]
+  scenarios.run(main, settings: settings, scenario)
+}
 
 fn sign_up(name: Str) -> TestClient {
   as_user(name).with_login(anonymous().post("/join", "name={name}&password={name}+password", :form))
@@ -89,6 +92,105 @@ fn rest(size: Amount, color: Amount) -> Offer {
 }
 
 fn refusal(reply: Reply) -> Text { "{reply.status()} {reply.text_at("error")}" }
+
+// ## Inviting
+
+fn invite(client: TestClient, name: Str) -> Reply {
+  client.post("/invitations", json.object().put("name", name).finish())
+}
+
+fn try_login(name: Str, password: Str) -> Reply {
+  anonymous().post("/login", json.object().put("name", name).put("password", password).finish())
+}
+
+test "the operator gets a new code for each invitation, which isn't saved or logged"
+    with scenarios {
+  with_server(() => {
+    olga = log_in("olga")
+    since = scenarios.checkpoint()
+    var codes = Set<Text>()
+    for at, name in ["dana", "Loom", "dana"] {
+      invited = invite(olga.with_header("idempotency-key", "k{at}"), name)
+      expect invited.status() == 201 and invited.text_at("name") == name
+      code = invited.text_at("code")
+      expect code.size == 64 and codes.add(code)
+      expect scenarios.count_files_containing(code) == 0 and not since.was_logged(code)
+    }
+  })
+}
+
+test "nobody but the operator may invite, whatever the name" with scenarios {
+  with_server(() => {
+    dana = sign_up("dana")
+    for name in ["ard\u{430}", "olga", ""] {
+      expect refusal(invite(dana, name)) == "403 not_operator"
+      expect invite(anonymous(), name).status() == 401
+    }
+
+    expect refusal(dana.post("/invitations", "")) == "403 not_operator"
+  })
+}
+
+test "a name that's taken or isn't valid can't be invited" with scenarios {
+  with_server(() => {
+    (olga, loom) = (log_in("olga"), sign_up("loom"))
+    for name in ["LOOM", "loom", "Olga"] { expect refusal(invite(olga, name)) == "409 taken" }
+    expect loom.get("/disputes").status() == 200
+    expect try_login("loom", "loom password").status() == 200
+
+    for name in [
+      "weft@example.com",
+      "Rugs @ Home",
+      "",
+      " weft",
+      "a/b",
+      "we\u{200b}ft",
+      "w".repeat(65),
+    ] {
+      expect refusal(invite(olga, name)) == "400 bad_name"
+    }
+
+    expect refusal(olga.post("/invitations", "\{}")) == "400 bad_name"
+  })
+}
+
+test "the operator stays the operator, whatever the settings say at a restart" with scenarios {
+  setting = each("OPERATOR_NAME=", "OPERATOR_NAME=oscar", "OPERATOR_PASSWORD=wool and silk")
+  with_server(() => {
+    kill()
+    start([setting])
+    expect invite(log_in("olga"), "dana").status() == 201
+    expect try_login("olga", "wool and silk").status() == 401
+  })
+}
+
+test "a proposal can name the operator, even by an email address" with scenarios {
+  name = "oscar@example.com"
+  with_server(() => {
+    start(["OPERATOR_NAME={name}"])
+    oscar = as_user(name).with_login(try_login(name, "olga password"))
+    path = Parties { ..sign_up_parties(), arbitrator: oscar }.propose()
+    expect oscar.get(path).text_at("role") == "arbitrator"
+  })
+}
+
+test "the operator is an outsider to others' disputes, and an ordinary member of their own"
+    with scenarios {
+  with_server(() => {
+    (olga, parties) = (log_in("olga"), sign_up_parties())
+    path = parties.propose()
+    for view in ["", "/position", "/docket", "/statement"] {
+      expect olga.get("{path}{view}").status() == 404
+    }
+
+    expect olga.post("{path}/cancel", "").status() == 404
+    expect olga.get("/disputes").int_at("disputes.size") == 0
+
+    own = Parties { ..parties, arbitrator: olga }.reach_arbitration("PO-2")
+    expect refusal(olga.get("{own}/position")) == "403 not_a_side"
+    expect olga.post("{own}/ruling", split_ruling).status() == 200
+  })
+}
 
 // ## Joining
 
@@ -647,6 +749,23 @@ test "saved tokens and passwords work, and their dispute carries on" with scenar
   })
 }
 
+test "naming a saved member as the operator changes nothing" with scenarios {
+  with_saved(saved_sessions, parties => {
+    name = each("dana", "DANA")
+    statement = "{parties.find("PO-1")}/statement"
+    _ = seal(parties.workshop, parties.find("PO-1"), 1, late_at(600))
+    settled = parties.dealer.get(statement).body
+
+    start(["OPERATOR_NAME={name}", "OPERATOR_PASSWORD=olga password"])
+    expect try_login(name, "olga password").status() == 401
+    expect refusal(invite(log_in("dana"), "dirk")) == "403 not_operator"
+
+    start(["OPERATOR_NAME=olga"])
+    expect invite(log_in("olga"), "dirk").status() == 201
+    expect parties.dealer.get(statement).body == settled
+  })
+}
+
 // ## Agreeing to the terms
 
 test "the first round opens once the workshop and the arbitrator accept" with scenarios {
@@ -1151,7 +1270,13 @@ fn set_up_customer(name: Str) -> Customer {
   _ = seal(parties.dealer, path, 1, sample_offer(900, 800, 700, [["late", "size"]]))
   _ = parties.reach_arbitration("{name} 3")
   _ = parties.arbitrator.post("{parties.reach_arbitration("{name} 4")}/ruling", split_ruling)
-  Customer { people: [parties.dealer, parties.workshop, parties.arbitrator] }
+  operator = log_in("olga")
+  _ = invite(operator, "{name}weft")
+  Customer {
+    people: [parties.dealer, parties.workshop, parties.arbitrator],
+    staff: [operator],
+    staff_only: ["/invitations"],
+  }
 }
 
 test "each route keeps outsiders from a dispute" with scenarios {

@@ -1,8 +1,9 @@
 // The stored data, and the rules that every change to it has to follow. access.stet says who may
 // see and do what.
-part access, privacy
+part access, invitations, privacy
 
 import error
+import unicode
 import server/http { SignedIn }
 import server/jobs
 import server/saved_state { Tx }
@@ -74,6 +75,7 @@ pub DisputeIndexes is store.Indexes<Text, Dispute> {
 
 pub type State {
   disputes: store.Table<Text, Dispute, store.InMemory, DisputeIndexes> = store.Table(),
+  invitations: store.Table<Text, Invitation> = store.Table(),  // by `invitation_key`
 }
 
 pub State is store.Tables
@@ -102,7 +104,7 @@ pub State is saved_state.Stored {
   // This runs after every change, whichever route or job made it. If a rule is broken, nothing is
   // saved.
   fn rules(before: State, after: State, edit tx: Tx) {
-    State { disputes } = after
+    State { disputes, .. } = after
 
     opened_by_dealer = disputes.all_changes(before.disputes, (_, was, now) => {
       was is not none or (now is some(dispute) and dispute.terms.dealer.id == tx.user_id)

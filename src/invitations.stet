@@ -1,0 +1,28 @@
+// Who may join. The operator vouches for a name by inviting it.
+part of state
+
+// Only start-up gives a member this role, and all that it allows is inviting.
+pub const operator_role = 1
+
+const invitation_lifetime = 7 * 24h
+
+// The SHA-256 of a code. The code itself is never saved.
+pub type CodeHash = [u8; 32]
+
+// `name` is spelled as the operator spelled it.
+pub data Invitation { name: Text, code: CodeHash, expires_at: Moment }
+
+// Compares names as server/members does, which has no function for it. `unicode.name_key` won't do,
+// since Weiß and Weiss are two members.
+fn invitation_key(name: Str) -> Text {
+  without_joiners = name.replace("\u{200c}", "").replace("\u{200d}", "")
+  unicode.nfc(unicode.fold_simple(unicode.nfc(without_joiners)))
+}
+
+// This replaces the name's earlier invitation, if it has one.
+pub fn State.invite(edit self, tx: Tx, name: Str, code: CodeHash) {
+  require tx.role >= operator_role
+
+  invitation = Invitation { name, code, expires_at: tx.now + invitation_lifetime }
+  @invitations.put(invitation_key(name), invitation)
+}
