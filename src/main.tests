@@ -198,6 +198,19 @@ fn login_of(name: Str) -> Text {
   json.object().put("name", name).put("password", "wool and silk").finish()
 }
 
+test "a dealer can't join again under a name like the arbitrator's, and name that account"
+    with scenarios {
+  name = each("ard\u{430}", "ａｒｄａ", "arda.", "Ioom")
+  with_server(() => {
+    parties = sign_up_parties()
+    joined = anonymous().post("/join", login_of(name))
+    proposal = Parties { ..parties, arbitrator: as_user(name) }.proposal()
+    proposed = parties.dealer.post("/disputes", proposal)
+    expect proposed.status() == 400 and proposed.text_at("error") == "unknown_member"
+    expect refusal(joined) == "403 not_invited"
+  })
+}
+
 test "a name that looks like an email address is refused, since no proposal could find it"
     with scenarios {
   name = each("loom@example.com", "Rugs @ Home")
