@@ -194,6 +194,12 @@ test "the operator is an outsider to others' disputes, and an ordinary member of
 
 // ## Joining
 
+fn join(name: Str, code: Str?, password: Str = "wool and silk") -> Reply {
+  var body = json.object().put("name", name).put("password", password)
+  if code is some(text) { body = body.put("code", text) }
+  anonymous().post("/join", body.finish())
+}
+
 fn login_of(name: Str) -> Text {
   json.object().put("name", name).put("password", "wool and silk").finish()
 }
@@ -256,6 +262,117 @@ test "whoever can join can be brought into a dispute by their name" (picks: Name
       ("arbitrator", Parties { ..parties, arbitrator: member }),
     ] {
       expect member.get(named.propose()).text_at("role") == role
+    }
+  })
+}
+
+// Each row is one name in two spellings. The test knows a name by its row, so it needs no rule for
+// comparing them.
+const spellings: [[Str; 2]] = [
+  ["arda", "ARDA"],
+  ["ard\u{430}", "Ard\u{410}"],
+  ["Weiß", "WEIẞ"],
+  ["weiss", "WEISS"],
+  ["Zoé", "zoe\u{301}"],
+  ["فرش\u{200c}ها", "فرشها"],
+]
+
+type NameNumber = Int where 0 <= it < spellings.size
+data Spelled { number: NameNumber, is_first: Bool }
+
+fn Spelled.text(self) -> Str {
+  spellings[@number][if @is_first { 0 } else { 1 }]
+}
+
+// `issued` picks any code that has been given out, and `own` the last one for that name.
+type CodePick = missing | made_up | issued(u8) | own
+
+type JoiningStep =
+  | invite(Spelled)
+  | invite_as_member(Spelled)
+  | join(Spelled, CodePick)
+  | join_with_short_password(Spelled, CodePick)
+  | four_days
+  | crash
+
+type JoiningSteps = List<JoiningStep> where it.size <= 16
+
+data Issued { name: Spelled, code: Text, day: Int }
+data Account { name: Text, password: Text }
+
+// Who should be a member, by the rules alone.
+data Roll { issued: List<Issued> = [], accounts: Map<NameNumber, Account> = Map(), day: Int = 0 }
+
+fn Roll.last_issued(self, name: Spelled) -> Issued? {
+  copy @issued.last_where(it => it.name.number == name.number)
+}
+
+fn Roll.join(edit self, name: Spelled, pick: CodePick, password: Str) {
+  last = @last_issued(name)
+  code: Text? = match pick {
+    :missing => none
+    :made_up => "0".repeat(64)
+    :issued(at) => if @issued.is_empty() { none } else { @issued[Int(at) % @issued.size].code }
+    :own => last?.code
+  }
+
+  reply = join(name.text(), code, password)
+  if last is some(invited)
+      and code == invited.code
+      and @day < invited.day + 7
+      and not @accounts.has(name.number) {
+    if password.size < 8 {
+      expect refusal(reply) == "400 bad_password"
+    } else {
+      expect reply.status() == 200 and reply.text_at("name") == invited.name.text()
+      @accounts[name.number] = Account { name: invited.name.text(), password }
+    }
+  } else {
+    expect reply.status() == 403 and reply.text_at("error") == "not_invited"
+  }
+}
+
+test "a name has an account just when the operator invited it, and its code was used in time" (
+  first: Spelled,
+  steps: JoiningSteps,
+) with scenarios {
+  with_server(() => {
+    (_, workshop) = (sign_up("dana"), sign_up("loom"))
+    var roll = Roll {}
+    for at, step in [JoiningStep.invite(first)] + steps {
+      match step {
+        :invite(name) => {
+          reply = invite(log_in("olga"), name.text())
+          if roll.accounts.has(name.number) {
+            expect refusal(reply) == "409 taken"
+          } else {
+            roll.issued.push(Issued { name, code: reply.text_at("code"), day: roll.day })
+          }
+        }
+        :invite_as_member(name) =>
+          expect refusal(invite(log_in("dana"), name.text())) == "403 not_operator"
+        :join(name, pick) => roll.join(name, pick, "password of step {at}")
+        :join_with_short_password(name, pick) => roll.join(name, pick, "x")
+        :four_days => {
+          wait(4 * 24h)
+          roll.day += 4
+        }
+        :crash => {
+          kill()
+          start([])
+        }
+      }
+    }
+
+    dealer = log_in("dana")  // Her first session may have run out.
+    for number, names in spellings {
+      proposed = Parties { dealer, workshop, arbitrator: as_user(names[1]) }.file("{number}")
+      if roll.accounts.get(number) is some(account) {
+        expect proposed.text_at("arbitrator") == account.name
+        expect try_login(names[0], account.password).status() == 200
+      } else {
+        expect refusal(proposed) == "400 unknown_member"
+      }
     }
   })
 }
