@@ -377,6 +377,24 @@ test "a name has an account just when the operator invited it, and its code was 
   })
 }
 
+// ## Strangers
+
+test "a stranger can't get an account, and so can't store proposals" with scenarios {
+  code: Str? = each(none, some(""), some("made-up"))
+  with_server(() => {
+    parties = sign_up_parties()
+    joined = join("mallory", code)
+    if joined.status() == 200 {
+      _ = Parties { ..parties, dealer: as_user("mallory").with_login(joined) }.propose()
+    }
+
+    expect parties.workshop.get("/disputes").int_at("disputes.size") == 0
+    expect refusal(joined) == "403 not_invited"
+    expect try_login("mallory", "wool and silk").status() == 401
+    expect refusal(join("olga", code)) == "403 not_invited"
+  })
+}
+
 // ## Opening a dispute
 
 test "a proposal that doesn't make sense is refused" with scenarios {
