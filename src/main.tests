@@ -194,10 +194,14 @@ test "the operator is an outsider to others' disputes, and an ordinary member of
 
 // ## Joining
 
-fn join(name: Str, code: Str?, password: Str = "wool and silk") -> Reply {
+fn join_body(name: Str, code: Str?, password: Str = "wool and silk") -> Text {
   var body = json.object().put("name", name).put("password", password)
   if code is some(text) { body = body.put("code", text) }
-  anonymous().post("/join", body.finish())
+  body.finish()
+}
+
+fn join(name: Str, code: Str?, password: Str = "wool and silk") -> Reply {
+  anonymous().post("/join", join_body(name, code, password))
 }
 
 fn login_of(name: Str) -> Text {
@@ -392,6 +396,45 @@ test "a stranger can't get an account, and so can't store proposals" with scenar
     expect refusal(joined) == "403 not_invited"
     expect try_login("mallory", "wool and silk").status() == 401
     expect refusal(join("olga", code)) == "403 not_invited"
+  })
+}
+
+// A member, the operator, someone who's invited, and a name that nobody has heard of.
+const known_names: [Str] = ["dana", "olga", "weft", "mallory"]
+
+type KnownName = Int where 0 <= it < known_names.size
+
+// A stranger knows every name and id, but no password, token or code.
+data Attempt { name: KnownName, code: Text?, is_form: Bool, has_key: Bool, has_forged_token: Bool }
+
+test "whatever a stranger sends to any route, nothing is saved" (attempt: Attempt) with scenarios {
+  with_server(() => {
+    parties = sign_up_parties()
+    id = parties.file("PO-2").text_at("id")
+    _ = invite(log_in("olga"), "weft")
+    start([])  // Stopping saves when each session was last used.
+    saved = scenarios.stored_rows()
+
+    (name, code) = (known_names[attempt.name], attempt.code)
+    var form = "name={name}&password=wool+and+silk", stranger = anonymous()
+    if code is some(text) { form.add("&code={text.percent_encode()}") }
+    if attempt.has_forged_token {
+      stranger = stranger.with_header("authorization", "Bearer s_0")
+    }
+
+    if attempt.has_key { stranger = stranger.with_header("idempotency-key", "k") }
+    for (method, pattern) in scenarios.served_routes() {
+      path = pattern.replace(":id", id).replace(":round", "1")
+      _ = stranger.call(method, path, parties.proposal())
+      _ = if attempt.is_form {
+        stranger.call(method, path, form, :form)
+      } else {
+        stranger.call(method, path, join_body(name, code))
+      }
+    }
+
+    start([])
+    expect scenarios.stored_rows() == saved
   })
 }
 
