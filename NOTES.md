@@ -1,26 +1,9 @@
 # Notes
 
 ## Open questions about the spec
-- **May anyone join?** Here they may, so a stranger can fill the store. An account can hold 125 MB
-  or more for good, and five of them fill a server with 1 GB in under ten seconds. Offers in real
-  disputes then mostly get 507, and their deadlines don't move. A smaller quota wouldn't help while
-  accounts are free. The alternative is to join by invitation.
-- **Who vouches for a name?** Here nobody does. A dealer can join again as `ardа`, with a Cyrillic
-  last letter, and name that account as the arbitrator. A workshop that takes it for `arda` and
-  accepts has let the dealer rule on its own claims. Invitations would cure this too.
-- **Should an outage extend a round?** Here it doesn't, so rule 11's full time includes any time when
-  the server is down or full. A workshop that misses its only round that way has a final figure of
-  nothing. The alternative is to give the lost time back.
-- **Should a proposal expire?** Here it doesn't, and nobody is notified of anything. So an arbitrator
-  who accepts months late starts a round that a side may never notice.
-- **Should orders that only look alike be one order?** Here they aren't. A settled claim on `PO 200`
-  can be filed again in Cyrillic letters (`РО 200`), wide ones (`ＰＯ２００`) or Persian digits
-  (`PO ۲۰۰`). So can one under a new claim name, or from a new account. The alternative is to have
-  the workshop register its orders.
-- **Are invisible characters part of an order?** Here they aren't, since pasting brings them along.
-  The price is that two orders which differ only in one, such as a Persian half space, count as one.
-- **Does ignoring an order's case cover Turkish?** Here it does, so that `halı 7` can't be filed again
-  as `HALI 7`. The price is that two orders which differ only in the dot on an i count as one.
+- **Should a new operator replace the old one?** Here it doesn't. Starting with a new `OPERATOR_NAME`
+  adds an operator, and the earlier ones can still invite. So a lost password has a cure, but a stolen
+  one has none. The alternative is to take the role from all but the one that's named.
 
 ## Rules that must always hold
 1. No negotiated settlement is worse for me than the limit that I sealed.
@@ -34,11 +17,15 @@
 7. An award is one side's final figure, and only the arbitrator that we agreed on makes it.
 8. However I space or capitalize its order, and whatever invisible characters I put in it, I can't
    file a claim again unless every dispute that has it was canceled.
-9. No dispute, offer or settlement that's already saved is lost or changed by an upgrade.
+9. No account, dispute, offer or settlement that's already saved is lost or changed by an upgrade.
 10. A dispute only moves forward, and nobody accepts or cancels it in my name.
-11. Each side seals once in a round, and I get the round's full time to do it. Nothing is negotiated
-    except at a closing.
+11. Each side seals once in a round, and I get the round's full time to do it. That time runs
+    regardless, even while the server is down or full. Nothing is negotiated except at a closing.
 12. Someone who has no part in my dispute can't tell that it exists.
+13. Nobody gets a new account unless the operator invited that very name, and an invitation makes one
+    account at most. The operator's own comes from the settings.
+14. Being the operator lets nobody see or change my dispute, or take over my account once I've joined.
+15. A stranger can store nothing.
 
 ## Other rules
 - One claim's surplus never covers another's shortfall. A package settles only if every claim in it
@@ -55,14 +42,28 @@
 - The arbitrator has no deadline or substitute. If they never rule, the leftover claims wait.
 - Nothing notices the same complaint under a new claim name, so the workshop should cancel that
   proposal.
+- Orders that only look alike are different orders, such as `PO 200` in Cyrillic letters (`РО 200`),
+  wide ones (`ＰＯ２００`) or Persian digits (`PO ۲۰۰`).
+- Invisible characters are no part of an order, so two that differ only in one, such as a Persian half
+  space, count as one.
+- In an order, the four Turkish i's (`i`, `I`, `ı` and `İ`) are one letter.
 - Saved data may hold several disputes over one claim. Each can be read and carried on, even to a
   statement of its own, and the claim can't be filed again until all of them are canceled.
-- A proposal never expires. It waits until it's accepted or canceled.
+- A proposal never expires. It waits until it's accepted or canceled, and nobody is notified when
+  its first round opens.
 - An account can't be renamed or deleted, and a dispute is kept for good.
 - Saved data may hold accounts whose names are email addresses. They can log in and act as dealers,
-  but no proposal can name them. To be a workshop or an arbitrator, join under another name.
-- A round takes no offer from its deadline on. The next one runs for its full time from the closing,
-  even if the server was down at the deadline.
+  but no proposal can name them. To be a workshop or an arbitrator, be invited under another name.
+- The operator's name may be an email address, and a proposal can name them by it.
+- Names that differ only in case, in how an accent is typed or in a Persian half space are one name.
+  `Weiß` and `Weiss` are two.
+- A join's code is judged first. So one that's refused for its code gets 403, even if its name or
+  password is bad or missing.
+- An invitation ends if start-up gives its name to an operator.
+- A code is shown once. An invitation that's repeated with its `Idempotency-Key` gets 409
+  `already_done`, and the first code still works. If that was lost, invite the name again.
+- An outage doesn't extend a round, so a side can miss one. A round takes no offer from its deadline
+  on. The next one runs for its full time from the closing, even if the server was down at the deadline.
 - A side can infer some things from a closing: the other's limit on a claim that settled, and that
   the other had sealed if the round closes early.
 - Canceled and settled disputes count toward a dealer's quota.

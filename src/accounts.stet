@@ -7,9 +7,9 @@ import sha256
 import server/account
 import server/http { Anyone, Created, NoLimit, Reply, Request, Response, SignedIn }
 import server/members
-import server/saved_state { Tx }
+import server/saved_state { Draft, Tx }
 import server/verbs { Verbs }
-import ./state { CodeHash, database, operator_role }
+import ./state { CodeHash, database, not_invited, operator_role }
 
 pub fn add_routes(edit router: http.Router<Text>) {
   router.write("POST /invitations", invite)
@@ -31,7 +31,7 @@ fn invite(caller: SignedIn<Text>, request: Request) -> Response {
       fail error.new(403, "only the operator may invite", code: "not_operator")
     }
 
-    name = account.text_if_sent(request, "name") else ""
+    name = sent(request, "name")
     check_could_join(tx, name)
     state.invite(tx, name, hash_of(code))
     tx.mark_response_secret()
@@ -41,30 +41,42 @@ fn invite(caller: SignedIn<Text>, request: Request) -> Response {
 
 fn hash_of(code: Str) -> CodeHash { sha256.sha256(code) }
 
-// Fails with 400 `bad_name` or 409 `taken`, as a join would. server/members only judges a name as
-// it adds an account, so this adds one to a copy, which is thrown away.
+// Fails with 400 `bad_name` or 409 `taken`, unless a new member could have this name.
+// server/members only judges a name as it adds an account, so this adds one to a copy, which is
+// thrown away.
 fn check_could_join(tx: Tx, name: Str) {
-  check_not_an_address(name)
+  // A proposal finds a member by an address only once it's confirmed, and nothing here does that.
+  if name.find_last('@') is some(at) and at > 0 {
+    fail error.bad_request("a name can't have an @ after its first character", code: "bad_name")
+  }
+
   var trial = copy tx
 
   // allow(lost-edit): Only the refusal matters.
   _ = members.add_account(edit trial, name, members.no_password(), database)
 }
 
-// A proposal finds a member by an address only once it's confirmed, and nothing here does that.
-fn check_not_an_address(name: Str) {
-  if name.find_last('@') is some(at) and at > 0 {
-    fail error.bad_request("a name can't have an @ after its first character", code: "bad_name")
+// server/members limits the rate of these two itself.
+fn join(_: Anyone<NoLimit>, request: Request) -> Response {
+  (typed_name, code) = (sent(request, "name"), hash_of(sent(request, "code")))
+
+  // This comes before the sign-up, so that a stranger can't learn which names are taken, have a
+  // password hashed, or use up the limit on sign-ups.
+  name = database.state().invited_name(typed_name, code, Clock.now())
+
+  login = members.Login(name, account.password_in(request))
+  members.sign_up_and_log_in(request, login, database, (Draft { state, tx }, member) => {
+    state.use_invitation(tx, member.name, code)
+    member.to_member().to_response()
+  }) catch e {
+    // Another join has just used the code, or start-up has given the name to an operator.
+    fail if e.server_kind() is :name_taken { not_invited() } else { e }
   }
 }
 
-// server/members limits the rate of these two itself.
-fn join(_: Anyone<NoLimit>, request: Request) -> Response {
-  login = members.login_in(request, "name")
-  members.sign_up_and_log_in(request, login, database, (_, member) => {
-    check_not_an_address(member.name)
-    member.to_member().to_response()
-  })
+// A field that's missing or can't be read as text is "", which is nobody's name or code.
+fn sent(request: Request, field: Literal) -> Text {
+  account.text_in(request, field) catch error.Error { status: 400 | 415, .. } { "" }
 }
 
 fn log_in(_: Anyone<NoLimit>, request: Request) -> Response {

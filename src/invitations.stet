@@ -26,3 +26,21 @@ pub fn State.invite(edit self, tx: Tx, name: Str, code: CodeHash) {
   invitation = Invitation { name, code, expires_at: tx.now + invitation_lifetime }
   @invitations.put(invitation_key(name), invitation)
 }
+
+// Returns the name as the operator spelled it, if this code lets it join now.
+pub fn State.invited_name(self, name: Str, code: CodeHash, now: Moment) -> Text {
+  invitation = @invitations.get(invitation_key(name)) else fail not_invited()
+  if invitation.code != code or now >= invitation.expires_at { fail not_invited() }
+  invitation.name
+}
+
+// Call this in the change that adds the member, so that neither is saved without the other.
+pub fn State.use_invitation(edit self, tx: Tx, name: Str, code: CodeHash) {
+  if @invited_name(name, code, tx.now) != name { fail not_invited() }
+  @invitations.remove(invitation_key(name))
+}
+
+// It's the same whatever was wrong, so that it doesn't show who has been invited.
+pub fn not_invited() -> error.Error {
+  error.new(403, "joining needs a current invitation for that name", code: "not_invited")
+}

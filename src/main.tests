@@ -17,7 +17,8 @@ fn with_server(scenario: fn()) {
 }
 
 fn sign_up(name: Str) -> TestClient {
-  as_user(name).with_login(anonymous().post("/join", "name={name}&password={name}+password", :form))
+  form = "name={name}&password={name}+password&code={code_for(name)}"
+  as_user(name).with_login(anonymous().post("/join", form, :form))
 }
 
 data Parties { dealer: TestClient, workshop: TestClient, arbitrator: TestClient }
@@ -98,6 +99,8 @@ fn refusal(reply: Reply) -> Text { "{reply.status()} {reply.text_at("error")}" }
 fn invite(client: TestClient, name: Str) -> Reply {
   client.post("/invitations", json.object().put("name", name).finish())
 }
+
+fn code_for(name: Str) -> Text { invite(log_in("olga"), name).text_at("code") }
 
 fn try_login(name: Str, password: Str) -> Reply {
   anonymous().post("/login", json.object().put("name", name).put("password", password).finish())
@@ -204,16 +207,12 @@ fn join(name: Str, code: Str?, password: Str = "wool and silk") -> Reply {
   anonymous().post("/join", join_body(name, code, password))
 }
 
-fn login_of(name: Str) -> Text {
-  json.object().put("name", name).put("password", "wool and silk").finish()
-}
-
 test "a dealer can't join again under a name like the arbitrator's, and name that account"
     with scenarios {
   name = each("ard\u{430}", "ａｒｄａ", "arda.", "Ioom")
   with_server(() => {
     parties = sign_up_parties()
-    joined = anonymous().post("/join", login_of(name))
+    joined = join(name, each(none, some(code_for("dirk"))))
     proposal = Parties { ..parties, arbitrator: as_user(name) }.proposal()
     proposed = parties.dealer.post("/disputes", proposal)
     expect proposed.status() == 400 and proposed.text_at("error") == "unknown_member"
@@ -225,8 +224,9 @@ test "a name that looks like an email address is refused, since no proposal coul
     with scenarios {
   name = each("loom@example.com", "Rugs @ Home")
   with_server(() => {
-    expect refusal(anonymous().post("/join", login_of(name))) == "400 bad_name"
-    expect anonymous().post("/login", login_of(name)).status() == 401
+    expect refusal(invite(log_in("olga"), name)) == "400 bad_name"
+    expect refusal(join(name, none)) == "403 not_invited"
+    expect try_login(name, "wool and silk").status() == 401
   })
 }
 
@@ -253,20 +253,84 @@ test "whoever can join can be brought into a dispute by their name" (picks: Name
   name = picks.map(pick => name_parts[Int(pick) % name_parts.size]).join("")
   with_server(() => {
     parties = sign_up_parties()
-    joined = anonymous().post("/join", login_of(name))
-    if joined.status() != 200 {
-      expect refusal(joined) == "400 bad_name"
+    invited = invite(log_in("olga"), name)
+    if invited.status() != 201 {
+      expect refusal(invited) == "400 bad_name"
       expect not name.chars.all(c => unicode.is_letter(c) or c.is_digit())
       return
     }
 
-    member = as_user(name).with_login(joined)
+    member = as_user(name).with_login(join(name, invited.text_at("code")))
     for (role, named) in [
       ("workshop", Parties { ..parties, workshop: member }),
       ("arbitrator", Parties { ..parties, arbitrator: member }),
     ] {
       expect member.get(named.propose()).text_at("role") == role
     }
+  })
+}
+
+test "an invited name joins with its code, even after a crash, and only then can be named"
+    with scenarios {
+  with_server(() => {
+    codes = ["dana", "loom", "arda"].map(name => code_for(name))
+    kill()
+    start([])
+    parties = Parties {
+      dealer: as_user("dana").with_login(join("dana", codes[0])),
+      workshop: as_user("loom").with_login(join("loom", codes[1])),
+      arbitrator: as_user("arda"),
+    }
+
+    expect refusal(parties.file("PO-1")) == "400 unknown_member"
+    expect try_login("arda", "wool and silk").status() == 401
+    joined = join("ARDA", codes[2])
+    expect joined.status() == 200 and joined.text_at("name") == "arda"
+    expect parties.file("PO-1").status() == 201
+  })
+}
+
+test "a code works once, and a refused join doesn't use it up" with scenarios {
+  with_server(() => {
+    code = code_for("dirk")
+    expect refusal(join("ard\u{430}", code)) == "403 not_invited"
+    expect refusal(join("olga", code)) == "403 not_invited"
+    expect refusal(join("dirk", code, "x")) == "400 bad_password"
+    for body in ["", "\{}", "[]", `{"name":"dirk","password":"x","code":7}`, `{"name":"dirk"}`] {
+      expect refusal(anonymous().post("/join", body)) == "403 not_invited"
+    }
+
+    expect join("dirk", code).status() == 200
+    expect refusal(join("dirk", code, "another password")) == "403 not_invited"
+    expect try_login("dirk", "wool and silk").status() == 200
+    expect try_login("dirk", "another password").status() == 401
+  })
+}
+
+test "a new code ends the old one, and of two joins that send it at once, just one works"
+    with scenarios {
+  passwords = ["wool and silk", "cotton and jute"]
+  with_server(() => {
+    (ended, code) = (code_for(each("weft", "WEFT")), code_for("weft"))
+    expect refusal(join("weft", ended)) == "403 not_invited"
+    replies =
+      simulate(only: [], () => tasks.map(passwords, password => join("weft", code, password)))
+    expect replies.map(reply => reply.status()).sorted() == [200, 403]
+    for at, reply in replies {
+      if reply.status() == 403 { expect refusal(reply) == "403 not_invited" }
+      expect (try_login("weft", passwords[at]).status() == 200) == (reply.status() == 200)
+    }
+  })
+}
+
+test "a code works for seven days, and the name can then be invited again" with scenarios {
+  with_server(() => {
+    (early, late) = (code_for("early"), code_for("late"))
+    wait(7 * 24h - 1m)
+    expect join("early", early).status() == 200
+    wait(2m)
+    expect refusal(join("late", late)) == "403 not_invited"
+    expect join("late", code_for("late")).status() == 200
   })
 }
 
@@ -937,6 +1001,7 @@ test "saved tokens and passwords work, and their dispute carries on" with scenar
     expect parties.arbitrator.get(path).int_at("stage.round") == 1
     expect seal(parties.workshop, path, 1, late_at(600)).status() == 200
     expect parties.dealer.get("{path}/statement").int_at("total") == 500
+    expect refusal(join("dirk", none)) == "403 not_invited"
   })
 }
 
@@ -952,7 +1017,7 @@ test "naming a saved member as the operator changes nothing" with scenarios {
     expect refusal(invite(log_in("dana"), "dirk")) == "403 not_operator"
 
     start(["OPERATOR_NAME=olga"])
-    expect invite(log_in("olga"), "dirk").status() == 201
+    expect join("dirk", code_for("dirk")).status() == 200
     expect parties.dealer.get(statement).body == settled
   })
 }
@@ -1461,11 +1526,9 @@ fn set_up_customer(name: Str) -> Customer {
   _ = seal(parties.dealer, path, 1, sample_offer(900, 800, 700, [["late", "size"]]))
   _ = parties.reach_arbitration("{name} 3")
   _ = parties.arbitrator.post("{parties.reach_arbitration("{name} 4")}/ruling", split_ruling)
-  operator = log_in("olga")
-  _ = invite(operator, "{name}weft")
   Customer {
     people: [parties.dealer, parties.workshop, parties.arbitrator],
-    staff: [operator],
+    staff: [log_in("olga")],
     staff_only: ["/invitations"],
   }
 }
@@ -1473,10 +1536,12 @@ fn set_up_customer(name: Str) -> Customer {
 test "each route keeps outsiders from a dispute" with scenarios {
   set_time_limit(5m)
 
-  // A dealer may propose a dispute to any members whose names it knows.
+  // A dealer may propose a dispute to any members whose names it knows, and a code works for
+  // whoever has it.
   access_test.run(with_server, set_up_customer, [
     :shared_input("POST /disputes", "workshop"),
     :shared_input("POST /disputes", "arbitrator"),
+    :shared_input("POST /join", "code"),
   ])
 }
 

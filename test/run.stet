@@ -5,11 +5,14 @@ import json { Json }
 import settings
 import web
 
+const password = "a long password"
 const claim_count = 50
 const rounds = 20
 const most = 1_000_000_000_000
 
 data Login is Json { name: Text, password: Text }
+data Join is Json { name: Text, password: Text, code: Text }
+data Invited is Json { code: Text }
 data Joined is Json { token: Text }
 data Claim is Json { kind: Text, details: Text, amount: Int }
 data Overview is Json { id: Text, claims: Map<Text, Claim> }
@@ -24,7 +27,16 @@ data Statement is Json { total: Int }
 // Starts the server, and waits until it says that it's ready.
 fn start() -> exec.Child {
   program = settings.program("PROGRAM") else panic("PROGRAM isn't set")
-  options = exec.Start { output: :pipe, error: :inherit, overrides: exec.any_environment() }
+  options = exec.Start {
+    output: :pipe,
+    error: :inherit,
+    settings: [
+      exec.EnvVar { name: "OPERATOR_NAME", value: "olga" },
+      exec.EnvVar { name: "OPERATOR_PASSWORD", value: password },
+    ],
+    overrides: exec.any_environment(),
+  }
+
   :started(server) = exec.start(program, options) else panic("the server didn't start")
   if Exec.stream(server, :output)?.next() is none { panic("the server didn't start") }
   server
@@ -35,13 +47,19 @@ fn restart(take server: exec.Child) -> exec.Child {
   start()
 }
 
-fn join(name: Str) -> web.Client {
+// Returns a client with the token that this request gets.
+fn signed_in(path: Url, body: Str) -> web.Client {
   url = settings.url("URL") else panic("URL isn't set")
   var api = web.Client { site: web.site(url) }
-  login = Login { name, password: "a long password" }
-  token = api.post_json<Joined>("/join", json.encode(login)).token
+  token = api.post_json<Joined>(path, body).token
   api.auth = web.bearer_from_secret(copy token, url)
   api
+}
+
+fn join(name: Str) -> web.Client {
+  operator = signed_in("/login", json.encode(Login { name: "olga", password }))
+  code = operator.post_json<Invited>("/invitations", json.object().put("name", name).finish()).code
+  signed_in("/join", json.encode(Join { name, password, code }))
 }
 
 // Each character of the details is sent as two escapes, which is the longest that one can be.
