@@ -56,7 +56,8 @@
   but no proposal can name them. To be a workshop or an arbitrator, be invited under another name.
 - The operator's name may be an email address, and a proposal can name them by it.
 - Names that differ only in case, in how an accent is typed or in a Persian half space are one name.
-  `Weiß` and `Weiss` are two.
+  `Weiß` and `Weiss` are two. To an invitation, the few rare forms of ASCII characters, such as `ſ`
+  and the Kelvin sign, are also those characters. The account is still spelled as it was invited.
 - A join's code is judged first. So one that's refused for its code gets 403, even if its name or
   password is bad or missing.
 - An invitation ends if start-up gives its name to an operator.

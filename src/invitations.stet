@@ -12,8 +12,8 @@ pub type CodeHash = [u8; 32]
 // `name` is spelled as the operator spelled it.
 pub data Invitation { name: Text, code: CodeHash, expires_at: Moment }
 
-// Compares names as server/members does, which has no function for it. `unicode.name_key` won't do,
-// since Weiß and Weiss are two members.
+// Spellings that server/members takes for one name have to share a key, and it has no function for
+// that. `unicode.name_key` won't do, since Weiß and Weiss are two members.
 fn invitation_key(name: Str) -> Text {
   without_joiners = name.replace("\u{200c}", "").replace("\u{200d}", "")
   unicode.nfc(unicode.fold_simple(unicode.nfc(without_joiners)))

@@ -334,6 +334,51 @@ test "a code works for seven days, and the name can then be invited again" with 
   })
 }
 
+test "whatever fails during a join, there's either the account or its unused code" with scenarios {
+  with_server(() => {
+    code = code_for("weft")
+    first = simulate(() => join("weft", code))
+    has_joined = try_login("weft", "wool and silk").status() == 200
+    if first.end is :status(200) { expect has_joined }
+    expect join("weft", code, "cotton and jute").status() == if has_joined { 403 } else { 200 }
+  })
+}
+
+test "of a join and a new invitation for its name sent at once, just one stands" with scenarios {
+  with_server(() => {
+    (olga, code) = (log_in("olga"), code_for("weft"))
+    replies = simulate(only: [], () => tasks.map([true, false], is_join => {
+      if is_join { join("weft", code) } else { invite(olga, "WEFT") }
+    }))
+
+    if replies[0].status() == 200 {
+      expect refusal(replies[1]) == "409 taken"
+    } else {
+      expect refusal(replies[0]) == "403 not_invited"
+      expect join("weft", replies[1].text_at("code")).text_at("name") == "WEFT"
+    }
+  })
+}
+
+test "repeating an invitation with its key doesn't end its code" with scenarios {
+  with_server(() => {
+    olga = log_in("olga").with_header("idempotency-key", "k")
+    code = invite(olga, "weft").text_at("code")
+    expect refusal(invite(olga, "weft")) == "409 already_done"
+    expect join("weft", code).status() == 200
+  })
+}
+
+test "a code doesn't open the account of an operator who has since been given its name"
+    with scenarios {
+  with_server(() => {
+    code = code_for("oscar")
+    start(["OPERATOR_NAME=Oscar"])
+    expect refusal(join("oscar", code)) == "403 not_invited"
+    expect try_login("oscar", "wool and silk").status() == 401
+  })
+}
+
 // Each row is one name in two spellings. The test knows a name by its row, so it needs no rule for
 // comparing them.
 const spellings: [[Str; 2]] = [

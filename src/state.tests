@@ -1,5 +1,6 @@
 // These tests break each rule in `State.rules` on purpose. The routes never do, so nothing else
 // would notice if a rule were weakened or removed.
+import server/members
 import ./samples { sample_dispute, sample_offer, sample_terms }
 import ./terms { Terms }
 
@@ -186,4 +187,31 @@ test "a dealer may open 1,000 disputes" {
   }
 
   expect state.open(tx, "more", proposed("PO-more").terms) fails error.Error { status: 409, .. }
+}
+
+// Whether server/members takes these for one name, or none if it wouldn't allow the first.
+fn is_one_member(a: Str, b: Str) -> Bool? {
+  var tx = saved_state.fake_tx("", Moment.epoch())
+  _ = members.add_account(edit tx, a, members.no_password(), database) catch _ { return none }
+  tx.members.by_name(b) is not none
+}
+
+// server/members keeps these apart from s, k and their like. `invitation_key` doesn't.
+const folds_to_ascii: [Char] = ['ſ', 'ẛ', '\u{212a}', '\u{37e}', '\u{1fef}']
+
+test "two spellings share an invitation just when they would be one member" {
+  for number in 0..0x2_0000 {
+    c = Char.of(u32(number)) else continue
+    name = "x{c}"
+    for other in [
+      "x{unicode.upper_char(c)}",
+      unicode.lower(name),
+      unicode.fold_full(name),
+      unicode.nfd(name),
+    ] {
+      if other == name { continue }
+      is_one = is_one_member(name, other) else continue
+      expect (invitation_key(name) == invitation_key(other)) == (is_one or folds_to_ascii.has(c))
+    }
+  }
 }
