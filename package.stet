@@ -8,3 +8,7 @@ limits src/main.stet
   may edit ($DATA or data) including $MORE_DATA
   // Every route's change is proved to keep the rules in src/state.stet.
   nobody may use saved_state.Tx.skip_proof
+  // An account is made only by a join or at start-up, and nobody can edit another's.
+  only src/main may use members.add_admin_from_env
+  only src/accounts may use members.sign_up_and_log_in, members.add_account
+  nobody may use members.sign_up, members.sign_up_by_name, members.as_staff, members.allowed_by_app

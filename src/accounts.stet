@@ -9,7 +9,7 @@ import server/http { Anyone, Created, NoLimit, Reply, Request, Response, SignedI
 import server/members
 import server/saved_state { Draft, Tx }
 import server/verbs { Verbs }
-import ./state { CodeHash, database, not_invited, operator_role }
+import ./state { CodeHash, State, database, not_invited, operator_role }
 
 pub fn add_routes(edit router: http.Router<Text>) {
   router.write("POST /invitations", invite)
@@ -66,7 +66,9 @@ fn join(_: Anyone<NoLimit>, request: Request) -> Response {
 
   login = members.Login(name, account.password_in(request))
   members.sign_up_and_log_in(request, login, database, (Draft { state, tx }, member) => {
-    state.use_invitation(tx, member.name, code)
+    claim if succeeds { State.use_invitation returned _ }
+
+    state.use_invitation(tx, code)
     member.to_member().to_response()
   }) catch e {
     // Another join has just used the code, or start-up has given the name to an operator.

@@ -22,6 +22,9 @@ fn invitation_key(name: Str) -> Text {
 // This replaces the name's earlier invitation, if it has one.
 pub fn State.invite(edit self, tx: Tx, name: Str, code: CodeHash) {
   require tx.role >= operator_role
+  claim @invitations.row(invitation_key(name)) is some(row)
+    and row.name == name
+    and row.code == code
 
   invitation = Invitation { name, code, expires_at: tx.now + invitation_lifetime }
   @invitations.put(invitation_key(name), invitation)
@@ -29,13 +32,23 @@ pub fn State.invite(edit self, tx: Tx, name: Str, code: CodeHash) {
 
 // Returns the name as the operator spelled it, if this code lets it join now.
 pub fn State.invited_name(self, name: Str, code: CodeHash, now: Moment) -> Text {
+  claim succeeds == @is_invited(name, code, now)
+  claim if succeeds { @invitations.row(invitation_key(name))?.name == result }
+
   invitation = @invitations.get(invitation_key(name)) else fail not_invited()
   if invitation.code != code or now >= invitation.expires_at { fail not_invited() }
   invitation.name
 }
 
 // Call this in the change that adds the member, so that neither is saved without the other.
-pub fn State.use_invitation(edit self, tx: Tx, name: Str, code: CodeHash) {
+pub fn State.use_invitation(edit self, tx: Tx, code: CodeHash) {
+  claim if succeeds {
+    tx.members.get(tx.user_id) is some(member)
+      and (old self).is_invited(member.name, code, tx.now)
+      and @invitations.row(invitation_key(member.name)) is none
+  }
+
+  name = (tx.members.get(tx.user_id) else panic("the member has just been added")).name
   if @invited_name(name, code, tx.now) != name { fail not_invited() }
   @invitations.remove(invitation_key(name))
 }
@@ -43,4 +56,8 @@ pub fn State.use_invitation(edit self, tx: Tx, name: Str, code: CodeHash) {
 // It's the same whatever was wrong, so that it doesn't show who has been invited.
 pub fn not_invited() -> error.Error {
   error.new(403, "joining needs a current invitation for that name", code: "not_invited")
+}
+
+spec fn State.is_invited(self, name: Str, code: CodeHash, now: Moment) -> Bool {
+  @invitations.row(invitation_key(name)) is some(row) and row.code == code and now < row.expires_at
 }

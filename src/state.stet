@@ -104,7 +104,26 @@ pub State is saved_state.Stored {
   // This runs after every change, whichever route or job made it. If a rule is broken, nothing is
   // saved.
   fn rules(before: State, after: State, edit tx: Tx) {
-    State { disputes, .. } = after
+    State { disputes, invitations } = after
+
+    invited_by_operator = invitations.all_changes(before.invitations, (_, _, now) => {
+      now is none or (tx.role >= operator_role and now?.expires_at == tx.now + 168h)
+    })
+
+    kept_invited_by_operator =
+      tx.keeps_rule("only the operator invites, and for seven days", invited_by_operator)
+    proved require kept_invited_by_operator
+
+    used_by_invitee = invitations.all_changes(before.invitations, (_, was, now) => {
+      now is not none
+        or (was is some(used)
+          and tx.now < used.expires_at
+          and tx.members.get(tx.user_id)?.name == used.name)
+    })
+
+    kept_used_by_invitee =
+      tx.keeps_rule("an invitation is used only by that very name, in time", used_by_invitee)
+    proved require kept_used_by_invitee
 
     opened_by_dealer = disputes.all_changes(before.disputes, (_, was, now) => {
       was is not none or (now is some(dispute) and dispute.terms.dealer.id == tx.user_id)

@@ -189,6 +189,51 @@ test "a dealer may open 1,000 disputes" {
   expect state.open(tx, "more", proposed("PO-more").terms) fails error.Error { status: 409, .. }
 }
 
+// Returns the rule that stops a member from changing weft's invitation, if any does.
+fn broken_invitation_rule(
+  name: Str,
+  role: Int,
+  was: Invitation?,
+  now: Invitation?,
+  at: Moment = Moment.epoch(),
+) -> Text? {
+  var before = State {}, after = State {}, tx = saved_state.fake_tx("", at, role)
+  saved_state.act_as(
+    edit tx,
+    members.add_account(edit tx, name, members.no_password(), database).id,
+  )
+  if was is some(invitation) { before.invitations.put("weft", invitation) }
+  after = copy before
+  if now is some(invitation) {
+    after.invitations.put("weft", invitation)
+  } else {
+    after.invitations.remove("weft")
+  }
+
+  saved_state.run_rules(before, after, edit tx)
+  tx.broken_rule.map(rule => "{rule.text()}")
+}
+
+fn invitation_for(time: Duration) -> Invitation {
+  Invitation { name: "weft", code: [0; 32], expires_at: Moment.epoch() + time }
+}
+
+test "only the operator invites, and for seven days" {
+  rule = "only the operator invites, and for seven days"
+  earlier = each(none, some(invitation_for(1h)))
+  expect broken_invitation_rule("olga", operator_role, earlier, invitation_for(168h)) is none
+  expect broken_invitation_rule("olga", operator_role, earlier, invitation_for(169h)) == rule
+  expect broken_invitation_rule("dana", 0, earlier, invitation_for(168h)) == rule
+}
+
+test "an invitation is used only by that very name, in time" {
+  rule = "an invitation is used only by that very name, in time"
+  invitation = invitation_for(1h)
+  expect broken_invitation_rule("weft", 0, invitation, none, invitation.expires_at - 1ms) is none
+  expect broken_invitation_rule("weft", 0, invitation, none, invitation.expires_at) == rule
+  expect broken_invitation_rule(each("WEFT", "weft."), 0, invitation, none) == rule
+}
+
 // Whether server/members takes these for one name, or none if it wouldn't allow the first.
 fn is_one_member(a: Str, b: Str) -> Bool? {
   var tx = saved_state.fake_tx("", Moment.epoch())
