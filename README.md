@@ -7,20 +7,30 @@ get a statement.
 
 ## Running it
 
-    stet build && tmp/main
+    stet build && OPERATOR_NAME=olga OPERATOR_PASSWORD='only olga knows this' tmp/main
 
 It listens on 127.0.0.1:8080 and keeps its data in data/. Set `HOST`, `PORT` or `DATA` to change that.
-Anyone who can reach it may join under any free name, and can fill its memory with proposals. So keep
-strangers from `/join` until the first two questions in NOTES.md are answered.
+
+People join only by invitation, from an operator who vouches for each name. The operator's account is
+made at start-up, from those two settings, so choose your own password. It logs in like any other,
+and stays the operator after a restart, with or without the settings. Naming an existing member there
+neither makes them the operator nor changes their password. With no operator, nobody can be invited,
+and all else works.
 
 This takes one dispute from start to finish:
 
 ```sh
 url=http://127.0.0.1:8080
 field() { python3 -c "import json, sys; print(json.load(sys.stdin)['$1'])"; }
-join() { curl -s $url/join --json "{\"name\": \"$1\", \"password\": \"a long password\"}" | field token; }
 get() { curl -s -H "Authorization: Bearer $1" "$url$2"; echo; }
 post() { curl -s -H "Authorization: Bearer $1" "$url$2" --json "$3"; echo; }
+
+olga=$(curl -s $url/login --json '{"name": "olga", "password": "only olga knows this"}' | field token)
+join() {
+  code=$(post $olga /invitations "{\"name\": \"$1\"}" | field code)
+  curl -s $url/join --json "{\"name\": \"$1\", \"password\": \"a long password\", \"code\": \"$code\"}" |
+    field token
+}
 dealer=$(join dana); workshop=$(join loom); arbitrator=$(join arda)
 
 id=$(post $dealer /disputes '{
@@ -47,7 +57,9 @@ get $dealer /disputes/$id/statement  # The total is 75000.
 
 | Request | Who | What it does |
 |-|-|-|
-| `POST /join`, `/login`, `/logout` | Anyone | Manages an account. The first two return a bearer token |
+| `POST /invitations` | The operator | Invites a `name`, and returns it with a `code` to pass on |
+| `POST /join` | Whoever has a code | Makes an account from a `name`, a `password` and the `code`, and returns a bearer token |
+| `POST /login`, `/logout` | Any member | Begins or ends a session. The first returns a bearer token |
 | `POST /disputes` | The dealer | Proposes a dispute. By default it has 3 `rounds`, with `round_hours` of 72 |
 | `GET /disputes?from=&limit=` | Any member | Lists their disputes, newest first. Pass a page's `next` as `from` |
 | `GET /disputes/:id` | All three | Shows the terms and the stage |
@@ -59,8 +71,12 @@ get $dealer /disputes/$id/statement  # The total is 75000.
 | `POST /disputes/:id/ruling` | The arbitrator | Picks a side for every leftover claim |
 | `GET /disputes/:id/statement` | Either side | Shows what the workshop owes, once all is settled |
 
-- **A member's name** is how a proposal finds them, in any case. It can't be an email address, or
-  have an `@` anywhere after its first character.
+- **A member's name** is how a proposal finds them, in any case, once they've joined. It's spelled as
+  the operator spelled it. Inviting an email address, or any name with an `@` after its first
+  character, gets 400 `bad_name`. Inviting one that a member has gets 409 `taken`.
+- **A code** works once, for seven days, and only for its own name, in any case. Inviting the name
+  again ends it. Any other join gets 403 `not_invited`. A refused join saves nothing, and doesn't use
+  up a code.
 - **Amounts** are whole numbers of the currency's smallest unit. The dealer seals the least it would
   take, and the workshop the most it would pay, up to the amount claimed. A midpoint rounds down.
 - **A round closes** when both sides have sealed, or at its deadline. A silent side's last offer stands.
@@ -82,6 +98,15 @@ get $dealer /disputes/$id/statement  # The total is 75000.
   open 1,000 disputes.
 
 NOTES.md has the choices that were made where the spec is silent.
+
+## Whom you have to trust
+
+- **Names are only as good as the operator,** who should be someone that both sides trust. Nothing
+  stops an operator from inviting a look-alike name. Whoever has a code can join with it, the operator
+  included, so pass it on privately, and hear from that person that they've joined.
+- **Nobody vouched for the accounts that are already saved** from before invitations. They work as
+  they did, even one with a look-alike name.
+- **Members aren't kept from filling the store.** Each can hold 125 MB or more in proposals, for good.
 
 ## What's proved
 
@@ -109,6 +134,13 @@ are also checked at each change, which isn't saved if it breaks one.
 - An award is one side's final figure. Only the named arbitrator makes one, and only while the
   dispute is in arbitration.
 
+**Who joins.** The first two hold for every route, and are also checked at each change.
+- Only an operator makes or replaces an invitation, and it lasts seven days.
+- An invitation is used up only in time, and only by a member with that very name.
+- A join's own step in the sign-up succeeds only with the code of a current invitation for the new
+  member's name, and removes that invitation. That the account is saved only if that step succeeds
+  is the library's job, and is only tested.
+
 **What's answered.** These are proved of the functions that the handlers call. That a handler passes
 on the real caller, id and body, and sends the answer as JSON, is only tested.
 - An acceptance, a cancel, an offer or a ruling is accepted just when it's valid. The offer that's
@@ -121,7 +153,8 @@ on the real caller, id and body, and sends the answer as JSON, is only tested.
   was settled at. Its total is their sum, which the workshop pays the dealer, for that order and in
   its currency.
 
-**What's hidden.** These are proved of the same functions, and cover refusals too.
+**What's hidden.** These are proved of the same functions, and cover refusals too. They hold for the
+operator as for any other member, and so does all that's proved of disputes above.
 - An outsider gets the replies that they would if the dispute didn't exist, to a new proposal and to
   every request under `/disputes/:id`.
 - No refusal that a side gets depends on the other's offer, or on whether there is one. Nor does a
@@ -137,13 +170,17 @@ thousands of reads from close by can tell that the other has sealed a large offe
 ## What's only tested
 
 - That a valid proposal is accepted, and saved with the terms that were sent.
-- That whoever joins can be named in a proposal.
+- That an invited name can join, in any case, and can then be named in a proposal. Which names can be
+  invited, and which spellings are one name, are only tested too.
+- That a stranger saves nothing by any route, and that a code isn't saved or logged.
+- That start-up makes the operator, and that neither it nor an invitation opens a member's account.
 - That the deadline job runs when a round is due.
 - That an overview and a position have the right contents, and that a list misses no dispute.
 - That a list's pages give nothing away, and that the secrets above are kept over a whole dispute.
 - That crashes, retries and races lose or repeat nothing.
-- That an upgrade loses nothing. Two data folders from earlier releases have to read as they did, and
-  be carried on. One has duplicate claims, and the other has every stage, packages and awards.
+- That an upgrade loses nothing. Three data folders from earlier releases have to read as they did,
+  and be carried on. One has duplicate claims, one has every stage, packages and awards, and one has
+  sessions whose tokens have to work.
 
 The tests also compare the server with a plain model of the spec, on disputes of three and six claims
 whose packages are split, and chained across the two sides.
