@@ -60,11 +60,12 @@
   and the Kelvin sign, are also those characters. The account is still spelled as it was invited.
 - A join's code is judged first. So one that's refused for its code gets 403, even if its name or
   password is bad or missing.
-- An invitation ends if start-up gives its name to an operator.
+- If start-up gives an invited name to an operator, that name's code makes no account.
 - A code is shown once. An invitation that's repeated with its `Idempotency-Key` gets 409
   `already_done`, and the first code still works. If that was lost, invite the name again.
 - An outage doesn't extend a round, so a side can miss one. A round takes no offer from its deadline
-  on. The next one runs for its full time from the closing, even if the server was down at the deadline.
+  on. The next one runs for its full time from the closing, even if the server was down at the
+  deadline.
 - A side can infer some things from a closing: the other's limit on a claim that settled, and that
   the other had sealed if the round closes early.
 - Canceled and settled disputes count toward a dealer's quota.
