@@ -1,9 +1,9 @@
 # Notes
 
 ## Open questions about the spec
-- **Should a new operator replace the old one?** Here it doesn't. Starting with a new `OPERATOR_NAME`
-  adds an operator, and the earlier ones can still invite. So a lost password has a cure, but a stolen
-  one has none. The alternative is to take the role from all but the one that's named.
+- **Should an upgrade leave just one operator?** Here it doesn't, since an upgrade changes no account
+  (rule 9). If saved data has several operators, all can still invite until the server is started with
+  a new `OPERATOR_NAME`, which replaces them all. The alternative is to keep only the newest.
 
 ## Rules that must always hold
 1. No negotiated settlement is worse for me than the limit that I sealed.
@@ -12,9 +12,9 @@
 4. Offers only move toward the other side, and nobody but me can move mine.
 5. Each claim is settled once, and what was settled never changes. The one exception is duplicates
    that are already saved, below.
-6. The other side isn't shown my offers, and the arbitrator sees only my final figures for the
-   leftover claims.
-7. An award is one side's final figure, and only the arbitrator that we agreed on makes it.
+6. The other side isn't shown my offers, and an arbitrator sees only my final figures and my
+   arguments for the leftover claims.
+7. An award is one side's final figure, and only an arbitrator that we agreed on makes it.
 8. However I space or capitalize its order, and whatever invisible characters I put in it, I can't
    file a claim again unless every dispute that has it was canceled.
 9. No account, dispute, offer or settlement that's already saved is lost or changed by an upgrade.
@@ -26,6 +26,11 @@
     account at most. The operator's own comes from the settings.
 14. Being the operator lets nobody see or change my dispute, or take over my account once I've joined.
 15. A stranger can store nothing.
+16. Nobody rules before I've filed or had the hearing's full time. Until it closes, nobody else can
+    read my argument or tell that I've filed, and it never changes.
+17. Only one of the arbitrators that we accepted has the case at a time, and the first gets their
+    full time. Only the one who has it can see the docket or rule.
+18. Saved disputes carry on under the terms that were accepted, with no hearing and no reserve.
 
 ## Other rules
 - One claim's surplus never covers another's shortfall. A package settles only if every claim in it
@@ -39,7 +44,13 @@
 - A package can bring a claim to the arbitrator with figures that have crossed. Picking the dealer's
   figure then gives the dealer less than picking the workshop's.
 - The dealer always opens the dispute, and the workshop always pays.
-- The arbitrator has no deadline or substitute. If they never rule, the leftover claims wait.
+- The reserve has no deadline or substitute, and nor does an arbitrator with no reserve. If they
+  never rule, the leftover claims wait.
+- A filing without `arguments` gets 400, so that a slip can't use it up.
+- A position and a docket always have `arguments`, which is `{}` if there are none to show.
+- If the server can't save at `passes_at`, as when its disk is full, nobody has the case until it
+  can. In the same way, a hearing's arguments stay hidden until its closing is saved.
+- Only the two sides see a ruling's reasons, which are in the statement.
 - Nothing notices the same complaint under a new claim name, so the workshop should cancel that
   proposal.
 - Orders that only look alike are different orders, such as `PO 200` in Cyrillic letters (`РО 200`),
@@ -54,6 +65,8 @@
 - An account can't be renamed or deleted, and a dispute is kept for good.
 - Saved data may hold accounts whose names are email addresses. They can log in and act as dealers,
   but no proposal can name them. To be a workshop or an arbitrator, be invited under another name.
+- A new operator replaces all earlier ones, who stay ordinary members and can't be made the operator
+  again. Codes that they gave still work.
 - The operator's name may be an email address, and a proposal can name them by it.
 - Names that differ only in case, in how an accent is typed or in a Persian half space are one name.
   `Weiß` and `Weiss` are two. To an invitation, the few rare forms of ASCII characters, such as `ſ`
@@ -65,7 +78,7 @@
   `already_done`, and the first code still works. If that was lost, invite the name again.
 - An outage doesn't extend a round, so a side can miss one. A round takes no offer from its deadline
   on. The next one runs for its full time from the closing, even if the server was down at the
-  deadline.
+  deadline. The same goes for a hearing, and for the arbitrator's time to rule.
 - A side can infer some things from a closing: the other's limit on a claim that settled, and that
   the other had sealed if the round closes early.
 - Canceled and settled disputes count toward a dealer's quota.
