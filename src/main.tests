@@ -1067,6 +1067,44 @@ test "naming a saved member as the operator changes nothing" with scenarios {
   })
 }
 
+// ## Saved disputes that have no hearing
+
+// The data folder of a release with no hearings or reserves. Its three disputes have one round. In
+// "Sealed" only dana has sealed, "Arbitrating" waits for arda, and in "Ruled" she has ruled. olga
+// has invited weft, and oscar was then made a second operator.
+const saved_arbitration = embed "../test/saved_arbitration/"
+const saved_code = "13d78b56662bd2304bda2b311da2dd2952dcc6adaf3880f682db6e1ccd686083"
+
+const usual_ruling = `{"awards":{"size":"workshop","color":"dealer"}}`
+
+test "saved disputes go straight to the arbitrator, who has no deadline" with scenarios {
+  with_saved(saved_arbitration, parties => {
+    (sealed, waiting) = (parties.find("Sealed"), parties.find("Arbitrating"))
+    closed = seal(parties.workshop, sealed, 1, sample_offer(30_000, 35_000, 10_000))
+    expect closed.json_at("stage") == `{"name":"arbitrating"}`
+
+    wait(365 * 24h)
+    for path in [sealed, waiting] {
+      expect log_in("arda").post("{path}/ruling", usual_ruling).status() == 200
+      expect log_in("dana").get("{path}/statement").int_at("total") == 130_000
+    }
+  })
+}
+
+test "a saved ruling keeps its statement" with scenarios {
+  with_saved(saved_arbitration, parties => {
+    expect parties.dealer.get("{parties.find("Ruled")}/statement").body
+      == `{"order":"Ruled","currency":"EUR","payer":"loom","payee":"dana","settled_at":"2027-03-01T09:00:00.299Z","lines":[{"name":"late","kind":"late_delivery","claimed":50000,"amount":25000,"basis":{"negotiated_in_round":1}},{"name":"size","kind":"wrong_size","claimed":80000,"amount":35000,"basis":{"final_figure_of":"workshop"}},{"name":"color","kind":"faded_color","claimed":90000,"amount":70000,"basis":{"final_figure_of":"dealer"}}],"total":130000}`
+  })
+}
+
+test "saved operators and their codes work" with scenarios {
+  with_saved(saved_arbitration, _ => {
+    for name in ["olga", "oscar"] { expect invite(log_in(name), "warp").status() == 201 }
+    expect join("weft", saved_code).status() == 200
+  })
+}
+
 // ## Agreeing to the terms
 
 test "the first round opens once the workshop and the arbitrator accept" with scenarios {
