@@ -9,6 +9,9 @@ limits src/main.stet
   // Every route's change is proved to keep the rules in src/state.stet.
   nobody may use saved_state.Tx.skip_proof
   // An account is made only by a join or at start-up, and nobody can edit another's.
-  only src/main may use members.add_admin_from_env
+  only src/operator may use members.add_admin_from_env, members.add_admin_from_env_with
   only src/accounts may use members.sign_up_and_log_in, members.add_account
-  nobody may use members.sign_up, members.sign_up_by_name, members.as_staff, members.allowed_by_app
+  nobody may use members.sign_up, members.sign_up_by_name, members.as_staff
+  // The one exception is that start-up takes the role from earlier operators.
+  only src/operator may use members.allowed_by_app, members.set_role
+  nobody may use members.set_password, members.set_name, members.disable, members.remove_account

@@ -10,8 +10,9 @@ import server/http
 import server/members
 import server/saved_state
 import ./accounts
+import ./operator
 import ./routes
-import ./state { close_rounds_when_due, database, operator_role }
+import ./state { close_rounds_when_due, database }
 
 fn add_routes(edit router: http.Router<Text>) {
   accounts.add_routes(edit router)
@@ -39,7 +40,7 @@ fn main() {
   // Check the settings first, since opening the data may upgrade it, and that can't be undone.
   http_config.validate(host)
   with saved_state.Store = database.open() {
-    members.add_admin_from_env("OPERATOR_NAME", "OPERATOR_PASSWORD", database, operator_role)
+    operator.add_from_settings()
     cores.each(config.core_count(port), _ => {
       http.serve(
         host,

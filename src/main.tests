@@ -157,8 +157,8 @@ test "a name that's taken or isn't valid can't be invited" with scenarios {
   })
 }
 
-test "the operator stays the operator, whatever the settings say at a restart" with scenarios {
-  setting = each("OPERATOR_NAME=", "OPERATOR_NAME=oscar", "OPERATOR_PASSWORD=wool and silk")
+test "the operator stays the operator at a restart that names no new one" with scenarios {
+  setting = each("OPERATOR_NAME=", "OPERATOR_PASSWORD=wool and silk")
   with_server(() => {
     kill()
     start([setting])
@@ -167,12 +167,54 @@ test "the operator stays the operator, whatever the settings say at a restart" w
   })
 }
 
+const omar_settings: List<Text> = ["OPERATOR_NAME=omar", "OPERATOR_PASSWORD=omar password"]
+
+test "a new operator replaces the old one for good, whose codes and disputes still work"
+    with scenarios {
+  with_server(() => {
+    olga = log_in("olga")
+    path = Parties { ..sign_up_parties(), arbitrator: olga }.propose()
+    code = code_for("weft")
+    for settings in [omar_settings, ["OPERATOR_NAME=olga"], ["OPERATOR_NAME="]] {
+      start(settings)
+      for session in [olga, log_in("olga")] {
+        expect refusal(invite(session, "warp")) == "403 not_operator"
+      }
+
+      expect invite(log_in("omar"), "warp").status() == 201
+    }
+
+    expect join("weft", code).status() == 200
+    expect olga.post("{path}/accept", "").status() == 200
+  })
+}
+
+test "naming a member as the operator doesn't replace the one that there is" with scenarios {
+  with_server(() => {
+    dana = sign_up("dana")
+    start(["OPERATOR_NAME=dana"])
+    expect refusal(invite(dana, "weft")) == "403 not_operator"
+    expect invite(log_in("olga"), "weft").status() == 201
+  })
+}
+
+test "whatever fails as an operator is replaced, there's just one" with scenarios {
+  with_server(() => {
+    simulate(() => start(omar_settings))
+    start(["OPERATOR_NAME="])
+    has_omar = try_login("omar", "omar password").status() == 200
+    expect invite(log_in("olga"), "weft").status() == if has_omar { 403 } else { 201 }
+    if has_omar { expect invite(log_in("omar"), "weft").status() == 201 }
+  })
+}
+
 test "a proposal can name the operator, even by an email address" with scenarios {
   name = "oscar@example.com"
   with_server(() => {
+    parties = sign_up_parties()
     start(["OPERATOR_NAME={name}"])
     oscar = as_user(name).with_login(try_login(name, "olga password"))
-    path = Parties { ..sign_up_parties(), arbitrator: oscar }.propose()
+    path = Parties { ..parties, arbitrator: oscar }.propose()
     expect oscar.get(path).text_at("role") == "arbitrator"
   })
 }
@@ -1098,9 +1140,15 @@ test "a saved ruling keeps its statement" with scenarios {
   })
 }
 
-test "saved operators and their codes work" with scenarios {
+test "saved operators can invite until a new one replaces them all, and their codes work"
+    with scenarios {
   with_saved(saved_arbitration, _ => {
     for name in ["olga", "oscar"] { expect invite(log_in(name), "warp").status() == 201 }
+    start(omar_settings)
+    for name in ["olga", "oscar"] {
+      expect refusal(invite(log_in(name), "warp")) == "403 not_operator"
+    }
+
     expect join("weft", saved_code).status() == 200
   })
 }
