@@ -12,6 +12,7 @@ pub type Stage =
   | proposed(Proposed)
   | canceled(Canceled)
   | negotiating(OpenRound)
+  | hearing(Hearing)
   | arbitrating
   | settled(Settled)
 
@@ -20,6 +21,7 @@ pub Stage is Json { tag = :member("name") }
 pub data Proposed { waiting_for: List<Role> }
 pub data Canceled { by: Role }
 pub data OpenRound { round: Round, closes_at: Moment }
+pub data Hearing { closes_at: Moment }
 pub data Settled { at: Moment }
 
 // What the workshop owes the dealer for one claim.
@@ -116,18 +118,26 @@ pub fn Dispute.seal(edit self, side: Side, round: Round, take offer: Offer, now:
   if @dealer_sealed?.round == round and @workshop_sealed?.round == round { @close(round, now) }
 }
 
-// When the open round closes, even if a side hasn't sealed in it.
+// When the stage ends, even if someone hasn't acted in it.
 pub fn Dispute.deadline(self) -> Moment? {
-  if @stage is :negotiating(open) { open.closes_at } else { none }
+  match @stage {
+    :negotiating(open) => open.closes_at
+    :hearing(hearing) => hearing.closes_at
+    :proposed(_) | :canceled(_) | :arbitrating | :settled(_) => none
+  }
 }
 
 pub fn Dispute.close_if_due(edit self, now: Moment) {
-  claim (@stage != old @stage) == (old @stage is :negotiating(open) and now >= open.closes_at)
+  claim (@stage != old @stage) == is_due(old @stage, now)
 
-  if @stage is :negotiating(open) and now >= open.closes_at { @close(open.round, now) }
+  match @stage {
+    :negotiating(open) if now >= open.closes_at => @close(open.round, now)
+    :hearing(hearing) if now >= hearing.closes_at => @stage = :arbitrating
+    else => {}
+  }
 }
 
-// The next round runs from now and not from the deadline, so an outage can't use up the rounds.
+// The next stage runs from now and not from the deadline, so an outage can't use it up.
 fn Dispute.close(edit self, round: Round, now: Moment) {
   require @stage is :negotiating(current) and current.round == round
 
@@ -140,6 +150,8 @@ fn Dispute.close(edit self, round: Round, now: Moment) {
     :settled(Settled { at: now })
   } else if round < @terms.rounds {
     round_opening(@terms, round + 1, now)
+  } else if @terms.hearing_hours > 0 {
+    :hearing(Hearing { closes_at: now + 1h * @terms.hearing_hours })
   } else {
     :arbitrating
   }

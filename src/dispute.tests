@@ -1,4 +1,5 @@
 import ./samples { sample_dispute, sample_offer, sample_terms }
+import ./terms { HearingHours }
 
 const start = Moment.epoch()
 
@@ -65,6 +66,14 @@ test "a new dispute has no offer in it" {
 }
 
 test "of every pair of stages, only a step forward is allowed" {
+  hearing_hours: HearingHours = each(0, 24)
+  terms = Terms { ..sample_terms(), hearing_hours }
+  after_rounds: List<Text> = if hearing_hours == 0 {
+    ["arbitrating"]
+  } else {
+    ["hearing", "hearing, put off"]
+  }
+
   stages: List<(Str, Stage)> = [
     ("proposed", :proposed(Proposed { waiting_for: [:workshop, :arbitrator] })),
     ("half accepted", :proposed(Proposed { waiting_for: [:arbitrator] })),
@@ -75,6 +84,8 @@ test "of every pair of stages, only a step forward is allowed" {
     ("round 2, put off", in_round(2, start + 25h)),
     ("round 3", in_round(3)),
     ("round 4", in_round(4)),
+    ("hearing", :hearing(Hearing { closes_at: start })),
+    ("hearing, put off", :hearing(Hearing { closes_at: start + 1h })),
     ("arbitrating", :arbitrating),
     ("settled", :settled(Settled { at: start })),
     ("settled later", :settled(Settled { at: start + 1h })),
@@ -86,15 +97,19 @@ test "of every pair of stages, only a step forward is allowed" {
     ("round 1", ["round 2", "round 2, put off", "settled", "settled later"]),
     ("round 2", ["round 3", "settled", "settled later"]),
     ("round 2, put off", ["round 3", "settled", "settled later"]),
-    ("round 3", ["arbitrating", "settled", "settled later"]),
-    ("round 4", ["arbitrating", "settled", "settled later"]),
+    ("round 3", after_rounds + ["settled", "settled later"]),
+    ("round 4", after_rounds + ["settled", "settled later"]),
+    ("hearing", ["arbitrating"]),
+    ("hearing, put off", ["arbitrating"]),
     ("arbitrating", ["settled", "settled later"]),
   ])
 
   for (from, was) in stages {
     for (to, now) in stages {
-      expect stage_moves_forward(at_stage(was), at_stage(now))
-        == (from == to or next_steps.get(from)?.has(to) == true)
+      expect stage_moves_forward(
+        Dispute { ..at_stage(was), terms },
+        Dispute { ..at_stage(now), terms },
+      ) == (from == to or next_steps.get(from)?.has(to) == true)
     }
   }
 }

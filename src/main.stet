@@ -12,12 +12,12 @@ import server/saved_state
 import ./accounts
 import ./operator
 import ./routes
-import ./state { close_rounds_when_due, database }
+import ./state { close_stages_when_due, database }
 
 fn add_routes(edit router: http.Router<Text>) {
   accounts.add_routes(edit router)
   routes.add_routes(edit router)
-  router.background(() => close_rounds_when_due())
+  router.background(() => close_stages_when_due())
   router.health("/healthz", () => true)
 }
 

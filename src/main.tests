@@ -35,7 +35,7 @@ fn complaint(kind: Str, details: Str) -> json.Writer {
   json.object().put("kind", kind).put("details", details).put("amount", 1_000)
 }
 
-// Three claims of 1,000 each, over three rounds of a day.
+// Three claims of 1,000 each, over three rounds of a day, with no hearing.
 fn Parties.proposal(self, order: Str = "PO-1") -> Text {
   claims = json
     .object()
@@ -50,6 +50,7 @@ fn Parties.proposal(self, order: Str = "PO-1") -> Text {
     .object("claims", claims)
     .put("rounds", 3)
     .put("round_hours", 24)
+    .put("hearing_hours", 0)
     .finish()
 }
 
@@ -609,6 +610,8 @@ test "a proposal that doesn't make sense is refused" with scenarios {
       (`1000`, `1000000000001`),
       (`"rounds":3`, `"rounds":0`),
       (`"round_hours":24`, `"round_hours":0`),
+      (`"hearing_hours":0`, `"hearing_hours":-1`),
+      (`"hearing_hours":0`, `"hearing_hours":2161`),
     ] {
       expect parties.dealer.post("/disputes", parties.proposal().replace(good, bad)).status() == 400
     }
@@ -698,6 +701,7 @@ fn Parties.file(self, order: Str, names: [Str] = ["late"], round_hours: Int = 72
     .put("arbitrator", @arbitrator.name)
     .object("claims", claims)
     .put("round_hours", round_hours)
+    .put("hearing_hours", 0)
   @dealer.post("/disputes", proposal.finish())
 }
 
@@ -977,8 +981,13 @@ fn Parties.expect_saved_replies(self) {
     (path, reply) = (request else panic("a line has a path")).cut(' ')
     client = [@dealer, @workshop, @arbitrator].first_where(it => it.name == name)
       else panic("a line names one of the three")
-    expect client.get(path).body == reply
+    expect client.get(path).body == with_new_fields(reply else panic("a line has a reply"))
   }
+}
+
+// Adds the fields that a reply has gained since it was saved.
+fn with_new_fields(reply: Str) -> Text {
+  reply.replace(`,"claims":`, `,"hearing_hours":0,"claims":`)
 }
 
 test "saved disputes at every stage read as they did, before and after a new write" with scenarios {
@@ -1122,6 +1131,11 @@ const usual_ruling = `{"awards":{"size":"workshop","color":"dealer"}}`
 test "saved disputes go straight to the arbitrator, who has no deadline" with scenarios {
   with_saved(saved_arbitration, parties => {
     (sealed, waiting) = (parties.find("Sealed"), parties.find("Arbitrating"))
+    for path in [sealed, waiting, parties.find("Ruled")] {
+      overview = parties.dealer.get(path)
+      expect overview.int_at("hearing_hours") == 0 and not overview.contains("reserve")
+    }
+
     closed = seal(parties.workshop, sealed, 1, sample_offer(30_000, 35_000, 10_000))
     expect closed.json_at("stage") == `{"name":"arbitrating"}`
 
@@ -1241,6 +1255,84 @@ test "at a deadline, a silent side's last offer stands, even after a crash" with
     expect position.int_at("settled.late.amount") == 500 and position.int_at("stage.round") == 3
     wait(24h)
     expect parties.arbitrator.get(path).text_at("stage.name") == "arbitrating"
+  })
+}
+
+// ## The hearing
+
+// One round over three claims. `more` has any other terms, each after a comma.
+fn usual_proposal(more: Str = "", order: Str = "PO-1") -> Text {
+  claims =
+    `"late":{"kind":"late_delivery","amount":50000},"size":{"kind":"wrong_size","amount":80000},`
+      + `"color":{"kind":"faded_color","amount":90000}`
+  members = `"workshop":"loom","arbitrator":"arda"`
+  "\{\"order\":\"{order}\",\"currency\":\"EUR\",{members},\"rounds\":1,\"claims\":\{{claims}}{more}}"
+}
+
+// Returns the path of a usual dispute in which only the dealer has sealed.
+fn Parties.begin_usual(self, more: Str = "", order: Str = "PO-1") -> Text {
+  path = path_of(@dealer.post("/disputes", usual_proposal(more, order)))
+  for client in [@workshop, @arbitrator] { expect client.post("{path}/accept", "").status() == 200 }
+  expect seal(@dealer, path, 1, sample_offer(20_000, 40_000, 70_000)).status() == 200
+  path
+}
+
+// Returns the path of a usual dispute in which "late" has settled at 25,000, and the rest is left
+// over.
+fn Parties.usual_dispute(self, more: Str = "", order: Str = "PO-1") -> Text {
+  path = @begin_usual(more, order)
+  expect seal(@workshop, path, 1, sample_offer(30_000, 35_000, 10_000)).status() == 200
+  path
+}
+
+fn Parties.stage(self, path: Str) -> Text { @dealer.get(path).text_at("stage.name") }
+
+fn expect_no_case(client: TestClient, path: Str) {
+  expect refusal(client.get("{path}/docket")) == "409 not_arbitrating"
+  expect refusal(client.post("{path}/ruling", usual_ruling)) == "409 not_arbitrating"
+}
+
+test "leftover claims get a hearing of 72 hours, before the arbitrator has the case"
+    with scenarios {
+  with_server(() => {
+    parties = sign_up_parties()
+    path = parties.usual_dispute()
+    overview = parties.arbitrator.get(path)
+    expect overview.int_at("hearing_hours") == 72 and not overview.contains("reserve")
+    expect overview.is_time_near("stage.closes_at", 72h)
+
+    wait(72h - 1m)
+    expect parties.stage(path) == "hearing"
+    expect_no_case(parties.arbitrator, path)
+    wait(2m)
+    expect parties.arbitrator.post("{path}/ruling", usual_ruling).status() == 200
+  })
+}
+
+test "there's no hearing if it has no hours, or nothing is left over" with scenarios {
+  with_server(() => {
+    parties = sign_up_parties()
+    expect parties.stage(parties.usual_dispute(`,"hearing_hours":0`)) == "arbitrating"
+
+    for hours in [0, 2_160] {
+      path = parties.begin_usual(",\"hearing_hours\":{hours}", "{hours}")
+      _ = seal(parties.workshop, path, 1, sample_offer(30_000, 40_000, 70_000))
+      statement = parties.dealer.get("{path}/statement")
+      expect statement.int_at("total") == 135_000 and not statement.contains("ruled_by")
+    }
+  })
+}
+
+test "a hearing has its full time after an outage at the last round's deadline" with scenarios {
+  with_server(() => {
+    parties = sign_up_parties()
+    path = parties.begin_usual()
+    kill()
+    wait(500h)
+    start([])
+    wait(1s)
+    expect parties.stage(path) == "hearing"
+    expect parties.dealer.get(path).is_time_near("stage.closes_at", 72h)
   })
 }
 

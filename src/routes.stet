@@ -8,7 +8,7 @@ import server/verbs { Verbs }
 import ./dispute { Docket, Overview, Position, Ruling, Statement }
 import ./offer { Offer }
 import ./state { database }
-import ./terms { Claims, Currency, OrderReference, Person, Round, RoundHours, Terms }
+import ./terms { Claims, Currency, HearingHours, OrderReference, Person, Round, RoundHours, Terms }
 
 pub fn add_routes(edit router: http.Router<Text>) {
   // The most claims with the longest details fit, even if every character is escaped.
@@ -33,6 +33,7 @@ data Proposal is Json {
   claims: Claims,
   rounds: Round = 3,
   round_hours: RoundHours = 72,
+  hearing_hours: HearingHours = 72,
 }
 
 fn open(caller: SignedIn<Text>, request: Request, proposal: Proposal) -> Response {
@@ -52,8 +53,18 @@ fn terms_of(proposal: Proposal, tx: Tx) -> Terms {
     fail error.bad_request("a dispute needs three different members", code: "same_member")
   }
 
-  Proposal { order, currency, claims, rounds, round_hours, .. } = proposal
-  Terms { order, currency, dealer, workshop, arbitrator, claims, rounds, round_hours }
+  Proposal { order, currency, claims, rounds, round_hours, hearing_hours, .. } = proposal
+  Terms {
+    order,
+    currency,
+    dealer,
+    workshop,
+    arbitrator,
+    claims,
+    rounds,
+    round_hours,
+    hearing_hours,
+  }
 }
 
 fn person_named(name: Str, field: Str, tx: Tx) -> Person {

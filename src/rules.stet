@@ -17,7 +17,8 @@ fn is_awaited(stage: Stage, role: Role) -> Bool {
   stage is :proposed(proposed) and proposed.waiting_for.has(role)
 }
 
-// No round is skipped, repeated or added, no deadline moves, and an ended dispute stays as it is.
+// No round or hearing is skipped, repeated or added, no deadline moves, and an ended dispute stays
+// as it is.
 pub fn stage_moves_forward(was: Dispute, now: Dispute) -> Bool {
   match (was.stage, now.stage) {
     (:proposed(_), :proposed(_)) =>
@@ -26,7 +27,11 @@ pub fn stage_moves_forward(was: Dispute, now: Dispute) -> Bool {
     (:proposed(_), :negotiating(first)) => first.round == 1
     (:negotiating(earlier), :negotiating(later)) =>
       later == earlier or (later.round == earlier.round + 1 and later.round <= was.terms.rounds)
-    (:negotiating(last), :arbitrating) => last.round >= was.terms.rounds
+    (:negotiating(last), :hearing(_)) =>
+      last.round >= was.terms.rounds and was.terms.hearing_hours > 0
+    (:negotiating(last), :arbitrating) =>
+      last.round >= was.terms.rounds and was.terms.hearing_hours == 0
+    (:hearing(_), :arbitrating) => true
     (:negotiating(_), :settled(_)) | (:arbitrating, :settled(_)) => true
     else => now.stage == was.stage
   }
@@ -93,6 +98,18 @@ pub fn negotiates_only_at_closings(was: Dispute, now: Dispute) -> Bool {
     :negotiated_in_round(round) = settlement.basis else return true
     was.settlements.has(name) or closed_round(was, now)?.round == round
   })
+}
+
+// ## The hearing
+
+// Neither side is cut off before it has had the hearing's full time.
+pub fn hearing_gets_its_time(was: Dispute, now: Dispute, at: Moment) -> Bool {
+  match (was.stage, now.stage) {
+    (:hearing(_), :hearing(_)) => now.stage == was.stage
+    (:hearing(closed), _) => at >= closed.closes_at
+    (_, :hearing(opened)) => opened.closes_at == at + 1h * was.terms.hearing_hours
+    else => true
+  }
 }
 
 // ## Offers
@@ -226,6 +243,11 @@ pub spec fn may_seal(dispute: Dispute, side: Side, round: Round, offer: Offer, a
     and earlier?.round != round
     and offer.suits(dispute.open_claims(), dispute.terms.claims)
     and concedes(earlier, Sealed { round, offer }, side)
+}
+
+pub spec fn is_due(stage: Stage, at: Moment) -> Bool {
+  (stage is :negotiating(open) and at >= open.closes_at)
+    or (stage is :hearing(hearing) and at >= hearing.closes_at)
 }
 
 pub spec fn may_rule(dispute: Dispute, ruling: Ruling) -> Bool {

@@ -37,3 +37,18 @@ pub fn sample_dispute() -> Dispute {
   for role in [Role.workshop, :arbitrator] { dispute.accept(role, Moment.epoch()) }
   dispute
 }
+
+// The sample dispute with a hearing of a day, which opened at the epoch. "late" has settled.
+pub fn sample_hearing() -> Dispute {
+  var dispute = sample_last_round()
+  dispute.seal(:workshop, 1, sample_offer(600, 100, 100), Moment.epoch())
+  dispute
+}
+
+// That dispute just before, when only the dealer has sealed in its one round.
+pub fn sample_last_round() -> Dispute {
+  var dispute = Dispute(Terms { ..sample_terms(), rounds: 1, hearing_hours: 24 }, Moment.epoch())
+  for role in [Role.workshop, :arbitrator] { dispute.accept(role, Moment.epoch()) }
+  dispute.seal(:dealer, 1, sample_offer(400, 900, 900), Moment.epoch())
+  dispute
+}

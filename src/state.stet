@@ -10,11 +10,12 @@ import server/saved_state { Tx }
 import server/store
 import ./dispute {
   Dispute, Docket, Overview, Position, Ruling, Statement, awards_final_figures,
-  closes_on_all_that_overlaps, dockets_agree, follows_ruling, has_sealed, is_closed_if_both_sealed,
-  is_new_proposal, keeps_packages_whole, keeps_settlements, look_alike_to_arbitrator,
-  look_alike_to_side, may_rule, may_seal, members_answer_for_themselves, negotiates_at_midpoints,
-  negotiates_only_at_closings, negotiates_within_limits, offers_only_concede,
-  only_sides_move_their_offers, rounds_get_their_time, seals_once_in_a_round, stage_moves_forward,
+  closes_on_all_that_overlaps, dockets_agree, follows_ruling, has_sealed, hearing_gets_its_time,
+  is_closed_if_both_sealed, is_due, is_new_proposal, keeps_packages_whole, keeps_settlements,
+  look_alike_to_arbitrator, look_alike_to_side, may_rule, may_seal, members_answer_for_themselves,
+  negotiates_at_midpoints, negotiates_only_at_closings, negotiates_within_limits,
+  offers_only_concede, only_sides_move_their_offers, rounds_get_their_time, seals_once_in_a_round,
+  stage_moves_forward,
 }
 import ./offer { Offer }
 import ./refusal { Refusal }
@@ -82,15 +83,14 @@ pub State is store.Tables
 
 pub const database = saved_state.Database<State>.new()
 
-// Closes each round whose time has run out, for as long as the server runs.
-pub fn close_rounds_when_due() {
-  jobs.when_due(database, state => state.disputes.times(it => it.deadline), State.close_round)
+// Ends each stage whose time has run out, for as long as the server runs.
+pub fn close_stages_when_due() {
+  jobs.when_due(database, state => state.disputes.times(it => it.deadline), State.close_stage)
 }
 
-fn State.close_round(edit self, edit tx: Tx, id: Str) {
-  claim if (old self).disputes.row(id)?.stage is some(:negotiating(open))
-      and tx.now >= open.closes_at {
-    @disputes.row(id)?.stage != :negotiating(open)
+fn State.close_stage(edit self, edit tx: Tx, id: Str) {
+  claim if (old self).disputes.row(id) is some(row) and is_due(row.stage, tx.now) {
+    @disputes.row(id)?.stage != row.stage
   }
 
   var dispute = @disputes.get(id) else panic("a row that's due is there")
@@ -212,6 +212,10 @@ pub State is saved_state.Stored {
     kept_at_closings =
       tx.keeps_rule("a negotiated settlement is made only at a closing", at_closings)
     proved require kept_at_closings
+
+    heard = all_edits(before, after, (was, now) => hearing_gets_its_time(was, now, tx.now))
+    kept_heard = tx.keeps_rule("a hearing runs its full time, unless both sides file", heard)
+    proved require kept_heard
 
     // This rule is about every deal that could be made, so it's proved and never run.
     if not tx.skips_proof {

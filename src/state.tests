@@ -1,7 +1,7 @@
 // These tests break each rule in `State.rules` on purpose. The routes never do, so nothing else
 // would notice if a rule were weakened or removed.
 import server/members
-import ./samples { sample_dispute, sample_offer, sample_terms }
+import ./samples { sample_dispute, sample_hearing, sample_last_round, sample_offer, sample_terms }
 import ./terms { Terms }
 
 fn proposed(order: Str = "PO-1") -> Dispute {
@@ -151,6 +151,18 @@ test "a round runs its full time, unless both sides seal" {
   for day in 1..=2 { last_round.close_if_due(Moment.epoch() + 24h * day) }
   expect broken_rule("", last_round, arbitrating(), at: Moment.epoch() + 72h) is none
   expect broken_rule("", last_round, arbitrating(), at: Moment.epoch() + 72h - 1ms) == rule
+}
+
+test "a hearing runs its full time, unless both sides file" {
+  rule = "a hearing runs its full time, unless both sides file"
+  expect broken_rule("workshop", sample_last_round(), sample_hearing()) is none
+  expect broken_rule("workshop", sample_last_round(), sample_hearing(), at: Moment.epoch() + 1ms)
+    == rule
+
+  var closed = sample_hearing()
+  closed.close_if_due(first_deadline)
+  expect broken_rule("", sample_hearing(), closed, at: first_deadline) is none
+  expect broken_rule("", sample_hearing(), closed, at: first_deadline - 1ms) == rule
 }
 
 // The sample dispute before the arbitrator, with no offers sealed.

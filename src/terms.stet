@@ -51,6 +51,7 @@ pub data Claim is Json { kind: Kind, details: Details = "", amount: Amount }
 pub type Claims = Map<ClaimName, Claim> where 1 <= it.size <= 50, "must have 1 to 50 claims"
 pub type Round = Int where 1 <= it <= 20
 pub type RoundHours = Int where 1 <= it <= 2_160
+pub type HearingHours = Int where 0 <= it <= 2_160
 
 pub type Role = dealer | workshop | arbitrator
 pub type Side = dealer | workshop
@@ -65,6 +66,7 @@ pub data Terms {
   claims: Claims,
   rounds: Round,
   round_hours: RoundHours,
+  hearing_hours: HearingHours = 0,  // With 0 there's no hearing, as in disputes that predate them.
 } where dealer.id != workshop.id and dealer.id != arbitrator.id and workshop.id != arbitrator.id
 
 // Returns none for a member who has no part in the dispute.

@@ -14,6 +14,7 @@ pub data Overview is Json {
   arbitrator: Text,
   rounds: Int,
   round_hours: Int,
+  hearing_hours: Int,
   claims: Claims,
 }
 
@@ -30,6 +31,7 @@ pub fn Dispute.overview(self, id: Str, role: Role) -> Overview {
     arbitrator: @terms.arbitrator.name,
     rounds: @terms.rounds,
     round_hours: @terms.round_hours,
+    hearing_hours: @terms.hearing_hours,
     claims: @terms.claims,
   }
 }

@@ -73,6 +73,7 @@ fn propose(dealer: web.Client, names: [Text]) -> Text {
     .put("claims", Map.of(names, name => (name, complaint)))
     .put("rounds", rounds)
     .put("round_hours", 2_160)
+    .put("hearing_hours", 0)
     .finish()
   escaped = json.decode<json.RawJson>(proposal.replace("🧶", `\ud83e\uddf6`))
   dealer.post_json<Overview>("/disputes", json.encode(escaped)).id
