@@ -155,6 +155,25 @@ pub fn State.seal(edit self, tx: Tx, id: Str, round: Round, offer: Offer) -> Pos
   @position_of(tx.user_id, id)
 }
 
+pub fn State.argue(edit self, tx: Tx, id: Str, remarks: Remarks) -> Position {
+  claim succeeds
+    == ((old self).disputes.row(id) is some(row)
+      and side_played(tx.user_id, row) is some(side)
+      and may_argue(row, side, remarks, tx.now))
+  claim if succeeds {
+    @disputes.row(id) is some(row)
+      and side_played(tx.user_id, row) is some(side)
+      and has_argued(row, side, remarks)
+      and is_heard_if_both_argued(row)
+      and result == row.position(side)
+  }
+
+  (dispute, role) = @find(tx.user_id, id)
+  side = side_of(role)
+  _ = @change(id, dispute, (edit draft) => draft.argue(side, remarks, tx.now))
+  @position_of(tx.user_id, id)
+}
+
 pub fn State.rule(edit self, tx: Tx, id: Str, ruling: Ruling) -> Overview {
   claim succeeds
     == ((old self).disputes.row(id) is some(row)

@@ -32,6 +32,21 @@ pub type Settlements = Map<ClaimName, Settlement>
 // A side's latest offer, which stands until it seals another. Earlier ones aren't kept.
 pub data Sealed is Json { round: Round, offer: Offer }
 
+// What someone has written about some of the claims. It's passed on as written. It's Frozen so that
+// copying a dispute takes no longer once a side has filed.
+pub type Remarks = Frozen<Map<ClaimName, Remark>>
+pub type Remark = Text where 1 <= it.char_count() <= 2_000, "must have 1 to 2,000 characters"
+
+// What each side filed in the hearing. One that had nothing to add has empty remarks, and not none.
+pub data Arguments is Json { dealer: Remarks? = none, workshop: Remarks? = none }
+
+fn Arguments.of(self, side: Side) -> Remarks? {
+  match side {
+    :dealer => @dealer
+    :workshop => @workshop
+  }
+}
+
 // The arbitrator names a side for each claim, and has no way to name an amount.
 pub data Ruling is Json { awards: Map<ClaimName, Side> }
 
@@ -42,6 +57,7 @@ pub type Dispute {
   dealer_sealed: Sealed? = none,
   workshop_sealed: Sealed? = none,
   settlements: Settlements = Map(),
+  arguments: Arguments = Arguments {},
 }
   claim fits_claims(@dealer_sealed, @terms.claims, @settlements)
   claim fits_claims(@workshop_sealed, @terms.claims, @settlements)
@@ -116,6 +132,29 @@ pub fn Dispute.seal(edit self, side: Side, round: Round, take offer: Offer, now:
   }
 
   if @dealer_sealed?.round == round and @workshop_sealed?.round == round { @close(round, now) }
+}
+
+// Files a side's one argument. The hearing closes once both sides have.
+pub fn Dispute.argue(edit self, side: Side, take remarks: Remarks, now: Moment) {
+  claim succeeds == may_argue(old self, side, old remarks, now)
+  claim if succeeds { has_argued(self, side, old remarks) }
+  claim if succeeds { is_heard_if_both_argued(self) }
+
+  is_open = @stage is :hearing(hearing) and now < hearing.closes_at
+  if not is_open { fail Refusal.hearing_not_open }
+  if @arguments.of(side) is not none { fail Refusal.already_argued }
+  if not @are_all_open(remarks) { fail Refusal.stray_argument }
+
+  match side {
+    :dealer => @arguments.dealer = remarks
+    :workshop => @arguments.workshop = remarks
+  }
+
+  if @arguments.dealer is not none and @arguments.workshop is not none { @stage = :arbitrating }
+}
+
+fn Dispute.are_all_open(self, remarks: Remarks) -> Bool {
+  remarks.value.all((name, _) => @terms.claims.has(name) and not @settlements.has(name))
 }
 
 // When the stage ends, even if someone hasn't acted in it.

@@ -1,4 +1,4 @@
-import ./samples { sample_dispute, sample_offer, sample_terms }
+import ./samples { sample_dispute, sample_hearing, sample_offer, sample_terms }
 import ./terms { HearingHours }
 
 const start = Moment.epoch()
@@ -30,6 +30,14 @@ test "a side that never sealed has conceded nothing before the arbitrator" {
   expect dispute.docket().final_figures["late"] == FinalFigures { dealer: 1_000, workshop: 0 }
 }
 
+fn no_remarks() -> Remarks { Frozen.of(Map()) }
+
+test "a hearing takes no argument from its deadline on, even before it has been closed" {
+  var dispute = sample_hearing()
+  dispute.argue(:dealer, no_remarks(), start + 24h - 1ms)
+  expect dispute.argue(:workshop, no_remarks(), start + 24h) fails Refusal.hearing_not_open
+}
+
 // The workshop's position once its 500 for each of four claims has met the dealer's offer.
 fn position_against(first: Amount) -> Text {
   names: List<ClaimName> = ["a", "b", "c", "d"]
@@ -57,12 +65,15 @@ fn in_round(round: Round, closes_at: Moment = start + 24h) -> Stage {
   :negotiating(OpenRound { round, closes_at })
 }
 
-test "a new dispute has no offer in it" {
+test "a new dispute has no offer or argument in it" {
   proposal = Dispute(sample_terms(), start)
   sealed = Sealed { round: 1, offer: sample_offer(5, 5, 5) }
   expect is_new_proposal(proposal)
   expect not is_new_proposal(Dispute { ..proposal, dealer_sealed: sealed })
   expect not is_new_proposal(Dispute { ..proposal, workshop_sealed: sealed })
+  for arguments in [Arguments { dealer: no_remarks() }, Arguments { workshop: no_remarks() }] {
+    expect not is_new_proposal(Dispute { ..proposal, arguments })
+  }
 }
 
 test "of every pair of stages, only a step forward is allowed" {

@@ -987,6 +987,8 @@ fn Parties.expect_saved_replies(self) {
 
 // Adds the fields that a reply has gained since it was saved.
 fn with_new_fields(reply: Str) -> Text {
+  is_position_or_docket = reply.starts_with(`{"stage":`) or reply.starts_with(`{"final_figures":`)
+  if is_position_or_docket { return reply[..reply.size - 1] + `,"arguments":{}}` }
   reply.replace(`,"claims":`, `,"hearing_hours":0,"claims":`)
 }
 
@@ -1138,6 +1140,7 @@ test "saved disputes go straight to the arbitrator, who has no deadline" with sc
 
     closed = seal(parties.workshop, sealed, 1, sample_offer(30_000, 35_000, 10_000))
     expect closed.json_at("stage") == `{"name":"arbitrating"}`
+    expect refusal(argue(parties.dealer, waiting)) == "409 hearing_not_open"
 
     wait(365 * 24h)
     for path in [sealed, waiting] {
@@ -1261,17 +1264,17 @@ test "at a deadline, a silent side's last offer stands, even after a crash" with
 // ## The hearing
 
 // One round over three claims. `more` has any other terms, each after a comma.
-fn usual_proposal(more: Str = "", order: Str = "PO-1") -> Text {
+fn Parties.usual_proposal(self, more: Str = "", order: Str = "PO-1") -> Text {
   claims =
     `"late":{"kind":"late_delivery","amount":50000},"size":{"kind":"wrong_size","amount":80000},`
       + `"color":{"kind":"faded_color","amount":90000}`
-  members = `"workshop":"loom","arbitrator":"arda"`
+  members = "\"workshop\":\"{@workshop.name}\",\"arbitrator\":\"{@arbitrator.name}\""
   "\{\"order\":\"{order}\",\"currency\":\"EUR\",{members},\"rounds\":1,\"claims\":\{{claims}}{more}}"
 }
 
 // Returns the path of a usual dispute in which only the dealer has sealed.
 fn Parties.begin_usual(self, more: Str = "", order: Str = "PO-1") -> Text {
-  path = path_of(@dealer.post("/disputes", usual_proposal(more, order)))
+  path = path_of(@dealer.post("/disputes", @usual_proposal(more, order)))
   for client in [@workshop, @arbitrator] { expect client.post("{path}/accept", "").status() == 200 }
   expect seal(@dealer, path, 1, sample_offer(20_000, 40_000, 70_000)).status() == 200
   path
@@ -1333,6 +1336,98 @@ test "a hearing has its full time after an outage at the last round's deadline" 
     wait(1s)
     expect parties.stage(path) == "hearing"
     expect parties.dealer.get(path).is_time_near("stage.closes_at", 72h)
+  })
+}
+
+const dealer_arguments = `{"size":"20 cm short","color":"It has turned pink"}`
+const workshop_arguments = `{"size":"Within the 3% that the order allows"}`
+
+fn argue(client: TestClient, path: Str, arguments: Str = `{}`) -> Reply {
+  client.post("{path}/argument", "\{\"arguments\":{arguments}}")
+}
+
+// All that a member gets by reading about a dispute.
+fn views_of(client: TestClient, path: Str) -> List<Text> {
+  ["/disputes", path, "{path}/position", "{path}/docket", "{path}/statement"].map(
+    it => client.get(it).body
+  )
+}
+
+test "each side files once, unseen, and the second filing closes the hearing" with scenarios {
+  with_server(() => {
+    parties = sign_up_parties()
+    (dealer, workshop, arbitrator) = (parties.dealer, parties.workshop, parties.arbitrator)
+    path = parties.usual_dispute()
+    shown = [dealer, arbitrator].map(client => views_of(client, path))
+    filed = argue(workshop, path, workshop_arguments)
+    expect filed.status() == 200
+      and filed.json_at("arguments") == "\{\"workshop\":{workshop_arguments}}"
+    expect [dealer, arbitrator].map(client => views_of(client, path)) == shown
+    expect_no_case(arbitrator, path)
+    expect refusal(argue(workshop, path)) == "409 already_argued"
+
+    kill()
+    start([])
+    expect argue(dealer, path, dealer_arguments).json_at("stage") == `{"name":"arbitrating"}`
+    both = "\{\"dealer\":{dealer_arguments},\"workshop\":{workshop_arguments}}"
+    docket = arbitrator.get("{path}/docket")
+    expect docket.json_at("final_figures")
+      == `{"size":{"dealer":40000,"workshop":35000},"color":{"dealer":70000,"workshop":10000}}`
+    expect docket.json_at("arguments") == both
+    for (client, hidden) in [(dealer, ["35000", "10000"]), (workshop, ["40000", "70000"])] {
+      position = client.get("{path}/position")
+      expect position.json_at("arguments") == both
+        and not hidden.any(it => position.body.contains(it))
+      expect refusal(argue(client, path)) == "409 hearing_not_open"
+    }
+  })
+}
+
+test "a refusal doesn't use up a filing, which may have nothing to add" with scenarios {
+  with_server(() => {
+    parties = sign_up_parties()
+    (dealer, path) = (parties.dealer, parties.begin_usual())
+    expect refusal(argue(dealer, path)) == "409 hearing_not_open"
+    _ = seal(parties.workshop, path, 1, sample_offer(30_000, 35_000, 10_000))
+
+    for arguments in [`{"late":"Six weeks"}`, `{"size":"Short","moths":"Holes"}`] {
+      expect refusal(argue(dealer, path, arguments)) == "409 wrong_claims"
+    }
+
+    for text in ["", "a".repeat(2_001)] {
+      expect argue(dealer, path, json.object().put("size", text).finish()).status() == 400
+    }
+
+    for body in [`{}`, `{"arguments":null}`] {
+      expect dealer.post("{path}/argument", body).status() == 400
+    }
+
+    expect refusal(argue(parties.arbitrator, path)) == "403 not_a_side"
+    expect argue(sign_up("dirk"), path).status() == 404
+
+    for client in [dealer, parties.workshop] { expect argue(client, path).status() == 200 }
+    expect parties.stage(path) == "arbitrating"
+    expect parties.arbitrator.get("{path}/docket").json_at("arguments")
+      == `{"dealer":{},"workshop":{}}`
+  })
+}
+
+test "at the hearing's deadline, a silent side is left out" with scenarios {
+  with_server(() => {
+    parties = sign_up_parties()
+    path = parties.usual_dispute(`,"hearing_hours":1`)
+    _ = argue(parties.dealer, path, dealer_arguments)
+    wait(59m)
+    expect parties.stage(path) == "hearing"
+    wait(2m)
+    expect parties.stage(path) == "arbitrating"
+    expect refusal(argue(parties.workshop, path)) == "409 hearing_not_open"
+    for shown in [
+      parties.arbitrator.get("{path}/docket"),
+      parties.workshop.get("{path}/position"),
+    ] {
+      expect shown.json_at("arguments") == "\{\"dealer\":{dealer_arguments}}"
+    }
   })
 }
 
@@ -1405,6 +1500,7 @@ const sealing = "POST /disputes/:id/rounds/:round/offer"
 fn try_other_writes(outsiders: [TestClient], path: Str) {
   for client in outsiders {
     _ = client.post("{path}/cancel", "")
+    _ = argue(client, path, `{"late":"Six weeks"}`)
     _ = client.post("{path}/ruling", split_ruling)
   }
 }
@@ -1422,6 +1518,7 @@ test "the privacy proofs know of every route for disputes" with scenarios {
       "GET /disputes/:id/statement",
       "POST /disputes",
       "POST /disputes/:id/accept",
+      "POST /disputes/:id/argument",
       "POST /disputes/:id/cancel",
       "POST /disputes/:id/rounds/:round/offer",
       "POST /disputes/:id/ruling",
@@ -1500,6 +1597,24 @@ test "a closing doesn't show whether a claim was far apart, close, or held by a 
     )
     expect seal(parties.workshop, path, 1, sample_offer(500, 500, 500)).int_at("stage.round") == 2
     try_other_writes([parties.workshop, parties.arbitrator], path)
+  })
+}
+
+test "in an open hearing, nobody else can tell that a side has filed" with scenarios {
+  filer = each(0, 1)
+
+  // The other side's filing would close the hearing, which is meant to tell.
+  two_worlds.run(with_server, except: ["POST /disputes/:id/argument"], worlds => {
+    parties = sign_up_parties()
+    path = parties.usual_dispute()
+    sides = [parties.dealer, parties.workshop]
+    (owner, outsiders) = (sides[filer], [sides[1 - filer], parties.arbitrator])
+    _ = worlds.secretly(
+      owner: owner,
+      outsiders: outsiders,
+      () => argue(owner, path, dealer_arguments),
+    )
+    try_other_writes(outsiders, path)
   })
 }
 
@@ -1748,6 +1863,11 @@ fn set_up_customer(name: Str) -> Customer {
   path = parties.begin("{name} 2")
   _ = seal(parties.dealer, path, 1, sample_offer(900, 800, 700, [["late", "size"]]))
   _ = parties.reach_arbitration("{name} 3")
+  arguments = json.object().put("size", "{name} measured it").put("color", "{name} saw it").finish()
+  _ = argue(parties.dealer, parties.usual_dispute(order: "{name} 5"), arguments)
+  heard = parties.usual_dispute(order: "{name} 6")
+  for side in [parties.dealer, parties.workshop] { _ = argue(side, heard, arguments) }
+  _ = parties.arbitrator.get("{heard}/docket")
   _ = parties.arbitrator.post("{parties.reach_arbitration("{name} 4")}/ruling", split_ruling)
   Customer {
     people: [parties.dealer, parties.workshop, parties.arbitrator],

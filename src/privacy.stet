@@ -12,6 +12,7 @@ pub type Request =
   | accept
   | cancel
   | seal(Round, Offer)
+  | argue(Remarks)
   | rule(Ruling)
 
 type Reply =
@@ -37,6 +38,7 @@ fn State.answer(edit self, caller: SignedIn<Text>, tx: Tx, id: Str, request: Req
     :accept => :overview(@accept(tx, id))
     :cancel => :overview(@cancel(tx, id))
     :seal(round, offer) => :position(@seal(tx, id, round, offer))
+    :argue(remarks) => :position(@argue(tx, id, remarks))
     :rule(ruling) => :overview(@rule(tx, id, ruling))
   }
 }

@@ -5,7 +5,7 @@ import json { Json }
 import server/http { Created, Reply, Request, Response, SignedIn }
 import server/saved_state { Tx }
 import server/verbs { Verbs }
-import ./dispute { Docket, Overview, Position, Ruling, Statement }
+import ./dispute { Docket, Overview, Position, Remarks, Ruling, Statement }
 import ./offer { Offer }
 import ./state { database }
 import ./terms { Claims, Currency, HearingHours, OrderReference, Person, Round, RoundHours, Terms }
@@ -22,6 +22,11 @@ pub fn add_routes(edit router: http.Router<Text>) {
   router.read("GET /disputes/:id/docket", show_docket)
   router.write("POST /disputes/:id/ruling", rule)
   router.read("GET /disputes/:id/statement", show_statement)
+
+  // The longest text for every claim fits, even if each character is sent as two escapes.
+  router.with(http.Options { max_body: 1_300_000 }, group => {
+    group.write("POST /disputes/:id/argument", argue)
+  })
 }
 
 // `workshop` and `arbitrator` are members' names.
@@ -105,6 +110,15 @@ fn seal(caller: SignedIn<Text>, request: Request, id: Str, round: Round, offer: 
     caller,
     (state, tx) => http.json_of(200, state.seal(tx, id, round, offer)),
   )
+}
+
+// `arguments` has no default, so that leaving it out can't use up a side's one filing.
+data Argument is Json { arguments: Remarks }
+
+fn argue(caller: SignedIn<Text>, request: Request, id: Str, argument: Argument) -> Response {
+  database.write(request, caller, (state, tx) => {
+    http.json_of(200, state.argue(tx, id, argument.arguments))
+  })
 }
 
 fn show_position(caller: SignedIn<Text>, request: Request, id: Str) -> Position {

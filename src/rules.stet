@@ -11,6 +11,8 @@ pub fn is_new_proposal(dispute: Dispute) -> Bool {
     and dispute.dealer_sealed is none
     and dispute.workshop_sealed is none
     and dispute.settlements.is_empty()
+    and dispute.arguments.dealer is none
+    and dispute.arguments.workshop is none
 }
 
 fn is_awaited(stage: Stage, role: Role) -> Bool {
@@ -102,14 +104,24 @@ pub fn negotiates_only_at_closings(was: Dispute, now: Dispute) -> Bool {
 
 // ## The hearing
 
-// Neither side is cut off before it has had the hearing's full time.
+// Neither side is cut off before it has filed or had the hearing's full time.
 pub fn hearing_gets_its_time(was: Dispute, now: Dispute, at: Moment) -> Bool {
   match (was.stage, now.stage) {
     (:hearing(_), :hearing(_)) => now.stage == was.stage
     (:hearing(closed), _) => at >= closed.closes_at
+      or (now.arguments.dealer is not none and now.arguments.workshop is not none)
     (_, :hearing(opened)) => opened.closes_at == at + 1h * was.terms.hearing_hours
     else => true
   }
+}
+
+// An argument never changes, so it can't be an answer to the other side's.
+pub fn sides_argue_once(was: Dispute, now: Dispute, member_id: Str, at: Moment) -> Bool {
+  is_open = was.stage is :hearing(hearing) and at < hearing.closes_at
+  dealer_may = is_open and was.arguments.dealer is none and member_id == was.terms.dealer.id
+  workshop_may = is_open and was.arguments.workshop is none and member_id == was.terms.workshop.id
+  (dealer_may or now.arguments.dealer == was.arguments.dealer)
+    and (workshop_may or now.arguments.workshop == was.arguments.workshop)
 }
 
 // ## Offers
@@ -245,6 +257,20 @@ pub spec fn may_seal(dispute: Dispute, side: Side, round: Round, offer: Offer, a
     and concedes(earlier, Sealed { round, offer }, side)
 }
 
+pub spec fn may_argue(dispute: Dispute, side: Side, remarks: Remarks, at: Moment) -> Bool {
+  dispute.stage is :hearing(hearing)
+    and at < hearing.closes_at
+    and (if side is :dealer { dispute.arguments.dealer } else { dispute.arguments.workshop })
+      is none
+    and are_left_over(dispute, remarks)
+}
+
+spec fn are_left_over(dispute: Dispute, remarks: Remarks) -> Bool {
+  every name, _ in remarks.value {
+    dispute.terms.claims.has(name) and not dispute.settlements.has(name)
+  }
+}
+
 pub spec fn is_due(stage: Stage, at: Moment) -> Bool {
   (stage is :negotiating(open) and at >= open.closes_at)
     or (stage is :hearing(hearing) and at >= hearing.closes_at)
@@ -272,5 +298,15 @@ pub spec fn has_sealed(dispute: Dispute, side: Side, round: Round, offer: Offer)
 pub spec fn is_closed_if_both_sealed(dispute: Dispute, round: Round) -> Bool {
   if dispute.dealer_sealed?.round == round and dispute.workshop_sealed?.round == round {
     not (dispute.stage is :negotiating(open) and open.round == round)
+  }
+}
+
+pub spec fn has_argued(dispute: Dispute, side: Side, remarks: Remarks) -> Bool {
+  (if side is :dealer { dispute.arguments.dealer } else { dispute.arguments.workshop }) == remarks
+}
+
+pub spec fn is_heard_if_both_argued(dispute: Dispute) -> Bool {
+  if dispute.arguments.dealer is not none and dispute.arguments.workshop is not none {
+    dispute.stage is :arbitrating
   }
 }

@@ -9,13 +9,13 @@ import server/jobs
 import server/saved_state { Tx }
 import server/store
 import ./dispute {
-  Dispute, Docket, Overview, Position, Ruling, Statement, awards_final_figures,
-  closes_on_all_that_overlaps, dockets_agree, follows_ruling, has_sealed, hearing_gets_its_time,
-  is_closed_if_both_sealed, is_due, is_new_proposal, keeps_packages_whole, keeps_settlements,
-  look_alike_to_arbitrator, look_alike_to_side, may_rule, may_seal, members_answer_for_themselves,
-  negotiates_at_midpoints, negotiates_only_at_closings, negotiates_within_limits,
-  offers_only_concede, only_sides_move_their_offers, rounds_get_their_time, seals_once_in_a_round,
-  stage_moves_forward,
+  Dispute, Docket, Overview, Position, Remarks, Ruling, has_argued, is_heard_if_both_argued,
+  may_argue, sides_argue_once, Statement, awards_final_figures, closes_on_all_that_overlaps,
+  dockets_agree, follows_ruling, has_sealed, hearing_gets_its_time, is_closed_if_both_sealed,
+  is_due, is_new_proposal, keeps_packages_whole, keeps_settlements, look_alike_to_arbitrator,
+  look_alike_to_side, may_rule, may_seal, members_answer_for_themselves, negotiates_at_midpoints,
+  negotiates_only_at_closings, negotiates_within_limits, offers_only_concede,
+  only_sides_move_their_offers, rounds_get_their_time, seals_once_in_a_round, stage_moves_forward,
 }
 import ./offer { Offer }
 import ./refusal { Refusal }
@@ -216,6 +216,12 @@ pub State is saved_state.Stored {
     heard = all_edits(before, after, (was, now) => hearing_gets_its_time(was, now, tx.now))
     kept_heard = tx.keeps_rule("a hearing runs its full time, unless both sides file", heard)
     proved require kept_heard
+
+    argued_once =
+      all_edits(before, after, (was, now) => sides_argue_once(was, now, tx.user_id, tx.now))
+    kept_argued_once =
+      tx.keeps_rule("a side files its own argument once, in the hearing", argued_once)
+    proved require kept_argued_once
 
     // This rule is about every deal that could be made, so it's proved and never run.
     if not tx.skips_proof {

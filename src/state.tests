@@ -1,6 +1,7 @@
 // These tests break each rule in `State.rules` on purpose. The routes never do, so nothing else
 // would notice if a rule were weakened or removed.
 import server/members
+import ./dispute { Remark }
 import ./samples { sample_dispute, sample_hearing, sample_last_round, sample_offer, sample_terms }
 import ./terms { Terms }
 
@@ -163,6 +164,36 @@ test "a hearing runs its full time, unless both sides file" {
   closed.close_if_due(first_deadline)
   expect broken_rule("", sample_hearing(), closed, at: first_deadline) is none
   expect broken_rule("", sample_hearing(), closed, at: first_deadline - 1ms) == rule
+}
+
+fn argued(side: Side, text: Remark, take dispute: Dispute = sample_hearing()) -> Dispute {
+  dispute.argue(side, Frozen.of(Map.of_pairs([("size", text)])), Moment.epoch())
+  dispute
+}
+
+test "a hearing closes early on two arguments, and not on one" {
+  (first, second) = each((Side.dealer, Side.workshop), (Side.workshop, Side.dealer))
+  was = argued(first, "Too short")
+  expect broken_rule(second.name, was, argued(second, "It isn't", was)) is none
+
+  var closed = copy was
+  closed.close_if_due(first_deadline)
+  expect broken_rule(first.name, was, closed)
+    == "a hearing runs its full time, unless both sides file"
+}
+
+test "a side files its own argument once, in the hearing" {
+  rule = "a side files its own argument once, in the hearing"
+  side = each(Side.all)
+  (was, now) = (sample_hearing(), argued(side, "Too short"))
+  for member_id in ["dealer", "workshop", "arbitrator", ""] {
+    expect broken_rule(member_id, was, now, at: first_deadline - 1ms)
+      == if member_id == side.name { none } else { rule }
+  }
+
+  expect broken_rule(side.name, was, now, at: first_deadline) == rule
+  expect broken_rule(side.name, now, argued(side, "Too long")) == rule
+  expect broken_rule(side.name, now, was) == rule
 }
 
 // The sample dispute before the arbitrator, with no offers sealed.

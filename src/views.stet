@@ -42,15 +42,30 @@ pub data Position is Json {
   settled: Settlements,
   open: List<ClaimName>,
   sealed: Sealed?,
+  arguments: Arguments,
 }
 
 pub fn Dispute.position(self, side: Side) -> Position {
-  Position { stage: @stage, settled: @settlements, open: @open_claims(), sealed: @sealed_by(side) }
+  Position {
+    stage: @stage,
+    settled: @settlements,
+    open: @open_claims(),
+    sealed: @sealed_by(side),
+    arguments: @arguments_shown_to(side),
+  }
+}
+
+fn Dispute.arguments_shown_to(self, side: Side) -> Arguments {
+  if @stage is :arbitrating | :settled(_) { return @arguments }
+  match side {
+    :dealer => Arguments { dealer: @arguments.dealer }
+    :workshop => Arguments { workshop: @arguments.workshop }
+  }
 }
 
 // What the arbitrator chooses between, for each leftover claim. It leaves out the negotiated
 // settlements, since a midpoint says something about the offers that made it.
-pub data Docket is Json { final_figures: Map<ClaimName, FinalFigures> }
+pub data Docket is Json { final_figures: Map<ClaimName, FinalFigures>, arguments: Arguments }
 pub data FinalFigures { dealer: Amount, workshop: Amount }
 
 pub fn Dispute.docket(self) -> Docket {
@@ -81,7 +96,7 @@ pub fn Dispute.docket(self) -> Docket {
     )
   })
 
-  Docket { final_figures }
+  Docket { final_figures, arguments: @arguments }
 }
 
 // What the workshop owes the dealer. Both sides get the same one.
