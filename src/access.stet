@@ -13,11 +13,12 @@ fn side_of(role: Role) -> Side {
   match role {
     :dealer => :dealer
     :workshop => :workshop
-    :arbitrator => fail Refusal.not_a_side.to_error()
+    :arbitrator | :reserve => fail Refusal.not_a_side.to_error()
   }
 }
 
 fn check_arbitrator(role: Role) {
+  if role is :reserve { fail Refusal.not_with_reserve.to_error() }
   if role is not :arbitrator { fail Refusal.not_arbitrator.to_error() }
 }
 

@@ -81,9 +81,13 @@ pub type Dispute {
 
 pub Dispute is store.Row
 
-pub fn Dispute.new(take terms: Terms, now: Moment) -> Dispute { Dispute { terms, opened_at: now } }
+pub fn Dispute.new(take terms: Terms, now: Moment) -> Dispute {
+  var waiting_for: List<Role> = [:workshop, :arbitrator]
+  if terms.reserve is not none { waiting_for.push(:reserve) }
+  Dispute { terms, opened_at: now, stage: :proposed(Proposed { waiting_for }) }
+}
 
-// The first round opens once the workshop and the arbitrator have both accepted.
+// The first round opens once the workshop, the arbitrator and any reserve have all accepted.
 pub fn Dispute.accept(edit self, role: Role, now: Moment) {
   claim succeeds == is_awaited(old @stage, role)
   claim if succeeds {
@@ -102,7 +106,7 @@ pub fn Dispute.accept(edit self, role: Role, now: Moment) {
   }
 }
 
-// Any of the three may back out until the first round opens, and nobody may after that.
+// Any of its members may back out until the first round opens, and nobody may after that.
 pub fn Dispute.cancel(edit self, role: Role) {
   claim succeeds == (old @stage is :proposed(_))
   claim if succeeds { @stage == :canceled(Canceled { by: role }) }

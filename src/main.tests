@@ -21,7 +21,12 @@ fn sign_up(name: Str) -> TestClient {
   as_user(name).with_login(anonymous().post("/join", form, :form))
 }
 
-data Parties { dealer: TestClient, workshop: TestClient, arbitrator: TestClient }
+data Parties {
+  dealer: TestClient,
+  workshop: TestClient,
+  arbitrator: TestClient,
+  reserve: TestClient? = none,
+}
 
 fn sign_up_parties(prefix: Str = "") -> Parties {
   Parties {
@@ -1268,14 +1273,20 @@ fn Parties.usual_proposal(self, more: Str = "", order: Str = "PO-1") -> Text {
   claims =
     `"late":{"kind":"late_delivery","amount":50000},"size":{"kind":"wrong_size","amount":80000},`
       + `"color":{"kind":"faded_color","amount":90000}`
-  members = "\"workshop\":\"{@workshop.name}\",\"arbitrator\":\"{@arbitrator.name}\""
+  var members = "\"workshop\":\"{@workshop.name}\",\"arbitrator\":\"{@arbitrator.name}\""
+  if @reserve is some(reserve) { members.add(",\"reserve\":\"{reserve.name}\"") }
   "\{\"order\":\"{order}\",\"currency\":\"EUR\",{members},\"rounds\":1,\"claims\":\{{claims}}{more}}"
+}
+
+fn Parties.accept(self, path: Str) {
+  for client in [@workshop, @arbitrator] { expect client.post("{path}/accept", "").status() == 200 }
+  if @reserve is some(reserve) { expect reserve.post("{path}/accept", "").status() == 200 }
 }
 
 // Returns the path of a usual dispute in which only the dealer has sealed.
 fn Parties.begin_usual(self, more: Str = "", order: Str = "PO-1") -> Text {
   path = path_of(@dealer.post("/disputes", @usual_proposal(more, order)))
-  for client in [@workshop, @arbitrator] { expect client.post("{path}/accept", "").status() == 200 }
+  @accept(path)
   expect seal(@dealer, path, 1, sample_offer(20_000, 40_000, 70_000)).status() == 200
   path
 }
@@ -1466,6 +1477,57 @@ test "the arbitrator has no part until the rounds are over" with scenarios {
     path = parties.begin()
     expect refusal(parties.arbitrator.get("{path}/docket")) == "409 not_arbitrating"
     expect refusal(parties.arbitrator.post("{path}/ruling", split_ruling)) == "409 not_arbitrating"
+  })
+}
+
+// ## The reserve
+
+fn sign_up_with_reserve(prefix: Str = "") -> (Parties, TestClient) {
+  reserve = sign_up("{prefix}rhea")
+  (Parties { ..sign_up_parties(prefix), reserve }, reserve)
+}
+
+test "a reserve has to be a fourth member" with scenarios {
+  with_server(() => {
+    parties = sign_up_parties()
+    for name in ["arda", "LOOM", "dana", "nobody", ""] {
+      reply = parties.dealer.post("/disputes", parties.usual_proposal(",\"reserve\":\"{name}\""))
+      expect refusal(reply)
+        == if name is "nobody" | "" { "400 unknown_member" } else { "400 same_member" }
+    }
+  })
+}
+
+test "a reserve lists, cancels and accepts a proposal, and round 1 waits for them" with scenarios {
+  with_server(() => {
+    (parties, rhea) = sign_up_with_reserve()
+    for verb in ["cancel", "accept"] {
+      path = path_of(parties.dealer.post("/disputes", parties.usual_proposal()))
+      listed = rhea.get("/disputes")
+      expect listed.text_at("disputes.0.role") == "reserve"
+        and listed.json_at("disputes.0") == rhea.get(path).body
+      _ = parties.workshop.post("{path}/accept", "")
+      accepted = parties.arbitrator.post("{path}/accept", "")
+      expect accepted.text_at("reserve") == "rhea"
+      expect accepted.json_at("stage") == `{"name":"proposed","waiting_for":["reserve"]}`
+
+      answered = rhea.post("{path}/{verb}", "")
+      if verb == "cancel" {
+        expect answered.text_at("stage.by") == "reserve"
+      } else {
+        expect answered.int_at("stage.round") == 1
+      }
+
+      expect_no_case(rhea, path)
+      for reply in [
+        rhea.get("{path}/position"),
+        rhea.get("{path}/statement"),
+        seal(rhea, path, 1, sample_offer(0, 0, 0)),
+        argue(rhea, path),
+      ] {
+        expect refusal(reply) == "403 not_a_side"
+      }
+    }
   })
 }
 
@@ -1858,19 +1920,20 @@ test "a chain of packages holds until the two sides have split it" with scenario
 // ## Every route
 
 fn set_up_customer(name: Str) -> Customer {
-  parties = sign_up_parties(name)
+  (with_reserve, reserve) = sign_up_with_reserve(name)
+  parties = Parties { ..with_reserve, reserve: none }
   _ = parties.propose("{name} 1")
   path = parties.begin("{name} 2")
   _ = seal(parties.dealer, path, 1, sample_offer(900, 800, 700, [["late", "size"]]))
   _ = parties.reach_arbitration("{name} 3")
   arguments = json.object().put("size", "{name} measured it").put("color", "{name} saw it").finish()
   _ = argue(parties.dealer, parties.usual_dispute(order: "{name} 5"), arguments)
-  heard = parties.usual_dispute(order: "{name} 6")
+  heard = with_reserve.usual_dispute(order: "{name} 6")
   for side in [parties.dealer, parties.workshop] { _ = argue(side, heard, arguments) }
   _ = parties.arbitrator.get("{heard}/docket")
   _ = parties.arbitrator.post("{parties.reach_arbitration("{name} 4")}/ruling", split_ruling)
   Customer {
-    people: [parties.dealer, parties.workshop, parties.arbitrator],
+    people: [parties.dealer, parties.workshop, parties.arbitrator, reserve],
     staff: [log_in("olga")],
     staff_only: ["/invitations"],
   }
@@ -1884,6 +1947,7 @@ test "each route keeps outsiders from a dispute" with scenarios {
   access_test.run(with_server, set_up_customer, [
     :shared_input("POST /disputes", "workshop"),
     :shared_input("POST /disputes", "arbitrator"),
+    :shared_input("POST /disputes", "reserve"),
     :shared_input("POST /join", "code"),
   ])
 }

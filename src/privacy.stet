@@ -55,6 +55,7 @@ fn State.is_outsider(self, member_id: Str, id: Str) -> Bool {
   member_id != terms.dealer.id
     and member_id != terms.workshop.id
     and member_id != terms.arbitrator.id
+    and not (terms.reserve is some(reserve) and member_id == reserve.id)
 }
 
 // Whichever dispute an outsider asks about, they're told what they would be if this one didn't

@@ -17,6 +17,7 @@ pub table Refusal  | status: u16 | message: Literal {
   stray_argument   | 409         | "only a leftover claim can be argued"
   not_arbitrator   | 403         | "only the arbitrator may do this"
   not_arbitrating  | 409         | "the dispute isn't before the arbitrator"
+  not_with_reserve | 409         | "the dispute isn't before the reserve"
   wrong_awards     | 409         | "a ruling needs a side for each leftover claim, and for no other"
   not_settled      | 409         | "there's no statement until every claim is settled"
 }
@@ -25,6 +26,7 @@ pub fn Refusal.to_error(self) -> error.Error {
   // Some refusals share a code, and differ only in their message.
   coded_as: Refusal = match self {
     :stray_argument => :wrong_claims
+    :not_with_reserve => :not_arbitrating
     else => self
   }
 

@@ -29,12 +29,13 @@ pub fn add_routes(edit router: http.Router<Text>) {
   })
 }
 
-// `workshop` and `arbitrator` are members' names.
+// `workshop`, `arbitrator` and `reserve` are members' names.
 data Proposal is Json {
   order: OrderReference,
   currency: Currency,
   workshop: Text,
   arbitrator: Text,
+  reserve: Text? = none,
   claims: Claims,
   rounds: Round = 3,
   round_hours: RoundHours = 72,
@@ -54,8 +55,13 @@ fn terms_of(proposal: Proposal, tx: Tx) -> Terms {
   dealer = Person { id: tx.user_id, name: member.name }
   workshop = person_named(proposal.workshop, "workshop", tx)
   arbitrator = person_named(proposal.arbitrator, "arbitrator", tx)
+  reserve = proposal.reserve.map(name => person_named(name, "reserve", tx))
   if dealer.id == workshop.id or dealer.id == arbitrator.id or workshop.id == arbitrator.id {
     fail error.bad_request("a dispute needs three different members", code: "same_member")
+  }
+
+  if reserve?.id == dealer.id or reserve?.id == workshop.id or reserve?.id == arbitrator.id {
+    fail error.bad_request("the reserve has to be a fourth member", code: "same_member")
   }
 
   Proposal { order, currency, claims, rounds, round_hours, hearing_hours, .. } = proposal
@@ -65,6 +71,7 @@ fn terms_of(proposal: Proposal, tx: Tx) -> Terms {
     dealer,
     workshop,
     arbitrator,
+    reserve,
     claims,
     rounds,
     round_hours,

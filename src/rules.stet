@@ -8,6 +8,7 @@ part of dispute
 pub fn is_new_proposal(dispute: Dispute) -> Bool {
   is_awaited(dispute.stage, :workshop)
     and is_awaited(dispute.stage, :arbitrator)
+    and is_awaited(dispute.stage, :reserve) == (dispute.terms.reserve is not none)
     and dispute.dealer_sealed is none
     and dispute.workshop_sealed is none
     and dispute.settlements.is_empty()
@@ -53,6 +54,7 @@ fn plays(terms: Terms, role: Role, member_id: Str) -> Bool {
     :dealer => member_id == terms.dealer.id
     :workshop => member_id == terms.workshop.id
     :arbitrator => member_id == terms.arbitrator.id
+    :reserve => terms.reserve is some(reserve) and member_id == reserve.id
   }
 }
 

@@ -21,6 +21,10 @@ pub fn sample_terms() -> Terms {
   }
 }
 
+pub fn sample_terms_with_reserve() -> Terms {
+  Terms { ..sample_terms(), reserve: Person { id: "reserve", name: "rhea" } }
+}
+
 // An offer on the sample's claims.
 pub fn sample_offer(
   late: Amount,

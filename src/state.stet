@@ -70,6 +70,7 @@ pub DisputeIndexes is store.Indexes<Text, Dispute> {
       @party.add((party.id, dispute.opened_at))
     }
 
+    if terms.reserve is some(reserve) { @party.add((reserve.id, dispute.opened_at)) }
     for filing in filings(dispute) { @filed.add(filing) }
   }
 }

@@ -2,7 +2,10 @@
 // would notice if a rule were weakened or removed.
 import server/members
 import ./dispute { Remark }
-import ./samples { sample_dispute, sample_hearing, sample_last_round, sample_offer, sample_terms }
+import ./samples {
+  sample_dispute, sample_hearing, sample_last_round, sample_offer, sample_terms,
+  sample_terms_with_reserve,
+}
 import ./terms { Terms }
 
 fn proposed(order: Str = "PO-1") -> Dispute {
@@ -81,6 +84,19 @@ test "a member accepts or cancels only for themselves" {
   ] {
     expect broken_rule(member_id, was, now)
       == if member_id == actor { none } else { "a member accepts or cancels only for themselves" }
+  }
+}
+
+test "a reserve is awaited too, and answers only for themselves" {
+  was = Dispute(sample_terms_with_reserve(), Moment.epoch())
+  var accepted = copy was, canceled = copy was
+  accepted.accept(:reserve, Moment.epoch())
+  canceled.cancel(:reserve)
+  expect broken_rule("dealer", none, accepted) == "a dispute begins as a bare proposal"
+  for now in [accepted, canceled] {
+    expect broken_rule("reserve", was, now) is none
+    expect broken_rule(each("dealer", "workshop", "arbitrator", ""), was, now)
+      == "a member accepts or cancels only for themselves"
   }
 }
 

@@ -53,7 +53,7 @@ pub type Round = Int where 1 <= it <= 20
 pub type RoundHours = Int where 1 <= it <= 2_160
 pub type HearingHours = Int where 0 <= it <= 2_160
 
-pub type Role = dealer | workshop | arbitrator
+pub type Role = dealer | workshop | arbitrator | reserve
 pub type Side = dealer | workshop
 pub data Person { id: Text, name: Text }
 
@@ -67,17 +67,26 @@ pub data Terms {
   rounds: Round,
   round_hours: RoundHours,
   hearing_hours: HearingHours = 0,  // With 0 there's no hearing, as in disputes that predate them.
-} where dealer.id != workshop.id and dealer.id != arbitrator.id and workshop.id != arbitrator.id
+  reserve: Person? = none,
+}
+  where dealer.id != workshop.id
+    and dealer.id != arbitrator.id
+    and workshop.id != arbitrator.id
+    and reserve?.id != dealer.id
+    and reserve?.id != workshop.id
+    and reserve?.id != arbitrator.id
 
 // Returns none for a member who has no part in the dispute.
 pub fn Terms.role_of(self, member_id: Str) -> Role? {
   claim (result == :dealer) == (member_id == @dealer.id)
   claim (result == :workshop) == (member_id == @workshop.id)
   claim (result == :arbitrator) == (member_id == @arbitrator.id)
+  claim (result == :reserve) == (@reserve is some(reserve) and member_id == reserve.id)
 
   if member_id == @dealer.id { return :dealer }
   if member_id == @workshop.id { return :workshop }
-  if member_id == @arbitrator.id { :arbitrator } else { none }
+  if member_id == @arbitrator.id { return :arbitrator }
+  if @reserve is some(reserve) and member_id == reserve.id { :reserve } else { none }
 }
 
 // Whether there's an entry for each of these claims, and for no other.

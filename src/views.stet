@@ -1,7 +1,7 @@
 // What a dispute's members are shown of it.
 part of dispute
 
-// What all three may see.
+// What all of its members may see.
 pub data Overview is Json {
   id: Text,
   role: Role,
@@ -12,6 +12,7 @@ pub data Overview is Json {
   dealer: Text,
   workshop: Text,
   arbitrator: Text,
+  reserve: Text?,
   rounds: Int,
   round_hours: Int,
   hearing_hours: Int,
@@ -29,6 +30,7 @@ pub fn Dispute.overview(self, id: Str, role: Role) -> Overview {
     dealer: @terms.dealer.name,
     workshop: @terms.workshop.name,
     arbitrator: @terms.arbitrator.name,
+    reserve: @terms.reserve?.name,
     rounds: @terms.rounds,
     round_hours: @terms.round_hours,
     hearing_hours: @terms.hearing_hours,
