@@ -48,7 +48,7 @@ fn Arguments.of(self, side: Side) -> Remarks? {
 }
 
 // The arbitrator names a side for each claim, and has no way to name an amount.
-pub data Ruling is Json { awards: Map<ClaimName, Side> }
+pub data Ruling is Json { awards: Map<ClaimName, Side>, reasons: Remarks? = none }
 
 pub type Dispute {
   pub readonly terms: Terms,
@@ -58,6 +58,7 @@ pub type Dispute {
   workshop_sealed: Sealed? = none,
   settlements: Settlements = Map(),
   arguments: Arguments = Arguments {},
+  reasons: Remarks? = none,
 }
   claim fits_claims(@dealer_sealed, @terms.claims, @settlements)
   claim fits_claims(@workshop_sealed, @terms.claims, @settlements)
@@ -233,8 +234,10 @@ pub fn Dispute.rule(edit self, ruling: Ruling, now: Moment) {
 
   choices = @docket().final_figures
   if not names_just(ruling.awards, choices.keys()) { fail Refusal.wrong_awards }
+  if ruling.reasons is some(reasons) and not @are_all_open(reasons) { fail Refusal.stray_reason }
 
   award(edit @settlements, choices, ruling)
+  @reasons = ruling.reasons
   @stage = :settled(Settled { at: now })
 }
 

@@ -1553,6 +1553,35 @@ test "both sides get the same statement once every claim is settled" with scenar
   })
 }
 
+fn ruling_with(reasons: Str) -> Text { usual_ruling.replace("}}", "},\"reasons\":{reasons}}") }
+
+test "a ruling's reason is on its own line of the statement" with scenarios {
+  with_server(() => {
+    parties = sign_up_parties()
+    (arbitrator, path) = (parties.arbitrator, parties.usual_dispute())
+    _ = argue(parties.workshop, path, workshop_arguments)
+    arguments = argue(parties.dealer, path, dealer_arguments).json_at("arguments")
+
+    expect refusal(arbitrator.post("{path}/ruling", ruling_with(`{"late":"Six weeks"}`)))
+      == "409 wrong_awards"
+    for text in ["", "a".repeat(2_001)] {
+      reasons = json.object().put("color", text).finish()
+      expect arbitrator.post("{path}/ruling", ruling_with(reasons)).status() == 400
+    }
+
+    reasons = `{"color":"The sample is two shades darker"}`
+    expect arbitrator.post("{path}/ruling", ruling_with(reasons)).status() == 200
+    start([])
+    for side in [parties.dealer, parties.workshop] {
+      statement = side.get("{path}/statement")
+      expect statement.int_at("total") == 130_000
+      expect statement.text_at("lines.2.reason") == "The sample is two shades darker"
+      expect not ["lines.0", "lines.1"].any(line => statement.json_at(line).contains("reason"))
+      expect side.get("{path}/position").json_at("arguments") == arguments
+    }
+  })
+}
+
 // ## Secrets
 
 // An outsider who seals too would close the round, which is meant to tell them something.

@@ -19,6 +19,7 @@ pub table Refusal  | status: u16 | message: Literal {
   not_arbitrating  | 409         | "the dispute isn't before the arbitrator"
   not_with_reserve | 409         | "the dispute isn't before the reserve"
   wrong_awards     | 409         | "a ruling needs a side for each leftover claim, and for no other"
+  stray_reason     | 409         | "a reason can only be given for a leftover claim"
   not_settled      | 409         | "there's no statement until every claim is settled"
 }
 
@@ -26,6 +27,7 @@ pub fn Refusal.to_error(self) -> error.Error {
   // Some refusals share a code, and differ only in their message.
   coded_as: Refusal = match self {
     :stray_argument => :wrong_claims
+    :stray_reason => :wrong_awards
     :not_with_reserve => :not_arbitrating
     else => self
   }

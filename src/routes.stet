@@ -20,12 +20,12 @@ pub fn add_routes(edit router: http.Router<Text>) {
   router.write("POST /disputes/:id/rounds/:round/offer", seal)
   router.read("GET /disputes/:id/position", show_position)
   router.read("GET /disputes/:id/docket", show_docket)
-  router.write("POST /disputes/:id/ruling", rule)
   router.read("GET /disputes/:id/statement", show_statement)
 
   // The longest text for every claim fits, even if each character is sent as two escapes.
   router.with(http.Options { max_body: 1_300_000 }, group => {
     group.write("POST /disputes/:id/argument", argue)
+    group.write("POST /disputes/:id/ruling", rule)
   })
 }
 

@@ -14,6 +14,7 @@ pub fn is_new_proposal(dispute: Dispute) -> Bool {
     and dispute.settlements.is_empty()
     and dispute.arguments.dealer is none
     and dispute.arguments.workshop is none
+    and dispute.reasons is none
 }
 
 fn is_awaited(stage: Stage, role: Role) -> Bool {
@@ -279,15 +280,17 @@ pub spec fn is_due(stage: Stage, at: Moment) -> Bool {
 }
 
 pub spec fn may_rule(dispute: Dispute, ruling: Ruling) -> Bool {
-  dispute.stage is :arbitrating and every name: ClaimName {
-    ruling.awards.has(name)
-      == (dispute.terms.claims.has(name) and not dispute.settlements.has(name))
-  }
+  dispute.stage is :arbitrating
+    and (every name: ClaimName {
+      ruling.awards.has(name)
+        == (dispute.terms.claims.has(name) and not dispute.settlements.has(name))
+    })
+    and if ruling.reasons is some(reasons) { are_left_over(dispute, reasons) }
 }
 
-// Each claim went to the side that the arbitrator named for it.
+// Each claim went to the side that the arbitrator named for it, with the reason that they gave.
 pub spec fn follows_ruling(dispute: Dispute, ruling: Ruling) -> Bool {
-  every name, side in ruling.awards {
+  dispute.reasons == ruling.reasons and every name, side in ruling.awards {
     dispute.settlements.get(name)?.basis == :final_figure_of(side)
   }
 }

@@ -112,7 +112,14 @@ pub data Statement is Json {
   total: Int,
 }
 
-pub data Line { name: ClaimName, kind: Kind, claimed: Amount, amount: Amount, basis: Basis }
+pub data Line {
+  name: ClaimName,
+  kind: Kind,
+  claimed: Amount,
+  amount: Amount,
+  basis: Basis,
+  reason: Remark?,
+}
 
 pub fn Dispute.statement(self) -> Statement {
   claim succeeds == (@stage is :settled(_))
@@ -128,6 +135,7 @@ pub fn Dispute.statement(self) -> Statement {
   claim if succeeds {
     every line in result.lines {
       @settlements.get(line.name)?.basis == line.basis
+        and @reasons?.value.get(line.name) == line.reason
         and @terms.claims.get(line.name)?.kind == line.kind
         and @terms.claims.get(line.name)?.amount == line.claimed
     }
@@ -146,7 +154,7 @@ pub fn Dispute.statement(self) -> Statement {
   lines = @terms.claims.keys().map(name => {
     Claim { kind, amount: claimed, .. } = @terms.claims[name]
     Settlement { amount, basis } = @settlements[name]
-    Line { name, kind, claimed, amount, basis }
+    Line { name, kind, claimed, amount, basis, reason: @reasons?.value.get(name) }
   })
 
   Statement {

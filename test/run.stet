@@ -1,5 +1,5 @@
-// Takes the largest dispute that the limits allow through the built server, which is killed twice
-// on the way.
+// Takes the largest dispute that the limits allow through the built server, which is killed three
+// times on the way.
 import exec
 import json { Json }
 import settings
@@ -10,6 +10,8 @@ const claim_count = 50
 const rounds = 20
 const most = 1_000_000_000_000
 
+type Remarks = Map<Text, Text>
+
 data Login is Json { name: Text, password: Text }
 data Join is Json { name: Text, password: Text, code: Text }
 data Invited is Json { code: Text }
@@ -18,11 +20,12 @@ data Claim is Json { kind: Text, details: Text, amount: Int }
 data Overview is Json { id: Text, claims: Map<Text, Claim> }
 data Listing is Json { disputes: List<Overview> }
 data Offer is Json { amounts: Map<Text, Int>, packages: List<List<Text>> }
-data Position is Json { open: List<Text> }
+data Position is Json { open: List<Text>, arguments: Map<Text, Remarks> }
 data Figures is Json { dealer: Int, workshop: Int }
-data Docket is Json { final_figures: Map<Text, Figures> }
-data Ruling is Json { awards: Map<Text, Text> }
-data Statement is Json { total: Int }
+data Docket is Json { final_figures: Map<Text, Figures>, arguments: Map<Text, Remarks> }
+data Ruling is Json { awards: Map<Text, Text>, reasons: Remarks }
+data Line is Json { name: Text, reason: Text }
+data Statement is Json { lines: List<Line>, total: Int }
 
 // Starts the server, and waits until it says that it's ready.
 fn start() -> exec.Child {
@@ -62,7 +65,16 @@ fn join(name: Str) -> web.Client {
   signed_in("/join", json.encode(Join { name, password, code }))
 }
 
-// Each character of the details is sent as two escapes, which is the longest that one can be.
+// Each of these characters is sent as two escapes, which is the longest that one can be.
+fn escaped(body: Str) -> Text {
+  body.replace("🧶", `\ud83e\uddf6`).replace("🧵", `\ud83e\uddf5`)
+}
+
+// The longest text for every claim. `mark` is where its other character is, so that authors differ.
+fn longest_remarks(names: [Text], mark: Size) -> Remarks {
+  Map.of(names, name => (name, "🧶".repeat(mark) + "🧵" + "🧶".repeat(1_999 - mark)))
+}
+
 fn propose(dealer: web.Client, names: [Text]) -> Text {
   complaint = Claim { kind: "other", details: "🧶".repeat(500), amount: most }
   proposal = json.object()
@@ -73,10 +85,9 @@ fn propose(dealer: web.Client, names: [Text]) -> Text {
     .put("claims", Map.of(names, name => (name, complaint)))
     .put("rounds", rounds)
     .put("round_hours", 2_160)
-    .put("hearing_hours", 0)
+    .put("hearing_hours", 2_160)
     .finish()
-  escaped = json.decode<json.RawJson>(proposal.replace("🧶", `\ud83e\uddf6`))
-  dealer.post_json<Overview>("/disputes", json.encode(escaped)).id
+  dealer.post_json<Overview>("/disputes", escaped(proposal)).id
 }
 
 // Ties the claims in pairs, beginning at `first`.
@@ -84,6 +95,11 @@ fn paired_offer(names: [Text], first: Int, amount: Int) -> Offer {
   var packages = List<List<Text>>()
   for at in first..(names.size - 1) by 2 { packages.push([names[at], names[at + 1]]) }
   Offer { amounts: Map.of(names, name => (name, amount)), packages }
+}
+
+fn argue(side: web.Client, id: Str, arguments: Remarks) {
+  body = json.object().put("arguments", arguments).finish()
+  _ = side.post_json<Position>("/disputes/{id}/argument", escaped(body))
 }
 
 fn main() {
@@ -106,14 +122,33 @@ fn main() {
     if closed.open != names { panic("part of the chain settled") }
   }
 
-  figures = arbitrator.get_json<Docket>("/disputes/{id}/docket").final_figures
-  if figures.keys() != names { panic("the docket is missing a claim") }
-  ruling = Ruling { awards: Map.of(names, name => (name, "dealer")) }
-  _ = arbitrator.post_json<Overview>("/disputes/{id}/ruling", json.encode(ruling))
+  arguments: Map<Text, Remarks> =
+    Map.of_pairs([("dealer", longest_remarks(names, 0)), ("workshop", longest_remarks(names, 1))])
+  argue(dealer, id, arguments["dealer"])
+  server = restart(server)
+  argue(workshop, id, arguments["workshop"])
+
+  docket = arbitrator.get_json<Docket>("/disputes/{id}/docket")
+  if docket.final_figures.keys() != names { panic("the docket is missing a claim") }
+  position = dealer.get_json<Position>("/disputes/{id}/position")
+  if docket.arguments != arguments or position.arguments != arguments {
+    panic("an argument has changed")
+  }
+
+  ruling = Ruling {
+    awards: Map.of(names, name => (name, "dealer")),
+    reasons: longest_remarks(names, 2),
+  }
+
+  _ = arbitrator.post_json<Overview>("/disputes/{id}/ruling", escaped(json.encode(ruling)))
 
   server = restart(server)
-  total = workshop.get_json<Statement>("/disputes/{id}/statement").total
-  if total != claim_count * most { panic("the total is wrong") }
+  statement = workshop.get_json<Statement>("/disputes/{id}/statement")
+  if statement.total != claim_count * most { panic("the total is wrong") }
+  if Map.of(statement.lines, line => (line.name, line.reason)) != ruling.reasons {
+    panic("a reason has changed")
+  }
+
   if workshop.get_json<Listing>("/disputes").disputes.size != 1 {
     panic("the dispute isn't listed")
   }
