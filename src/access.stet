@@ -17,11 +17,6 @@ fn side_of(role: Role) -> Side {
   }
 }
 
-fn check_arbitrator(role: Role) {
-  if role is :reserve { fail Refusal.not_with_reserve.to_error() }
-  if role is not :arbitrator { fail Refusal.not_arbitrator.to_error() }
-}
-
 // ## Reading
 
 pub fn State.overview(self, caller: SignedIn<Text>, id: Str) -> Overview {
@@ -69,21 +64,20 @@ fn State.position_of(self, member_id: Str, id: Str) -> Position {
   dispute.position(side_of(role))
 }
 
-pub fn State.docket(self, caller: SignedIn<Text>, id: Str) -> Docket {
-  claim succeeds
-    == (@disputes.row(id) is some(row)
-      and caller.id == row.terms.arbitrator.id
-      and row.stage is :arbitrating)
+pub fn State.docket(self, caller: SignedIn<Text>, id: Str, now: Moment) -> Docket {
+  claim succeeds == (@disputes.row(id) is some(row) and has_the_case(row, caller.id, now))
   claim if succeeds {
-    @disputes.row(id) is some(row) and row.docket() returns docket and result == docket
+    @disputes.row(id) is some(row)
+      and row.terms.role_of(caller.id) is some(role)
+      and row.docket(role, now) returns docket
+      and result == docket
   }
 
   (dispute, role) = @find(caller.id, id)
-  check_arbitrator(role)
-  dispute.docket() catch refusal { fail refusal.to_error() }
+  dispute.docket(role, now) catch refusal { fail refusal.to_error() }
 }
 
-// The arbitrator doesn't get one, since it has the negotiated amounts.
+// Neither arbitrator gets one, since it has the negotiated amounts.
 pub fn State.statement(self, caller: SignedIn<Text>, id: Str) -> Statement {
   claim succeeds
     == (@disputes.row(id) is some(row) and is_side(caller.id, row) and row.stage is :settled(_))
@@ -178,15 +172,14 @@ pub fn State.argue(edit self, tx: Tx, id: Str, remarks: Remarks) -> Position {
 pub fn State.rule(edit self, tx: Tx, id: Str, ruling: Ruling) -> Overview {
   claim succeeds
     == ((old self).disputes.row(id) is some(row)
-      and tx.user_id == row.terms.arbitrator.id
-      and may_rule(row, ruling))
+      and row.terms.role_of(tx.user_id) is some(role)
+      and may_rule(row, role, ruling, tx.now))
   claim if succeeds {
     @disputes.row(id) is some(row) and follows_ruling(row, ruling)
   }
 
   (dispute, role) = @find(tx.user_id, id)
-  check_arbitrator(role)
-  @change(id, dispute, (edit draft) => draft.rule(ruling, tx.now)).overview(id, role)
+  @change(id, dispute, (edit draft) => draft.rule(role, ruling, tx.now)).overview(id, role)
 }
 
 // Saves and returns the dispute as `act` leaves it, or turns a refusal into its response.

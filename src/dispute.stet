@@ -1,19 +1,22 @@
 // One dispute, from its proposal to its end. Nothing here uses a port.
-part rules, views
+part rules, upgrade, views
 
 import json { Json }
 import server/store
 import ./closing { Deal }
 import ./offer { Offer }
 import ./refusal { Refusal }
-import ./terms { Amount, Claim, ClaimName, Claims, Kind, Role, Round, Side, Terms, names_just }
+import ./terms {
+  Amount, Claim, ClaimName, Claims, Kind, Person, Role, Round, Side, Terms, names_just,
+}
 
 pub type Stage =
   | proposed(Proposed)
   | canceled(Canceled)
   | negotiating(OpenRound)
   | hearing(Hearing)
-  | arbitrating
+  | arbitrating(Arbitrating)
+  | with_reserve
   | settled(Settled)
 
 pub Stage is Json { tag = :member("name") }
@@ -22,6 +25,7 @@ pub data Proposed { waiting_for: List<Role> }
 pub data Canceled { by: Role }
 pub data OpenRound { round: Round, closes_at: Moment }
 pub data Hearing { closes_at: Moment }
+pub data Arbitrating { passes_at: Moment? }  // Without a reserve, it never passes.
 pub data Settled { at: Moment }
 
 // What the workshop owes the dealer for one claim.
@@ -58,6 +62,7 @@ pub type Dispute {
   workshop_sealed: Sealed? = none,
   settlements: Settlements = Map(),
   arguments: Arguments = Arguments {},
+  ruled_by: Person? = none,
   reasons: Remarks? = none,
 }
   claim fits_claims(@dealer_sealed, @terms.claims, @settlements)
@@ -79,8 +84,6 @@ pub type Dispute {
   claim every method { closes_on_all_that_overlaps(old self, self) }
   claim every method except [rule] { settles_in_claims_order(old self, self) }
   claim every method except [rule] { makes_no_award(old self, self) }
-
-pub Dispute is store.Row
 
 pub fn Dispute.new(take terms: Terms, now: Moment) -> Dispute {
   var waiting_for: List<Role> = [:workshop, :arbitrator]
@@ -155,7 +158,9 @@ pub fn Dispute.argue(edit self, side: Side, take remarks: Remarks, now: Moment) 
     :workshop => @arguments.workshop = remarks
   }
 
-  if @arguments.dealer is not none and @arguments.workshop is not none { @stage = :arbitrating }
+  if @arguments.dealer is not none and @arguments.workshop is not none {
+    @stage = arbitration_opening(@terms, now)
+  }
 }
 
 fn Dispute.are_all_open(self, remarks: Remarks) -> Bool {
@@ -167,7 +172,8 @@ pub fn Dispute.deadline(self) -> Moment? {
   match @stage {
     :negotiating(open) => open.closes_at
     :hearing(hearing) => hearing.closes_at
-    :proposed(_) | :canceled(_) | :arbitrating | :settled(_) => none
+    :arbitrating(arbitrating) => arbitrating.passes_at
+    :proposed(_) | :canceled(_) | :with_reserve | :settled(_) => none
   }
 }
 
@@ -176,7 +182,8 @@ pub fn Dispute.close_if_due(edit self, now: Moment) {
 
   match @stage {
     :negotiating(open) if now >= open.closes_at => @close(open.round, now)
-    :hearing(hearing) if now >= hearing.closes_at => @stage = :arbitrating
+    :hearing(hearing) if now >= hearing.closes_at => @stage = arbitration_opening(@terms, now)
+    :arbitrating(arbitrating) if arbitrating.has_passed(now) => @stage = :with_reserve
     else => {}
   }
 }
@@ -197,7 +204,7 @@ fn Dispute.close(edit self, round: Round, now: Moment) {
   } else if @terms.hearing_hours > 0 {
     :hearing(Hearing { closes_at: now + 1h * @terms.hearing_hours })
   } else {
-    :arbitrating
+    arbitration_opening(@terms, now)
   }
 }
 
@@ -227,16 +234,33 @@ fn record(edit settlements: Settlements, open: [ClaimName], deal: Deal, round: R
   proof filter_same(open, name => deal.has(name), name => settlements.has(name))
 }
 
+fn Arbitrating.has_passed(self, now: Moment) -> Bool {
+  @passes_at is some(passes_at) and now >= passes_at
+}
+
+// The arbitrator loses the case by the clock, since the change of stage may be saved late.
+fn Dispute.check_has_case(self, role: Role, now: Moment) {
+  match role {
+    :dealer | :workshop => fail Refusal.not_arbitrator
+    :arbitrator => {
+      has_case = @stage is :arbitrating(arbitrating) and not arbitrating.has_passed(now)
+      if not has_case { fail Refusal.not_arbitrating }
+    }
+    :reserve => if @stage is not :with_reserve { fail Refusal.not_with_reserve }
+  }
+}
+
 // One ruling covers every leftover claim, so it can't split a package.
-pub fn Dispute.rule(edit self, ruling: Ruling, now: Moment) {
-  claim succeeds == may_rule(old self, ruling)
+pub fn Dispute.rule(edit self, role: Role, ruling: Ruling, now: Moment) {
+  claim succeeds == may_rule(old self, role, ruling, now)
   claim if succeeds { @stage is :settled(_) and follows_ruling(self, ruling) }
 
-  choices = @docket().final_figures
+  choices = @docket(role, now).final_figures
   if not names_just(ruling.awards, choices.keys()) { fail Refusal.wrong_awards }
   if ruling.reasons is some(reasons) and not @are_all_open(reasons) { fail Refusal.stray_reason }
 
   award(edit @settlements, choices, ruling)
+  @ruled_by = if role is :reserve { @terms.reserve } else { @terms.arbitrator }
   @reasons = ruling.reasons
   @stage = :settled(Settled { at: now })
 }
@@ -285,4 +309,9 @@ fn Dispute.open_claims(self) -> List<ClaimName> {
 
 fn round_opening(terms: Terms, round: Round, now: Moment) -> Stage {
   :negotiating(OpenRound { round, closes_at: now + 1h * terms.round_hours })
+}
+
+fn arbitration_opening(terms: Terms, now: Moment) -> Stage {
+  if terms.reserve is none { return :arbitrating(Arbitrating { passes_at: none }) }
+  :arbitrating(Arbitrating { passes_at: now + 1h * terms.ruling_hours })
 }

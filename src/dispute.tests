@@ -1,7 +1,11 @@
-import ./samples { sample_dispute, sample_hearing, sample_offer, sample_terms }
+import ./samples {
+  sample_dispute, sample_hearing, sample_offer, sample_reserve_round, sample_terms,
+  sample_terms_with_reserve,
+}
 import ./terms { HearingHours }
 
 const start = Moment.epoch()
+const arbitrating: Stage = :arbitrating(Arbitrating { passes_at: none })
 
 test "a round takes no offer from its deadline on, even before it has been closed" {
   var dispute = sample_dispute()
@@ -21,13 +25,14 @@ test "nothing is negotiated for a side that never sealed" {
   var dispute = sample_dispute()
   dispute.seal(:dealer, 1, sample_offer(0, 0, 0), start)
   for day in 1..=3 { dispute.close_if_due(start + 24h * day) }
-  expect dispute.settlements.is_empty() and dispute.stage == :arbitrating
+  expect dispute.settlements.is_empty() and dispute.stage == arbitrating
 }
 
 test "a side that never sealed has conceded nothing before the arbitrator" {
   var dispute = sample_dispute()
   for day in 1..=3 { dispute.close_if_due(start + 24h * day) }
-  expect dispute.docket().final_figures["late"] == FinalFigures { dealer: 1_000, workshop: 0 }
+  expect dispute.docket(:arbitrator, start).final_figures["late"]
+    == FinalFigures { dealer: 1_000, workshop: 0 }
 }
 
 fn no_remarks() -> Remarks { Frozen.of(Map()) }
@@ -36,6 +41,20 @@ test "a hearing takes no argument from its deadline on, even before it has been 
   var dispute = sample_hearing()
   dispute.argue(:dealer, no_remarks(), start + 24h - 1ms)
   expect dispute.argue(:workshop, no_remarks(), start + 24h) fails Refusal.hearing_not_open
+}
+
+test "the arbitrator loses the case at its deadline, even before it has been passed on" {
+  var dispute = sample_reserve_round()
+  dispute.close_if_due(start)
+  docket = dispute.docket(:arbitrator, start + 24h - 1ms)
+  expect dispute.docket(:arbitrator, start + 24h) fails Refusal.not_arbitrating
+  dispute.close_if_due(start + 24h - 1ms)
+  expect dispute.docket(:reserve, start + 24h) fails Refusal.not_with_reserve
+
+  // Once it has, setting the clock back doesn't return it.
+  dispute.close_if_due(start + 24h)
+  expect dispute.docket(:reserve, start) == docket
+  expect dispute.docket(:arbitrator, start) fails Refusal.not_arbitrating
 }
 
 // The workshop's position once its 500 for each of four claims has met the dealer's offer.
@@ -78,7 +97,8 @@ test "a new dispute has no offer or argument in it" {
 
 test "of every pair of stages, only a step forward is allowed" {
   hearing_hours: HearingHours = each(0, 24)
-  terms = Terms { ..sample_terms(), hearing_hours }
+  terms = Terms { ..each(sample_terms(), sample_terms_with_reserve()), hearing_hours }
+  passing: List<Text> = if terms.reserve is none { [] } else { ["with reserve"] }
   after_rounds: List<Text> = if hearing_hours == 0 {
     ["arbitrating"]
   } else {
@@ -97,7 +117,8 @@ test "of every pair of stages, only a step forward is allowed" {
     ("round 4", in_round(4)),
     ("hearing", :hearing(Hearing { closes_at: start })),
     ("hearing, put off", :hearing(Hearing { closes_at: start + 1h })),
-    ("arbitrating", :arbitrating),
+    ("arbitrating", arbitrating),
+    ("with reserve", :with_reserve),
     ("settled", :settled(Settled { at: start })),
     ("settled later", :settled(Settled { at: start + 1h })),
   ]
@@ -112,7 +133,8 @@ test "of every pair of stages, only a step forward is allowed" {
     ("round 4", after_rounds + ["settled", "settled later"]),
     ("hearing", ["arbitrating"]),
     ("hearing, put off", ["arbitrating"]),
-    ("arbitrating", ["settled", "settled later"]),
+    ("arbitrating", passing + ["settled", "settled later"]),
+    ("with reserve", ["settled", "settled later"]),
   ])
 
   for (from, was) in stages {
@@ -155,7 +177,7 @@ test "a negotiated settlement is at the midpoint" {
 }
 
 test "a side can't seal before the first round, or after the last" {
-  stage = each(Dispute(sample_terms(), start).stage, Stage.arbitrating)
+  stage = each(Dispute(sample_terms(), start).stage, arbitrating)
   now = Dispute { ..with_settlements([]), stage }
   expect not seals_once_in_a_round(at_stage(stage), now, start)
 }
@@ -172,10 +194,20 @@ test "one side's offer doesn't close a round" {
 }
 
 test "a negotiated settlement is made only at the closing of the round that it names" {
-  (was, now) = (each(in_round(1), in_round(2), Stage.arbitrating), each(1, 2, 3))
+  (was, now) = (each(in_round(1), in_round(2), arbitrating), each(1, 2, 3))
   settled = Dispute { ..with_settlements([("color", 500)]), stage: in_round(now) }
   expect negotiates_only_at_closings(at_stage(was), settled) == (was == in_round(1) and now != 1)
   expect negotiates_only_at_closings(Dispute { ..settled, stage: was }, settled)
+}
+
+test "outside a ruling, nobody is named for one, and its reasons don't change" {
+  was = at_stage(each(in_round(1), arbitrating, Stage.settled(Settled { at: start })))
+  for now in [
+    Dispute { ..was, ruled_by: was.terms.arbitrator },
+    Dispute { ..was, reasons: no_remarks() },
+  ] {
+    expect not holder_rules_in_own_name(was, now, "arbitrator", start)
+  }
 }
 
 test "a package settles whole or not at all" {
@@ -192,12 +224,12 @@ test "a settlement never changes" {
 }
 
 test "an award is a side's final figure, chosen by the arbitrator" {
-  was = Dispute { ..with_settlements([]), stage: :arbitrating }
+  was = Dispute { ..with_settlements([]), stage: arbitrating }
   (side, amount) = (each(Side.all), each(400, 500, 600))
   var now = copy was
   now.settlements["color"] = Settlement { amount, basis: :final_figure_of(side) }
   is_figure = (side, amount) is (:dealer, 400) | (:workshop, 600)
-  expect awards_final_figures(was, now, "arbitrator") == is_figure
-  expect not awards_final_figures(was, now, each("dealer", "workshop", ""))
-  expect not awards_final_figures(with_settlements([]), now, "arbitrator")
+  expect awards_final_figures(was, now, "arbitrator", start) == is_figure
+  expect not awards_final_figures(was, now, each("dealer", "workshop", ""), start)
+  expect not awards_final_figures(with_settlements([]), now, "arbitrator", start)
 }

@@ -617,6 +617,8 @@ test "a proposal that doesn't make sense is refused" with scenarios {
       (`"round_hours":24`, `"round_hours":0`),
       (`"hearing_hours":0`, `"hearing_hours":-1`),
       (`"hearing_hours":0`, `"hearing_hours":2161`),
+      (`"hearing_hours":0`, `"ruling_hours":0`),
+      (`"hearing_hours":0`, `"ruling_hours":2161`),
     ] {
       expect parties.dealer.post("/disputes", parties.proposal().replace(good, bad)).status() == 400
     }
@@ -994,7 +996,11 @@ fn Parties.expect_saved_replies(self) {
 fn with_new_fields(reply: Str) -> Text {
   is_position_or_docket = reply.starts_with(`{"stage":`) or reply.starts_with(`{"final_figures":`)
   if is_position_or_docket { return reply[..reply.size - 1] + `,"arguments":{}}` }
-  reply.replace(`,"claims":`, `,"hearing_hours":0,"claims":`)
+  if reply.contains(`"payer":`) and reply.contains("final_figure_of") {
+    return reply[..reply.size - 1] + `,"ruled_by":"arda"}`
+  }
+
+  reply.replace(`,"claims":`, `,"hearing_hours":0,"ruling_hours":336,"claims":`)
 }
 
 test "saved disputes at every stage read as they did, before and after a new write" with scenarios {
@@ -1155,10 +1161,10 @@ test "saved disputes go straight to the arbitrator, who has no deadline" with sc
   })
 }
 
-test "a saved ruling keeps its statement" with scenarios {
+test "a saved ruling keeps its statement, which now says who ruled" with scenarios {
   with_saved(saved_arbitration, parties => {
     expect parties.dealer.get("{parties.find("Ruled")}/statement").body
-      == `{"order":"Ruled","currency":"EUR","payer":"loom","payee":"dana","settled_at":"2027-03-01T09:00:00.299Z","lines":[{"name":"late","kind":"late_delivery","claimed":50000,"amount":25000,"basis":{"negotiated_in_round":1}},{"name":"size","kind":"wrong_size","claimed":80000,"amount":35000,"basis":{"final_figure_of":"workshop"}},{"name":"color","kind":"faded_color","claimed":90000,"amount":70000,"basis":{"final_figure_of":"dealer"}}],"total":130000}`
+      == `{"order":"Ruled","currency":"EUR","payer":"loom","payee":"dana","settled_at":"2027-03-01T09:00:00.299Z","lines":[{"name":"late","kind":"late_delivery","claimed":50000,"amount":25000,"basis":{"negotiated_in_round":1}},{"name":"size","kind":"wrong_size","claimed":80000,"amount":35000,"basis":{"final_figure_of":"workshop"}},{"name":"color","kind":"faded_color","claimed":90000,"amount":70000,"basis":{"final_figure_of":"dealer"}}],"total":130000,"ruled_by":"arda"}`
   })
 }
 
@@ -1531,6 +1537,64 @@ test "a reserve lists, cancels and accepts a proposal, and round 1 waits for the
   })
 }
 
+test "an arbitrator who rules in time keeps the case from the reserve" with scenarios {
+  with_server(() => {
+    (parties, rhea) = sign_up_with_reserve()
+    path = parties.usual_dispute()
+    _ = argue(parties.dealer, path)
+    wait(5h)
+    expect argue(parties.workshop, path).is_time_near("stage.passes_at", 336h)
+    expect rhea.get(path).int_at("ruling_hours") == 336
+
+    wait(336h - 1m)
+    expect_no_case(rhea, path)
+    expect parties.arbitrator.post("{path}/ruling", usual_ruling).status() == 200
+    wait(2m)
+    expect parties.stage(path) == "settled"
+    expect_no_case(rhea, path)
+    expect parties.dealer.get("{path}/statement").text_at("ruled_by") == "arda"
+  })
+}
+
+test "a silent arbitrator's case passes to the reserve, after its full time despite an outage"
+    with scenarios {
+  with_server(() => {
+    (parties, rhea) = sign_up_with_reserve()
+    path = parties.usual_dispute(`,"hearing_hours":1,"ruling_hours":24`)
+    _ = argue(parties.workshop, path, workshop_arguments)
+    wait(30m)
+    kill()
+    wait(48h)
+    start([])
+    wait(1s)
+    expect parties.dealer.get(path).is_time_near("stage.passes_at", 24h)
+
+    wait(24h - 1m)
+    docket = parties.arbitrator.get("{path}/docket")
+    expect docket.json_at("arguments") == "\{\"workshop\":{workshop_arguments}}"
+    wait(2m)
+    expect parties.arbitrator.get(path).json_at("stage") == `{"name":"with_reserve"}`
+    expect_no_case(parties.arbitrator, path)
+    expect rhea.get("{path}/docket").body == docket.body
+    expect parties.dealer.get("{path}/position").json_at("arguments") == docket.json_at("arguments")
+
+    wait(365 * 24h)
+    expect log_in("rhea").post("{path}/ruling", split_ruling).status() == 200
+    statement = log_in("dana").get("{path}/statement")
+    expect statement.int_at("total") == 75_000 and statement.text_at("ruled_by") == "rhea"
+  })
+}
+
+test "without a reserve, the hours for ruling have no effect" with scenarios {
+  with_server(() => {
+    parties = sign_up_parties()
+    path = parties.usual_dispute(`,"hearing_hours":0,"ruling_hours":1`)
+    wait(2h)
+    expect parties.arbitrator.get(path).json_at("stage") == `{"name":"arbitrating"}`
+    expect parties.arbitrator.post("{path}/ruling", usual_ruling).status() == 200
+  })
+}
+
 // ## The statement
 
 test "both sides get the same statement once every claim is settled" with scenarios {
@@ -1574,7 +1638,7 @@ test "a ruling's reason is on its own line of the statement" with scenarios {
     start([])
     for side in [parties.dealer, parties.workshop] {
       statement = side.get("{path}/statement")
-      expect statement.int_at("total") == 130_000
+      expect statement.int_at("total") == 130_000 and statement.text_at("ruled_by") == "arda"
       expect statement.text_at("lines.2.reason") == "The sample is two shades darker"
       expect not ["lines.0", "lines.1"].any(line => statement.json_at(line).contains("reason"))
       expect side.get("{path}/position").json_at("arguments") == arguments

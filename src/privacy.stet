@@ -33,7 +33,7 @@ fn State.answer(edit self, caller: SignedIn<Text>, tx: Tx, id: Str, request: Req
   match request {
     :overview => :overview(@overview(caller, id))
     :position => :position(@position(caller, id))
-    :docket => :docket(@docket(caller, id))
+    :docket => :docket(@docket(caller, id, tx.now))
     :statement => :statement(@statement(caller, id))
     :accept => :overview(@accept(tx, id))
     :cancel => :overview(@cancel(tx, id))
@@ -178,7 +178,7 @@ pub fn earlier_offers_are_hidden_from_the_arbitrator(
   claim result
 
   if tx.user_id != caller.id or caller.id != a.terms.arbitrator.id { return proof_only(true) }
-  proof if look_alike_to_arbitrator(a, b) { dockets_agree(a, b) }
+  proof if look_alike_to_arbitrator(a, b) { dockets_agree(a, b, :arbitrator, tx.now) }
   first = reply_to(state.replacing(id, a), caller, tx, id, request)
   second = reply_to(state.replacing(id, b), caller, tx, id, request)
   prove if look_alike_to_arbitrator(a, b) { identical(first, second) } by { cases request }

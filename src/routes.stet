@@ -8,7 +8,9 @@ import server/verbs { Verbs }
 import ./dispute { Docket, Overview, Position, Remarks, Ruling, Statement }
 import ./offer { Offer }
 import ./state { database }
-import ./terms { Claims, Currency, HearingHours, OrderReference, Person, Round, RoundHours, Terms }
+import ./terms {
+  Claims, Currency, HearingHours, OrderReference, Person, Round, RoundHours, RulingHours, Terms,
+}
 
 pub fn add_routes(edit router: http.Router<Text>) {
   // The most claims with the longest details fit, even if every character is escaped.
@@ -40,6 +42,7 @@ data Proposal is Json {
   rounds: Round = 3,
   round_hours: RoundHours = 72,
   hearing_hours: HearingHours = 72,
+  ruling_hours: RulingHours = 336,
 }
 
 fn open(caller: SignedIn<Text>, request: Request, proposal: Proposal) -> Response {
@@ -64,7 +67,8 @@ fn terms_of(proposal: Proposal, tx: Tx) -> Terms {
     fail error.bad_request("the reserve has to be a fourth member", code: "same_member")
   }
 
-  Proposal { order, currency, claims, rounds, round_hours, hearing_hours, .. } = proposal
+  Proposal { order, currency, claims, rounds, round_hours, hearing_hours, ruling_hours, .. } =
+    proposal
   Terms {
     order,
     currency,
@@ -76,6 +80,7 @@ fn terms_of(proposal: Proposal, tx: Tx) -> Terms {
     rounds,
     round_hours,
     hearing_hours,
+    ruling_hours,
   }
 }
 
@@ -133,7 +138,8 @@ fn show_position(caller: SignedIn<Text>, request: Request, id: Str) -> Position 
 }
 
 fn show_docket(caller: SignedIn<Text>, request: Request, id: Str) -> Docket {
-  database.read(request, state => state.docket(caller, id))
+  now = Clock.now()
+  database.read(request, state => state.docket(caller, id, now))
 }
 
 fn rule(caller: SignedIn<Text>, request: Request, id: Str, ruling: Ruling) -> Response {

@@ -14,6 +14,7 @@ pub fn is_new_proposal(dispute: Dispute) -> Bool {
     and dispute.settlements.is_empty()
     and dispute.arguments.dealer is none
     and dispute.arguments.workshop is none
+    and dispute.ruled_by is none
     and dispute.reasons is none
 }
 
@@ -33,10 +34,11 @@ pub fn stage_moves_forward(was: Dispute, now: Dispute) -> Bool {
       later == earlier or (later.round == earlier.round + 1 and later.round <= was.terms.rounds)
     (:negotiating(last), :hearing(_)) =>
       last.round >= was.terms.rounds and was.terms.hearing_hours > 0
-    (:negotiating(last), :arbitrating) =>
+    (:negotiating(last), :arbitrating(_)) =>
       last.round >= was.terms.rounds and was.terms.hearing_hours == 0
-    (:hearing(_), :arbitrating) => true
-    (:negotiating(_), :settled(_)) | (:arbitrating, :settled(_)) => true
+    (:hearing(_), :arbitrating(_)) => true
+    (:arbitrating(_), :with_reserve) => was.terms.reserve is not none
+    (:negotiating(_) | :arbitrating(_) | :with_reserve, :settled(_)) => true
     else => now.stage == was.stage
   }
 }
@@ -127,6 +129,46 @@ pub fn sides_argue_once(was: Dispute, now: Dispute, member_id: Str, at: Moment) 
     and (workshop_may or now.arguments.workshop == was.arguments.workshop)
 }
 
+// ## Who has the case
+
+// The arbitrator has all of their time, counted from when the case really came before them.
+pub fn arbitrator_gets_their_time(was: Dispute, now: Dispute, at: Moment) -> Bool {
+  match (was.stage, now.stage) {
+    (:arbitrating(_), :arbitrating(_)) => now.stage == was.stage
+    (:arbitrating(ended), :with_reserve) => ended.passes_at is some(passes_at) and at >= passes_at
+    (_, :arbitrating(begun)) => if was.terms.reserve is none {
+      begun.passes_at is none
+    } else {
+      begun.passes_at == at + 1h * was.terms.ruling_hours
+    }
+    else => true
+  }
+}
+
+// Returns the one role that may see the docket and rule at that time, if any may.
+pub fn case_holder(stage: Stage, at: Moment) -> Role? {
+  match stage {
+    :arbitrating(Arbitrating { passes_at: some(passes_at) }) if at >= passes_at => none
+    :arbitrating(_) => :arbitrator
+    :with_reserve => :reserve
+    else => none
+  }
+}
+
+pub fn has_the_case(dispute: Dispute, member_id: Str, at: Moment) -> Bool {
+  case_holder(dispute.stage, at) is some(role) and plays(dispute.terms, role, member_id)
+}
+
+// Nobody else ends an arbitration, and nobody is named for a ruling or reasons that aren't theirs.
+pub fn holder_rules_in_own_name(was: Dispute, now: Dispute, member_id: Str, at: Moment) -> Bool {
+  if was.stage is :arbitrating(_) | :with_reserve and now.stage is :settled(_) {
+    ruler = if was.stage is :with_reserve { was.terms.reserve } else { was.terms.arbitrator }
+    has_the_case(was, member_id, at) and now.ruled_by == ruler
+  } else {
+    now.ruled_by == was.ruled_by and now.reasons == was.reasons
+  }
+}
+
 // ## Offers
 
 pub fn only_sides_move_their_offers(was: Dispute, now: Dispute, member_id: Str) -> Bool {
@@ -199,8 +241,8 @@ fn is_whole(sealed: Sealed?, settlements: Settlements) -> Bool {
   })
 }
 
-pub fn awards_final_figures(was: Dispute, now: Dispute, member_id: Str) -> Bool {
-  may_award = was.stage is :arbitrating and member_id == was.terms.arbitrator.id
+pub fn awards_final_figures(was: Dispute, now: Dispute, member_id: Str, at: Moment) -> Bool {
+  may_award = has_the_case(was, member_id, at)
   now.settlements.all((name, settlement) => {
     :final_figure_of(side) = settlement.basis else return true
     was.settlements.has(name) or (may_award and last_word(was, side, name) == settlement.amount)
@@ -277,10 +319,11 @@ spec fn are_left_over(dispute: Dispute, remarks: Remarks) -> Bool {
 pub spec fn is_due(stage: Stage, at: Moment) -> Bool {
   (stage is :negotiating(open) and at >= open.closes_at)
     or (stage is :hearing(hearing) and at >= hearing.closes_at)
+    or (stage is :arbitrating(Arbitrating { passes_at: some(passes_at) }) and at >= passes_at)
 }
 
-pub spec fn may_rule(dispute: Dispute, ruling: Ruling) -> Bool {
-  dispute.stage is :arbitrating
+pub spec fn may_rule(dispute: Dispute, role: Role, ruling: Ruling, at: Moment) -> Bool {
+  case_holder(dispute.stage, at) == role
     and (every name: ClaimName {
       ruling.awards.has(name)
         == (dispute.terms.claims.has(name) and not dispute.settlements.has(name))
@@ -312,6 +355,6 @@ pub spec fn has_argued(dispute: Dispute, side: Side, remarks: Remarks) -> Bool {
 
 pub spec fn is_heard_if_both_argued(dispute: Dispute) -> Bool {
   if dispute.arguments.dealer is not none and dispute.arguments.workshop is not none {
-    dispute.stage is :arbitrating
+    dispute.stage is :arbitrating(_)
   }
 }

@@ -22,7 +22,7 @@ pub fn sample_terms() -> Terms {
 }
 
 pub fn sample_terms_with_reserve() -> Terms {
-  Terms { ..sample_terms(), reserve: Person { id: "reserve", name: "rhea" } }
+  Terms { ..sample_terms(), reserve: Person { id: "reserve", name: "rhea" }, ruling_hours: 24 }
 }
 
 // An offer on the sample's claims.
@@ -54,5 +54,13 @@ pub fn sample_last_round() -> Dispute {
   var dispute = Dispute(Terms { ..sample_terms(), rounds: 1, hearing_hours: 24 }, Moment.epoch())
   for role in [Role.workshop, :arbitrator] { dispute.accept(role, Moment.epoch()) }
   dispute.seal(:dealer, 1, sample_offer(400, 900, 900), Moment.epoch())
+  dispute
+}
+
+// A dispute with a reserve, in which nobody has sealed. Its one round closes at the epoch.
+pub fn sample_reserve_round() -> Dispute {
+  opened_at = Moment.epoch() - 24h
+  var dispute = Dispute(Terms { ..sample_terms_with_reserve(), rounds: 1 }, opened_at)
+  for role in [Role.workshop, :arbitrator, :reserve] { dispute.accept(role, opened_at) }
   dispute
 }

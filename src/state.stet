@@ -10,9 +10,10 @@ import server/saved_state { Tx }
 import server/store
 import ./dispute {
   Dispute, Docket, Overview, Position, Remarks, Ruling, has_argued, is_heard_if_both_argued,
-  may_argue, sides_argue_once, Statement, awards_final_figures, closes_on_all_that_overlaps,
-  dockets_agree, follows_ruling, has_sealed, hearing_gets_its_time, is_closed_if_both_sealed,
-  is_due, is_new_proposal, keeps_packages_whole, keeps_settlements, look_alike_to_arbitrator,
+  may_argue, sides_argue_once, Statement, arbitrator_gets_their_time, has_the_case,
+  holder_rules_in_own_name, awards_final_figures, closes_on_all_that_overlaps, dockets_agree,
+  follows_ruling, has_sealed, hearing_gets_its_time, is_closed_if_both_sealed, is_due,
+  is_new_proposal, keeps_packages_whole, keeps_settlements, look_alike_to_arbitrator,
   look_alike_to_side, may_rule, may_seal, members_answer_for_themselves, negotiates_at_midpoints,
   negotiates_only_at_closings, negotiates_within_limits, offers_only_concede,
   only_sides_move_their_offers, rounds_get_their_time, seals_once_in_a_round, stage_moves_forward,
@@ -178,7 +179,7 @@ pub State is saved_state.Stored {
     proved require kept_settled_once
 
     awarded_fairly =
-      all_edits(before, after, (was, now) => awards_final_figures(was, now, tx.user_id))
+      all_edits(before, after, (was, now) => awards_final_figures(was, now, tx.user_id, tx.now))
     kept_awarded_fairly =
       tx.keeps_rule("an award is a side's final figure, chosen by the arbitrator", awarded_fairly)
     proved require kept_awarded_fairly
@@ -223,6 +224,17 @@ pub State is saved_state.Stored {
     kept_argued_once =
       tx.keeps_rule("a side files its own argument once, in the hearing", argued_once)
     proved require kept_argued_once
+
+    passed_in_time =
+      all_edits(before, after, (was, now) => arbitrator_gets_their_time(was, now, tx.now))
+    kept_passed_in_time = tx.keeps_rule("the arbitrator gets their full time", passed_in_time)
+    proved require kept_passed_in_time
+
+    ruled_by_holder =
+      all_edits(before, after, (was, now) => holder_rules_in_own_name(was, now, tx.user_id, tx.now))
+    kept_ruled_by_holder =
+      tx.keeps_rule("only whoever has the case rules, in their own name", ruled_by_holder)
+    proved require kept_ruled_by_holder
 
     // This rule is about every deal that could be made, so it's proved and never run.
     if not tx.skips_proof {

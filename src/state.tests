@@ -3,8 +3,8 @@
 import server/members
 import ./dispute { Remark }
 import ./samples {
-  sample_dispute, sample_hearing, sample_last_round, sample_offer, sample_terms,
-  sample_terms_with_reserve,
+  sample_dispute, sample_hearing, sample_last_round, sample_offer, sample_reserve_round,
+  sample_terms, sample_terms_with_reserve,
 }
 import ./terms { Terms }
 
@@ -222,7 +222,7 @@ fn arbitrating() -> Dispute {
 fn awarded_to(side: Side) -> Dispute {
   var dispute = arbitrating()
   awards = Map.of(dispute.terms.claims.keys(), name => (name, side))
-  dispute.rule(Ruling { awards }, Moment.epoch())
+  dispute.rule(:arbitrator, Ruling { awards }, Moment.epoch())
   dispute
 }
 
@@ -230,6 +230,48 @@ test "only the arbitrator makes an award" {
   expect broken_rule("arbitrator", arbitrating(), awarded_to(:dealer)) is none
   expect broken_rule(each("dealer", "workshop", ""), arbitrating(), awarded_to(:dealer))
     == "an award is a side's final figure, chosen by the arbitrator"
+}
+
+fn after_deadline(take dispute: Dispute, now: Moment) -> Dispute {
+  dispute.close_if_due(now)
+  dispute
+}
+
+test "the arbitrator gets their full time" {
+  rule = "the arbitrator gets their full time"
+  begun = after_deadline(sample_reserve_round(), Moment.epoch())
+  expect broken_rule("", sample_reserve_round(), begun) is none
+  expect broken_rule("", sample_reserve_round(), begun, at: Moment.epoch() + 1ms) == rule
+
+  passed = after_deadline(begun, first_deadline)
+  expect broken_rule("", begun, passed, at: first_deadline) is none
+  expect broken_rule("", begun, passed, at: first_deadline - 1ms) == rule
+}
+
+fn ruled_on(take dispute: Dispute, role: Role) -> Dispute {
+  awards = Map.of(dispute.terms.claims.keys(), name => (name, Side.dealer))
+  dispute.rule(role, Ruling { awards }, Moment.epoch())
+  dispute
+}
+
+test "with a reserve, only whoever has the case makes an award" {
+  rule = "an award is a side's final figure, chosen by the arbitrator"
+  member_id = each("dealer", "arbitrator", "reserve", "")
+  begun = after_deadline(sample_reserve_round(), Moment.epoch())
+  expect broken_rule(member_id, begun, ruled_on(begun, :arbitrator), at: first_deadline - 1ms)
+    == if member_id == "arbitrator" { none } else { rule }
+  expect broken_rule(member_id, begun, ruled_on(begun, :arbitrator), at: first_deadline) == rule
+
+  passed = after_deadline(begun, first_deadline)
+  expect broken_rule(member_id, passed, ruled_on(passed, :reserve), at: first_deadline)
+    == if member_id == "reserve" { none } else { rule }
+}
+
+test "only whoever has the case rules, in their own name" {
+  begun = after_deadline(sample_reserve_round(), Moment.epoch())
+  passed = after_deadline(begun, first_deadline)
+  expect broken_rule("reserve", passed, ruled_on(begun, :arbitrator))
+    == "only whoever has the case rules, in their own name"
 }
 
 test "not even the arbitrator can change a settlement" {

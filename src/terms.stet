@@ -52,6 +52,7 @@ pub type Claims = Map<ClaimName, Claim> where 1 <= it.size <= 50, "must have 1 t
 pub type Round = Int where 1 <= it <= 20
 pub type RoundHours = Int where 1 <= it <= 2_160
 pub type HearingHours = Int where 0 <= it <= 2_160
+pub type RulingHours = Int where 1 <= it <= 2_160
 
 pub type Role = dealer | workshop | arbitrator | reserve
 pub type Side = dealer | workshop
@@ -68,6 +69,7 @@ pub data Terms {
   round_hours: RoundHours,
   hearing_hours: HearingHours = 0,  // With 0 there's no hearing, as in disputes that predate them.
   reserve: Person? = none,
+  ruling_hours: RulingHours = 336,  // It has no effect without a reserve.
 }
   where dealer.id != workshop.id
     and dealer.id != arbitrator.id

@@ -16,6 +16,7 @@ pub data Overview is Json {
   rounds: Int,
   round_hours: Int,
   hearing_hours: Int,
+  ruling_hours: Int,
   claims: Claims,
 }
 
@@ -34,6 +35,7 @@ pub fn Dispute.overview(self, id: Str, role: Role) -> Overview {
     rounds: @terms.rounds,
     round_hours: @terms.round_hours,
     hearing_hours: @terms.hearing_hours,
+    ruling_hours: @terms.ruling_hours,
     claims: @terms.claims,
   }
 }
@@ -58,7 +60,7 @@ pub fn Dispute.position(self, side: Side) -> Position {
 }
 
 fn Dispute.arguments_shown_to(self, side: Side) -> Arguments {
-  if @stage is :arbitrating | :settled(_) { return @arguments }
+  if @stage is :arbitrating(_) | :with_reserve | :settled(_) { return @arguments }
   match side {
     :dealer => Arguments { dealer: @arguments.dealer }
     :workshop => Arguments { workshop: @arguments.workshop }
@@ -70,8 +72,8 @@ fn Dispute.arguments_shown_to(self, side: Side) -> Arguments {
 pub data Docket is Json { final_figures: Map<ClaimName, FinalFigures>, arguments: Arguments }
 pub data FinalFigures { dealer: Amount, workshop: Amount }
 
-pub fn Dispute.docket(self) -> Docket {
-  claim succeeds == (@stage is :arbitrating)
+pub fn Dispute.docket(self, role: Role, now: Moment) -> Docket {
+  claim succeeds == (case_holder(@stage, now) == role)
   claim if succeeds { result.final_figures.keys() == @open_claims() }
   claim if succeeds {
     every name: ClaimName {
@@ -86,7 +88,7 @@ pub fn Dispute.docket(self) -> Docket {
     }
   }
 
-  if @stage is not :arbitrating { fail Refusal.not_arbitrating }
+  @check_has_case(role, now)
 
   final_figures = Map.of(@open_claims(), name => {
     (
@@ -110,6 +112,7 @@ pub data Statement is Json {
   settled_at: Moment,
   lines: List<Line>,
   total: Int,
+  ruled_by: Text?,
 }
 
 pub data Line {
@@ -165,6 +168,7 @@ pub fn Dispute.statement(self) -> Statement {
     settled_at: settled.at,
     lines,
     total: lines.sum(line => Int(line.amount)),
+    ruled_by: @ruled_by?.name,
   }
 }
 
@@ -186,14 +190,16 @@ pub proof fn position_hides_the_other_offer(a: Dispute, b: Dispute, side: Side) 
   claim identical(a.position(side), b.position(side))
 }
 
-pub proof fn docket_hides_all_but_final_figures(a: Dispute, b: Dispute) {
+pub proof fn docket_hides_all_but_final_figures(a: Dispute, b: Dispute, role: Role, now: Moment) {
   require a.open_claims() == b.open_claims()
   require every name in a.open_claims() {
     last_word(a, :dealer, name) == last_word(b, :dealer, name)
       and last_word(a, :workshop, name) == last_word(b, :workshop, name)
   }
 
-  claim if a.docket() returns first and b.docket() returns second { identical(first, second) }
+  claim if a.docket(role, now) returns first and b.docket(role, now) returns second {
+    identical(first, second)
+  }
 
   maps_go_by_entries()
 }
@@ -219,7 +225,7 @@ pub spec fn look_alike_to_side(a: Dispute, b: Dispute, side: Side) -> Bool {
 // while they wait for a ruling.
 pub spec fn look_alike_to_arbitrator(a: Dispute, b: Dispute) -> Bool {
   have_same_overview(a, b)
-    and if a.stage is :arbitrating {
+    and if a.stage is :arbitrating(_) {
       every name, _ in a.terms.claims {
         a.settlements.has(name) == b.settlements.has(name)
           and if not a.settlements.has(name) {
@@ -230,18 +236,20 @@ pub spec fn look_alike_to_arbitrator(a: Dispute, b: Dispute) -> Bool {
     }
 }
 
-pub proof fn dockets_agree(a: Dispute, b: Dispute) {
+pub proof fn dockets_agree(a: Dispute, b: Dispute, role: Role, now: Moment) {
   require look_alike_to_arbitrator(a, b)
 
-  claim if a.docket() returns first and b.docket() returns second { identical(first, second) }
+  claim if a.docket(role, now) returns first and b.docket(role, now) returns second {
+    identical(first, second)
+  }
 
-  if a.stage is :arbitrating {
+  if a.stage is :arbitrating(_) {
     filter_same(
       a.terms.claims.keys(),
       name => not a.settlements.has(name),
       name => not b.settlements.has(name),
     )
-    docket_hides_all_but_final_figures(a, b)
+    docket_hides_all_but_final_figures(a, b, role, now)
   }
 }
 
