@@ -6,7 +6,7 @@ import server/access_test { Customer }
 import server/request_search
 import server/scenarios { Reply, TestClient, anonymous, as_user, kill, start, wait }
 import server/two_worlds
-import ./model { Bid, Model, Outcome, claim_names, packages_by }
+import ./model { Bid, Extras, Model, Outcome, claim_names, packages_by }
 import ./offer { Offer }
 import ./samples { sample_offer }
 import ./terms { Amount, ClaimName, Side }
@@ -698,17 +698,27 @@ test "a member's disputes are listed in pages, newest first" with scenarios {
 // ## Filing a claim once
 
 // Proposes a dispute over these claims, of 1,000 each.
-fn Parties.file(self, order: Str, names: [Str] = ["late"], round_hours: Int = 72) -> Reply {
+fn Parties.file(
+  self,
+  order: Str,
+  names: [Str] = ["late"],
+  round_hours: Int = 72,
+  hearing_hours: Int = 0,
+) -> Reply {
   var claims = json.object()
   for name in names { claims = claims.object(name, complaint("late_delivery", "")) }
-  proposal = json.object()
+  var proposal = json.object()
     .put("order", order)
     .put("currency", "EUR")
     .put("workshop", @workshop.name)
     .put("arbitrator", @arbitrator.name)
     .object("claims", claims)
     .put("round_hours", round_hours)
-    .put("hearing_hours", 0)
+    .put("hearing_hours", hearing_hours)
+  if @reserve is some(reserve) {
+    proposal = proposal.put("reserve", reserve.name).put("ruling_hours", 24)
+  }
+
   @dealer.post("/disputes", proposal.finish())
 }
 
@@ -1858,6 +1868,83 @@ test "a proposal that's accepted and canceled at once ends up as just one of tho
   })
 }
 
+fn Parties.argue_together(self, path: Str) -> List<Reply> {
+  tasks.map([(@dealer, dealer_arguments), (@workshop, workshop_arguments)], ((client, text)) => {
+    argue(client.with_header("idempotency-key", "k"), path, text)
+  })
+}
+
+test "whatever fails, an acknowledged argument is kept, and a retry closes the hearing"
+    with scenarios {
+  with_server(() => {
+    parties = sign_up_parties()
+    path = parties.usual_dispute()
+    replies = simulate(() => parties.argue_together(path))
+    for at, client in [parties.dealer, parties.workshop] {
+      if replies[at].end is :status(200) {
+        expect client.get("{path}/position").json_at("arguments.{Side.all[at].name}")
+          == [dealer_arguments, workshop_arguments][at]
+      }
+    }
+
+    expect parties.argue_together(path).all(reply => reply.status() == 200)
+    expect parties.arbitrator.get("{path}/docket").json_at("arguments")
+      == "\{\"dealer\":{dealer_arguments},\"workshop\":{workshop_arguments}}"
+  })
+}
+
+test "of two arguments that a side sends at once, just one stands" with scenarios {
+  texts = [dealer_arguments, workshop_arguments]
+  with_server(() => {
+    parties = sign_up_parties()
+    path = parties.usual_dispute()
+    statuses =
+      simulate(only: [], () => tasks.map(texts, text => argue(parties.dealer, path, text).status()))
+    expect statuses.sorted() == [200, 409]
+    expect parties.dealer.get("{path}/position").json_at("arguments.dealer")
+      == texts[if statuses[0] == 200 { 0 } else { 1 }]
+  })
+}
+
+test "if both arbitrators keep ruling as the case passes, just one ruling stands" with scenarios {
+  early = each(0ms, 20ms, 1s)
+  with_server(() => {
+    (parties, rhea) = sign_up_with_reserve()
+    path = parties.usual_dispute(`,"hearing_hours":0,"ruling_hours":1`)
+    passes_at = json.decode<Moment>(rhea.get(path).json_at("stage.passes_at"))
+    wait(passes_at - early - Clock.now())
+    counts = simulate(only: [], () => tasks.map([parties.arbitrator, rhea], client => {
+      var count = 0
+      for _ in 0..3 {
+        if client.post("{path}/ruling", usual_ruling).status() == 200 { count += 1 }
+        _ = tasks.sleep(2s)
+      }
+
+      count
+    }))
+
+    statement = parties.dealer.get("{path}/statement")
+    is_in_time = json.decode<Moment>(statement.json_at("settled_at")) < passes_at
+    expect counts == if is_in_time { [1, 0] } else { [0, 1] }
+    expect statement.text_at("ruled_by") == if is_in_time { "arda" } else { "rhea" }
+  })
+}
+
+test "a full disk doesn't leave the case with an arbitrator whose time is up" with scenarios {
+  with_server(() => {
+    (parties, rhea) = sign_up_with_reserve()
+    path = parties.usual_dispute(`,"hearing_hours":0,"ruling_hours":1`)
+    scenarios.set_disk_fault(:full)
+    wait(61m)
+    expect parties.stage(path) == "arbitrating"
+    expect refusal(parties.arbitrator.get("{path}/docket")) == "409 not_arbitrating"
+
+    scenarios.set_disk_fault(:ok)
+    wait(5m)
+    expect rhea.post("{path}/ruling", usual_ruling).status() == 200
+  })
+}
+
 // ## Against a model
 
 // How far a side moves toward the other on one claim, in steps of 333. So two sides often meet
@@ -1872,8 +1959,20 @@ type Tying = tie([Label; 6]) | split([Label; 6])
 // A careful move never goes back or out of range, so that more disputes reach their later rounds.
 data Move { steps: [Steps; 6], tying: Tying, is_careful: Bool = true }
 
-type Action = bid(Side, Move) | both_bid(Move, Move) | deadline | ruling([Side; 6]) | crash
+// `argue` picks up to two claims, which may have settled.
+type Action =
+  | bid(Side, Move)
+  | both_bid(Move, Move)
+  | deadline
+  | argue(Side, ClaimPicks)
+  | ruling([Side; 6])
+  | reserve_ruling([Side; 6])
+  | crash
+
+type ClaimNumber = Int where 0 <= it < 6
+type ClaimPicks = List<ClaimNumber> where it.size <= 2
 type Actions = List<Action> where it.size <= 14
+type LaterActions = List<Action> where it.size <= 8
 
 fn next_bid(model: Model, side: Side, move: Move) -> Bid {
   (start, step) = if side is :dealer { (999, -333) } else { (0, 333) }
@@ -1906,6 +2005,29 @@ fn Parties.bid(self, edit model: Model, path: Str, side: Side, move: Move) {
   expect if model.seal(Int(side), bid) { status == 200 } else { status is 400 | 409 }
 }
 
+fn rule(client: TestClient, edit model: Model, path: Str, sides: [Side]) {
+  awards = Map.of(model.open(), at => (copy claim_names[at], copy sides[at].name))
+  reply = client.post("{path}/ruling", json.object().put("awards", awards).finish())
+  expect reply.status()
+    == if model.rule(client.name, sides.map(side => Int(side))) { 200 } else { 409 }
+}
+
+fn remarks_by(side: Side, claims: [Int]) -> Map<Text, Text> {
+  Map.of(names_of(claims), name => (name, "What the {side.name} says of {name}"))
+}
+
+// The JSON of what these sides have filed.
+fn arguments_of(model: Model, sides: [Side]) -> Text {
+  var arguments = json.object()
+  for side in sides {
+    if model.argued[Int(side)] is some(claims) {
+      arguments = arguments.put(side.name, remarks_by(side, claims))
+    }
+  }
+
+  arguments.finish()
+}
+
 fn Parties.play(self, edit model: Model, path: Str, action: Action) {
   match action {
     :bid(side, move) => @bid(edit model, path, side, move)
@@ -1915,12 +2037,21 @@ fn Parties.play(self, edit model: Model, path: Str, action: Action) {
     }
     :deadline => {
       wait(24h + 1s)
-      model.close()
+      model.time_out()
     }
-    :ruling(sides) => {
-      awards = Map.of(model.open(), at => (copy claim_names[at], copy sides[at].name))
-      reply = @arbitrator.post("{path}/ruling", json.object().put("awards", awards).finish())
-      expect reply.status() == if model.rule(sides.map(side => Int(side))) { 200 } else { 409 }
+    :argue(side, picks) => {
+      claims = List.filled_by(6, at => at).filter(at => picks.any(pick => pick == at))
+      client = if side is :dealer { @dealer } else { @workshop }
+      reply = argue(client, path, json.encode(remarks_by(side, claims)))
+      if model.argue(Int(side), claims) is some(code) {
+        expect refusal(reply) == "409 {code}"
+      } else {
+        expect reply.status() == 200
+      }
+    }
+    :ruling(sides) => rule(@arbitrator, edit model, path, sides)
+    :reserve_ruling(sides) => if @reserve is some(reserve) {
+      rule(reserve, edit model, path, sides)
     }
     :crash => {
       kill()
@@ -1932,8 +2063,10 @@ fn Parties.play(self, edit model: Model, path: Str, action: Action) {
 }
 
 fn Parties.expect_views(self, model: Model, path: Str) {
-  for client in [@dealer, @workshop] {
+  for (side, client) in [(Side.dealer, @dealer), (Side.workshop, @workshop)] {
     position = client.get("{path}/position")
+    expect position.json_at("arguments")
+      == arguments_of(model, Side.all.filter(it => it == side or model.is_heard))
     expect position.text_at("stage.name") == model.stage()
     if model.stage() == "negotiating" { expect position.int_at("stage.round") == model.round }
     expect position.json_at("open") == json.encode(names_of(model.open()))
@@ -1944,8 +2077,14 @@ fn Parties.expect_views(self, model: Model, path: Str) {
     }
   }
 
-  if model.stage() == "arbitrating" {
-    docket = @arbitrator.get("{path}/docket")
+  for client in [some(@arbitrator), @reserve].filter_map(it => it) {
+    docket = client.get("{path}/docket")
+    if not model.has_case(client.name) {
+      expect refusal(docket) == "409 not_arbitrating"
+      continue
+    }
+
+    expect docket.json_at("arguments") == arguments_of(model, Side.all)
     for at in model.open() {
       for side in Side.all {
         expect docket.int_at("final_figures.{claim_names[at]}.{side.name}")
@@ -1964,29 +2103,50 @@ fn expect_outcome(reply: Reply, field: Str, outcome: Outcome) {
 }
 
 // Takes a new dispute through the actions and on to its statement, and returns how each claim
-// ended.
-fn compare_with_model(claim_count: Int, actions: [Action], winners: [Side; 6]) -> List<Outcome> {
-  parties = sign_up_parties()
-  path = path_of(parties.file("PO-1", claim_names[..claim_count], round_hours: 24))
-  for client in [parties.workshop, parties.arbitrator] { _ = client.post("{path}/accept", "") }
-  var model = Model(claim_count)
+// ended. The `later` ones come once the rounds are over.
+fn compare_with_model(
+  claim_count: Int,
+  actions: [Action],
+  winners: [Side; 6],
+  extras: Extras = Extras {},
+  later: [Action] = [],
+) -> List<Outcome> {
+  parties = if extras.has_reserve { sign_up_with_reserve().0 } else { sign_up_parties() }
+  hearing_hours = if extras.has_hearing { 24 } else { 0 }
+  path = path_of(parties.file("PO-1", claim_names[..claim_count], 24, hearing_hours))
+  parties.accept(path)
+  var model = Model(claim_count, extras)
   for action in actions { parties.play(edit model, path, action) }
   while model.stage() == "negotiating" { parties.play(edit model, path, :deadline) }
+  for action in later { parties.play(edit model, path, action) }
+  if model.stage() == "hearing" { parties.play(edit model, path, :deadline) }
   parties.play(edit model, path, :ruling(winners))
+  parties.play(edit model, path, :reserve_ruling(winners))
 
   outcomes = model.settled.map(outcome => outcome else panic("a ruling settles what's left"))
   statement = parties.workshop.get("{path}/statement")
   for at, outcome in outcomes { expect_outcome(statement, "lines.{at}", outcome) }
   expect statement.int_at("total") == outcomes.sum(outcome => outcome.amount)
+  if model.ruled_by is some(name) {
+    expect statement.text_at("ruled_by") == name
+  } else {
+    expect not statement.contains("ruled_by")
+  }
+
   outcomes
 }
 
 test "the server agrees with a plain model, through to the statement" (
   actions: Actions,
+  later: LaterActions,
   winners: [Side; 6],
+  has_hearing: Bool,
+  has_reserve: Bool,
 ) with scenarios {
-  claim_count = each(3, 6)
-  with_server(() => { _ = compare_with_model(claim_count, actions, winners) })
+  (claim_count, extras) = (each(3, 6), Extras { has_hearing, has_reserve })
+  with_server(() => {
+    _ = compare_with_model(claim_count, actions, winners, extras, later)
+  })
 }
 
 test "a chain of packages holds until the two sides have split it" with scenarios {

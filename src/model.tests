@@ -10,16 +10,56 @@ pub data Bid { round: Int, amounts: List<Int>, packages: List<List<Int>> }
 pub data Outcome { amount: Int, basis: Basis }
 pub type Basis = round(Int) | award(Int)
 
-pub data Model { round: Int = 1, bids: List<Bid?> = [none, none], settled: List<Outcome?> }
+pub data Extras { has_hearing: Bool = false, has_reserve: Bool = false }
 
-pub fn Model.new(claim_count: Int) -> Model { Model { settled: List.filled(claim_count, none) } }
+// `argued` has the claims that each side has argued, if it has filed.
+pub data Model {
+  extras: Extras,
+  round: Int = 1,
+  bids: List<Bid?> = [none, none],
+  settled: List<Outcome?>,
+  argued: List<List<Int>?> = [none, none],
+  is_heard: Bool = false,
+  has_passed: Bool = false,
+  ruled_by: Text? = none,
+}
+
+pub fn Model.new(claim_count: Int, extras: Extras) -> Model {
+  Model { extras, settled: List.filled(claim_count, none) }
+}
 
 pub fn Model.open(self) -> List<Int> {
   List.filled_by(@settled.size, at => at).filter(at => @settled[at] is none)
 }
 
 pub fn Model.stage(self) -> Str {
-  if @open().is_empty() { "settled" } else if @round > 3 { "arbitrating" } else { "negotiating" }
+  if @open().is_empty() { return "settled" }
+  if @round <= 3 { return "negotiating" }
+  if @extras.has_hearing and not @is_heard { return "hearing" }
+  if @has_passed { "with_reserve" } else { "arbitrating" }
+}
+
+pub fn Model.has_case(self, name: Str) -> Bool {
+  (name == "arda" and @stage() == "arbitrating") or (name == "rhea" and @stage() == "with_reserve")
+}
+
+// Whatever the stage, its time runs out.
+pub fn Model.time_out(edit self) {
+  match @stage() {
+    "hearing" => @is_heard = true
+    "arbitrating" => @has_passed = @extras.has_reserve
+    else => @close()
+  }
+}
+
+// Returns the code that the filing is refused with, if it is.
+pub fn Model.argue(edit self, side: Int, claims: List<Int>) -> Text? {
+  if @stage() != "hearing" { return "hearing_not_open" }
+  if @argued[side] is not none { return "already_argued" }
+  if claims.any(at => not @open().has(at)) { return "wrong_claims" }
+  @argued[side] = claims
+  @is_heard = @argued.all(filed => filed is not none)
+  none
 }
 
 pub fn Model.figure(self, side: Int, at: Int) -> Int {
@@ -73,8 +113,9 @@ pub fn Model.close(edit self) {
 }
 
 // Returns whether the ruling is accepted.
-pub fn Model.rule(edit self, winners: [Int]) -> Bool {
-  if @stage() != "arbitrating" { return false }
+pub fn Model.rule(edit self, name: Str, winners: [Int]) -> Bool {
+  if not @has_case(name) { return false }
+  @ruled_by = name
   for at in @open() {
     @settled[at] = Outcome { amount: @figure(winners[at], at), basis: :award(winners[at]) }
   }
