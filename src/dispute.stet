@@ -199,12 +199,8 @@ fn Dispute.close(edit self, round: Round, now: Moment) {
 
   @stage = if @open_claims().is_empty() {
     :settled(Settled { at: now })
-  } else if round < @terms.rounds {
-    round_opening(@terms, round + 1, now)
-  } else if @terms.hearing_hours > 0 {
-    :hearing(Hearing { closes_at: now + 1h * @terms.hearing_hours })
   } else {
-    arbitration_opening(@terms, now)
+    stage_after(@terms, round, now)
   }
 }
 
@@ -305,6 +301,13 @@ fn Dispute.open_claims(self) -> List<ClaimName> {
   }
 
   @terms.claims.keys().filter(name => not @settlements.has(name))
+}
+
+// What follows a round that leaves claims open.
+fn stage_after(terms: Terms, round: Round, now: Moment) -> Stage {
+  if round < terms.rounds { return round_opening(terms, round + 1, now) }
+  if terms.hearing_hours == 0 { return arbitration_opening(terms, now) }
+  :hearing(Hearing { closes_at: now + 1h * terms.hearing_hours })
 }
 
 fn round_opening(terms: Terms, round: Round, now: Moment) -> Stage {

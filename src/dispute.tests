@@ -1,6 +1,5 @@
 import ./samples {
   sample_dispute, sample_hearing, sample_offer, sample_reserve_round, sample_terms,
-  sample_terms_with_reserve,
 }
 import ./terms { HearingHours }
 
@@ -97,10 +96,9 @@ test "a new dispute has no offer or argument in it" {
 
 test "of every pair of stages, only a step forward is allowed" {
   hearing_hours: HearingHours = each(0, 24)
-  terms = Terms { ..each(sample_terms(), sample_terms_with_reserve()), hearing_hours }
-  passing: List<Text> = if terms.reserve is none { [] } else { ["with reserve"] }
+  terms = Terms { ..sample_terms(), hearing_hours }
   after_rounds: List<Text> = if hearing_hours == 0 {
-    ["arbitrating"]
+    ["arbitrating", "arbitrating for a time"]
   } else {
     ["hearing", "hearing, put off"]
   }
@@ -118,6 +116,7 @@ test "of every pair of stages, only a step forward is allowed" {
     ("hearing", :hearing(Hearing { closes_at: start })),
     ("hearing, put off", :hearing(Hearing { closes_at: start + 1h })),
     ("arbitrating", arbitrating),
+    ("arbitrating for a time", :arbitrating(Arbitrating { passes_at: start })),
     ("with reserve", :with_reserve),
     ("settled", :settled(Settled { at: start })),
     ("settled later", :settled(Settled { at: start + 1h })),
@@ -131,9 +130,10 @@ test "of every pair of stages, only a step forward is allowed" {
     ("round 2, put off", ["round 3", "settled", "settled later"]),
     ("round 3", after_rounds + ["settled", "settled later"]),
     ("round 4", after_rounds + ["settled", "settled later"]),
-    ("hearing", ["arbitrating"]),
-    ("hearing, put off", ["arbitrating"]),
-    ("arbitrating", passing + ["settled", "settled later"]),
+    ("hearing", ["arbitrating", "arbitrating for a time"]),
+    ("hearing, put off", ["arbitrating", "arbitrating for a time"]),
+    ("arbitrating", ["settled", "settled later"]),
+    ("arbitrating for a time", ["with reserve", "settled", "settled later"]),
     ("with reserve", ["settled", "settled later"]),
   ])
 

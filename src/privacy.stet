@@ -126,7 +126,7 @@ spec fn look_alike_to_caller(a: Dispute, b: Dispute, member_id: Str) -> Bool {
     or (member_id == a.terms.workshop.id and look_alike_to_side(a, b, :workshop))
 }
 
-pub fn offer_is_hidden_from_the_other_side(
+pub fn offer_and_argument_are_hidden_from_the_other_side(
   state: State,
   a: Dispute,
   b: Dispute,
@@ -137,10 +137,29 @@ pub fn offer_is_hidden_from_the_other_side(
 ) -> ProofOnly<Bool> fails nothing {
   claim result
 
-  // Sealing has the next proof.
-  if tx.user_id != caller.id or request is :seal(_, _) { return proof_only(true) }
+  // Sealing and filing have the next two proofs.
+  if tx.user_id != caller.id or request is :seal(_, _) | :argue(_) { return proof_only(true) }
   first = reply_to(state.replacing(id, a), caller, tx, id, request)
   second = reply_to(state.replacing(id, b), caller, tx, id, request)
+  prove if request is :overview and look_alike_to_caller(a, b, caller.id) {
+    identical(first, second)
+  }
+
+  prove if request is :accept and look_alike_to_caller(a, b, caller.id) { identical(first, second) }
+  prove if request is :cancel and look_alike_to_caller(a, b, caller.id) { identical(first, second) }
+  prove if request is :docket and look_alike_to_caller(a, b, caller.id) { identical(first, second) }
+  prove if request is :rule(_) and look_alike_to_caller(a, b, caller.id) {
+    identical(first, second)
+  }
+
+  prove if request is :position and look_alike_to_caller(a, b, caller.id) {
+    identical(first, second)
+  }
+
+  prove if request is :statement and look_alike_to_caller(a, b, caller.id) {
+    identical(first, second)
+  }
+
   prove if look_alike_to_caller(a, b, caller.id) { identical(first, second) } by { cases request }
   proof_only(if look_alike_to_caller(a, b, caller.id) { identical(first, second) })
 }
@@ -165,8 +184,31 @@ pub fn refusing_an_offer_hides_the_other(
   proof_only(if is_refused and look_alike_to_caller(a, b, tx.user_id) { identical(first, second) })
 }
 
+// Whether a filing is refused, and why, doesn't depend on the other side's. One that's accepted may
+// close the hearing and so show the other's argument, but never its offer.
+pub fn filing_an_argument_hides_the_other(
+  state: State,
+  a: Dispute,
+  b: Dispute,
+  caller: SignedIn<Text>,
+  tx: Tx,
+  id: Str,
+  remarks: Remarks,
+) -> ProofOnly<Bool> fails nothing {
+  claim result
+
+  first = reply_to(state.replacing(id, a), caller, tx, id, :argue(remarks))
+  second = reply_to(state.replacing(id, b), caller, tx, id, :argue(remarks))
+  is_refused = first is :refused(_) or second is :refused(_)
+  proof_only(
+    if (is_refused or have_same_arguments(a, b)) and look_alike_to_caller(a, b, tx.user_id) {
+      identical(first, second)
+    }
+  )
+}
+
 // This covers the order of the docket, and the refusal of a ruling that names the wrong claims.
-pub fn earlier_offers_are_hidden_from_the_arbitrator(
+pub fn earlier_offers_are_hidden_from_the_arbitrators(
   state: State,
   a: Dispute,
   b: Dispute,
@@ -174,13 +216,55 @@ pub fn earlier_offers_are_hidden_from_the_arbitrator(
   tx: Tx,
   id: Str,
   request: Request,
+  role: Role,
 ) -> ProofOnly<Bool> fails nothing {
   claim result
 
-  if tx.user_id != caller.id or caller.id != a.terms.arbitrator.id { return proof_only(true) }
-  proof if look_alike_to_arbitrator(a, b) { dockets_agree(a, b, :arbitrator, tx.now) }
+  is_arbitrator = role is :arbitrator and caller.id == a.terms.arbitrator.id
+  is_reserve = role is :reserve and a.terms.reserve is some(reserve) and caller.id == reserve.id
+  if tx.user_id != caller.id or not (is_arbitrator or is_reserve) { return proof_only(true) }
+  proof if look_alike_to_arbitrator(a, b, role, tx.now) { dockets_agree(a, b, role, tx.now) }
   first = reply_to(state.replacing(id, a), caller, tx, id, request)
   second = reply_to(state.replacing(id, b), caller, tx, id, request)
-  prove if look_alike_to_arbitrator(a, b) { identical(first, second) } by { cases request }
-  proof_only(if look_alike_to_arbitrator(a, b) { identical(first, second) })
+  prove if request is :overview and look_alike_to_arbitrator(a, b, role, tx.now) {
+    identical(first, second)
+  }
+
+  prove if request is :accept and look_alike_to_arbitrator(a, b, role, tx.now) {
+    identical(first, second)
+  }
+
+  prove if request is :cancel and look_alike_to_arbitrator(a, b, role, tx.now) {
+    identical(first, second)
+  }
+
+  prove if request is :position and look_alike_to_arbitrator(a, b, role, tx.now) {
+    identical(first, second)
+  }
+
+  prove if request is :statement and look_alike_to_arbitrator(a, b, role, tx.now) {
+    identical(first, second)
+  }
+
+  prove if request is :seal(_, _) and look_alike_to_arbitrator(a, b, role, tx.now) {
+    identical(first, second)
+  }
+
+  prove if request is :argue(_) and look_alike_to_arbitrator(a, b, role, tx.now) {
+    identical(first, second)
+  }
+
+  prove if request is :docket and look_alike_to_arbitrator(a, b, role, tx.now) {
+    identical(first, second)
+  }
+
+  prove if request is :rule(_) and look_alike_to_arbitrator(a, b, role, tx.now) {
+    identical(first, second)
+  }
+
+  prove if look_alike_to_arbitrator(a, b, role, tx.now) { identical(first, second) } by {
+    cases request
+  }
+
+  proof_only(if look_alike_to_arbitrator(a, b, role, tx.now) { identical(first, second) })
 }

@@ -37,7 +37,7 @@ pub fn stage_moves_forward(was: Dispute, now: Dispute) -> Bool {
     (:negotiating(last), :arbitrating(_)) =>
       last.round >= was.terms.rounds and was.terms.hearing_hours == 0
     (:hearing(_), :arbitrating(_)) => true
-    (:arbitrating(_), :with_reserve) => was.terms.reserve is not none
+    (:arbitrating(ended), :with_reserve) => ended.passes_at is not none
     (:negotiating(_) | :arbitrating(_) | :with_reserve, :settled(_)) => true
     else => now.stage == was.stage
   }
@@ -287,6 +287,20 @@ spec fn settles_in_claims_order(was: Dispute, now: Dispute) -> Bool {
 spec fn adds_in_order(was: Settlements, now: Settlements, open: [ClaimName]) -> Bool {
   opaque
   now.keys() == was.keys() + open.filter(name => now.has(name))
+}
+
+// Two members never both have the case, even if their clocks disagree, and it's never a side's.
+pub proof fn one_neutral_member_has_the_case(
+  dispute: Dispute,
+  a: Str,
+  b: Str,
+  a_time: Moment,
+  b_time: Moment,
+) {
+  require has_the_case(dispute, a, a_time)
+
+  claim if has_the_case(dispute, b, b_time) { a == b }
+  claim a != dispute.terms.dealer.id and a != dispute.terms.workshop.id
 }
 
 // ## What has to be accepted

@@ -75,6 +75,7 @@ pub data FinalFigures { dealer: Amount, workshop: Amount }
 pub fn Dispute.docket(self, role: Role, now: Moment) -> Docket {
   claim succeeds == (case_holder(@stage, now) == role)
   claim if succeeds { result.final_figures.keys() == @open_claims() }
+  claim if succeeds { identical(result.arguments, @arguments) }
   claim if succeeds {
     every name: ClaimName {
       if result.final_figures.get(name) is some(figures) {
@@ -150,6 +151,7 @@ pub fn Dispute.statement(self) -> Statement {
       and result.payee == @terms.dealer.name
       and result.order == @terms.order
       and result.currency == @terms.currency
+      and result.ruled_by == @ruled_by?.name
       and @stage == :settled(Settled { at: result.settled_at })
   }
 
@@ -182,16 +184,22 @@ pub proof fn overview_hides_offers_and_settlements(a: Dispute, b: Dispute, id: S
   claim identical(a.overview(id, role), b.overview(id, role))
 }
 
-pub proof fn position_hides_the_other_offer(a: Dispute, b: Dispute, side: Side) {
+pub proof fn position_hides_the_other_offer_and_argument(a: Dispute, b: Dispute, side: Side) {
   require identical(a.terms, b.terms), a.stage == b.stage, identical(a.settlements, b.settlements)
   require side is not :dealer or identical(a.dealer_sealed, b.dealer_sealed)
   require side is not :workshop or identical(a.workshop_sealed, b.workshop_sealed)
+  require have_same_arguments_for(a, b, side)
 
   claim identical(a.position(side), b.position(side))
 }
 
-pub proof fn docket_hides_all_but_final_figures(a: Dispute, b: Dispute, role: Role, now: Moment) {
-  require a.open_claims() == b.open_claims()
+pub proof fn docket_hides_all_but_figures_and_arguments(
+  a: Dispute,
+  b: Dispute,
+  role: Role,
+  now: Moment,
+) {
+  require a.open_claims() == b.open_claims(), identical(a.arguments, b.arguments)
   require every name in a.open_claims() {
     last_word(a, :dealer, name) == last_word(b, :dealer, name)
       and last_word(a, :workshop, name) == last_word(b, :workshop, name)
@@ -202,10 +210,20 @@ pub proof fn docket_hides_all_but_final_figures(a: Dispute, b: Dispute, role: Ro
   }
 
   maps_go_by_entries()
+  prove if a.docket(role, now) returns first and b.docket(role, now) returns second {
+    first.final_figures.keys() == second.final_figures.keys()
+  }
+
+  prove if a.docket(role, now) returns first and b.docket(role, now) returns second {
+    every name: ClaimName {
+      first.final_figures.get(name) == second.final_figures.get(name)
+    }
+  }
 }
 
 pub proof fn statement_hides_offers(a: Dispute, b: Dispute) {
   require identical(a.terms, b.terms), a.stage == b.stage, identical(a.settlements, b.settlements)
+  require have_same_ruling(a, b)
 
   claim if a.statement() returns first and b.statement() returns second { first == second }
 }
@@ -213,20 +231,41 @@ pub proof fn statement_hides_offers(a: Dispute, b: Dispute) {
 // ## What each member may know
 // privacy.stet proves that no reply to a member depends on anything else.
 
-// A side knows everything but the other's offer, and not even whether there is one.
+// A side knows everything but the other's offer and, until the hearing has closed, the other's
+// argument. It doesn't even know whether there is either.
 pub spec fn look_alike_to_side(a: Dispute, b: Dispute, side: Side) -> Bool {
-  have_same_overview(a, b) and identical(a.settlements, b.settlements) and match side {
-    :dealer => identical(a.dealer_sealed, b.dealer_sealed)
-    :workshop => identical(a.workshop_sealed, b.workshop_sealed)
+  have_same_overview(a, b)
+    and identical(a.settlements, b.settlements)
+    and have_same_ruling(a, b)
+    and have_same_arguments_for(a, b, side)
+    and match side {
+      :dealer => identical(a.dealer_sealed, b.dealer_sealed)
+      :workshop => identical(a.workshop_sealed, b.workshop_sealed)
+    }
+}
+
+spec fn have_same_ruling(a: Dispute, b: Dispute) -> Bool {
+  a.ruled_by == b.ruled_by and identical(a.reasons, b.reasons)
+}
+
+spec fn have_same_arguments_for(a: Dispute, b: Dispute, side: Side) -> Bool {
+  match (a.stage, side) {
+    (:arbitrating(_) | :with_reserve | :settled(_), _) => identical(a.arguments, b.arguments)
+    (_, :dealer) => identical(a.arguments.dealer, b.arguments.dealer)
+    (_, :workshop) => identical(a.arguments.workshop, b.arguments.workshop)
   }
 }
 
-// The arbitrator knows of no offer or settlement, except for the leftover claims' final figures
-// while they wait for a ruling.
-pub spec fn look_alike_to_arbitrator(a: Dispute, b: Dispute) -> Bool {
+pub spec fn have_same_arguments(a: Dispute, b: Dispute) -> Bool {
+  identical(a.arguments, b.arguments)
+}
+
+// The arbitrator and the reserve know of no offer, argument or settlement, except for the leftover
+// claims' final figures and the arguments, while they themselves have the case.
+pub spec fn look_alike_to_arbitrator(a: Dispute, b: Dispute, role: Role, now: Moment) -> Bool {
   have_same_overview(a, b)
-    and if a.stage is :arbitrating(_) {
-      every name, _ in a.terms.claims {
+    and if case_holder(a.stage, now) == role {
+      have_same_arguments(a, b) and every name, _ in a.terms.claims {
         a.settlements.has(name) == b.settlements.has(name)
           and if not a.settlements.has(name) {
             last_word(a, :dealer, name) == last_word(b, :dealer, name)
@@ -237,19 +276,19 @@ pub spec fn look_alike_to_arbitrator(a: Dispute, b: Dispute) -> Bool {
 }
 
 pub proof fn dockets_agree(a: Dispute, b: Dispute, role: Role, now: Moment) {
-  require look_alike_to_arbitrator(a, b)
+  require look_alike_to_arbitrator(a, b, role, now)
 
   claim if a.docket(role, now) returns first and b.docket(role, now) returns second {
     identical(first, second)
   }
 
-  if a.stage is :arbitrating(_) {
+  if case_holder(a.stage, now) == role {
     filter_same(
       a.terms.claims.keys(),
       name => not a.settlements.has(name),
       name => not b.settlements.has(name),
     )
-    docket_hides_all_but_final_figures(a, b, role, now)
+    docket_hides_all_but_figures_and_arguments(a, b, role, now)
   }
 }
 
