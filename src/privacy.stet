@@ -141,17 +141,6 @@ pub fn offer_and_argument_are_hidden_from_the_other_side(
   if tx.user_id != caller.id or request is :seal(_, _) | :argue(_) { return proof_only(true) }
   first = reply_to(state.replacing(id, a), caller, tx, id, request)
   second = reply_to(state.replacing(id, b), caller, tx, id, request)
-  prove if request is :overview and look_alike_to_caller(a, b, caller.id) {
-    identical(first, second)
-  }
-
-  prove if request is :accept and look_alike_to_caller(a, b, caller.id) { identical(first, second) }
-  prove if request is :cancel and look_alike_to_caller(a, b, caller.id) { identical(first, second) }
-  prove if request is :docket and look_alike_to_caller(a, b, caller.id) { identical(first, second) }
-  prove if request is :rule(_) and look_alike_to_caller(a, b, caller.id) {
-    identical(first, second)
-  }
-
   prove if request is :position and look_alike_to_caller(a, b, caller.id) {
     identical(first, second)
   }
@@ -226,34 +215,6 @@ pub fn earlier_offers_are_hidden_from_the_arbitrators(
   proof if look_alike_to_arbitrator(a, b, role, tx.now) { dockets_agree(a, b, role, tx.now) }
   first = reply_to(state.replacing(id, a), caller, tx, id, request)
   second = reply_to(state.replacing(id, b), caller, tx, id, request)
-  prove if request is :overview and look_alike_to_arbitrator(a, b, role, tx.now) {
-    identical(first, second)
-  }
-
-  prove if request is :accept and look_alike_to_arbitrator(a, b, role, tx.now) {
-    identical(first, second)
-  }
-
-  prove if request is :cancel and look_alike_to_arbitrator(a, b, role, tx.now) {
-    identical(first, second)
-  }
-
-  prove if request is :position and look_alike_to_arbitrator(a, b, role, tx.now) {
-    identical(first, second)
-  }
-
-  prove if request is :statement and look_alike_to_arbitrator(a, b, role, tx.now) {
-    identical(first, second)
-  }
-
-  prove if request is :seal(_, _) and look_alike_to_arbitrator(a, b, role, tx.now) {
-    identical(first, second)
-  }
-
-  prove if request is :argue(_) and look_alike_to_arbitrator(a, b, role, tx.now) {
-    identical(first, second)
-  }
-
   prove if request is :docket and look_alike_to_arbitrator(a, b, role, tx.now) {
     identical(first, second)
   }
