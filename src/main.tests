@@ -2172,6 +2172,8 @@ test "a chain of packages holds until the two sides have split it" with scenario
 
 // ## Every route
 
+// Send every route a request that works. Otherwise the search has to find one, for each of its
+// seeds, which makes it many times slower.
 fn set_up_customer(name: Str) -> Customer {
   (with_reserve, reserve) = sign_up_with_reserve(name)
   parties = Parties { ..with_reserve, reserve: none }
@@ -2184,7 +2186,11 @@ fn set_up_customer(name: Str) -> Customer {
   heard = with_reserve.usual_dispute(order: "{name} 6")
   for side in [parties.dealer, parties.workshop] { _ = argue(side, heard, arguments) }
   _ = parties.arbitrator.get("{heard}/docket")
-  _ = parties.arbitrator.post("{parties.reach_arbitration("{name} 4")}/ruling", split_ruling)
+  ruled = parties.reach_arbitration("{name} 4")
+  _ = parties.arbitrator.post("{ruled}/ruling", split_ruling)
+  _ = views_of(parties.dealer, ruled)
+  _ = parties.workshop.post("{parties.propose("{name} 7")}/cancel", "")
+  _ = log_in("{name}dana").post("/logout", "")
   Customer {
     people: [parties.dealer, parties.workshop, parties.arbitrator, reserve],
     staff: [log_in("olga")],
