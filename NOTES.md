@@ -48,6 +48,8 @@
   never rule, the leftover claims wait.
 - A filing without `arguments` gets 400, so that a slip can't use it up.
 - A position and a docket always have `arguments`, which is `{}` if there are none to show.
+- A filing that's repeated with its `Idempotency-Key` gets 409 `already_done` if its first reply was
+  over about 1 MB. It was saved, and the position shows it.
 - If the server can't save at `passes_at`, as when its disk is full, nobody has the case until it
   can. In the same way, a hearing's arguments stay hidden until its closing is saved.
 - Only the two sides see a ruling's reasons, which are in the statement.
@@ -80,6 +82,7 @@
   on. The next one runs for its full time from the closing, even if the server was down at the
   deadline. The same goes for a hearing, and for the arbitrator's time to rule.
 - A side can infer some things from a closing: the other's limit on a claim that settled, and that
-  the other had sealed if the round closes early.
+  the other had sealed if the round closes early. In the same way, a side whose filing doesn't close
+  the hearing learns that the other hasn't filed yet.
 - Canceled and settled disputes count toward a dealer's quota.
 - A page of large disputes may be shorter than its `limit`. Only a null `next` ends the list.

@@ -2,8 +2,9 @@
 
 An HTTP service that settles a dealer's claims against a carpet workshop. In each round, both sides
 seal an amount for every open claim. Claims whose amounts overlap settle at the midpoint. After the
-last round, an arbitrator picks one side's final figure for each claim that's left, and both sides
-get a statement.
+last round, each side may argue its case in a hearing. An arbitrator then picks one side's final
+figure for each claim that's left, and both sides get a statement. If the arbitrator stays silent,
+the case can pass to a reserve.
 
 ## Running it
 
@@ -13,9 +14,10 @@ It listens on 127.0.0.1:8080 and keeps its data in data/. Set `HOST`, `PORT` or 
 
 People join only by invitation, from an operator who vouches for each name. The operator's account is
 made at start-up, from those two settings, so choose your own password. It logs in like any other,
-and stays the operator after a restart, with or without the settings. Naming an existing member there
-neither makes them the operator nor changes their password. With no operator, nobody can be invited,
-and all else works.
+and stays the operator after a restart, with or without the settings. To replace the operator, start
+with a new name. All earlier operators become ordinary members, and the codes that they gave still
+work. Naming an existing member there changes nothing, not even their password. With no operator,
+nobody can be invited, and all else works.
 
 This takes one dispute from start to finish:
 
@@ -48,8 +50,13 @@ post $dealer /disputes/$id/rounds/1/offer \
 post $workshop /disputes/$id/rounds/1/offer \
   '{"amounts": {"late": 30000, "size": 45000, "color": 10000}, "packages": []}'
 
+# The hearing closes once both sides have filed.
+post $workshop /disputes/$id/argument '{"arguments": {"color": "It matches the sample"}}'
+post $dealer /disputes/$id/argument '{"arguments": {"size": "20 cm short", "color": "It is pink"}}'
+
 get $arbitrator /disputes/$id/docket
-post $arbitrator /disputes/$id/ruling '{"awards": {"size": "dealer", "color": "workshop"}}'
+post $arbitrator /disputes/$id/ruling \
+  '{"awards": {"size": "dealer", "color": "workshop"}, "reasons": {"color": "The sample is pink too"}}'
 get $dealer /disputes/$id/statement  # The total is 75000.
 ```
 
@@ -60,16 +67,17 @@ get $dealer /disputes/$id/statement  # The total is 75000.
 | `POST /invitations` | The operator | Invites a `name`, and returns it with a `code` to pass on |
 | `POST /join` | Whoever has a code | Makes an account from a `name`, a `password` and the `code`, and returns a bearer token |
 | `POST /login`, `/logout` | Any member | Begins or ends a session. The first returns a bearer token |
-| `POST /disputes` | The dealer | Proposes a dispute. By default it has 3 `rounds`, with `round_hours` of 72 |
+| `POST /disputes` | The dealer | Proposes a dispute. By default it has 3 `rounds`, with `round_hours` of 72, `hearing_hours` of 72, no `reserve`, and `ruling_hours` of 336 |
 | `GET /disputes?from=&limit=` | Any member | Lists their disputes, newest first. Pass a page's `next` as `from` |
-| `GET /disputes/:id` | All three | Shows the terms and the stage |
-| `POST /disputes/:id/accept` | Workshop, arbitrator | Agrees to the terms. Round 1 opens once both have |
-| `POST /disputes/:id/cancel` | All three | Calls it off, until round 1 opens |
+| `GET /disputes/:id` | All of its members | Shows the terms and the stage |
+| `POST /disputes/:id/accept` | Workshop, arbitrator, reserve | Agrees to the terms. Round 1 opens once all have |
+| `POST /disputes/:id/cancel` | All of its members | Calls it off, until round 1 opens |
 | `POST /disputes/:id/rounds/:round/offer` | Either side | Seals that side's one offer for the round |
-| `GET /disputes/:id/position` | Either side | Shows what's settled, what's open, and their own offer |
-| `GET /disputes/:id/docket` | The arbitrator | Shows the two final figures for each leftover claim |
-| `POST /disputes/:id/ruling` | The arbitrator | Picks a side for every leftover claim |
-| `GET /disputes/:id/statement` | Either side | Shows what the workshop owes, once all is settled |
+| `POST /disputes/:id/argument` | Either side | Files that side's `arguments`, by claim, once in the hearing |
+| `GET /disputes/:id/position` | Either side | Shows what's settled, what's open, their own offer, and the arguments that they may see |
+| `GET /disputes/:id/docket` | Whoever has the case | Shows the two final figures for each leftover claim, and both sides' arguments |
+| `POST /disputes/:id/ruling` | Whoever has the case | Picks a side for every leftover claim, and may give `reasons`, by claim |
+| `GET /disputes/:id/statement` | Either side | Shows what the workshop owes, once all is settled, with any `reason` and `ruled_by` |
 
 - **A member's name** is how a proposal finds them, in any case, once they've joined. It's spelled as
   the operator spelled it. Inviting an email address, or any name with an `@` after its first
@@ -82,6 +90,15 @@ get $dealer /disputes/$id/statement  # The total is 75000.
 - **A round closes** when both sides have sealed, or at its deadline. A silent side's last offer stands.
 - **A package** settles only if all its claims overlap, along with any that the other side has tied
   to them. Tie claims in your first offer. Later offers can keep, split or drop a package.
+- **The hearing** follows the last round if claims are left over, unless `hearing_hours` is 0. It
+  closes when both sides have filed, or at its `closes_at`. Until then, a side sees only its own
+  arguments. Argue any of the leftover claims, or send `{"arguments": {}}` for nothing to add.
+- **Arguments and reasons are passed on as written,** so their author can give away a figure. The
+  other side reads your arguments, and both sides read the arbitrator's reasons.
+- **The reserve** is a fourth member. The arbitrator has the case in the stage `arbitrating`. With a
+  reserve, that has a `passes_at`, `ruling_hours` after it began. The stage then becomes
+  `with_reserve`, which has no deadline. Whichever of the two doesn't have the case gets 409
+  `not_arbitrating` for the docket and the ruling.
 - **A refusal** looks like `{"error": "moves_away", "message": "…"}`. Outsiders get 404. Send an
   `Idempotency-Key` header to make a write safe to repeat.
 - **A claim** has a name of up to 40 of `a-z0-9_-`, a `kind` (one of the three above, or `other`), an
@@ -94,8 +111,9 @@ get $dealer /disputes/$id/statement  # The total is 75000.
   So `PO 200` and `po200` are one order. Punctuation, digits and accents still count, so `PO-200`
   and `PO 0200` are other orders, and a claim on one of those isn't noticed as a duplicate. The
   Turkish `ı` and `İ` are cases of `i`.
-- **Limits.** A dispute has up to 50 claims, and up to 20 rounds of up to 2,160 hours. A dealer may
-  open 1,000 disputes.
+- **Limits.** A dispute has up to 50 claims, and up to 20 rounds of up to 2,160 hours. A hearing and
+  the time to rule have that limit too. An argument or a reason has 1 to 2,000 characters. A dealer
+  may open 1,000 disputes.
 
 NOTES.md has the choices that were made where the spec is silent.
 
@@ -107,6 +125,7 @@ NOTES.md has the choices that were made where the spec is silent.
 - **Nobody vouched for the accounts that are already saved** from before invitations. They work as
   they did, even one with a look-alike name.
 - **Members aren't kept from filling the store.** Each can hold 125 MB or more in proposals, for good.
+  Arguments and reasons can add 1.2 MB to a dispute.
 
 ## What's proved
 
@@ -114,14 +133,14 @@ The proofs take it as given that sign-in and the store work, and say nothing of 
 
 **What's saved.** These hold for every route and for the deadline job. All but the one that's marked
 are also checked at each change, which isn't saved if it breaks one.
-- A dispute is opened by its dealer, with no acceptance, offer or settlement. It's never removed, and
-  its terms never change.
+- A dispute is opened by its dealer, with no acceptance, offer, argument or settlement. It's never
+  removed, and its terms never change.
 - A dispute is never opened with a claim that another has, unless that one was canceled. Which
   spellings name the same order is only tested.
-- A member accepts or cancels only for themselves, and round 1 opens only once the workshop and the
-  arbitrator have accepted.
+- A member accepts or cancels only for themselves, and round 1 opens only once the workshop, the
+  arbitrator and any reserve have accepted.
 - A stage only moves forward. No round is skipped, repeated or added, arbitration comes only after
-  the last, and a canceled or settled dispute stays so.
+  the last and any hearing that the terms give, and a canceled or settled dispute stays so.
 - A round's deadline is its full time after it opens, and it closes early only once both sides have
   sealed. The time runs even while the server is down or full, and can't take an offer.
 - Only a side changes its own offer, once in a round and before the deadline. Its amounts never move
@@ -131,8 +150,13 @@ are also checked at each change, which isn't saved if it breaks one.
 - A closing settles every claim that the two offers and their packages allow (proved, not checked).
 - Each package in a side's standing offer is wholly settled or wholly open.
 - Within a dispute, a claim's settlement never changes.
-- An award is one side's final figure. Only the named arbitrator makes one, and only while the
-  dispute is in arbitration.
+- A hearing's deadline is its full time after it opens, and it closes early only once both sides
+  have filed. Only a side files its own arguments, once and before the deadline, and they never change.
+- The arbitrator's deadline is their full time after arbitration begins, and without a reserve there's
+  none. The case doesn't pass before it.
+- An award is one side's final figure. Only whoever has the case makes one, which is the arbitrator
+  before their deadline, or the reserve once it has passed to them. That's never two members at once.
+- A ruling is saved under its author's name, and neither that nor its reasons ever change.
 
 **Who joins.** The first two hold for every route, and are also checked at each change.
 - Only an operator makes or replaces an invitation, and it lasts seven days.
@@ -142,26 +166,32 @@ are also checked at each change, which isn't saved if it breaks one.
   is the library's job, and is only tested.
 
 **What's answered.** These are proved of the functions that the handlers call. That a handler passes
-on the real caller, id and body, and sends the answer as JSON, is only tested.
-- An acceptance, a cancel, an offer or a ruling is accepted just when it's valid. The offer that's
-  saved is the caller's, and each award goes to the side that the ruling names.
-- A round's second offer closes it. So does the deadline job, if it runs once the round is due.
+on the real caller, id, body and time, and sends the answer as JSON, is only tested.
+- An acceptance, a cancel, an offer, a filing or a ruling is accepted just when it's valid. The offer,
+  arguments or reasons that are saved are the caller's, and each award goes to the side that the
+  ruling names.
+- A round's second offer closes it, and so does a hearing's second filing. The deadline job ends a
+  round, a hearing or the arbitrator's time, if it runs once that's due.
 - An overview, a position, a docket or a statement is the one for the dispute that was asked for, and
   is given just to those who may have it. A list has only the caller's own disputes.
-- The docket has the leftover claims' final figures, and nothing else.
+- The docket has the leftover claims' final figures and both sides' arguments, and nothing else.
 - A statement has each claim once, with its kind, what was claimed, and the amount and basis that it
   was settled at. Its total is their sum, which the workshop pays the dealer, for that order and in
-  its currency.
+  its currency. It has the saved ruling's author, and each reason on its own claim's line.
 
 **What's hidden.** These are proved of the same functions, and cover refusals too. They hold for the
 operator as for any other member, and so does all that's proved of disputes above.
 - An outsider gets the replies that they would if the dispute didn't exist, to a new proposal and to
   every request under `/disputes/:id`.
 - No refusal that a side gets depends on the other's offer, or on whether there is one. Nor does a
-  position or any other reply about that dispute, beyond the settlements and the stage. The order
-  of a closing's settlements doesn't depend on what was held back.
-- The arbitrator's replies about a dispute depend on no offer or settlement, beyond the stage and,
-  during arbitration, which claims are left over and their final figures.
+  position or any other reply about that dispute, beyond the settlements, the stage, and what
+  people have written. The order of a closing's settlements doesn't depend on what was held back.
+- Until the hearing closes, no refusal or read that a side gets depends on the other's arguments, or
+  on whether it has filed. A filing that's accepted shows that the other hasn't, if it doesn't close
+  the hearing.
+- The arbitrator's and the reserve's replies about a dispute depend on no offer, argument or
+  settlement, beyond the stage. Only while one has the case do theirs depend on the arguments, which
+  claims are left over, and their final figures.
 
 These proofs compare one request at a time, and don't cover the list's pages or a reply that's
 repeated for an `Idempotency-Key`. They don't cover timing either, and a side that times
@@ -173,14 +203,16 @@ thousands of reads from close by can tell that the other has sealed a large offe
 - That an invited name can join, in any case, and can then be named in a proposal. Which names can be
   invited, and which spellings are one name, are only tested too.
 - That a stranger saves nothing by any route, and that a code isn't saved or logged.
-- That start-up makes the operator, and that neither it nor an invitation opens a member's account.
-- That the deadline job runs when a round is due.
+- That start-up makes the operator and replaces the earlier ones, and that neither it nor an
+  invitation opens a member's account.
+- That the deadline job runs when a stage is due.
 - That an overview and a position have the right contents, and that a list misses no dispute.
 - That a list's pages give nothing away, and that the secrets above are kept over a whole dispute.
 - That crashes, retries and races lose or repeat nothing.
-- That an upgrade loses nothing. Three data folders from earlier releases have to read as they did,
-  and be carried on. One has duplicate claims, one has every stage, packages and awards, and one has
-  sessions whose tokens have to work.
+- That an upgrade loses nothing. Four data folders from earlier releases have to read as they did,
+  but for the new fields, and be carried on with no hearing or reserve. One has duplicate claims, one
+  has every stage, packages and awards, one has sessions whose tokens have to work, and one has two
+  operators.
 
 The tests also compare the server with a plain model of the spec, on disputes of three and six claims
-whose packages are split, and chained across the two sides.
+whose packages are split, and chained across the two sides, with and without a hearing and a reserve.
