@@ -1,9 +1,14 @@
 # Notes
 
 ## Open questions about the spec
-- **Should an upgrade leave just one operator?** Here it doesn't, since an upgrade changes no account
-  (rule 9). If saved data has several operators, all can still invite until the server is started with
-  a new `OPERATOR_NAME`, which replaces them all. The alternative is to keep only the newest.
+- **Should `waiting_for` show others that a side has filed?** The ticket's words would, but rule 16
+  forbids it, and the ticket doesn't name that rule. So until the hearing closes, a side that has
+  filed drops out of its own `waiting_for` only. The other side and the arbitrators still see it there.
+- **Should it show others that a side has sealed?** Here it doesn't either. Rule 6 is less explicit
+  than rule 16, but has always been kept and proved as hiding whether there's an offer at all. A side
+  that saw the other sit out a round would know that its amounts hadn't moved, and why nothing
+  settled. An arbitrator would see who had sat out, which is more than final figures and arguments.
+  The alternative is to narrow rule 6 to an offer's contents, and list just those who haven't sealed.
 
 ## Rules that must always hold
 1. No negotiated settlement is worse for me than the limit that I sealed.
@@ -31,6 +36,8 @@
 17. Only one of the arbitrators that we accepted has the case at a time, and the first gets their
     full time. Only the one who has it can see the docket or rule.
 18. Saved disputes carry on under the terms that were accepted, with no hearing and no reserve.
+19. My own role is in the `waiting_for` that I'm shown just when I have yet to act in that stage.
+20. A dispute shows me the same `waiting_for` in my list as in its overview.
 
 ## Other rules
 - One claim's surplus never covers another's shortfall. A package settles only if every claim in it
@@ -52,6 +59,10 @@
   over about 1 MB. It was saved, and the position shows it.
 - If the server can't save at `passes_at`, as when its disk is full, nobody has the case until it
   can. In the same way, a hearing's arguments stay hidden until its closing is saved.
+- `waiting_for` goes by the stage that's shown, and not by the clock. If a deadline's change of stage
+  can't be saved yet, it still lists those who missed the deadline.
+- A write that's repeated with its `Idempotency-Key` gets its first reply, so its `waiting_for` is as
+  it was then. If a release without that field gave the first reply, the repeat has none.
 - Only the two sides see a ruling's reasons, which are in the statement.
 - Nothing notices the same complaint under a new claim name, so the workshop should cancel that
   proposal.
@@ -69,6 +80,7 @@
   but no proposal can name them. To be a workshop or an arbitrator, be invited under another name.
 - A new operator replaces all earlier ones, who stay ordinary members and can't be made the operator
   again. Codes that they gave still work.
+- An upgrade keeps all the operators that are saved, until a new one replaces them.
 - The operator's name may be an email address, and a proposal can name them by it.
 - Names that differ only in case, in how an accent is typed or in a Persian half space are one name.
   `Weiß` and `Weiss` are two. To an invitation, the few rare forms of ASCII characters, such as `ſ`
