@@ -993,12 +993,16 @@ const saved_stages = embed "../test/saved_stages/"
 const saved_replies: Str = embed "../test/saved_stages.replies"
 
 fn Parties.expect_saved_replies(self) {
-  for line in saved_replies.lines() {
+  @expect_replies(saved_replies, reply => with_new_fields(reply))
+}
+
+fn Parties.expect_replies(self, lines: Str, updated: fn(Str) -> Text) {
+  for line in lines.lines() {
     (name, request) = line.cut(' ')
     (path, reply) = (request else panic("a line has a path")).cut(' ')
     client = [@dealer, @workshop, @arbitrator].first_where(it => it.name == name)
       else panic("a line names one of the three")
-    expect client.get(path).body == with_new_fields(reply else panic("a line has a reply"))
+    expect client.get(path).body == updated(reply else panic("a line has a reply"))
   }
 }
 
@@ -1188,6 +1192,20 @@ test "saved operators can invite until a new one replaces them all, and their co
     }
 
     expect join("weft", saved_code).status() == 200
+  })
+}
+
+// ## Saved hearings
+
+// The data folder of a release whose overviews had no `waiting_for`, and what it showed. From
+// oldest to newest, in "Sealed" only dana has sealed, in "Hearing" nobody has filed, in "Heard"
+// both sides have, and in "Ruled" arda has ruled.
+const saved_hearings = embed "../test/saved_hearings/"
+const saved_hearing_replies: Str = embed "../test/saved_hearings.replies"
+
+test "saved hearings, arguments and reasons read as they did" with scenarios {
+  with_saved(saved_hearings, parties => {
+    parties.expect_replies(saved_hearing_replies, reply => copy reply)
   })
 }
 

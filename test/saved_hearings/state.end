@@ -1,0 +1,2 @@
+
+478641963 19164 39 2 4360
