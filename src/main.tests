@@ -993,7 +993,7 @@ const saved_stages = embed "../test/saved_stages/"
 const saved_replies: Str = embed "../test/saved_stages.replies"
 
 fn Parties.expect_saved_replies(self) {
-  @expect_replies(saved_replies, reply => with_new_fields(reply))
+  @expect_replies(saved_replies, reply => with_waiting_for(with_new_fields(reply)))
 }
 
 fn Parties.expect_replies(self, lines: Str, updated: fn(Str) -> Text) {
@@ -1015,6 +1015,22 @@ fn with_new_fields(reply: Str) -> Text {
   }
 
   reply.replace(`,"claims":`, `,"hearing_hours":0,"ruling_hours":336,"claims":`)
+}
+
+// Adds `waiting_for` to a saved overview.
+fn with_waiting_for(reply: Str) -> Text {
+  if not reply.starts_with(`{"id":`) { return reply }
+  overview = json.parse(reply)
+  awaited = saved_waiting_for(overview.at("order").text(), overview.at("role").text())
+  reply.replace(`,"opened_at":`, ",\"waiting_for\":{awaited},\"opened_at\":")
+}
+
+table saved_waiting_for(order: Str, role: Str) -> Str {
+  "Proposed"            | _        => `["workshop","arbitrator"]`
+  "Tied" or "Sealed"    | "dealer" => `["workshop"]`
+  "Sealed" or "Hearing" | _        => both_sides
+  "Half accepted" or "Arbitrating" or "Silent" or "Heard" | _ => `["arbitrator"]`
+  else                             => `[]`
 }
 
 test "saved disputes at every stage read as they did, before and after a new write" with scenarios {
@@ -1203,9 +1219,13 @@ test "saved operators can invite until a new one replaces them all, and their co
 const saved_hearings = embed "../test/saved_hearings/"
 const saved_hearing_replies: Str = embed "../test/saved_hearings.replies"
 
-test "saved hearings, arguments and reasons read as they did" with scenarios {
+test "saved hearings, arguments and reasons read as they did, and say who's awaited"
+    with scenarios {
   with_saved(saved_hearings, parties => {
-    parties.expect_replies(saved_hearing_replies, reply => copy reply)
+    parties.expect_replies(saved_hearing_replies, reply => with_waiting_for(reply))
+    listing = parties.dealer.get("/disputes")
+    expect List.filled_by(4, at => listing.json_at("disputes.{at}.waiting_for"))
+      == [`[]`, `["arbitrator"]`, both_sides, `["workshop"]`]
   })
 }
 
@@ -1674,6 +1694,125 @@ test "a ruling's reason is on its own line of the statement" with scenarios {
   })
 }
 
+// ## Whom a dispute is waiting for
+
+const both_sides = `["dealer","workshop"]`
+
+fn Parties.members(self) -> List<TestClient> {
+  [some(@dealer), some(@workshop), some(@arbitrator), @reserve].filter_map(it => it)
+}
+
+// Checks each member's overview, and their list, in which this has to be the newest dispute.
+fn expect_waiting_for(clients: [TestClient], path: Str, roles: Str) {
+  for client in clients {
+    overview = client.get(path)
+    expect overview.json_at("waiting_for") == roles
+    expect client.get("/disputes").json_at("disputes.0") == overview.body
+  }
+}
+
+test "a proposal waits for those who haven't accepted, and a canceled one for nobody"
+    with scenarios {
+  with_server(() => {
+    (parties, _) = sign_up_with_reserve()
+    proposed = parties.dealer.post("/disputes", parties.usual_proposal())
+    expect proposed.json_at("waiting_for") == `["workshop","arbitrator","reserve"]`
+    path = path_of(proposed)
+    expect parties.arbitrator.post("{path}/accept", "").json_at("waiting_for")
+      == `["workshop","reserve"]`
+    expect_waiting_for(parties.members(), path, `["workshop","reserve"]`)
+
+    expect parties.workshop.post("{path}/cancel", "").json_at("waiting_for") == `[]`
+    expect_waiting_for(parties.members(), path, `[]`)
+    dirk = sign_up("dirk")
+    expect dirk.get(path).status() == 404 and dirk.get("/disputes").json_at("disputes") == `[]`
+  })
+}
+
+// Returns the reply to the last acceptance of a usual dispute that has two rounds.
+fn Parties.begin_two_rounds(self, more: Str = "") -> Reply {
+  proposal = @usual_proposal(more).replace(`"rounds":1`, `"rounds":2`)
+  path = path_of(@dealer.post("/disputes", proposal))
+  expect @workshop.post("{path}/accept", "").status() == 200
+  @arbitrator.post("{path}/accept", "")
+}
+
+test "each round waits for a side until it seals, which only that side is shown" with scenarios {
+  with_server(() => {
+    parties = sign_up_parties()
+    (dealer, workshop, arbitrator) = (parties.dealer, parties.workshop, parties.arbitrator)
+    accepted = parties.begin_two_rounds()
+    expect accepted.json_at("waiting_for") == both_sides
+    path = path_of(accepted)
+    expect seal(dealer, path, 1, sample_offer(20_000, 80_001, 70_000)).status() == 400
+    expect_waiting_for(parties.members(), path, both_sides)
+
+    _ = seal(dealer, path, 1, sample_offer(20_000, 40_000, 70_000))
+    expect_waiting_for([dealer], path, `["workshop"]`)
+    expect_waiting_for([workshop, arbitrator], path, both_sides)
+    expect seal(workshop, path, 1, sample_offer(30_000, 35_000, 10_000)).int_at("stage.round") == 2
+    expect_waiting_for(parties.members(), path, both_sides)
+
+    _ = seal(workshop, path, 2, rest(36_000, 20_000))
+    start([])
+    expect_waiting_for([workshop], path, `["dealer"]`)
+    expect_waiting_for([dealer, arbitrator], path, both_sides)
+  })
+}
+
+test "an offer that stands from a round that timed out doesn't count in the next" with scenarios {
+  with_server(() => {
+    parties = sign_up_parties()
+    path = path_of(parties.begin_two_rounds(`,"round_hours":1`))
+    expect seal(parties.dealer, path, 1, sample_offer(20_000, 40_000, 70_000)).status() == 200
+    wait(61m)
+    expect parties.dealer.get(path).int_at("stage.round") == 2
+    expect_waiting_for(parties.members(), path, both_sides)
+  })
+}
+
+test "a hearing waits for a side until it files, which only that side is shown" with scenarios {
+  with_server(() => {
+    parties = sign_up_parties()
+    (dealer, workshop, arbitrator) = (parties.dealer, parties.workshop, parties.arbitrator)
+    path = parties.usual_dispute()
+    expect refusal(argue(workshop, path, `{"late":"Six weeks"}`)) == "409 wrong_claims"
+    expect_waiting_for(parties.members(), path, both_sides)
+
+    _ = argue(workshop, path)
+    expect_waiting_for([workshop], path, `["dealer"]`)
+    expect_waiting_for([dealer, arbitrator], path, both_sides)
+
+    _ = argue(dealer, path, `{"size":"20 cm short"}`)
+    expect_waiting_for(parties.members(), path, `["arbitrator"]`)
+    expect arbitrator.post("{path}/ruling", usual_ruling).json_at("waiting_for") == `[]`
+  })
+}
+
+test "a dispute that settles in its rounds waits for nobody" with scenarios {
+  with_server(() => {
+    parties = sign_up_parties()
+    path = parties.begin_usual()
+    _ = seal(parties.workshop, path, 1, sample_offer(30_000, 40_000, 70_000))
+    expect parties.stage(path) == "settled"
+    expect_waiting_for(parties.members(), path, `[]`)
+  })
+}
+
+test "after a silent hearing, a dispute waits for the arbitrator and then the reserve"
+    with scenarios {
+  with_server(() => {
+    (parties, rhea) = sign_up_with_reserve()
+    path = parties.usual_dispute(`,"hearing_hours":1,"ruling_hours":24`)
+    wait(61m)
+    expect_waiting_for(parties.members(), path, `["arbitrator"]`)
+    wait(24h)
+    expect_waiting_for(parties.members(), path, `["reserve"]`)
+    expect rhea.post("{path}/ruling", usual_ruling).json_at("waiting_for") == `[]`
+    expect_waiting_for(parties.members(), path, `[]`)
+  })
+}
+
 // ## Secrets
 
 // An outsider who seals too would close the round, which is meant to tell them something.
@@ -1956,6 +2095,7 @@ test "a full disk doesn't leave the case with an arbitrator whose time is up" wi
     wait(61m)
     expect parties.stage(path) == "arbitrating"
     expect refusal(parties.arbitrator.get("{path}/docket")) == "409 not_arbitrating"
+    expect_waiting_for(parties.members(), path, `["arbitrator"]`)  // It goes by the stage.
 
     scenarios.set_disk_fault(:ok)
     wait(5m)

@@ -1,11 +1,12 @@
 // What a dispute's members are shown of it.
 part of dispute
 
-// What all of its members may see.
+// What any of its members may see. Only `role` and `waiting_for` depend on who asks.
 pub data Overview is Json {
   id: Text,
   role: Role,
   stage: Stage,
+  waiting_for: List<Role>,
   opened_at: Moment,
   order: Text,
   currency: Text,
@@ -25,6 +26,7 @@ pub fn Dispute.overview(self, id: Str, role: Role) -> Overview {
     id,
     role,
     stage: @stage,
+    waiting_for: @waiting_for(role),
     opened_at: @opened_at,
     order: @terms.order,
     currency: @terms.currency,
@@ -37,6 +39,28 @@ pub fn Dispute.overview(self, id: Str, role: Role) -> Overview {
     hearing_hours: @terms.hearing_hours,
     ruling_hours: @terms.ruling_hours,
     claims: @terms.claims,
+  }
+}
+
+// Who has yet to act in this stage, as far as `viewer` may know.
+fn Dispute.waiting_for(self, viewer: Role) -> List<Role> {
+  match @stage {
+    :proposed(proposed) => proposed.waiting_for
+    :negotiating(open) => sides_awaited(viewer, side => @sealed_by(side)?.round == open.round)
+    :hearing(_) => sides_awaited(viewer, side => @arguments.of(side) is not none)
+    :arbitrating(_) => [:arbitrator]
+    :with_reserve => [:reserve]
+    :canceled(_) | :settled(_) => []
+  }
+}
+
+// Only a side may know that it has sealed or filed, so to everyone else it's awaited until the
+// stage closes.
+fn sides_awaited(viewer: Role, has_acted: fn(Side) -> Bool) -> List<Role> {
+  match viewer {
+    :dealer if has_acted(:dealer) => [:workshop]
+    :workshop if has_acted(:workshop) => [:dealer]
+    else => [:dealer, :workshop]
   }
 }
 
