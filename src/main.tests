@@ -9,7 +9,7 @@ import server/two_worlds
 import ./model { Bid, Extras, Model, Outcome, claim_names, packages_by }
 import ./offer { Offer }
 import ./samples { sample_offer }
-import ./terms { Amount, ClaimName, Side }
+import ./terms { Amount, ClaimName, Role, Side }
 
 fn with_server(scenario: fn()) {
   settings: [Str] = ["OPERATOR_NAME=olga", "OPERATOR_PASSWORD=olga password"]
@@ -2058,6 +2058,7 @@ test "of two arguments that a side sends at once, just one stands" with scenario
     statuses =
       simulate(only: [], () => tasks.map(texts, text => argue(parties.dealer, path, text).status()))
     expect statuses.sorted() == [200, 409]
+    expect_waiting_for([parties.dealer], path, `["workshop"]`)
     expect parties.dealer.get("{path}/position").json_at("arguments.dealer")
       == texts[if statuses[0] == 200 { 0 } else { 1 }]
   })
@@ -2221,6 +2222,10 @@ fn Parties.play(self, edit model: Model, path: Str, action: Action) {
 }
 
 fn Parties.expect_views(self, model: Model, path: Str) {
+  for at, client in @members() {
+    expect_waiting_for([client], path, json.encode(model.waiting_for(Role.all[at].name)))
+  }
+
   for (side, client) in [(Side.dealer, @dealer), (Side.workshop, @workshop)] {
     position = client.get("{path}/position")
     expect position.json_at("arguments")

@@ -43,6 +43,25 @@ pub fn Model.has_case(self, name: Str) -> Bool {
   (name == "arda" and @stage() == "arbitrating") or (name == "rhea" and @stage() == "with_reserve")
 }
 
+// The roles that have yet to act. Nobody is told that someone else has sealed or filed.
+pub fn Model.waiting_for(self, viewer: Str) -> List<Text> {
+  if @stage() == "settled" { return [] }
+  if @stage() == "arbitrating" { return ["arbitrator"] }
+  if @stage() == "with_reserve" { return ["reserve"] }
+  var awaited = List<Text>()
+  for side, role in ["dealer", "workshop"] {
+    has_acted = if @stage() == "hearing" {
+      @argued[side] is not none
+    } else {
+      @bids[side]?.round == @round
+    }
+
+    if not has_acted or role != viewer { awaited.push(role) }
+  }
+
+  awaited
+}
+
 // Whatever the stage, its time runs out.
 pub fn Model.time_out(edit self) {
   match @stage() {
