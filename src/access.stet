@@ -97,6 +97,8 @@ const max_disputes_per_dealer = 1_000
 pub fn State.open(edit self, tx: Tx, id: Str, take terms: Terms) -> Overview {
   require terms.dealer.id == tx.user_id
 
+  claim if succeeds { @is_overview_for(tx.user_id, id, result) }
+
   if @disputes.count_by(it => it.dealer, tx.user_id) >= max_disputes_per_dealer {
     fail error.conflict("a dealer may open {max_disputes_per_dealer} disputes", code: "over_quota")
   }
@@ -116,6 +118,7 @@ pub fn State.accept(edit self, tx: Tx, id: Str) -> Overview {
       and row.terms.role_of(tx.user_id) is some(role)
       and row.stage is :proposed(proposed)
       and proposed.waiting_for.has(role))
+  claim if succeeds { @is_overview_for(tx.user_id, id, result) }
 
   (dispute, role) = @find(tx.user_id, id)
   @change(id, dispute, (edit draft) => draft.accept(role, tx.now)).overview(id, role)
@@ -126,6 +129,7 @@ pub fn State.cancel(edit self, tx: Tx, id: Str) -> Overview {
     == ((old self).disputes.row(id) is some(row)
       and row.terms.role_of(tx.user_id) is not none
       and row.stage is :proposed(_))
+  claim if succeeds { @is_overview_for(tx.user_id, id, result) }
 
   (dispute, role) = @find(tx.user_id, id)
   @change(id, dispute, (edit draft) => draft.cancel(role)).overview(id, role)
@@ -177,6 +181,8 @@ pub fn State.rule(edit self, tx: Tx, id: Str, ruling: Ruling) -> Overview {
   claim if succeeds {
     @disputes.row(id) is some(row) and follows_ruling(row, ruling)
   }
+
+  claim if succeeds { @is_overview_for(tx.user_id, id, result) }
 
   (dispute, role) = @find(tx.user_id, id)
   @change(id, dispute, (edit draft) => draft.rule(role, ruling, tx.now)).overview(id, role)

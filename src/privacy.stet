@@ -141,6 +141,10 @@ pub fn offer_and_argument_are_hidden_from_the_other_side(
   if tx.user_id != caller.id or request is :seal(_, _) | :argue(_) { return proof_only(true) }
   first = reply_to(state.replacing(id, a), caller, tx, id, request)
   second = reply_to(state.replacing(id, b), caller, tx, id, request)
+  prove if request is :overview and look_alike_to_caller(a, b, caller.id) {
+    identical(first, second)
+  }
+
   prove if request is :position and look_alike_to_caller(a, b, caller.id) {
     identical(first, second)
   }

@@ -303,6 +303,24 @@ pub proof fn one_neutral_member_has_the_case(
   claim a != dispute.terms.dealer.id and a != dispute.terms.workshop.id
 }
 
+// ## Who is awaited
+
+spec fn has_yet_to_act(dispute: Dispute, role: Role) -> Bool {
+  match (dispute.stage, role) {
+    (:proposed(_), _) => is_awaited(dispute.stage, role)
+    (:negotiating(open), :dealer) => dispute.dealer_sealed?.round != open.round
+    (:negotiating(open), :workshop) => dispute.workshop_sealed?.round != open.round
+    (:hearing(_), :dealer) => dispute.arguments.dealer is none
+    (:hearing(_), :workshop) => dispute.arguments.workshop is none
+    (:arbitrating(_), :arbitrator) | (:with_reserve, :reserve) => true
+    else => false
+  }
+}
+
+spec fn acts_in_secret(stage: Stage, role: Role) -> Bool {
+  stage is :negotiating(_) | :hearing(_) and role is :dealer | :workshop
+}
+
 // ## What has to be accepted
 // Code that refused every request would keep all of the rules above.
 

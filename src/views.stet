@@ -22,6 +22,17 @@ pub data Overview is Json {
 }
 
 pub fn Dispute.overview(self, id: Str, role: Role) -> Overview {
+  claim result.role == role and result.stage == @stage
+  claim result.waiting_for.has(role) == has_yet_to_act(self, role)
+
+  // It's as exact about the others, except that it never says that a side has sealed or filed.
+  claim every other: Role {
+    if other != role {
+      result.waiting_for.has(other)
+        == (has_yet_to_act(self, other) or acts_in_secret(@stage, other))
+    }
+  }
+
   Overview {
     id,
     role,
@@ -61,6 +72,20 @@ fn sides_awaited(viewer: Role, has_acted: fn(Side) -> Bool) -> List<Role> {
     :dealer if has_acted(:dealer) => [:workshop]
     :workshop if has_acted(:workshop) => [:dealer]
     else => [:dealer, :workshop]
+  }
+}
+
+// Nobody misses their turn by trusting `waiting_for`. If it leaves them out, there's no acceptance,
+// offer, filing or ruling that they could make.
+pub proof fn whoever_can_act_is_told(dispute: Dispute, id: Str, role: Role, at: Moment) {
+  require not dispute.overview(id, role).waiting_for.has(role)
+
+  claim not is_awaited(dispute.stage, role)
+  claim every ruling: Ruling { not may_rule(dispute, role, ruling, at) }
+  claim every side: Side, round: Round, offer: Offer, remarks: Remarks {
+    if (role, side) is (:dealer, :dealer) | (:workshop, :workshop) {
+      not may_seal(dispute, side, round, offer, at) and not may_argue(dispute, side, remarks, at)
+    }
   }
 }
 
@@ -204,6 +229,7 @@ pub fn Dispute.statement(self) -> Statement {
 
 pub proof fn overview_hides_offers_and_settlements(a: Dispute, b: Dispute, id: Str, role: Role) {
   require identical(a.terms, b.terms), a.opened_at == b.opened_at, a.stage == b.stage
+  require role is not (:dealer | :workshop) or has_yet_to_act(a, role) == has_yet_to_act(b, role)
 
   claim identical(a.overview(id, role), b.overview(id, role))
 }
