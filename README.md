@@ -60,6 +60,35 @@ post $arbitrator /disputes/$id/ruling \
 get $dealer /disputes/$id/statement  # The total is 75000.
 ```
 
+## Finding the disputes that need you
+
+Every overview has your `role` and a `waiting_for`, in the list too. A dispute needs you just when
+your `role` is in its `waiting_for`, and `stage` has any deadline. With the helpers above, this prints
+the workshop's:
+
+```sh
+get $workshop '/disputes?limit=200' | python3 -c "
+import json, sys
+page = json.load(sys.stdin)
+for it in page['disputes']:
+    if it['role'] in it['waiting_for']: print(it['id'], it['order'], it['stage'])
+print('next:', page['next'])"
+```
+
+Until `next` is null, pass it as `from` to get the rest.
+
+| Stage | `waiting_for`, in the order `dealer`, `workshop`, `arbitrator`, `reserve` |
+|-|-|
+| `proposed` | Those who haven't accepted |
+| `negotiating` | Both sides, less your own once you've sealed in this round |
+| `hearing` | Both sides, less your own once you've filed, even with empty `arguments` |
+| `arbitrating` | `arbitrator` |
+| `with_reserve` | `reserve` |
+| `settled`, `canceled` | Nobody, so it's `[]` |
+
+Nobody else is told that a side has sealed or filed. So in a round or a hearing, a side that isn't
+yours is listed until the closing, even if it has acted.
+
 ## The API
 
 | Request | Who | What it does |
@@ -69,7 +98,7 @@ get $dealer /disputes/$id/statement  # The total is 75000.
 | `POST /login`, `/logout` | Any member | Begins or ends a session. The first returns a bearer token |
 | `POST /disputes` | The dealer | Proposes a dispute. By default it has 3 `rounds`, with `round_hours` of 72, `hearing_hours` of 72, no `reserve`, and `ruling_hours` of 336 |
 | `GET /disputes?from=&limit=` | Any member | Lists their disputes, newest first. Pass a page's `next` as `from` |
-| `GET /disputes/:id` | All of its members | Shows the terms and the stage |
+| `GET /disputes/:id` | All of its members | Shows the overview, which has the terms, the stage and `waiting_for` |
 | `POST /disputes/:id/accept` | Workshop, arbitrator, reserve | Agrees to the terms. Round 1 opens once all have |
 | `POST /disputes/:id/cancel` | All of its members | Calls it off, until round 1 opens |
 | `POST /disputes/:id/rounds/:round/offer` | Either side | Seals that side's one offer for the round |
@@ -174,6 +203,11 @@ on the real caller, id, body and time, and sends the answer as JSON, is only tes
   round, a hearing or the arbitrator's time, if it runs once that's due.
 - An overview, a position, a docket or a statement is the one for the dispute that was asked for, and
   is given just to those who may have it. A list has only the caller's own disputes.
+- A member's own role is in their `waiting_for` just when they have yet to act in that stage. If it
+  isn't, there's no acceptance, offer, filing or ruling that they could make. Another's role is
+  there just when they have yet to act, or are a side in a round or a hearing.
+- An overview in a list, or in the reply to a write, is the one that the caller would get by asking
+  for that dispute then.
 - The docket has the leftover claims' final figures and both sides' arguments, and nothing else.
 - A statement has each claim once, with its kind, what was claimed, and the amount and basis that it
   was settled at. Its total is their sum, which the workshop pays the dealer, for that order and in
@@ -206,13 +240,14 @@ thousands of reads from close by can tell that the other has sealed a large offe
 - That start-up makes the operator and replaces the earlier ones, and that neither it nor an
   invitation opens a member's account.
 - That the deadline job runs when a stage is due.
-- That an overview and a position have the right contents, and that a list misses no dispute.
+- That a position and the rest of an overview have the right contents, that `waiting_for` is in order
+  with no role twice, and that a list misses no dispute.
 - That a list's pages give nothing away, and that the secrets above are kept over a whole dispute.
 - That crashes, retries and races lose or repeat nothing.
-- That an upgrade loses nothing. Four data folders from earlier releases have to read as they did,
-  but for the new fields, and be carried on with no hearing or reserve. One has duplicate claims, one
-  has every stage, packages and awards, one has sessions whose tokens have to work, and one has two
-  operators.
+- That an upgrade loses nothing. Five data folders from earlier releases have to read as they did,
+  but for the new fields. One has hearings, arguments and reasons. The others have to be carried on
+  with no hearing or reserve. Of those, one has duplicate claims, one has every stage, packages and
+  awards, one has sessions whose tokens have to work, and one has two operators.
 
 The tests also compare the server with a plain model of the spec, on disputes of three and six claims
 whose packages are split, and chained across the two sides, with and without a hearing and a reserve.
