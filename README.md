@@ -151,6 +151,8 @@ NOTES.md has the choices that were made where the spec is silent.
 - **Names are only as good as the operator,** who should be someone that both sides trust. Nothing
   stops an operator from inviting a look-alike name. Whoever has a code can join with it, the operator
   included, so pass it on privately, and hear from that person that they've joined.
+- **Whoever runs the server can read sealed offers and arguments,** since the data folder isn't
+  encrypted. The log also shows who has sent one.
 - **Nobody vouched for the accounts that are already saved** from before invitations. They work as
   they did, even one with a look-alike name.
 - **Members aren't kept from filling the store.** Each can hold 125 MB or more in proposals, for good.
@@ -160,8 +162,8 @@ NOTES.md has the choices that were made where the spec is silent.
 
 The proofs take it as given that sign-in and the store work, and say nothing of a request that panics.
 
-**What's saved.** These hold for every route and for the deadline job. All but the one that's marked
-are also checked at each change, which isn't saved if it breaks one.
+**What's saved.** These hold for every route and for the job that watches deadlines. All but the one
+that's marked are also checked at each change, which isn't saved if it breaks one.
 - A dispute is opened by its dealer, with no acceptance, offer, argument or settlement. It's never
   removed, and its terms never change.
 - A dispute is never opened with a claim that another has, unless that one was canceled. Which
@@ -171,41 +173,46 @@ are also checked at each change, which isn't saved if it breaks one.
 - A stage only moves forward. No round is skipped, repeated or added, arbitration comes only after
   the last and any hearing that the terms give, and a canceled or settled dispute stays so.
 - A round's deadline is its full time after it opens, and it closes early only once both sides have
-  sealed. The time runs even while the server is down or full, and can't take an offer.
+  sealed. The clock runs even while the server is down or full, so a side can miss a round.
 - Only a side changes its own offer, once in a round and before the deadline. Its amounts never move
   away from the other side, and it ties nothing new after its first offer.
 - A negotiated settlement is made only at the closing of the round that it names. It's at the
-  midpoint of the two sealed amounts, and worse than neither.
+  midpoint of the two sealed amounts, and is no worse for either side than the amount that it sealed.
 - A closing settles every claim that the two offers and their packages allow (proved, not checked).
-- Each package in a side's standing offer is wholly settled or wholly open.
+- Each package in a side's latest offer is wholly settled or wholly open. That doesn't bind the
+  arbitrator, who may award its claims to different sides.
 - Within a dispute, a claim's settlement never changes.
 - A hearing's deadline is its full time after it opens, and it closes early only once both sides
   have filed. Only a side files its own arguments, once and before the deadline, and they never change.
 - The arbitrator's deadline is their full time after arbitration begins, and without a reserve there's
   none. The case doesn't pass before it.
-- An award is one side's final figure. Only whoever has the case makes one, which is the arbitrator
-  before their deadline, or the reserve once it has passed to them. That's never two members at once.
+- An award is one side's final figure, which is the last amount that it sealed. If it never sealed,
+  that's the whole amount claimed for the dealer, and 0 for the workshop.
+- Only whoever has the case makes an award. That's the arbitrator before their deadline, or the
+  reserve once it has passed to them, and never both at once.
 - A ruling is saved under its author's name, and neither that nor its reasons ever change.
 
 **Who joins.** The first two hold for every route, and are also checked at each change.
 - Only an operator makes or replaces an invitation, and it lasts seven days.
 - An invitation is used up only in time, and only by a member with that very name.
-- A join's own step in the sign-up succeeds only with the code of a current invitation for the new
-  member's name, and removes that invitation. That the account is saved only if that step succeeds
-  is the library's job, and is only tested.
+- A join passes its check only if its code's hash matches a current invitation for that name, and the
+  invitation is then used up. Making and hashing the code are only tested, and so is that a join which
+  fails the check makes no account.
 
 **What's answered.** These are proved of the functions that the handlers call. That a handler passes
-on the real caller, id, body and time, and sends the answer as JSON, is only tested.
-- An acceptance, a cancel, an offer, a filing or a ruling is accepted just when it's valid. The offer,
-  arguments or reasons that are saved are the caller's, and each award goes to the side that the
-  ruling names.
+on the real caller, id, body and time, and sends the answer as JSON, is only tested. The proofs leave
+out a write that's repeated with its `Idempotency-Key`. That gets its first reply, which may be stale.
+- An acceptance, a cancel, an offer, a filing or a ruling succeeds just when it's valid.
+- An offer, arguments or reasons are saved as they were sent, and each award goes to the side that the
+  ruling names. That an acceptance or a cancel is saved is only tested.
 - A round's second offer closes it, and so does a hearing's second filing. The deadline job ends a
   round, a hearing or the arbitrator's time, if it runs once that's due.
 - An overview, a position, a docket or a statement is the one for the dispute that was asked for, and
   is given just to those who may have it. A list has only the caller's own disputes.
-- A member's own role is in their `waiting_for` just when they have yet to act in that stage. If it
-  isn't, there's no acceptance, offer, filing or ruling that they could make. Another's role is
-  there just when they have yet to act, or are a side in a round or a hearing.
+- Your own role is in your `waiting_for` just when you have yet to act in that stage. If it isn't,
+  there's no acceptance, offer, filing or ruling that you could make.
+- Another member's role is there just when they have yet to act, except that a side stays listed until
+  the round or the hearing closes.
 - An overview in a list, or in the reply to a write, is the one that the caller would get by asking
   for that dispute then.
 - The docket has the leftover claims' final figures and both sides' arguments, and nothing else.
@@ -213,23 +220,26 @@ on the real caller, id, body and time, and sends the answer as JSON, is only tes
   was settled at. Its total is their sum, which the workshop pays the dealer, for that order and in
   its currency. It has the saved ruling's author, and each reason on its own claim's line.
 
-**What's hidden.** These are proved of the same functions, and cover refusals too. They hold for the
-operator as for any other member, and so does all that's proved of disputes above.
+**What's hidden.** These are proved of the same functions, with the same gaps, and cover refusals too.
+They hold for the operator's account as for any other, and so does all that's proved of disputes above.
 - An outsider gets the replies that they would if the dispute didn't exist, to a new proposal and to
   every request under `/disputes/:id`.
-- No refusal that a side gets depends on the other's offer, or on whether there is one. Nor does a
-  position or any other reply about that dispute, beyond the settlements, the stage, and what
-  people have written. The order of a closing's settlements doesn't depend on what was held back.
-- Until the hearing closes, no refusal or read that a side gets depends on the other's arguments, or
-  on whether it has filed. A filing that's accepted shows that the other hasn't, if it doesn't close
-  the hearing.
-- The arbitrator's and the reserve's replies about a dispute depend on no offer, argument or
-  settlement, beyond the stage. Only while one has the case do theirs depend on the arguments, which
-  claims are left over, and their final figures.
+- No reply about a dispute shows a side the other's offer, or whether there is one, beyond the
+  settlements, the stage, and what people have written. The order of the settlements doesn't show
+  what a package held back.
+- Until the hearing closes, no read or refusal shows a side the other's arguments, or whether it has
+  filed.
+- Whoever has the case is shown the leftover claims, their final figures and the arguments. Apart from
+  that and the stage, the arbitrator and the reserve are shown nothing of any offer, argument or
+  settlement.
 
-These proofs compare one request at a time, and don't cover the list's pages or a reply that's
-repeated for an `Idempotency-Key`. They don't cover timing either, and a side that times
-thousands of reads from close by can tell that the other has sealed a large offer.
+The settlements and the stage do give something away. From a midpoint, a side can work out what the
+other sealed for that claim. When you seal or file, you learn whether the other side already has,
+because if so, the round or the hearing closes.
+
+These proofs compare one request at a time, and don't cover the list's pages. They don't cover timing
+either, and a side that times thousands of reads from close by can tell that the other has sealed a
+large offer.
 
 ## What's only tested
 
