@@ -1229,6 +1229,33 @@ test "saved hearings, arguments and reasons read as they did, and say who's awai
   })
 }
 
+// ## Saved spellings
+
+// The data folder of a release that took any character in an order, and told a name's four i's
+// apart, and what it showed. From oldest to newest, dana's PO 200 is settled twice, once with a
+// blank Braille cell, her PO-117 is in round 1, and dirk has proposed `forged_end` and a NUL.
+const saved_spellings = embed "../test/saved_spellings/"
+const saved_spelling_replies: Str = embed "../test/saved_spellings.replies"
+const forged_end = "PO-9\nnext: None\u{1b}_"
+
+test "saved orders read as they were typed, and their disputes carry on" with scenarios {
+  with_saved(saved_spellings, parties => {
+    parties.expect_replies(saved_spelling_replies, reply => copy reply)
+    expect refusal(parties.file("PO200")) == "409 already_filed"
+
+    with_dirk = Parties { ..parties, dealer: log_in("dirk") }
+    expect with_dirk.settle_late(with_dirk.find(forged_end)).text_at("order") == forged_end
+  })
+}
+
+test "an earlier release's `next` still works" with scenarios {
+  next = "Q00s3KcGaKE-CyTIgDI5N2JlNTI1MmQ2Yjc5ZjE3NmQyOGYxOTYzMjRiYTNi"
+  with_saved(saved_spellings, parties => {
+    page = parties.workshop.get("/disputes?from={next}")
+    expect page.int_at("disputes.size") == 1 and page.text_at("disputes.0.order") == "PO 200"
+  })
+}
+
 // ## Agreeing to the terms
 
 test "the first round opens once the workshop and the arbitrator accept" with scenarios {
