@@ -628,6 +628,35 @@ test "a proposal that doesn't make sense is refused" with scenarios {
   })
 }
 
+test "an order can't have a control character but a tab, even if its claim is filed"
+    with scenarios {
+  with_server(() => {
+    parties = sign_up_parties()
+    _ = parties.settle_late(path_of(parties.file("PO-117")))
+    for order in [
+      "PO-1177\u{8} \u{8}",
+      "PO-117\u{1b}[m",
+      "PO-117\n",
+      "PO-118\u{7f}",
+      "PO-118\u{9b}m",
+      "PO-118\u{2028}",
+      "\u{0}",
+    ] {
+      expect refusal(parties.file(order)) == "400 bad_request"
+    }
+
+    with_dirk = Parties { ..parties, dealer: sign_up("dirk") }
+    expect refusal(with_dirk.file(forged_end)) == "400 bad_request"
+    expect parties.workshop.get("/disputes").int_at("disputes.size") == 1
+
+    expect refusal(parties.file("PO-\t117")) == "409 already_filed"
+    on_two_lines = parties.proposal("PO\t118").replace(" came in", `\ncame in`)
+    shown = parties.workshop.get(path_of(parties.dealer.post("/disputes", on_two_lines)))
+    expect shown.text_at("order") == "PO\t118"
+    expect shown.text_at("claims.late.details") == "PO\t118\ncame in May"
+  })
+}
+
 test "a proposal is saved with the terms that were sent" with scenarios {
   claims = `{"worn":{"kind":"other","details":"Bald","amount":7},`
     + `"dye":{"kind":"faded_color","details":"","amount":0}}`
