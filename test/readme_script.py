@@ -34,3 +34,8 @@ saved = [
 lines = printed_for(saved)
 assert [line.split()[0] for line in lines] == [dispute["id"] for dispute in saved[2:]]
 assert "PO-117" in lines[0]
+
+# Earlier releases took any character, so try them all, in orders of the greatest length.
+characters = "".join(chr(code) for code in range(0x110000) if not 0xD800 <= code <= 0xDFFF)
+orders = [characters[at : at + 80] for at in range(0, len(characters), 80)]
+assert len(printed_for([{**saved[2], "order": order} for order in orders])) == len(orders)
