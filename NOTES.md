@@ -20,8 +20,8 @@
 6. The other side isn't shown my offers, and an arbitrator sees only my final figures and my
    arguments for the leftover claims.
 7. An award is one side's final figure, and only an arbitrator that we agreed on makes it.
-8. However I space or capitalize its order, and whatever invisible characters I put in it, I can't
-   file a claim again unless every dispute that has it was canceled.
+8. However I space or capitalize its order, and whatever control or invisible characters I put in
+   it, I can't file a claim again unless every dispute that has it was canceled.
 9. No account, dispute, offer or settlement that's already saved is lost or changed by an upgrade.
 10. A dispute only moves forward, and nobody accepts or cancels it in my name.
 11. Each side seals once in a round, and I get the round's full time to do it. That time runs

@@ -71,11 +71,13 @@ get $workshop '/disputes?limit=200' | python3 -c "
 import json, sys
 page = json.load(sys.stdin)
 for it in page['disputes']:
-    if it['role'] in it['waiting_for']: print(it['id'], it['order'], it['stage'])
+    if it['role'] in it['waiting_for']: print(it['id'], repr(it['order']), it['stage'])
 print('next:', page['next'])"
 ```
 
-Until `next` is null, pass it as `from` to get the rest.
+Until `next` is null, pass it as `from` to get the rest. Keep the `repr`, which escapes control
+characters. An order that an earlier release saved may have some, and so may a claim's `details`, an
+argument or a reason.
 
 | Stage | `waiting_for`, in the order `dealer`, `workshop`, `arbitrator`, `reserve` |
 |-|-|
@@ -140,6 +142,8 @@ yours is listed until the closing, even if it has acted.
   So `PO 200` and `po200` are one order. Punctuation, digits and accents still count, so `PO-200`
   and `PO 0200` are other orders, and a claim on one of those isn't noticed as a duplicate. The
   Turkish `ı` and `İ` are cases of `i`.
+- **A new order** can't have U+2028, U+2029 or any control character but a tab. That gets 400
+  `bad_request`, whether or not its claim is already filed.
 - **Limits.** A dispute has up to 50 claims, and up to 20 rounds of up to 2,160 hours. A hearing and
   the time to rule have that limit too. An argument or a reason has 1 to 2,000 characters. A dealer
   may open 1,000 disputes.

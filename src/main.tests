@@ -865,6 +865,9 @@ const white_space = " \t\n\u{b}\u{c}\r\u{85}\u{a0}\u{1680}\u{2028}\u{2029}\u{202
 const invisible = "\u{200b}\u{200c}\u{200d}\u{2060}\u{feff}\u{ad}\u{200e}\u{200f}\u{61c}\u{202a}"
   + "\u{202c}\u{2066}\u{2069}\u{fe0f}\u{0}\u{1f}\u{7f}"
 
+// Those of the above that a proposal is refused for.
+const controls = "\n\u{b}\u{c}\r\u{85}\u{2028}\u{2029}\u{0}\u{1f}\u{7f}".char_list()
+
 // How one character of an order is typed. Each of `blanks` picks a white space or an invisible
 // character to put before it.
 data Keystroke { blanks: List<u8>, is_capital: Bool } where blanks.size <= 2
@@ -906,7 +909,12 @@ test "however an order is typed, a claim is refused just when a standing dispute
     for step in steps {
       match step {
         :file(order, keystrokes, complaints) => {
-          (typed, names) = (retype(orders[order], keystrokes), complaints.names)
+          (pasted, names) = (retype(orders[order], keystrokes), complaints.names)
+          typed = unicode.split_where(pasted, c => controls.has(c)).join("")
+          if pasted != typed {
+            expect refusal(parties.file(pasted, names.map(name => name[..]))) == "400 bad_request"
+          }
+
           reply = parties.file(typed, names.map(name => name[..]))
           if standing.any(it => it.order == order and names.any(name => it.names.has(name))) {
             expect refusal(reply) == "409 already_filed"

@@ -9,7 +9,7 @@ import ./dispute { Docket, Overview, Position, Remarks, Ruling, Statement }
 import ./offer { Offer }
 import ./state { database }
 import ./terms {
-  Claims, Currency, HearingHours, OrderReference, Person, Round, RoundHours, RulingHours, Terms,
+  Claims, Currency, HearingHours, NewOrder, Person, Round, RoundHours, RulingHours, Terms,
 }
 
 pub fn add_routes(edit router: http.Router<Text>) {
@@ -33,7 +33,7 @@ pub fn add_routes(edit router: http.Router<Text>) {
 
 // `workshop`, `arbitrator` and `reserve` are members' names.
 data Proposal is Json {
-  order: OrderReference,
+  order: NewOrder,
   currency: Currency,
   workshop: Text,
   arbitrator: Text,

@@ -12,8 +12,17 @@ const name_characters = ascii_set_where(c => c is 'a'..='z' | '0'..='9' | '-' | 
 pub type Currency = Text
   where it.size == 3 and it.skip(0, capitals) == it.size, "must be three capitals, such as EUR"
 
+// A saved order may have any character, since earlier releases took them all.
 pub type OrderReference = Text
   where not it.is_blank() and it.char_count() <= 80, "must have 1 to 80 characters"
+
+// What a proposal may name.
+pub type NewOrder = OrderReference
+  where not it.chars.any(c => is_control(c)), "can't have a line break or a control character"
+
+fn is_control(c: Char) -> Bool {
+  c != '\t' and unicode.category(c) is :control | :line_separator | :paragraph_separator
+}
 
 // Two references name the same order if they have the same key, which ignores case and all that
 // can't be seen.
