@@ -842,6 +842,30 @@ test "a settled claim can't be filed again with an invisible character in its or
   })
 }
 
+test "a settled claim can't be filed again with a blank character, even after a restart"
+    with scenarios {
+  blanks = "\u{fff9}\u{fffa}\u{fffb}\u{fffc}\u{13430}\u{13441}\u{13442}\u{16fe4}\u{1d159}"
+  with_server(() => {
+    parties = sign_up_parties()
+    _ = parties.settle_late(path_of(parties.file("PO 200")))
+    for _ in 0..2 {
+      for order in blanks.chars.map(blank => "PO 200{blank}") + ["PO\u{2800}200"] {
+        expect refusal(parties.file(order)) == "409 already_filed"
+      }
+
+      start([])
+    }
+
+    for order in ["\u{2800}", " \u{fff9}\u{200b}"] {
+      expect refusal(parties.file(order)) == "400 bad_request"
+    }
+
+    expect parties.file("PO\u{2800}300").text_at("order") == "PO\u{2800}300"
+    expect refusal(parties.file("po300")) == "409 already_filed"
+    expect parties.file("PO-200").status() == 201
+  })
+}
+
 test "of two spellings of a claim filed at once, just one stands" with scenarios {
   with_server(() => {
     parties = sign_up_parties()
