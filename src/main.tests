@@ -885,9 +885,10 @@ const white_space = " \t\n\u{b}\u{c}\r\u{85}\u{a0}\u{1680}\u{2028}\u{2029}\u{202
   + "\u{2000}\u{2001}\u{2002}\u{2003}\u{2004}\u{2005}\u{2006}\u{2007}\u{2008}\u{2009}\u{200a}"
 
 // What pasting can bring along unseen: zero-width spaces and joiners, a soft hyphen, direction
-// marks, a variation selector and control characters.
+// marks, a variation selector, control and format characters, and blanks that aren't white space.
 const invisible = "\u{200b}\u{200c}\u{200d}\u{2060}\u{feff}\u{ad}\u{200e}\u{200f}\u{61c}\u{202a}"
   + "\u{202c}\u{2066}\u{2069}\u{fe0f}\u{0}\u{1f}\u{7f}"
+  + "\u{600}\u{fff9}\u{13430}\u{2800}\u{fffc}\u{13441}\u{13442}\u{16fe4}\u{1d159}"
 
 // Those of the above that a proposal is refused for.
 const controls = "\n\u{b}\u{c}\r\u{85}\u{2028}\u{2029}\u{0}\u{1f}\u{7f}".char_list()

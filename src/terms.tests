@@ -13,9 +13,13 @@ fn has_property(code: Int, ranges: [Int]) -> Bool {
 }
 
 test "a character makes another order just when it can be seen" {
-  unseen = ["White_Space", "Default_Ignorable_Code_Point", "Control"].flat_map(name => {
+  by_property = ["White_Space", "Default_Ignorable_Code_Point", "Control"].flat_map(name => {
     unicode.property_ranges(name) else panic("Unicode has these properties")
   })
+
+  formats = unicode.category_ranges("Cf") else panic("Unicode has format characters")
+  blanks = [0x2800, 0xfffc, 0x13441, 0x13442, 0x16fe4, 0x1d159].flat_map(code => [code, code])
+  unseen = by_property + formats + blanks
 
   // Of the other planes, only the fifteenth has characters that can't be seen.
   plain = order_key("PO200")
