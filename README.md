@@ -142,8 +142,13 @@ yours is listed until the closing, even if it has acted.
   So `PO 200` and `po200` are one order. Punctuation, digits and accents still count, so `PO-200`
   and `PO 0200` are other orders, and a claim on one of those isn't noticed as a duplicate. The
   Turkish `ı` and `İ` are cases of `i`.
-- **A new order** can't have U+2028, U+2029 or any control character but a tab. That gets 400
-  `bad_request`, whether or not its claim is already filed.
+- **Invisible characters** are Unicode's control, format and default ignorable ones, and U+2800,
+  U+FFFC, U+13441, U+13442, U+16FE4 and U+1D159. Any other disguise, such as reversed text or letters
+  from another script, is a look-alike, and so another order. A claim can be filed again under one,
+  so check a proposal's order before you accept it.
+- **A new order** can't have U+2028, U+2029 or any control character but a tab, or be nothing but
+  white space and invisible characters. That gets 400 `bad_request`, whether or not its claim is
+  already filed.
 - **Limits.** A dispute has up to 50 claims, and up to 20 rounds of up to 2,160 hours. A hearing and
   the time to rule have that limit too. An argument or a reason has 1 to 2,000 characters. A dealer
   may open 1,000 disputes.

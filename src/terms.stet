@@ -18,7 +18,8 @@ pub type OrderReference = Text
 
 // What a proposal may name.
 pub type NewOrder = OrderReference
-  where not it.chars.any(c => is_control(c)), "can't have a line break or a control character"
+  where not it.chars.any(c => is_control(c)), "can't have a line break or a control character",
+    not it.chars.all(c => is_unseen(c)), "must have a character that can be seen"
 
 fn is_control(c: Char) -> Bool {
   c != '\t' and unicode.category(c) is :control | :line_separator | :paragraph_separator
@@ -43,8 +44,16 @@ fn without_dots_on_i(lowered: Str) -> Text {
   plain
 }
 
+// These are drawn as nothing or as a gap, though Unicode calls them symbols, letters or marks: the
+// blank Braille cell, the object replacement character, two Egyptian blanks, the Khitan filler and
+// the null notehead.
+const blanks: [Char] = ['\u{2800}', '\u{fffc}', '\u{13441}', '\u{13442}', '\u{16fe4}', '\u{1d159}']
+
 fn is_unseen(c: Char) -> Bool {
-  c.is_space() or unicode.is_default_ignorable(c) or unicode.category(c) is :control
+  c.is_space()
+    or unicode.is_default_ignorable(c)
+    or unicode.category(c) is :control | :format
+    or blanks.has(c)
 }
 
 pub type ClaimName = Text
