@@ -1345,6 +1345,31 @@ test "any member can cancel a proposal, and its claims can then be filed again" 
   })
 }
 
+test "an accept or a cancel with a body that says anything is refused" with scenarios {
+  with_server(() => {
+    (parties, dirk) = (sign_up_parties(), sign_up("dirk"))
+    (loom, path) = (parties.workshop, parties.propose())
+    expect parties.arbitrator.post("{path}/accept", `{}`).status() == 200
+    for (verb, no) in [
+      ("accept", `{"accept": false, "rounds": 5}`),
+      ("cancel", `{"cancel": false}`),
+    ] {
+      expect refusal(loom.post("{path}/{verb}", no)) == "400 unknown_name"
+      for body in [no, "false", "[]", "no"] {
+        expect loom.post("{path}/{verb}", body).status() == 400
+        real = dirk.post("{path}/{verb}", body)
+        made_up = dirk.post("/disputes/{"0".repeat(32)}/{verb}", body)
+        expect real.status() == made_up.status() and real.body == made_up.body
+      }
+    }
+
+    expect parties.stage(path) == "proposed"
+    expect_waiting_for(parties.members(), path, `["workshop"]`)
+    expect loom.post("{path}/accept", "").int_at("stage.round") == 1
+    expect loom.post("{parties.propose("PO-2")}/cancel", "").text_at("stage.name") == "canceled"
+  })
+}
+
 // ## Sealing offers
 
 test "a side seals one offer in the open round, and can read it back" with scenarios {
