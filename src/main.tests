@@ -1370,6 +1370,45 @@ test "an accept or a cancel with a body that says anything is refused" with scen
   })
 }
 
+test "no write to a dispute ignores a field that it doesn't know" with scenarios {
+  with_server(() => {
+    parties = sign_up_parties()
+    id = parties.file("PO-1").text_at("id")
+    for (method, pattern) in scenarios.served_routes() {
+      if method == "GET" or not pattern.starts_with("/disputes") { continue }
+      path = pattern.replace(":id", id).replace(":round", "1")
+      expect refusal(parties.workshop.call(method, path, `{"but":"no"}`)) == "400 unknown_name"
+    }
+  })
+}
+
+const body_parts: [Str] = [`{`, `}`, `{}`, " ", "\n", `"accept":`, "false", "null", "[]", "a=0"]
+
+// Each picks one of `body_parts`.
+type BodyPicks = List<u8> where it.size <= 4
+
+test "an accept or a cancel goes through just when its body is missing or an empty object" (
+  picks: BodyPicks,
+  is_accept: Bool,
+) with scenarios {
+  body = picks.map(pick => body_parts[Int(pick) % body_parts.size]).join("")
+  says_nothing = body.is_empty() or body.replace(" ", "").replace("\n", "") == `{}`
+  with_server(() => {
+    parties = sign_up_parties()
+    for body_type in [scenarios.BodyType.json, :form, :text] {
+      path = parties.propose(body_type.name)
+      proposed = parties.workshop.get(path).body
+      reply = parties.workshop.post(
+        "{path}/{if is_accept { "accept" } else { "cancel" }}",
+        body,
+        body_type,
+      )
+      expect reply.status() == if says_nothing { 200 } else { 400 }
+      expect (parties.workshop.get(path).body != proposed) == says_nothing
+    }
+  })
+}
+
 // ## Sealing offers
 
 test "a side seals one offer in the open round, and can read it back" with scenarios {
