@@ -116,6 +116,8 @@ yours is listed until the closing, even if it has acted.
 - **A code** works once, for seven days, and only for its own name, in any case. Inviting the name
   again ends it. Any other join gets 403 `not_invited`. A refused join saves nothing, and doesn't use
   up a code.
+- **An accept or a cancel** takes `{}`, or no body. Any other body gets 400 and changes nothing, so to
+  turn a proposal down, cancel it.
 - **Amounts** are whole numbers of the currency's smallest unit. The dealer seals the least it would
   take, and the workshop the most it would pay, up to the amount claimed. A midpoint rounds down.
 - **A round closes** when both sides have sealed, or at its deadline. A silent side's last offer stands.

@@ -108,11 +108,33 @@ fn show(caller: SignedIn<Text>, request: Request, id: Str) -> Overview {
   database.read(request, state => state.overview(caller, id))
 }
 
-fn accept(caller: SignedIn<Text>, request: Request, id: Str) -> Response {
+// An accept or a cancel has nothing to say. A body that says something may mean "no", so it's
+// refused.
+data Empty is Json {}
+
+fn check_is_empty(body: http.Body, fields: http.Later<Empty>) {
+  if not body.bytes.is_empty() { _ = fields.read() }
+}
+
+fn accept(
+  caller: SignedIn<Text>,
+  request: Request,
+  id: Str,
+  body: http.Body,
+  fields: http.Later<Empty>,
+) -> Response {
+  check_is_empty(body, fields)
   database.write(request, caller, (state, tx) => http.json_of(200, state.accept(tx, id)))
 }
 
-fn cancel(caller: SignedIn<Text>, request: Request, id: Str) -> Response {
+fn cancel(
+  caller: SignedIn<Text>,
+  request: Request,
+  id: Str,
+  body: http.Body,
+  fields: http.Later<Empty>,
+) -> Response {
+  check_is_empty(body, fields)
   database.write(request, caller, (state, tx) => http.json_of(200, state.cancel(tx, id)))
 }
 
