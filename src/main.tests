@@ -427,6 +427,42 @@ test "a code doesn't open the account of an operator who has since been given it
   })
 }
 
+// Returns the name of the member that a proposal takes this for, or the refusal.
+fn Parties.workshop_named(self, name: Str) -> Text {
+  proposed = Parties { ..self, workshop: as_user(name) }.file("PO-named")
+  if proposed.status() != 201 { return refusal(proposed) }
+  expect @dealer.post("{path_of(proposed)}/cancel", "").status() == 200
+  proposed.text_at("workshop")
+}
+
+test "a Turkish name is found in capitals, and can't be given out twice" with scenarios {
+  with_server(() => {
+    (olga, parties) = (log_in("olga"), sign_up_parties())
+    joined = join("HALI", code_for("Halı"))
+    expect joined.text_at("name") == "Halı"
+    for name in ["HALI", "halı", "Hali"] {
+      expect try_login(name, "wool and silk").text_at("id") == joined.text_at("id")
+    }
+
+    expect parties.workshop_named("HALI") == "Halı"
+    hali = as_user("Halı").with_login(joined)
+    expect hali.get("/disputes").int_at("disputes.size") == 1
+    expect refusal(Parties { ..parties, workshop: hali, arbitrator: as_user("HALI") }.file("PO-2"))
+      == "400 same_member"
+    for name in ["HALI", "halİ"] { expect refusal(invite(olga, name)) == "409 taken" }
+
+    start(["OPERATOR_NAME=HALI"])
+    expect try_login("HALI", "olga password").status() == 401
+    expect try_login("HALI", "wool and silk").int_at("role") == 0
+    expect join("ipek", code_for("İpek")).text_at("name") == "İpek"
+
+    (ended, code) = (code_for("Işık"), code_for("IŞIK"))
+    expect refusal(join("Işık", ended)) == "403 not_invited"
+    expect join("Işık", code).text_at("name") == "IŞIK"
+    for name in ["Gül", "Gul"] { expect join(name, code_for(name)).text_at("name") == name }
+  })
+}
+
 // Each row is one name in two spellings. The test knows a name by its row, so it needs no rule for
 // comparing them.
 const spellings: [[Str; 2]] = [
@@ -1315,6 +1351,51 @@ test "an earlier release's `next` still works" with scenarios {
   with_saved(saved_spellings, parties => {
     page = parties.workshop.get("/disputes?from={next}")
     expect page.int_at("disputes.size") == 1 and page.text_at("disputes.0.order") == "PO 200"
+  })
+}
+
+// That folder also has these members, and these unused codes.
+const saved_members: [(Str, Str, Str)] = [
+  ("Halı", "password 0 of three", "s_d62c737058a1beb2b6129e1692c8463a"),
+  ("HALI", "password 1 of three", "s_acb5e199c330b034fb3286055a418262"),
+  ("İpek", "password 2 of three", "s_5f45abd6d25e1eced4565f51818bf0e6"),
+]
+
+table saved_code_for(name: Str) -> Str {
+  "Işık" => "1286fb80a2a81172eae654a0ffc3e223d88599e62ca97236f71efdfd51fc5c76"
+  "ipek" => "37cc4c723e249332bb9424bc37bbf82e74ff7cc32a2d6e4525893e6e6f462225"
+  "Sıla" => "13641e31f57567d40d370083438e2149797c2125669169628409285b890fb0e8"
+  "SILA" => "22498498c95c4a6ea49f4eca9e6fdc6dbe9d82b56c8ac902492e76041fbae949"
+  else   => ""
+}
+
+test "saved members who now share a name are found as they were, and by no further spelling"
+    with scenarios {
+  with_saved(saved_spellings, parties => {
+    for at, (name, password, token) in saved_members {
+      typed = ["halı", "hali", "ipek"][at]
+      expect try_login(typed, password).text_at("name") == name
+      expect parties.workshop_named(typed) == name
+      listing = as_user(name).with_header("authorization", "Bearer {token}").get("/disputes")
+      expect listing.int_at("disputes.size") == 1 and listing.text_at("disputes.0.workshop") == name
+      expect try_login("HALİ", password).status() == 401
+    }
+
+    expect parties.workshop_named("HALİ") == "400 unknown_member"
+    expect refusal(invite(log_in("olga"), "HALİ")) == "409 taken"
+
+    start(["OPERATOR_NAME=HALİ", "OPERATOR_PASSWORD=olga password"])
+    expect try_login("HALİ", "olga password").status() == 401
+    expect invite(log_in("olga"), "weft").status() == 201
+  })
+}
+
+test "a saved code still works, unless a member now has its name" with scenarios {
+  with_saved(saved_spellings, _ => {
+    expect join(each("Işık", "IŞIK"), saved_code_for("Işık")).text_at("name") == "Işık"
+    for password in ["wool and silk", "x"] {
+      expect refusal(join("ipek", saved_code_for("ipek"), password)) == "403 not_invited"
+    }
   })
 }
 
