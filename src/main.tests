@@ -463,6 +463,82 @@ test "a Turkish name is found in capitals, and can't be given out twice" with sc
   })
 }
 
+// Each row is one letter, in several spellings. The test knows a name by its rows.
+const letters: [[Str; 6]] = [
+  ["i", "I", "ı", "İ", "I\u{307}", "i\u{307}"],
+  ["î", "Î", "i\u{302}", "ı\u{302}", "İ\u{302}", "I\u{302}"],
+  ["ş", "Ş", "s\u{327}", "S\u{327}", "ş", "Ş"],
+  ["s", "S", "s", "S", "s", "S"],
+  ["ß", "ẞ", "ß", "ẞ", "ß", "ẞ"],
+]
+
+type LetterNumber = Int where 0 <= it < letters.size
+type Form = Int where 0 <= it < 6
+
+// A letter, and how it's typed at each of the five places that take a name.
+data Letter { number: LetterNumber, forms: [Form; 5] }
+type Word = List<Letter> where 1 <= it.size <= 3
+
+fn spell(word: [Letter], place: Int) -> Text {
+  word.map(letter => letters[letter.number][letter.forms[place]]).join("")
+}
+
+test "any spelling of a name finds its member, and none gets another account" (
+  word: Word,
+  other: Word,
+) with scenarios {
+  name = spell(word, 0)
+  with_server(() => {
+    parties = sign_up_parties()
+    ended = code_for(spell(word, 4))
+    code = code_for(name)
+    expect refusal(join(spell(word, 4), ended)) == "403 not_invited"
+    expect join(spell(word, 1), code).text_at("name") == name
+
+    invited = invite(log_in("olga"), spell(other, 0))
+    if other.map(it => it.number) == word.map(it => it.number) {
+      expect refusal(invited) == "409 taken"
+    } else {
+      expect join(spell(other, 1), invited.text_at("code"), "cotton and jute").status() == 200
+    }
+
+    for _ in 0..2 {
+      expect try_login(spell(word, 2), "wool and silk").text_at("name") == name
+      expect parties.workshop_named(spell(word, 3)) == name
+      expect refusal(invite(log_in("olga"), spell(word, 4))) == "409 taken"
+      start(["OPERATOR_NAME={spell(word, 4)}"])
+    }
+  })
+}
+
+// They're other characters to server/members, so a saved member may differ from another by one.
+test "a rare form of an ASCII character makes another name" with scenarios {
+  (plain, rare) = each(("s", "ſ"), ("k", "\u{212a}"), (";", "\u{37e}"), ("`", "\u{1fef}"))
+  with_server(() => {
+    parties = sign_up_parties()
+    for form in [plain, rare] {
+      expect parties.workshop_named("I{form}") == "400 unknown_member"
+      expect join("ı{form}", code_for("ı{form}")).status() == 200
+      expect parties.workshop_named("I{form}") == "ı{form}"
+    }
+  })
+}
+
+// If a name that nobody has were slowed in another way, a stranger could tell which are taken.
+test "wrong passwords count together for all of a name's spellings, whether or not it's taken"
+    with scenarios {
+  is_taken = each(true, false)
+  with_server(() => {
+    if is_taken { _ = join("Halı", code_for("Halı")) }
+    for _ in 0..6 { expect try_login("Halı", "a guess").status() == 401 }
+    for name in ["HALI", "halİ", "hali\u{307}"] {
+      began = Clock.now()
+      expect try_login(name, "a guess").status() == 401
+      expect Clock.now() - began > 1s
+    }
+  })
+}
+
 // Each row is one name in two spellings. The test knows a name by its row, so it needs no rule for
 // comparing them.
 const spellings: [[Str; 2]] = [
@@ -471,6 +547,8 @@ const spellings: [[Str; 2]] = [
   ["Weiß", "WEIẞ"],
   ["weiss", "WEISS"],
   ["Zoé", "zoe\u{301}"],
+  ["Işık", "IŞIK"],
+  ["İpek", "ipek"],
   ["فرش\u{200c}ها", "فرشها"],
 ]
 
@@ -1395,6 +1473,34 @@ test "a saved code still works, unless a member now has its name" with scenarios
     expect join(each("Işık", "IŞIK"), saved_code_for("Işık")).text_at("name") == "Işık"
     for password in ["wool and silk", "x"] {
       expect refusal(join("ipek", saved_code_for("ipek"), password)) == "403 not_invited"
+    }
+  })
+}
+
+test "two saved codes for what's now one name make one account, even if they're sent at once"
+    with scenarios {
+  names = ["Sıla", "SILA"]
+  with_saved(saved_spellings, _ => {
+    replies = simulate(only: [], () => tasks.map(names, name => join("sila", saved_code_for(name))))
+    expect replies.map(reply => reply.status()).sorted() == [200, 403]
+    for at, reply in replies {
+      if reply.status() == 403 { expect refusal(reply) == "403 not_invited" }
+      if reply.status() == 200 {
+        expect try_login("SİLA", "wool and silk").text_at("name") == names[at]
+      }
+    }
+  })
+}
+
+test "each of two saved codes for one name works, until the name is invited again" with scenarios {
+  name = each("Sıla", "SILA")
+  with_saved(saved_spellings, _ => {
+    if each(true, false) {
+      expect join(name, saved_code_for(name)).text_at("name") == name
+    } else {
+      code = code_for("sİla")
+      expect refusal(join(name, saved_code_for(name))) == "403 not_invited"
+      expect join(name, code).text_at("name") == "sİla"
     }
   })
 }
