@@ -38,6 +38,8 @@
 18. Saved disputes carry on under the terms that were accepted, with no hearing and no reserve.
 19. My own role is in the `waiting_for` that I'm shown just when I have yet to act in that stage.
 20. A dispute shows me the same `waiting_for` in my list as in its overview.
+21. Nobody gets a new account under any spelling of my name, and a spelling that finds me never comes
+    to find someone else.
 
 ## Other rules
 - One claim's surplus never covers another's shortfall. A package settles only if every claim in it
@@ -82,9 +84,15 @@
   again. Codes that they gave still work.
 - An upgrade keeps all the operators that are saved, until a new one replaces them.
 - The operator's name may be an email address, and a proposal can name them by it.
-- Names that differ only in case, in how an accent is typed or in a Persian half space are one name.
-  `Weiß` and `Weiss` are two. To an invitation, the few rare forms of ASCII characters, such as `ſ`
-  and the Kelvin sign, are also those characters. The account is still spelled as it was invited.
+- Names that differ only in case, in how an accent is typed, in the dot on an i or in a Persian half
+  space are one name. `Weiß` and `Weiss` are two. To an invitation, the few rare forms of ASCII
+  characters, such as `ſ` and the Kelvin sign, are also those characters. The account is still spelled
+  as it was invited.
+- Saved data may hold several accounts under one name, such as `Halı` and `HALI`. Each is found by the
+  spellings that have its own i's, where `I` is the capital of `i` alone. Any other, such as `HALİ`,
+  finds nobody, and can't be invited or made the operator.
+- Saved data may hold several codes for one name. Each works until one of them is used, and makes the
+  account as it was invited. Inviting the name again ends them all.
 - A join's code is judged first. So one that's refused for its code gets 403, even if its name or
   password is bad or missing.
 - If start-up gives an invited name to an operator, that name's code makes no account.

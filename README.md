@@ -113,9 +113,11 @@ yours is listed until the closing, even if it has acted.
 - **A member's name** is how a proposal finds them, in any case, once they've joined. It's spelled as
   the operator spelled it. Inviting an email address, or any name with an `@` after its first
   character, gets 400 `bad_name`. Inviting one that a member has gets 409 `taken`.
+- **The Turkish i's** (`i`, `I`, `ı` and `İ`) are one letter in a name, for inviting, joining, logging
+  in, proposals and `OPERATOR_NAME`. Other accents count, so `Gül` and `Gul` are two names.
 - **A code** works once, for seven days, and only for its own name, in any case. Inviting the name
-  again ends it. Any other join gets 403 `not_invited`. A refused join saves nothing, and doesn't use
-  up a code.
+  again ends it, and so does a member's having the name. Any other join gets 403 `not_invited`. A
+  refused join saves nothing, and doesn't use up a code.
 - **An accept or a cancel** takes `{}`, or no body. Any other body gets 400 and changes nothing, so to
   turn a proposal down, cancel it.
 - **Amounts** are whole numbers of the currency's smallest unit. The dealer seals the least it would

@@ -9,6 +9,7 @@ import server/http { Anyone, Created, NoLimit, Reply, Request, Response, SignedI
 import server/members
 import server/saved_state { Draft, Tx }
 import server/verbs { Verbs }
+import ./names
 import ./state { CodeHash, State, database, not_invited, operator_role }
 
 pub fn add_routes(edit router: http.Router<Text>) {
@@ -53,7 +54,8 @@ fn check_could_join(tx: Tx, name: Str) {
   var trial = copy tx
 
   // allow(lost-edit): Only the refusal matters.
-  _ = members.add_account(edit trial, name, members.no_password(), database)
+  added = members.add_account(edit trial, name, members.no_password(), database)
+  names.check_is_unshared(trial.members, added)
 }
 
 // server/members limits the rate of these two itself.
@@ -64,14 +66,18 @@ fn join(_: Anyone<NoLimit>, request: Request) -> Response {
   // password hashed, or use up the limit on sign-ups.
   name = database.state().invited_name(typed_name, code, Clock.now())
 
+  // The name may since have gone to an operator, or to someone with a code for another spelling.
+  if not names.fitting(database.members(), name).is_empty() { fail not_invited() }
+
   login = members.Login(name, account.password_in(request))
   members.sign_up_and_log_in(request, login, database, (Draft { state, tx }, member) => {
     claim if succeeds { State.use_invitation returned _ }
 
+    names.check_is_unshared(tx.members, member)
     state.use_invitation(tx, code)
     member.to_member().to_response()
   }) catch e {
-    // Another join has just used the code, or start-up has given the name to an operator.
+    // Another join has just taken the name.
     fail if e.server_kind() is :name_taken { not_invited() } else { e }
   }
 }
@@ -82,7 +88,9 @@ fn sent(request: Request, field: Literal) -> Text {
 }
 
 fn log_in(_: Anyone<NoLimit>, request: Request) -> Response {
-  members.log_in_by_name(request, database)
+  typed = members.login_in(request, "name")
+  login = members.Login(names.respelled(database.members(), typed.name), typed.password)
+  members.log_in(request, login, database, (_, member) => member.to_response())
 }
 
 fn log_out(caller: SignedIn<Text>, request: Request) -> Response {

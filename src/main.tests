@@ -511,6 +511,24 @@ test "any spelling of a name finds its member, and none gets another account" (
   })
 }
 
+test "a server starts on a full disk, and a failed save loses no spelling of a name"
+    with scenarios {
+  (fault, restarts) =
+    each<(scenarios.DiskFault, Bool)>((:full, true), (:full, false), (:error, false))
+  with_server(() => {
+    parties = sign_up_parties()
+    _ = join("Halı", code_for("Halı"))
+    scenarios.set_disk_fault(fault)
+    if restarts { start([]) }
+    expect parties.file("PO-1").status() >= 500
+    expect parties.dealer.get("/disputes").status() == 200
+
+    scenarios.set_disk_fault(:ok)
+    wait(1m)
+    expect parties.workshop_named("HALI") == "Halı"
+  })
+}
+
 // They're other characters to server/members, so a saved member may differ from another by one.
 test "a rare form of an ASCII character makes another name" with scenarios {
   (plain, rare) = each(("s", "ſ"), ("k", "\u{212a}"), (";", "\u{37e}"), ("`", "\u{1fef}"))

@@ -1,6 +1,7 @@
 // Who the operator is. This is the only module that may change a member's role.
 import server/members
 import server/saved_state { Draft, Tx }
+import ./names
 import ./state { database, operator_role }
 
 // Makes the account that the settings name, unless a member already has that name. It replaces the
@@ -11,7 +12,10 @@ pub fn add_from_settings() {
     "OPERATOR_PASSWORD",
     database,
     operator_role,
-    (Draft { tx, .. }, added) => demote_all_but(edit tx, added.id),
+    (Draft { tx, .. }, added) => {
+      names.check_is_unshared(tx.members, added)
+      demote_all_but(edit tx, added.id)
+    },
   )
 }
 

@@ -6,6 +6,7 @@ import server/http { Created, Reply, Request, Response, SignedIn }
 import server/saved_state { Tx }
 import server/verbs { Verbs }
 import ./dispute { Docket, Overview, Position, Remarks, Ruling, Statement }
+import ./names
 import ./offer { Offer }
 import ./state { database }
 import ./terms {
@@ -85,7 +86,7 @@ fn terms_of(proposal: Proposal, tx: Tx) -> Terms {
 }
 
 fn person_named(name: Str, field: Str, tx: Tx) -> Person {
-  member = tx.members.by_name(name) else fail error.with_field(
+  member = tx.members.by_name(names.respelled(tx.members, name)) else fail error.with_field(
     error.bad_request("nobody has that name", code: "unknown_member"),
     field,
   )

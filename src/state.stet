@@ -3,7 +3,6 @@
 part access, invitations, privacy
 
 import error
-import unicode
 import server/http { SignedIn }
 import server/jobs
 import server/saved_state { Tx }
@@ -18,6 +17,7 @@ import ./dispute {
   negotiates_only_at_closings, negotiates_within_limits, offers_only_concede,
   only_sides_move_their_offers, rounds_get_their_time, seals_once_in_a_round, stage_moves_forward,
 }
+import ./names { case_key, with_one_i }
 import ./offer { Offer }
 import ./refusal { Refusal }
 import ./terms { Role, Round, Side, Terms, order_key }
@@ -78,7 +78,8 @@ pub DisputeIndexes is store.Indexes<Text, Dispute> {
 
 pub type State {
   disputes: store.Table<Text, Dispute, store.InMemory, DisputeIndexes> = store.Table(),
-  invitations: store.Table<Text, Invitation> = store.Table(),  // by `invitation_key`
+  // Each is under its name's `case_key`.
+  invitations: store.Table<Text, Invitation, store.InMemory, InvitationIndexes> = store.Table(),
 }
 
 pub State is store.Tables
@@ -116,8 +117,11 @@ pub State is saved_state.Stored {
       tx.keeps_rule("only the operator invites, and for seven days", invited_by_operator)
     proved require kept_invited_by_operator
 
-    used_by_invitee = invitations.all_changes(before.invitations, (_, was, now) => {
+    used_by_invitee = invitations.all_changes(before.invitations, (key, was, now) => {
+      is_replaced =
+        tx.role >= operator_role and invitations.count_by(it => it.name, with_one_i(key)) > 0
       now is not none
+        or is_replaced
         or (was is some(used)
           and tx.now < used.expires_at
           and tx.members.get(tx.user_id)?.name == used.name)

@@ -335,29 +335,18 @@ test "an invitation is used only by that very name, in time" {
   expect broken_invitation_rule(each("WEFT", "weft."), 0, invitation, none) == rule
 }
 
-// Whether server/members takes these for one name, or none if it wouldn't allow the first.
-fn is_one_member(a: Str, b: Str) -> Bool? {
-  var tx = saved_state.fake_tx("", Moment.epoch())
-  _ = members.add_account(edit tx, a, members.no_password(), database) catch _ { return none }
-  tx.members.by_name(b) is not none
-}
-
-// server/members keeps these apart from s, k and their like. `invitation_key` doesn't.
-const folds_to_ascii: [Char] = ['ſ', 'ẛ', '\u{212a}', '\u{37e}', '\u{1fef}']
-
-test "two spellings share an invitation just when they would be one member" {
-  for number in 0..0x2_0000 {
-    c = Char.of(u32(number)) else continue
-    name = "x{c}"
-    for other in [
-      "x{unicode.upper_char(c)}",
-      unicode.lower(name),
-      unicode.fold_full(name),
-      unicode.nfd(name),
-    ] {
-      if other == name { continue }
-      is_one = is_one_member(name, other) else continue
-      expect (invitation_key(name) == invitation_key(other)) == (is_one or folds_to_ascii.has(c))
-    }
+test "only the operator ends an invitation unused, by giving its name another" {
+  var before = State {}
+  before.invitations.put("weıt", Invitation { ..invitation_for(1h), name: "weıt" })
+  for (role, replacement, is_allowed) in [
+    (operator_role, "weit", true),
+    (operator_role, "weft", false),
+    (0, "weit", false),
+  ] {
+    var after = copy before, tx = saved_state.fake_tx("", Moment.epoch(), role)
+    after.invitations.remove("weıt")
+    after.invitations.put(replacement, Invitation { ..invitation_for(168h), name: replacement })
+    saved_state.run_rules(before, after, edit tx)
+    expect (tx.broken_rule is none) == is_allowed
   }
 }

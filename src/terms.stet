@@ -34,7 +34,7 @@ pub fn order_key(order: Str) -> Text {
 
 // Turkish pairs ı with I and i with İ, so all four have to be one letter. Unicode's lower case of İ
 // is an i with a dot added, which may stand anywhere among that i's accents.
-fn without_dots_on_i(lowered: Str) -> Text {
+pub fn without_dots_on_i(lowered: Str) -> Text {
   var plain = "", is_on_i = false
   for c in unicode.nfd(lowered.replace("ı", "i")).chars {
     if unicode.category(c) is not :nonspacing_mark { is_on_i = c == 'i' }
