@@ -856,6 +856,33 @@ test "a member's disputes are listed in pages, newest first" with scenarios {
   })
 }
 
+test "a `from` that isn't a real `next` is refused, and a real one outlasts a restart"
+    with scenarios {
+  with_server(() => {
+    parties = sign_up_parties()
+    dana = parties.dealer
+    for order in ["PO-1", "PO-2", "PO-3"] { _ = parties.propose(order) }
+    first = dana.get("/disputes?limit=2")
+    expect orders_in(first) == ["PO-3", "PO-2"]
+    next = first.text_at("next")
+    _ = parties.propose("PO-4")
+    start([])
+
+    last = dana.get("/disputes?limit=2&from={next}")
+    expect orders_in(last) == ["PO-1"] and last.json_at("next") == "null"
+    for from in ["null", "None", next[..next.size - 3]] {
+      expect refusal(dana.get("/disputes?from={from}")) == "400 bad_cursor"
+    }
+
+    expect refusal(sign_up("dirk").get("/disputes?from=null")) == "400 bad_cursor"
+    expect orders_in(dana.get("/disputes?limit=2&from=")) == ["PO-4", "PO-3"]
+  })
+}
+
+fn orders_in(page: Reply) -> List<Text> {
+  List.filled_by(page.int_at("disputes.size"), at => page.text_at("disputes.{at}.order"))
+}
+
 // ## Filing a claim once
 
 // Proposes a dispute over these claims, of 1,000 each.
