@@ -879,6 +879,52 @@ test "a `from` that isn't a real `next` is refused, and a real one outlasts a re
   })
 }
 
+// What may become of a `next` on its way back.
+type Mishap = cut_short(u8) | changed(u8) | extended(Text) | replaced(Text) | sent_by_workshop
+
+type DisputeCount = Int where 0 <= it <= 5
+type SmallPage = Int where 1 <= it <= 3
+
+test "paging shows each dispute once and ends, and no other `from` gets a page" (
+  count: DisputeCount,
+  limit: SmallPage,
+  mishap: Mishap,
+  keeps_proposing: Bool,
+) with scenarios {
+  with_server(() => {
+    parties = sign_up_parties()
+    proposed = List.filled_by(count, at => "PO-{at}")
+    for order in proposed { _ = parties.propose(order) }
+
+    var listed = List<Text>(), from = ""
+    loop {
+      page = parties.dealer.get("/disputes?limit={limit}&from={from}")
+      listed.append(orders_in(page))
+      expect listed.size <= count
+      next = json.decode<Text?>(page.json_at("next"))
+      if keeps_proposing { _ = parties.propose("Later {listed.size}") }
+
+      sent = next else "null"
+      damaged = match mishap {
+        :cut_short(by) => copy sent[..1 + Int(by) % (sent.size - 1)]
+        :changed(pick) => {
+          at = Int(pick) % sent.size
+          "{sent[..at]}{if sent[at] == 'A' { "B" } else { "A" }}{sent[at + 1..]}"
+        }
+        :extended(more) => "{sent}A{more}"
+        :replaced(other) => "x{other}"
+        :sent_by_workshop => copy sent
+      }
+
+      client = if mishap is :sent_by_workshop { parties.workshop } else { parties.dealer }
+      expect refusal(client.get("/disputes?from={damaged.percent_encode()}")) == "400 bad_cursor"
+      from = next else break
+    }
+
+    expect listed == proposed.reversed()
+  })
+}
+
 fn orders_in(page: Reply) -> List<Text> {
   List.filled_by(page.int_at("disputes.size"), at => page.text_at("disputes.{at}.order"))
 }
