@@ -134,6 +134,8 @@ yours is listed until the closing, even if it has acted.
   reserve, that has a `passes_at`, `ruling_hours` after it began. The stage then becomes
   `with_reserve`, which has no deadline. Whichever of the two doesn't have the case gets 409
   `not_arbitrating` for the docket and the ruling.
+- **A list's `from`** has to be a `next` that you were given, which still works after a restart or a
+  new proposal. An empty or missing one gives the first page, and any other gets 400 `bad_cursor`.
 - **A refusal** looks like `{"error": "moves_away", "message": "…"}`. Outsiders get 404. Send an
   `Idempotency-Key` header to make a write safe to repeat.
 - **A claim** has a name of up to 40 of `a-z0-9_-`, a `kind` (one of the three above, or `other`), an
