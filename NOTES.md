@@ -1,14 +1,7 @@
 # Notes
 
 ## Open questions about the spec
-- **Should `waiting_for` show others that a side has filed?** The ticket's words would, but rule 16
-  forbids it, and the ticket doesn't name that rule. So until the hearing closes, a side that has
-  filed drops out of its own `waiting_for` only. The other side and the arbitrators still see it there.
-- **Should it show others that a side has sealed?** Here it doesn't either. Rule 6 is less explicit
-  than rule 16, but has always been kept and proved as hiding whether there's an offer at all. A side
-  that saw the other sit out a round would know that its amounts hadn't moved, and why nothing
-  settled. An arbitrator would see who had sat out, which is more than final figures and arguments.
-  The alternative is to narrow rule 6 to an offer's contents, and list just those who haven't sealed.
+None.
 
 ## Rules that must always hold
 1. No negotiated settlement is worse for me than the limit that I sealed.
@@ -40,6 +33,8 @@
 20. A dispute shows me the same `waiting_for` in my list as in its overview.
 21. Nobody gets a new account under any spelling of my name, and a spelling that finds me never comes
     to find someone else.
+22. `waiting_for` tells nobody else that I've sealed or filed. To the other side and the arbitrators,
+    I'm listed until the round or the hearing closes.
 
 ## Other rules
 - One claim's surplus never covers another's shortfall. A package settles only if every claim in it
@@ -55,6 +50,8 @@
 - The dealer always opens the dispute, and the workshop always pays.
 - The reserve has no deadline or substitute, and nor does an arbitrator with no reserve. If they
   never rule, the leftover claims wait.
+- The body of an accept or a cancel is read as JSON whatever its `Content-Type`, and judged before the
+  dispute is looked up. One of only white space gets 400.
 - A filing without `arguments` gets 400, so that a slip can't use it up.
 - A position and a docket always have `arguments`, which is `{}` if there are none to show.
 - A filing that's repeated with its `Idempotency-Key` gets 409 `already_done` if its first reply was
@@ -105,4 +102,5 @@
   the other had sealed if the round closes early. In the same way, a side whose filing doesn't close
   the hearing learns that the other hasn't filed yet.
 - Canceled and settled disputes count toward a dealer's quota.
+- A `next` is for one member's list. From anyone else it gets 400 `bad_cursor`.
 - A page of large disputes may be shorter than its `limit`. Only a null `next` ends the list.

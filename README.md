@@ -209,7 +209,9 @@ that's marked are also checked at each change, which isn't saved if it breaks on
 
 **Who joins.** The first two hold for every route, and are also checked at each change.
 - Only an operator makes or replaces an invitation, and it lasts seven days.
-- An invitation is used up only in time, and only by a member with that very name.
+- An invitation is used up only in time, and only by a member with that very name. Otherwise only an
+  operator removes it, and then its name is left with another.
+- Inviting a name ends its earlier codes, and no other name's.
 - A join passes its check only if its code's hash matches a current invitation for that name, and the
   invitation is then used up. Making and hashing the code are only tested, and so is that a join which
   fails the check makes no account.
@@ -259,8 +261,11 @@ large offer.
 ## What's only tested
 
 - That a valid proposal is accepted, and saved with the terms that were sent.
+- Which orders, which bodies of an accept or a cancel, and which cursors are refused.
+- That the script above prints any order on one line, with no control character.
 - That an invited name can join, in any case, and can then be named in a proposal. Which names can be
-  invited, and which spellings are one name, are only tested too.
+  invited, and which spellings are one name, are only tested too. So is that no spelling of a member's
+  name gets another account, or comes to find someone else.
 - That a stranger saves nothing by any route, and that a code isn't saved or logged.
 - That start-up makes the operator and replaces the earlier ones, and that neither it nor an
   invitation opens a member's account.
@@ -269,10 +274,11 @@ large offer.
   with no role twice, and that a list misses no dispute.
 - That a list's pages give nothing away, and that the secrets above are kept over a whole dispute.
 - That crashes, retries and races lose or repeat nothing.
-- That an upgrade loses nothing. Five data folders from earlier releases have to read as they did,
-  but for the new fields. One has hearings, arguments and reasons. The others have to be carried on
-  with no hearing or reserve. Of those, one has duplicate claims, one has every stage, packages and
-  awards, one has sessions whose tokens have to work, and one has two operators.
+- That an upgrade loses nothing. Six data folders from earlier releases have to read as they did,
+  but for the new fields. One has hearings, arguments and reasons, and one has control characters in
+  its orders, and members and codes that now share a name. The others have to be carried on with no
+  hearing or reserve. Of those, one has duplicate claims, one has every stage, packages and awards,
+  one has sessions whose tokens have to work, and one has two operators.
 
 The tests also compare the server with a plain model of the spec, on disputes of three and six claims
 whose packages are split, and chained across the two sides, with and without a hearing and a reserve.
