@@ -10,107 +10,14 @@ import ./model { Bid, Extras, Model, Outcome, claim_names, packages_by }
 import ./offer { Offer }
 import ./samples { sample_offer }
 import ./terms { Amount, ClaimName, Role, Side }
-
-fn with_server(scenario: fn()) {
-  settings: [Str] = ["OPERATOR_NAME=olga", "OPERATOR_PASSWORD=olga password"]
-  scenarios.run(main, settings: settings, scenario)
+import ./scenes/helpers {
+  Parties, argue, both_sides, code_for, dealer_arguments, expect_no_case, expect_waiting_for,
+  forged_end, invite, join, join_body, late_at, log_in, omar_settings, path_of, refusal, rest, seal,
+  sign_up, sign_up_parties, sign_up_with_reserve, split_ruling, try_login, usual_ruling, views_of,
+  with_server, workshop_arguments,
 }
-
-fn sign_up(name: Str) -> TestClient {
-  form = "name={name}&password={name}+password&code={code_for(name)}"
-  as_user(name).with_login(anonymous().post("/join", form, :form))
-}
-
-data Parties {
-  dealer: TestClient,
-  workshop: TestClient,
-  arbitrator: TestClient,
-  reserve: TestClient? = none,
-}
-
-fn sign_up_parties(prefix: Str = "") -> Parties {
-  Parties {
-    dealer: sign_up("{prefix}dana"),
-    workshop: sign_up("{prefix}loom"),
-    arbitrator: sign_up("{prefix}arda"),
-  }
-}
-
-fn complaint(kind: Str, details: Str) -> json.Writer {
-  json.object().put("kind", kind).put("details", details).put("amount", 1_000)
-}
-
-// Three claims of 1,000 each, over three rounds of a day, with no hearing.
-fn Parties.proposal(self, order: Str = "PO-1") -> Text {
-  claims = json
-    .object()
-    .object("late", complaint("late_delivery", "{order} came in May"))
-    .object("size", complaint("wrong_size", "{order} is too short"))
-    .object("color", complaint("faded_color", "{order} has turned pink"))
-  json.object()
-    .put("order", order)
-    .put("currency", "EUR")
-    .put("workshop", @workshop.name)
-    .put("arbitrator", @arbitrator.name)
-    .object("claims", claims)
-    .put("rounds", 3)
-    .put("round_hours", 24)
-    .put("hearing_hours", 0)
-    .finish()
-}
-
-// Returns the new dispute's path.
-fn Parties.propose(self, order: Str = "PO-1") -> Text {
-  "/disputes/{@dealer.post("/disputes", @proposal(order)).text_at("id")}"
-}
-
-// Returns the path of a new dispute whose first round is open.
-fn Parties.begin(self, order: Str = "PO-1") -> Text {
-  path = @propose(order)
-  for client in [@workshop, @arbitrator] { expect client.post("{path}/accept", "").status() == 200 }
-  path
-}
-
-// Returns the path of a new dispute in which "late" has settled at 500, and the rest is left over.
-fn Parties.reach_arbitration(self, order: Str = "PO-1") -> Text {
-  path = @begin(order)
-  _ = seal(@dealer, path, 1, sample_offer(400, 900, 900, [["size", "color"]]))
-  _ = seal(@workshop, path, 1, sample_offer(600, 100, 100))
-  @finish_rounds(path)
-  path
-}
-
-fn Parties.finish_rounds(self, path: Str) {
-  for round in 2..=3 {
-    expect seal(@dealer, path, round, rest(800, 700)).status() == 200
-    expect seal(@workshop, path, round, rest(200, 100 * round)).status() == 200
-  }
-}
-
-const split_ruling = `{"awards":{"size":"dealer","color":"workshop"}}`
-
-fn seal(client: TestClient, path: Str, round: Int, offer: Offer) -> Reply {
-  client.post("{path}/rounds/{round}/offer", json.encode(offer))
-}
-
-// An offer for when "late" has settled.
-fn rest(size: Amount, color: Amount) -> Offer {
-  Offer { amounts: Map.of_pairs([("size", size), ("color", color)]), packages: [] }
-}
-
-fn refusal(reply: Reply) -> Text { "{reply.status()} {reply.text_at("error")}" }
 
 // ## Inviting
-
-fn invite(client: TestClient, name: Str) -> Reply {
-  client.post("/invitations", json.object().put("name", name).finish())
-}
-
-fn code_for(name: Str) -> Text { invite(log_in("olga"), name).text_at("code") }
-
-fn try_login(name: Str, password: Str) -> Reply {
-  anonymous().post("/login", json.object().put("name", name).put("password", password).finish())
-}
 
 test "the operator gets a new code for each invitation, which isn't saved or logged"
     with scenarios {
@@ -172,8 +79,6 @@ test "the operator stays the operator at a restart that names no new one" with s
     expect try_login("olga", "wool and silk").status() == 401
   })
 }
-
-const omar_settings: List<Text> = ["OPERATOR_NAME=omar", "OPERATOR_PASSWORD=omar password"]
 
 test "a new operator replaces the old one for good, whose codes and disputes still work"
     with scenarios {
@@ -244,16 +149,6 @@ test "the operator is an outsider to others' disputes, and an ordinary member of
 }
 
 // ## Joining
-
-fn join_body(name: Str, code: Str?, password: Str = "wool and silk") -> Text {
-  var body = json.object().put("name", name).put("password", password)
-  if code is some(text) { body = body.put("code", text) }
-  body.finish()
-}
-
-fn join(name: Str, code: Str?, password: Str = "wool and silk") -> Reply {
-  anonymous().post("/join", join_body(name, code, password))
-}
 
 test "a dealer can't join again under a name like the arbitrator's, and name that account"
     with scenarios {
@@ -425,14 +320,6 @@ test "a code doesn't open the account of an operator who has since been given it
     expect refusal(join("oscar", code)) == "403 not_invited"
     expect try_login("oscar", "wool and silk").status() == 401
   })
-}
-
-// Returns the name of the member that a proposal takes this for, or the refusal.
-fn Parties.workshop_named(self, name: Str) -> Text {
-  proposed = Parties { ..self, workshop: as_user(name) }.file("PO-named")
-  if proposed.status() != 201 { return refusal(proposed) }
-  expect @dealer.post("{path_of(proposed)}/cancel", "").status() == 200
-  proposed.text_at("workshop")
 }
 
 test "a Turkish name is found in capitals, and can't be given out twice" with scenarios {
@@ -931,46 +818,6 @@ fn orders_in(page: Reply) -> List<Text> {
 
 // ## Filing a claim once
 
-// Proposes a dispute over these claims, of 1,000 each.
-fn Parties.file(
-  self,
-  order: Str,
-  names: [Str] = ["late"],
-  round_hours: Int = 72,
-  hearing_hours: Int = 0,
-) -> Reply {
-  var claims = json.object()
-  for name in names { claims = claims.object(name, complaint("late_delivery", "")) }
-  var proposal = json.object()
-    .put("order", order)
-    .put("currency", "EUR")
-    .put("workshop", @workshop.name)
-    .put("arbitrator", @arbitrator.name)
-    .object("claims", claims)
-    .put("round_hours", round_hours)
-    .put("hearing_hours", hearing_hours)
-  if @reserve is some(reserve) {
-    proposal = proposal.put("reserve", reserve.name).put("ruling_hours", 24)
-  }
-
-  @dealer.post("/disputes", proposal.finish())
-}
-
-fn path_of(filed: Reply) -> Text { "/disputes/{filed.text_at("id")}" }
-
-// An offer on "late" alone.
-fn late_at(amount: Amount) -> Offer {
-  Offer { amounts: Map.of_pairs([("late", amount)]), packages: [] }
-}
-
-// Takes a proposal of "late" alone to a settlement at 500, and returns the statement.
-fn Parties.settle_late(self, path: Str) -> Reply {
-  for client in [@workshop, @arbitrator] { expect client.post("{path}/accept", "").status() == 200 }
-  expect seal(@dealer, path, 1, late_at(400)).status() == 200
-  expect seal(@workshop, path, 1, late_at(600)).status() == 200
-  @workshop.get("{path}/statement")
-}
-
 test "a settled claim can't be filed again with other spacing, even after a crash" with scenarios {
   with_server(() => {
     parties = sign_up_parties()
@@ -1184,11 +1031,6 @@ fn with_saved(folder: [(Str, [u8])], scene: fn(Parties)) {
     start([])
     scene(Parties { dealer: log_in("dana"), workshop: log_in("loom"), arbitrator: log_in("arda") })
   })
-}
-
-fn log_in(name: Str) -> TestClient {
-  as_user(name)
-    .with_login(anonymous().post("/login", "name={name}&password={name}+password", :form))
 }
 
 // Returns the path of the dealer's dispute whose order was typed just like this.
@@ -1436,8 +1278,6 @@ test "naming a saved member as the operator changes nothing" with scenarios {
 const saved_arbitration = embed "../test/saved_arbitration/"
 const saved_code = "13d78b56662bd2304bda2b311da2dd2952dcc6adaf3880f682db6e1ccd686083"
 
-const usual_ruling = `{"awards":{"size":"workshop","color":"dealer"}}`
-
 test "saved disputes go straight to the arbitrator, who has no deadline" with scenarios {
   with_saved(saved_arbitration, parties => {
     (sealed, waiting) = (parties.find("Sealed"), parties.find("Arbitrating"))
@@ -1503,7 +1343,6 @@ test "saved hearings, arguments and reasons read as they did, and say who's awai
 // blank Braille cell, her PO-117 is in round 1, and dirk has proposed `forged_end` and a NUL.
 const saved_spellings = embed "../test/saved_spellings/"
 const saved_spelling_replies: Str = embed "../test/saved_spellings.replies"
-const forged_end = "PO-9\nnext: None\u{1b}_"
 
 test "saved orders read as they were typed, and their disputes carry on" with scenarios {
   with_saved(saved_spellings, parties => {
@@ -1753,44 +1592,6 @@ test "at a deadline, a silent side's last offer stands, even after a crash" with
 
 // ## The hearing
 
-// One round over three claims. `more` has any other terms, each after a comma.
-fn Parties.usual_proposal(self, more: Str = "", order: Str = "PO-1") -> Text {
-  claims =
-    `"late":{"kind":"late_delivery","amount":50000},"size":{"kind":"wrong_size","amount":80000},`
-      + `"color":{"kind":"faded_color","amount":90000}`
-  var members = "\"workshop\":\"{@workshop.name}\",\"arbitrator\":\"{@arbitrator.name}\""
-  if @reserve is some(reserve) { members.add(",\"reserve\":\"{reserve.name}\"") }
-  "\{\"order\":\"{order}\",\"currency\":\"EUR\",{members},\"rounds\":1,\"claims\":\{{claims}}{more}}"
-}
-
-fn Parties.accept(self, path: Str) {
-  for client in [@workshop, @arbitrator] { expect client.post("{path}/accept", "").status() == 200 }
-  if @reserve is some(reserve) { expect reserve.post("{path}/accept", "").status() == 200 }
-}
-
-// Returns the path of a usual dispute in which only the dealer has sealed.
-fn Parties.begin_usual(self, more: Str = "", order: Str = "PO-1") -> Text {
-  path = path_of(@dealer.post("/disputes", @usual_proposal(more, order)))
-  @accept(path)
-  expect seal(@dealer, path, 1, sample_offer(20_000, 40_000, 70_000)).status() == 200
-  path
-}
-
-// Returns the path of a usual dispute in which "late" has settled at 25,000, and the rest is left
-// over.
-fn Parties.usual_dispute(self, more: Str = "", order: Str = "PO-1") -> Text {
-  path = @begin_usual(more, order)
-  expect seal(@workshop, path, 1, sample_offer(30_000, 35_000, 10_000)).status() == 200
-  path
-}
-
-fn Parties.stage(self, path: Str) -> Text { @dealer.get(path).text_at("stage.name") }
-
-fn expect_no_case(client: TestClient, path: Str) {
-  expect refusal(client.get("{path}/docket")) == "409 not_arbitrating"
-  expect refusal(client.post("{path}/ruling", usual_ruling)) == "409 not_arbitrating"
-}
-
 test "leftover claims get a hearing of 72 hours, before the arbitrator has the case"
     with scenarios {
   with_server(() => {
@@ -1833,20 +1634,6 @@ test "a hearing has its full time after an outage at the last round's deadline" 
     expect parties.stage(path) == "hearing"
     expect parties.dealer.get(path).is_time_near("stage.closes_at", 72h)
   })
-}
-
-const dealer_arguments = `{"size":"20 cm short","color":"It has turned pink"}`
-const workshop_arguments = `{"size":"Within the 3% that the order allows"}`
-
-fn argue(client: TestClient, path: Str, arguments: Str = `{}`) -> Reply {
-  client.post("{path}/argument", "\{\"arguments\":{arguments}}")
-}
-
-// All that a member gets by reading about a dispute.
-fn views_of(client: TestClient, path: Str) -> List<Text> {
-  ["/disputes", path, "{path}/position", "{path}/docket", "{path}/statement"].map(
-    it => client.get(it).body
-  )
 }
 
 test "each side files once, unseen, and the second filing closes the hearing" with scenarios {
@@ -1966,11 +1753,6 @@ test "the arbitrator has no part until the rounds are over" with scenarios {
 }
 
 // ## The reserve
-
-fn sign_up_with_reserve(prefix: Str = "") -> (Parties, TestClient) {
-  reserve = sign_up("{prefix}rhea")
-  (Parties { ..sign_up_parties(prefix), reserve }, reserve)
-}
 
 test "a reserve has to be a fourth member" with scenarios {
   with_server(() => {
@@ -2126,21 +1908,6 @@ test "a ruling's reason is on its own line of the statement" with scenarios {
 }
 
 // ## Whom a dispute is waiting for
-
-const both_sides = `["dealer","workshop"]`
-
-fn Parties.members(self) -> List<TestClient> {
-  [some(@dealer), some(@workshop), some(@arbitrator), @reserve].filter_map(it => it)
-}
-
-// Checks each member's overview, and their list, in which this has to be the newest dispute.
-fn expect_waiting_for(clients: [TestClient], path: Str, roles: Str) {
-  for client in clients {
-    overview = client.get(path)
-    expect overview.json_at("waiting_for") == roles
-    expect client.get("/disputes").json_at("disputes.0") == overview.body
-  }
-}
 
 test "a proposal waits for those who haven't accepted, and a canceled one for nobody"
     with scenarios {

@@ -1,0 +1,261 @@
+// What the scenes in this folder share. A scene runs the real server on a simulated network, disk
+// and clock.
+import json
+import server/scenarios { Reply, TestClient, anonymous, as_user }
+import ../main
+import ../offer { Offer }
+import ../samples { sample_offer }
+import ../terms { Amount }
+
+// ## The server
+
+pub fn with_server(scenario: fn()) {
+  settings: [Str] = ["OPERATOR_NAME=olga", "OPERATOR_PASSWORD=olga password"]
+  scenarios.run(main.main, settings: settings, scenario)
+}
+
+pub const omar_settings: List<Text> = ["OPERATOR_NAME=omar", "OPERATOR_PASSWORD=omar password"]
+
+pub fn refusal(reply: Reply) -> Text { "{reply.status()} {reply.text_at("error")}" }
+
+// ## Members
+
+pub fn invite(client: TestClient, name: Str) -> Reply {
+  client.post("/invitations", json.object().put("name", name).finish())
+}
+
+pub fn code_for(name: Str) -> Text { invite(log_in("olga"), name).text_at("code") }
+
+pub fn join_body(name: Str, code: Str?, password: Str = "wool and silk") -> Text {
+  var body = json.object().put("name", name).put("password", password)
+  if code is some(text) { body = body.put("code", text) }
+  body.finish()
+}
+
+pub fn join(name: Str, code: Str?, password: Str = "wool and silk") -> Reply {
+  anonymous().post("/join", join_body(name, code, password))
+}
+
+pub fn sign_up(name: Str) -> TestClient {
+  form = "name={name}&password={name}+password&code={code_for(name)}"
+  as_user(name).with_login(anonymous().post("/join", form, :form))
+}
+
+pub fn try_login(name: Str, password: Str) -> Reply {
+  anonymous().post("/login", json.object().put("name", name).put("password", password).finish())
+}
+
+pub fn log_in(name: Str) -> TestClient {
+  as_user(name)
+    .with_login(anonymous().post("/login", "name={name}&password={name}+password", :form))
+}
+
+pub data Parties {
+  dealer: TestClient,
+  workshop: TestClient,
+  arbitrator: TestClient,
+  reserve: TestClient? = none,
+}
+
+pub fn sign_up_parties(prefix: Str = "") -> Parties {
+  Parties {
+    dealer: sign_up("{prefix}dana"),
+    workshop: sign_up("{prefix}loom"),
+    arbitrator: sign_up("{prefix}arda"),
+  }
+}
+
+pub fn sign_up_with_reserve(prefix: Str = "") -> (Parties, TestClient) {
+  reserve = sign_up("{prefix}rhea")
+  (Parties { ..sign_up_parties(prefix), reserve }, reserve)
+}
+
+pub fn Parties.members(self) -> List<TestClient> {
+  [some(@dealer), some(@workshop), some(@arbitrator), @reserve].filter_map(it => it)
+}
+
+// ## Proposing
+
+fn complaint(kind: Str, details: Str) -> json.Writer {
+  json.object().put("kind", kind).put("details", details).put("amount", 1_000)
+}
+
+// Three claims of 1,000 each, over three rounds of a day, with no hearing.
+pub fn Parties.proposal(self, order: Str = "PO-1") -> Text {
+  claims = json
+    .object()
+    .object("late", complaint("late_delivery", "{order} came in May"))
+    .object("size", complaint("wrong_size", "{order} is too short"))
+    .object("color", complaint("faded_color", "{order} has turned pink"))
+  json.object()
+    .put("order", order)
+    .put("currency", "EUR")
+    .put("workshop", @workshop.name)
+    .put("arbitrator", @arbitrator.name)
+    .object("claims", claims)
+    .put("rounds", 3)
+    .put("round_hours", 24)
+    .put("hearing_hours", 0)
+    .finish()
+}
+
+// Proposes a dispute over these claims, of 1,000 each.
+pub fn Parties.file(
+  self,
+  order: Str,
+  names: [Str] = ["late"],
+  round_hours: Int = 72,
+  hearing_hours: Int = 0,
+) -> Reply {
+  var claims = json.object()
+  for name in names { claims = claims.object(name, complaint("late_delivery", "")) }
+  var proposal = json.object()
+    .put("order", order)
+    .put("currency", "EUR")
+    .put("workshop", @workshop.name)
+    .put("arbitrator", @arbitrator.name)
+    .object("claims", claims)
+    .put("round_hours", round_hours)
+    .put("hearing_hours", hearing_hours)
+  if @reserve is some(reserve) {
+    proposal = proposal.put("reserve", reserve.name).put("ruling_hours", 24)
+  }
+
+  @dealer.post("/disputes", proposal.finish())
+}
+
+// One round over three claims. `more` has any other terms, each after a comma.
+pub fn Parties.usual_proposal(self, more: Str = "", order: Str = "PO-1") -> Text {
+  claims =
+    `"late":{"kind":"late_delivery","amount":50000},"size":{"kind":"wrong_size","amount":80000},`
+      + `"color":{"kind":"faded_color","amount":90000}`
+  var members = "\"workshop\":\"{@workshop.name}\",\"arbitrator\":\"{@arbitrator.name}\""
+  if @reserve is some(reserve) { members.add(",\"reserve\":\"{reserve.name}\"") }
+  "\{\"order\":\"{order}\",\"currency\":\"EUR\",{members},\"rounds\":1,\"claims\":\{{claims}}{more}}"
+}
+
+pub fn path_of(filed: Reply) -> Text { "/disputes/{filed.text_at("id")}" }
+
+// Returns the new dispute's path.
+pub fn Parties.propose(self, order: Str = "PO-1") -> Text {
+  "/disputes/{@dealer.post("/disputes", @proposal(order)).text_at("id")}"
+}
+
+// Returns the name of the member that a proposal takes this for, or the refusal.
+pub fn Parties.workshop_named(self, name: Str) -> Text {
+  proposed = Parties { ..self, workshop: as_user(name) }.file("PO-named")
+  if proposed.status() != 201 { return refusal(proposed) }
+  expect @dealer.post("{path_of(proposed)}/cancel", "").status() == 200
+  proposed.text_at("workshop")
+}
+
+pub const forged_end = "PO-9\nnext: None\u{1b}_"
+
+// ## Acting in a dispute
+
+pub fn Parties.accept(self, path: Str) {
+  for client in [@workshop, @arbitrator] { expect client.post("{path}/accept", "").status() == 200 }
+  if @reserve is some(reserve) { expect reserve.post("{path}/accept", "").status() == 200 }
+}
+
+pub fn seal(client: TestClient, path: Str, round: Int, offer: Offer) -> Reply {
+  client.post("{path}/rounds/{round}/offer", json.encode(offer))
+}
+
+// An offer on "late" alone.
+pub fn late_at(amount: Amount) -> Offer {
+  Offer { amounts: Map.of_pairs([("late", amount)]), packages: [] }
+}
+
+// An offer for when "late" has settled.
+pub fn rest(size: Amount, color: Amount) -> Offer {
+  Offer { amounts: Map.of_pairs([("size", size), ("color", color)]), packages: [] }
+}
+
+pub fn argue(client: TestClient, path: Str, arguments: Str = `{}`) -> Reply {
+  client.post("{path}/argument", "\{\"arguments\":{arguments}}")
+}
+
+pub const dealer_arguments = `{"size":"20 cm short","color":"It has turned pink"}`
+
+pub const workshop_arguments = `{"size":"Within the 3% that the order allows"}`
+
+pub const split_ruling = `{"awards":{"size":"dealer","color":"workshop"}}`
+
+pub const usual_ruling = `{"awards":{"size":"workshop","color":"dealer"}}`
+
+// ## Taking a dispute to a stage
+
+// Returns the path of a new dispute whose first round is open.
+pub fn Parties.begin(self, order: Str = "PO-1") -> Text {
+  path = @propose(order)
+  for client in [@workshop, @arbitrator] { expect client.post("{path}/accept", "").status() == 200 }
+  path
+}
+
+// Returns the path of a new dispute in which "late" has settled at 500, and the rest is left over.
+pub fn Parties.reach_arbitration(self, order: Str = "PO-1") -> Text {
+  path = @begin(order)
+  _ = seal(@dealer, path, 1, sample_offer(400, 900, 900, [["size", "color"]]))
+  _ = seal(@workshop, path, 1, sample_offer(600, 100, 100))
+  @finish_rounds(path)
+  path
+}
+
+pub fn Parties.finish_rounds(self, path: Str) {
+  for round in 2..=3 {
+    expect seal(@dealer, path, round, rest(800, 700)).status() == 200
+    expect seal(@workshop, path, round, rest(200, 100 * round)).status() == 200
+  }
+}
+
+// Takes a proposal of "late" alone to a settlement at 500, and returns the statement.
+pub fn Parties.settle_late(self, path: Str) -> Reply {
+  for client in [@workshop, @arbitrator] { expect client.post("{path}/accept", "").status() == 200 }
+  expect seal(@dealer, path, 1, late_at(400)).status() == 200
+  expect seal(@workshop, path, 1, late_at(600)).status() == 200
+  @workshop.get("{path}/statement")
+}
+
+// Returns the path of a usual dispute in which only the dealer has sealed.
+pub fn Parties.begin_usual(self, more: Str = "", order: Str = "PO-1") -> Text {
+  path = path_of(@dealer.post("/disputes", @usual_proposal(more, order)))
+  @accept(path)
+  expect seal(@dealer, path, 1, sample_offer(20_000, 40_000, 70_000)).status() == 200
+  path
+}
+
+// Returns the path of a usual dispute in which "late" has settled at 25,000, and the rest is left
+// over.
+pub fn Parties.usual_dispute(self, more: Str = "", order: Str = "PO-1") -> Text {
+  path = @begin_usual(more, order)
+  expect seal(@workshop, path, 1, sample_offer(30_000, 35_000, 10_000)).status() == 200
+  path
+}
+
+// ## Reading a dispute
+
+pub fn Parties.stage(self, path: Str) -> Text { @dealer.get(path).text_at("stage.name") }
+
+// All that a member gets by reading about a dispute.
+pub fn views_of(client: TestClient, path: Str) -> List<Text> {
+  ["/disputes", path, "{path}/position", "{path}/docket", "{path}/statement"].map(
+    it => client.get(it).body
+  )
+}
+
+pub fn expect_no_case(client: TestClient, path: Str) {
+  expect refusal(client.get("{path}/docket")) == "409 not_arbitrating"
+  expect refusal(client.post("{path}/ruling", usual_ruling)) == "409 not_arbitrating"
+}
+
+pub const both_sides = `["dealer","workshop"]`
+
+// Checks each member's overview, and their list, in which this has to be the newest dispute.
+pub fn expect_waiting_for(clients: [TestClient], path: Str, roles: Str) {
+  for client in clients {
+    overview = client.get(path)
+    expect overview.json_at("waiting_for") == roles
+    expect client.get("/disputes").json_at("disputes.0") == overview.body
+  }
+}
