@@ -12,9 +12,9 @@ import ./samples { sample_offer }
 import ./terms { Amount, ClaimName, Role, Side }
 import ./scenes/helpers {
   Parties, argue, both_sides, code_for, dealer_arguments, expect_no_case, expect_waiting_for,
-  forged_end, invite, join, join_body, late_at, log_in, omar_settings, path_of, refusal, rest, seal,
-  sign_up, sign_up_parties, sign_up_with_reserve, split_ruling, try_login, usual_ruling, views_of,
-  with_server, workshop_arguments,
+  forged_end, invite, join, join_body, late_at, log_in, omar_settings, password_of, path_of,
+  refusal, rest, seal, sign_up, sign_up_parties, sign_up_with_reserve, split_ruling, try_login,
+  usual_ruling, views_of, with_server, workshop_arguments,
 }
 
 // ## Inviting
@@ -52,7 +52,7 @@ test "a name that's taken or isn't valid can't be invited" with scenarios {
     (olga, loom) = (log_in("olga"), sign_up("loom"))
     for name in ["LOOM", "loom", "Olga"] { expect refusal(invite(olga, name)) == "409 taken" }
     expect loom.get("/disputes").status() == 200
-    expect try_login("loom", "loom password").status() == 200
+    expect try_login("loom").status() == 200
 
     for name in [
       "weft@example.com",
@@ -113,7 +113,7 @@ test "whatever fails as an operator is replaced, there's just one" with scenario
   with_server(() => {
     simulate(() => start(omar_settings))
     start(["OPERATOR_NAME="])
-    has_omar = try_login("omar", "omar password").status() == 200
+    has_omar = try_login("omar").status() == 200
     expect invite(log_in("olga"), "weft").status() == if has_omar { 403 } else { 201 }
     if has_omar { expect invite(log_in("omar"), "weft").status() == 201 }
   })
@@ -169,7 +169,7 @@ test "a name that looks like an email address is refused, since no proposal coul
   with_server(() => {
     expect refusal(invite(log_in("olga"), name)) == "400 bad_name"
     expect refusal(join(name, none)) == "403 not_invited"
-    expect try_login(name, "wool and silk").status() == 401
+    expect try_login(name).status() == 401
   })
 }
 
@@ -226,10 +226,20 @@ test "an invited name joins with its code, even after a crash, and only then can
     }
 
     expect refusal(parties.file("PO-1")) == "400 unknown_member"
-    expect try_login("arda", "wool and silk").status() == 401
+    expect try_login("arda").status() == 401
     joined = join("ARDA", codes[2])
     expect joined.status() == 200 and joined.text_at("name") == "arda"
     expect parties.file("PO-1").status() == 201
+  })
+}
+
+test "a join and a login can be sent as forms" with scenarios {
+  with_server(() => {
+    form = "name=dana&password=dana+password"
+    for (path, body) in [("/join", "{form}&code={code_for("dana")}"), ("/login", form)] {
+      dana = as_user("dana").with_login(anonymous().post(path, body, :form))
+      expect dana.get("/disputes").status() == 200
+    }
   })
 }
 
@@ -245,7 +255,7 @@ test "a code works once, and a refused join doesn't use it up" with scenarios {
 
     expect join("dirk", code).status() == 200
     expect refusal(join("dirk", code, "another password")) == "403 not_invited"
-    expect try_login("dirk", "wool and silk").status() == 200
+    expect try_login("dirk").status() == 200
     expect try_login("dirk", "another password").status() == 401
   })
 }
@@ -281,7 +291,7 @@ test "whatever fails during a join, there's either the account or its unused cod
   with_server(() => {
     code = code_for("weft")
     first = simulate(() => join("weft", code))
-    has_joined = try_login("weft", "wool and silk").status() == 200
+    has_joined = try_login("weft").status() == 200
     if first.end is :status(200) { expect has_joined }
     expect join("weft", code, "cotton and jute").status() == if has_joined { 403 } else { 200 }
   })
@@ -318,7 +328,7 @@ test "a code doesn't open the account of an operator who has since been given it
     code = code_for("oscar")
     start(["OPERATOR_NAME=Oscar"])
     expect refusal(join("oscar", code)) == "403 not_invited"
-    expect try_login("oscar", "wool and silk").status() == 401
+    expect try_login("oscar").status() == 401
   })
 }
 
@@ -328,7 +338,7 @@ test "a Turkish name is found in capitals, and can't be given out twice" with sc
     joined = join("HALI", code_for("Halı"))
     expect joined.text_at("name") == "Halı"
     for name in ["HALI", "halı", "Hali"] {
-      expect try_login(name, "wool and silk").text_at("id") == joined.text_at("id")
+      expect try_login(name, password_of("HALI")).text_at("id") == joined.text_at("id")
     }
 
     expect parties.workshop_named("HALI") == "Halı"
@@ -340,7 +350,7 @@ test "a Turkish name is found in capitals, and can't be given out twice" with sc
 
     start(["OPERATOR_NAME=HALI"])
     expect try_login("HALI", "olga password").status() == 401
-    expect try_login("HALI", "wool and silk").int_at("role") == 0
+    expect try_login("HALI").int_at("role") == 0
     expect join("ipek", code_for("İpek")).text_at("name") == "İpek"
 
     (ended, code) = (code_for("Işık"), code_for("IŞIK"))
@@ -390,7 +400,7 @@ test "any spelling of a name finds its member, and none gets another account" (
     }
 
     for _ in 0..2 {
-      expect try_login(spell(word, 2), "wool and silk").text_at("name") == name
+      expect try_login(spell(word, 2), password_of(spell(word, 1))).text_at("name") == name
       expect parties.workshop_named(spell(word, 3)) == name
       expect refusal(invite(log_in("olga"), spell(word, 4))) == "409 taken"
       start(["OPERATOR_NAME={spell(word, 4)}"])
@@ -404,7 +414,7 @@ test "a server starts on a full disk, and a failed save loses no spelling of a n
     each<(scenarios.DiskFault, Bool)>((:full, true), (:full, false), (:error, false))
   with_server(() => {
     parties = sign_up_parties()
-    _ = join("Halı", code_for("Halı"))
+    _ = sign_up("Halı")
     scenarios.set_disk_fault(fault)
     if restarts { start([]) }
     expect parties.file("PO-1").status() >= 500
@@ -434,7 +444,7 @@ test "wrong passwords count together for all of a name's spellings, whether or n
     with scenarios {
   is_taken = each(true, false)
   with_server(() => {
-    if is_taken { _ = join("Halı", code_for("Halı")) }
+    if is_taken { _ = sign_up("Halı") }
     for _ in 0..6 { expect try_login("Halı", "a guess").status() == 401 }
     for name in ["HALI", "halİ", "hali\u{307}"] {
       began = Clock.now()
@@ -570,7 +580,7 @@ test "a stranger can't get an account, and so can't store proposals" with scenar
 
     expect parties.workshop.get("/disputes").int_at("disputes.size") == 0
     expect refusal(joined) == "403 not_invited"
-    expect try_login("mallory", "wool and silk").status() == 401
+    expect try_login("mallory").status() == 401
     expect refusal(join("olga", code)) == "403 not_invited"
   })
 }
@@ -605,7 +615,7 @@ test "whatever a stranger sends to any route, nothing is saved" (attempt: Attemp
       _ = if attempt.is_form {
         stranger.call(method, path, form, :form)
       } else {
-        stranger.call(method, path, join_body(name, code))
+        stranger.call(method, path, join_body(name, code, "wool and silk"))
       }
     }
 
@@ -1416,7 +1426,7 @@ test "two saved codes for what's now one name make one account, even if they're 
     for at, reply in replies {
       if reply.status() == 403 { expect refusal(reply) == "403 not_invited" }
       if reply.status() == 200 {
-        expect try_login("SİLA", "wool and silk").text_at("name") == names[at]
+        expect try_login("SİLA", password_of("sila")).text_at("name") == names[at]
       }
     }
   })

@@ -26,29 +26,29 @@ pub fn invite(client: TestClient, name: Str) -> Reply {
 
 pub fn code_for(name: Str) -> Text { invite(log_in("olga"), name).text_at("code") }
 
-pub fn join_body(name: Str, code: Str?, password: Str = "wool and silk") -> Text {
-  var body = json.object().put("name", name).put("password", password)
+// A member's password, unless a test chooses another. It also suits olga and omar, and the parties
+// in the saved data folders.
+pub fn password_of(name: Str) -> Text { "{name} password" }
+
+pub fn join_body(name: Str, code: Str?, password: Str? = none) -> Text {
+  var body = json.object().put("name", name).put("password", password else password_of(name))
   if code is some(text) { body = body.put("code", text) }
   body.finish()
 }
 
-pub fn join(name: Str, code: Str?, password: Str = "wool and silk") -> Reply {
+pub fn join(name: Str, code: Str?, password: Str? = none) -> Reply {
   anonymous().post("/join", join_body(name, code, password))
 }
 
-pub fn sign_up(name: Str) -> TestClient {
-  form = "name={name}&password={name}+password&code={code_for(name)}"
-  as_user(name).with_login(anonymous().post("/join", form, :form))
+// Has olga invite this name, and joins with it.
+pub fn sign_up(name: Str) -> TestClient { as_user(name).with_login(join(name, code_for(name))) }
+
+pub fn try_login(name: Str, password: Str? = none) -> Reply {
+  body = json.object().put("name", name).put("password", password else password_of(name))
+  anonymous().post("/login", body.finish())
 }
 
-pub fn try_login(name: Str, password: Str) -> Reply {
-  anonymous().post("/login", json.object().put("name", name).put("password", password).finish())
-}
-
-pub fn log_in(name: Str) -> TestClient {
-  as_user(name)
-    .with_login(anonymous().post("/login", "name={name}&password={name}+password", :form))
-}
+pub fn log_in(name: Str) -> TestClient { as_user(name).with_login(try_login(name)) }
 
 pub data Parties {
   dealer: TestClient,
