@@ -11,10 +11,11 @@ import ./offer { Offer }
 import ./samples { sample_offer }
 import ./terms { Amount, ClaimName, Role, Side }
 import ./scenes/helpers {
-  Parties, argue, both_sides, code_for, dealer_arguments, expect_no_case, expect_waiting_for,
-  forged_end, invite, join, join_body, late_at, log_in, omar_settings, password_of, path_of,
-  refusal, rest, seal, sign_up, sign_up_parties, sign_up_with_reserve, split_ruling, try_login,
-  usual_ruling, views_of, with_server, workshop_arguments,
+  Complaint, Parties, Proposal, argue, both_sides, code_for, dealer_arguments, expect_no_case,
+  expect_waiting_for, forged_end, invite, join, join_body, late_at, late_only, log_in,
+  omar_settings, password_of, path_of, refusal, rest, sample, seal, sign_up, sign_up_parties,
+  sign_up_with_reserve, split_ruling, try_login, usual, usual_ruling, views_of, with_server,
+  workshop_arguments,
 }
 
 // ## Inviting
@@ -156,8 +157,7 @@ test "a dealer can't join again under a name like the arbitrator's, and name tha
   with_server(() => {
     parties = sign_up_parties()
     joined = join(name, each(none, some(code_for("dirk"))))
-    proposal = Parties { ..parties, arbitrator: as_user(name) }.proposal()
-    proposed = parties.dealer.post("/disputes", proposal)
+    proposed = Parties { ..parties, arbitrator: as_user(name) }.try_propose()
     expect proposed.status() == 400 and proposed.text_at("error") == "unknown_member"
     expect refusal(joined) == "403 not_invited"
   })
@@ -225,11 +225,11 @@ test "an invited name joins with its code, even after a crash, and only then can
       arbitrator: as_user("arda"),
     }
 
-    expect refusal(parties.file("PO-1")) == "400 unknown_member"
+    expect refusal(parties.try_propose()) == "400 unknown_member"
     expect try_login("arda").status() == 401
     joined = join("ARDA", codes[2])
     expect joined.status() == 200 and joined.text_at("name") == "arda"
-    expect parties.file("PO-1").status() == 201
+    expect parties.try_propose().status() == 201
   })
 }
 
@@ -344,7 +344,7 @@ test "a Turkish name is found in capitals, and can't be given out twice" with sc
     expect parties.workshop_named("HALI") == "Halı"
     hali = as_user("Halı").with_login(joined)
     expect hali.get("/disputes").int_at("disputes.size") == 1
-    expect refusal(Parties { ..parties, workshop: hali, arbitrator: as_user("HALI") }.file("PO-2"))
+    expect refusal(Parties { ..parties, workshop: hali, arbitrator: as_user("HALI") }.try_propose())
       == "400 same_member"
     for name in ["HALI", "halİ"] { expect refusal(invite(olga, name)) == "409 taken" }
 
@@ -417,7 +417,7 @@ test "a server starts on a full disk, and a failed save loses no spelling of a n
     _ = sign_up("Halı")
     scenarios.set_disk_fault(fault)
     if restarts { start([]) }
-    expect parties.file("PO-1").status() >= 500
+    expect parties.try_propose().status() >= 500
     expect parties.dealer.get("/disputes").status() == 200
 
     scenarios.set_disk_fault(:ok)
@@ -556,7 +556,8 @@ test "a name has an account just when the operator invited it, and its code was 
 
     dealer = log_in("dana")  // Her first session may have run out.
     for number, names in spellings {
-      proposed = Parties { dealer, workshop, arbitrator: as_user(names[1]) }.file("{number}")
+      proposed =
+        Parties { dealer, workshop, arbitrator: as_user(names[1]) }.try_propose(sample("{number}"))
       if roll.accounts.get(number) is some(account) {
         expect proposed.text_at("arbitrator") == account.name
         expect try_login(names[0], account.password).status() == 200
@@ -596,7 +597,7 @@ data Attempt { name: KnownName, code: Text?, is_form: Bool, has_key: Bool, has_f
 test "whatever a stranger sends to any route, nothing is saved" (attempt: Attempt) with scenarios {
   with_server(() => {
     parties = sign_up_parties()
-    id = parties.file("PO-2").text_at("id")
+    id = parties.try_propose(sample("PO-2")).text_at("id")
     _ = invite(log_in("olga"), "weft")
     start([])  // Stopping saves when each session was last used.
     saved = scenarios.stored_rows()
@@ -611,7 +612,7 @@ test "whatever a stranger sends to any route, nothing is saved" (attempt: Attemp
     if attempt.has_key { stranger = stranger.with_header("idempotency-key", "k") }
     for (method, pattern) in scenarios.served_routes() {
       path = pattern.replace(":id", id).replace(":round", "1")
-      _ = stranger.call(method, path, parties.proposal())
+      _ = stranger.call(method, path, parties.body_of(sample()))
       _ = if attempt.is_form {
         stranger.call(method, path, form, :form)
       } else {
@@ -626,34 +627,49 @@ test "whatever a stranger sends to any route, nothing is saved" (attempt: Attemp
 
 // ## Opening a dispute
 
+fn with_claim(name: Str, kind: Str, amount: Int) -> Proposal {
+  var proposal = sample()
+  proposal.claims[name] = Complaint { kind, amount }
+  proposal
+}
+
 test "a proposal that doesn't make sense is refused" with scenarios {
   with_server(() => {
     parties = sign_up_parties()
-    for (good, bad) in [
-      (`"loom"`, `"nobody"`),
-      (`"loom"`, `"DANA"`),
-      (`"arda"`, `"dana"`),
-      (`"arda"`, `"loom"`),
-      (`"EUR"`, `"euro"`),
-      (`"PO-1"`, `" "`),
-      (`"late"`, `"Late"`),
-      (`"late"`, `"size"`),
-      (`"wrong_size"`, `"moths"`),
-      (`1000`, `-1`),
-      (`1000`, `10.5`),
-      (`1000`, `1000000000001`),
-      (`"rounds":3`, `"rounds":0`),
-      (`"round_hours":24`, `"round_hours":0`),
-      (`"hearing_hours":0`, `"hearing_hours":-1`),
-      (`"hearing_hours":0`, `"hearing_hours":2161`),
-      (`"hearing_hours":0`, `"ruling_hours":0`),
-      (`"hearing_hours":0`, `"ruling_hours":2161`),
+    for named in [
+      Parties { ..parties, workshop: as_user("nobody") },
+      Parties { ..parties, workshop: as_user("DANA") },
+      Parties { ..parties, arbitrator: parties.dealer },
+      Parties { ..parties, arbitrator: parties.workshop },
     ] {
-      expect parties.dealer.post("/disputes", parties.proposal().replace(good, bad)).status() == 400
+      expect named.try_propose().status() == 400
     }
 
-    expect anonymous().post("/disputes", parties.proposal()).status() == 401
-    expect parties.dealer.post("/disputes", parties.proposal()).status() == 201
+    for proposal in [
+      Proposal { ..sample(), currency: "euro" },
+      Proposal { ..sample(), order: " " },
+      with_claim("Late", "late_delivery", 1_000),
+      with_claim("size", "moths", 1_000),
+      with_claim("size", "wrong_size", -1),
+      with_claim("size", "wrong_size", 1_000_000_000_001),
+      Proposal { ..sample(), rounds: 0 },
+      Proposal { ..sample(), round_hours: 0 },
+      Proposal { ..sample(), hearing_hours: -1 },
+      Proposal { ..sample(), hearing_hours: 2_161 },
+      Proposal { ..sample(), ruling_hours: 0 },
+      Proposal { ..sample(), ruling_hours: 2_161 },
+    ] {
+      expect parties.try_propose(proposal).status() == 400
+    }
+
+    // A Proposal can't hold a name twice, or a fraction.
+    body = parties.body_of(sample())
+    for damaged in [body.replace(`"late"`, `"size"`), body.replace("1000", "10.5")] {
+      expect parties.dealer.post("/disputes", damaged).status() == 400
+    }
+
+    expect Parties { ..parties, dealer: anonymous() }.try_propose().status() == 401
+    expect parties.try_propose().status() == 201
   })
 }
 
@@ -661,7 +677,7 @@ test "an order can't have a control character but a tab, even if its claim is fi
     with scenarios {
   with_server(() => {
     parties = sign_up_parties()
-    _ = parties.settle_late(path_of(parties.file("PO-117")))
+    _ = parties.settle_late(parties.propose(late_only("PO-117")))
     for order in [
       "PO-1177\u{8} \u{8}",
       "PO-117\u{1b}[m",
@@ -671,36 +687,42 @@ test "an order can't have a control character but a tab, even if its claim is fi
       "PO-118\u{2028}",
       "\u{0}",
     ] {
-      expect refusal(parties.file(order)) == "400 bad_request"
+      expect refusal(parties.try_propose(late_only(order))) == "400 bad_request"
     }
 
     with_dirk = Parties { ..parties, dealer: sign_up("dirk") }
-    expect refusal(with_dirk.file(forged_end)) == "400 bad_request"
+    expect refusal(with_dirk.try_propose(late_only(forged_end))) == "400 bad_request"
     expect parties.workshop.get("/disputes").int_at("disputes.size") == 1
 
-    expect refusal(parties.file("PO-\t117")) == "409 already_filed"
-    on_two_lines = parties.proposal("PO\t118").replace(" came in", `\ncame in`)
-    shown = parties.workshop.get(path_of(parties.dealer.post("/disputes", on_two_lines)))
+    expect refusal(parties.try_propose(late_only("PO-\t117"))) == "409 already_filed"
+    var on_two_lines = sample("PO\t118")
+    on_two_lines.claims["late"].details = "PO\t118\ncame in May"
+    shown = parties.workshop.get(parties.propose(on_two_lines))
     expect shown.text_at("order") == "PO\t118"
     expect shown.text_at("claims.late.details") == "PO\t118\ncame in May"
   })
 }
 
 test "a proposal is saved with the terms that were sent" with scenarios {
-  claims = `{"worn":{"kind":"other","details":"Bald","amount":7},`
-    + `"dye":{"kind":"faded_color","details":"","amount":0}}`
-  (timing, rounds, round_hours) = each(("", 3, 72), (`,"rounds":5,"round_hours":11`, 5, 11))
+  claims: Map<Text, Complaint> = Map.of_pairs([
+    ("worn", Complaint { kind: "other", details: "Bald", amount: 7 }),
+    ("dye", Complaint { kind: "faded_color", details: "", amount: 0 }),
+  ])
+
+  untimed = Proposal { order: "Po 9", currency: "TRY", claims }
+  (proposal, rounds, round_hours) =
+    each((untimed, 3, 72), (Proposal { ..untimed, rounds: 5, round_hours: 11 }, 5, 11))
   with_server(() => {
     parties = sign_up_parties()
-    terms = `"order":"Po 9","currency":"TRY","workshop":"LOOM","arbitrator":"Arda"`
-    path = path_of(parties.dealer.post("/disputes", "\{{terms},\"claims\":{claims}{timing}}"))
+    respelled = Parties { ..parties, workshop: as_user("LOOM"), arbitrator: as_user("Arda") }
+    path = respelled.propose(proposal)
     kill()
     start([])
 
     shown = parties.workshop.get(path)
     expect ["order", "currency", "dealer", "workshop", "arbitrator"].map(it => shown.text_at(it))
       == ["Po 9", "TRY", "dana", "loom", "arda"]
-    expect shown.json_at("claims") == claims
+    expect shown.json_at("claims") == json.encode(claims)
     expect shown.int_at("rounds") == rounds and shown.int_at("round_hours") == round_hours
   })
 }
@@ -708,16 +730,15 @@ test "a proposal is saved with the terms that were sent" with scenarios {
 test "a claim is filed once, however its order is spelled, even after a crash" with scenarios {
   with_server(() => {
     parties = sign_up_parties()
-    _ = parties.propose("PO-1")
+    _ = parties.propose()
     kill()
     start([])
-    again = parties.proposal(each("PO-1", " po-1 "))
-    expect refusal(parties.dealer.post("/disputes", again)) == "409 already_filed"
+    again = sample(each("PO-1", " po-1 "))
+    expect refusal(parties.try_propose(again)) == "409 already_filed"
 
     // Other claims on that order are new, and so are another dealer's.
-    others = again.replace(`"late"`, `"a"`).replace(`"size"`, `"b"`).replace(`"color"`, `"c"`)
-    expect parties.dealer.post("/disputes", others).status() == 201
-    expect sign_up("dirk").post("/disputes", again).status() == 201
+    expect parties.try_propose(sample(again.order, ["a", "b", "c"])).status() == 201
+    expect Parties { ..parties, dealer: sign_up("dirk") }.try_propose(again).status() == 201
   })
 }
 
@@ -740,7 +761,7 @@ test "a member's disputes are listed in pages, newest first" with scenarios {
   with_server(() => {
     parties = sign_up_parties()
     for order in ["PO-1", "PO-2", "PO-3"] {
-      _ = parties.propose(order)
+      _ = parties.propose(sample(order))
       wait(1s)
     }
 
@@ -758,11 +779,11 @@ test "a `from` that isn't a real `next` is refused, and a real one outlasts a re
   with_server(() => {
     parties = sign_up_parties()
     dana = parties.dealer
-    for order in ["PO-1", "PO-2", "PO-3"] { _ = parties.propose(order) }
+    for order in ["PO-1", "PO-2", "PO-3"] { _ = parties.propose(sample(order)) }
     first = dana.get("/disputes?limit=2")
     expect orders_in(first) == ["PO-3", "PO-2"]
     next = first.text_at("next")
-    _ = parties.propose("PO-4")
+    _ = parties.propose(sample("PO-4"))
     start([])
 
     last = dana.get("/disputes?limit=2&from={next}")
@@ -791,7 +812,7 @@ test "paging shows each dispute once and ends, and no other `from` gets a page" 
   with_server(() => {
     parties = sign_up_parties()
     proposed = List.filled_by(count, at => "PO-{at}")
-    for order in proposed { _ = parties.propose(order) }
+    for order in proposed { _ = parties.propose(sample(order)) }
 
     var listed = List<Text>(), from = ""
     loop {
@@ -799,7 +820,7 @@ test "paging shows each dispute once and ends, and no other `from` gets a page" 
       listed.append(orders_in(page))
       expect listed.size <= count
       next = json.decode<Text?>(page.json_at("next"))
-      if keeps_proposing { _ = parties.propose("Later {listed.size}") }
+      if keeps_proposing { _ = parties.propose(sample("Later {listed.size}")) }
 
       sent = next else "null"
       damaged = match mishap {
@@ -831,12 +852,12 @@ fn orders_in(page: Reply) -> List<Text> {
 test "a settled claim can't be filed again with other spacing, even after a crash" with scenarios {
   with_server(() => {
     parties = sign_up_parties()
-    statement = parties.settle_late(path_of(parties.file("PO 200")))
+    statement = parties.settle_late(parties.propose(late_only("PO 200")))
     expect statement.text_at("order") == "PO 200" and statement.int_at("total") == 500
 
     for _ in 0..2 {
       for order in ["PO200", "po  200", " P O 2 0 0 ", "PO\t200", "PO\u{a0}200"] {
-        expect refusal(parties.file(order)) == "409 already_filed"
+        expect refusal(parties.try_propose(late_only(order))) == "409 already_filed"
       }
 
       kill()
@@ -850,9 +871,9 @@ test "a settled claim can't be filed again with other spacing, even after a cras
 test "a proposal with one claim that's already filed is refused whole" with scenarios {
   with_server(() => {
     parties = sign_up_parties()
-    _ = parties.settle_late(path_of(parties.file("PO 200")))
-    expect refusal(parties.file("PO200", ["late", "size"])) == "409 already_filed"
-    size_alone = parties.file("PO200", ["size"])
+    _ = parties.settle_late(parties.propose(late_only("PO 200")))
+    expect refusal(parties.try_propose(sample("PO200", ["late", "size"]))) == "409 already_filed"
+    size_alone = parties.try_propose(sample("PO200", ["size"]))
     expect size_alone.status() == 201 and size_alone.text_at("order") == "PO200"
   })
 }
@@ -860,19 +881,25 @@ test "a proposal with one claim that's already filed is refused whole" with scen
 test "other punctuation, digits, dealers and workshops make other claims" with scenarios {
   with_server(() => {
     parties = sign_up_parties()
-    for order in ["PO 200", "PO-200", "PO 0200"] { expect parties.file(order).status() == 201 }
-    expect Parties { ..parties, dealer: sign_up("dirk") }.file("PO200").status() == 201
-    expect Parties { ..parties, workshop: sign_up("weft") }.file("PO200").status() == 201
+    for order in ["PO 200", "PO-200", "PO 0200"] {
+      expect parties.try_propose(late_only(order)).status() == 201
+    }
+
+    expect Parties { ..parties, dealer: sign_up("dirk") }.try_propose(late_only("PO200")).status()
+      == 201
+    expect Parties { ..parties, workshop: sign_up("weft") }.try_propose(late_only("PO200")).status()
+      == 201
   })
 }
 
 test "a canceled claim can be filed again with other spacing, once" with scenarios {
   with_server(() => {
     parties = sign_up_parties()
-    expect parties.workshop.post("{path_of(parties.file("PO 300"))}/cancel", "").status() == 200
-    again = parties.file("po300")
+    expect parties.workshop.post("{parties.propose(late_only("PO 300"))}/cancel", "").status()
+      == 200
+    again = parties.try_propose(late_only("po300"))
     expect again.status() == 201 and again.text_at("order") == "po300"
-    expect refusal(parties.file("PO 300")) == "409 already_filed"
+    expect refusal(parties.try_propose(late_only("PO 300"))) == "409 already_filed"
   })
 }
 
@@ -884,8 +911,8 @@ test "a claim can't be filed again in Turkish capitals" with scenarios {
   )
   with_server(() => {
     parties = sign_up_parties()
-    expect parties.file(order).status() == 201
-    expect refusal(parties.file(in_capitals)) == "409 already_filed"
+    expect parties.try_propose(late_only(order)).status() == 201
+    expect refusal(parties.try_propose(late_only(in_capitals))) == "409 already_filed"
   })
 }
 
@@ -893,14 +920,14 @@ test "a settled claim can't be filed again with an invisible character in its or
     with scenarios {
   with_server(() => {
     parties = sign_up_parties()
-    _ = parties.settle_late(path_of(parties.file("PO 200")))
+    _ = parties.settle_late(parties.propose(late_only("PO 200")))
     for order in ["PO 200\u{200e}", "PO\u{200b}200", "\u{feff}PO 200", "P\u{ad}O 200"] {
-      expect refusal(parties.file(order)) == "409 already_filed"
+      expect refusal(parties.try_propose(late_only(order))) == "409 already_filed"
     }
 
     // Persian is typed with a space, a half space (U+200C) or neither before a suffix.
-    expect parties.file("فرش ها 7").status() == 201
-    expect refusal(parties.file("فرش\u{200c}ها 7")) == "409 already_filed"
+    expect parties.try_propose(late_only("فرش ها 7")).status() == 201
+    expect refusal(parties.try_propose(late_only("فرش\u{200c}ها 7"))) == "409 already_filed"
   })
 }
 
@@ -909,22 +936,22 @@ test "a settled claim can't be filed again with a blank character, even after a 
   blanks = "\u{fff9}\u{fffa}\u{fffb}\u{fffc}\u{13430}\u{13441}\u{13442}\u{16fe4}\u{1d159}"
   with_server(() => {
     parties = sign_up_parties()
-    _ = parties.settle_late(path_of(parties.file("PO 200")))
+    _ = parties.settle_late(parties.propose(late_only("PO 200")))
     for _ in 0..2 {
       for order in blanks.chars.map(blank => "PO 200{blank}") + ["PO\u{2800}200"] {
-        expect refusal(parties.file(order)) == "409 already_filed"
+        expect refusal(parties.try_propose(late_only(order))) == "409 already_filed"
       }
 
       start([])
     }
 
     for order in ["\u{2800}", " \u{fff9}\u{200b}"] {
-      expect refusal(parties.file(order)) == "400 bad_request"
+      expect refusal(parties.try_propose(late_only(order))) == "400 bad_request"
     }
 
-    expect parties.file("PO\u{2800}300").text_at("order") == "PO\u{2800}300"
-    expect refusal(parties.file("po300")) == "409 already_filed"
-    expect parties.file("PO-200").status() == 201
+    expect parties.try_propose(late_only("PO\u{2800}300")).text_at("order") == "PO\u{2800}300"
+    expect refusal(parties.try_propose(late_only("po300"))) == "409 already_filed"
+    expect parties.try_propose(late_only("PO-200")).status() == 201
   })
 }
 
@@ -932,7 +959,7 @@ test "of two spellings of a claim filed at once, just one stands" with scenarios
   with_server(() => {
     parties = sign_up_parties()
     statuses = simulate(only: [], () => {
-      tasks.map(["PO 200", "PO200"], order => parties.file(order).status())
+      tasks.map(["PO 200", "PO200"], order => parties.try_propose(late_only(order)).status())
     })
 
     expect statuses.sorted() == [201, 409]
@@ -999,10 +1026,11 @@ test "however an order is typed, a claim is refused just when a standing dispute
           (pasted, names) = (retype(orders[order], keystrokes), complaints.names)
           typed = unicode.split_where(pasted, c => controls.has(c)).join("")
           if pasted != typed {
-            expect refusal(parties.file(pasted, names.map(name => name[..]))) == "400 bad_request"
+            expect refusal(parties.try_propose(sample(pasted, names.map(name => name[..]))))
+              == "400 bad_request"
           }
 
-          reply = parties.file(typed, names.map(name => name[..]))
+          reply = parties.try_propose(sample(typed, names.map(name => name[..])))
           if standing.any(it => it.order == order and names.any(name => it.names.has(name))) {
             expect refusal(reply) == "409 already_filed"
           } else {
@@ -1086,18 +1114,18 @@ test "saved duplicates keep their statements and offers, and can be carried on" 
 
 test "a claim with saved duplicates is refused until all of them are canceled" with scenarios {
   with_saved_duplicates(parties => {
-    expect refusal(parties.file("P O200")) == "409 already_filed"
+    expect refusal(parties.try_propose(late_only("P O200"))) == "409 already_filed"
     expect parties.workshop.post("{parties.find("PO 400")}/cancel", "").status() == 200
-    expect refusal(parties.file("PO 400")) == "409 already_filed"
+    expect refusal(parties.try_propose(late_only("PO 400"))) == "409 already_filed"
 
     other = parties.find("PO400")
     expect parties.workshop.post("{other}/accept", "").status() == 200
     if each(true, false) {
       expect parties.arbitrator.post("{other}/accept", "").int_at("stage.round") == 1
-      expect refusal(parties.file("PO 400")) == "409 already_filed"
+      expect refusal(parties.try_propose(late_only("PO 400"))) == "409 already_filed"
     } else {
       expect parties.arbitrator.post("{other}/cancel", "").status() == 200
-      expect parties.file("PO 400").status() == 201
+      expect parties.try_propose(late_only("PO 400")).status() == 201
     }
   })
 }
@@ -1159,7 +1187,7 @@ test "saved disputes at every stage read as they did, before and after a new wri
       expect client.get("/disputes").int_at("disputes.size") == 10
     }
 
-    expect parties.file("PO-new").status() == 201
+    expect parties.try_propose(late_only("PO-new")).status() == 201
     scenarios.power_loss()
     start([])
     parties.expect_saved_replies()
@@ -1219,13 +1247,13 @@ test "saved disputes that are before the arbitrator can be ruled on, once" with 
 test "saved proposals can be accepted, and only canceled claims filed again" with scenarios {
   with_saved(saved_stages, parties => {
     for order in ["Proposed", "Half accepted", "Tied", "Arbitrating", "Awarded", "Negotiated"] {
-      expect refusal(parties.file(order, ["size"])) == "409 already_filed"
+      expect refusal(parties.try_propose(sample(order, ["size"]))) == "409 already_filed"
     }
 
     for order in ["Canceled 1", "Canceled 2", "Canceled 3"] {
       expect refusal(parties.workshop.post("{parties.find(order)}/accept", ""))
         == "409 not_proposed"
-      expect parties.file(order, ["size"]).status() == 201
+      expect parties.try_propose(sample(order, ["size"])).status() == 201
     }
 
     expect parties.arbitrator.post("{parties.find("Proposed")}/accept", "").json_at("stage")
@@ -1357,7 +1385,7 @@ const saved_spelling_replies: Str = embed "../test/saved_spellings.replies"
 test "saved orders read as they were typed, and their disputes carry on" with scenarios {
   with_saved(saved_spellings, parties => {
     parties.expect_replies(saved_spelling_replies, reply => copy reply)
-    expect refusal(parties.file("PO200")) == "409 already_filed"
+    expect refusal(parties.try_propose(late_only("PO200"))) == "409 already_filed"
 
     with_dirk = Parties { ..parties, dealer: log_in("dirk") }
     expect with_dirk.settle_late(with_dirk.find(forged_end)).text_at("order") == forged_end
@@ -1493,14 +1521,15 @@ test "an accept or a cancel with a body that says anything is refused" with scen
     expect parties.stage(path) == "proposed"
     expect_waiting_for(parties.members(), path, `["workshop"]`)
     expect loom.post("{path}/accept", "").int_at("stage.round") == 1
-    expect loom.post("{parties.propose("PO-2")}/cancel", "").text_at("stage.name") == "canceled"
+    expect loom.post("{parties.propose(sample("PO-2"))}/cancel", "").text_at("stage.name")
+      == "canceled"
   })
 }
 
 test "no write to a dispute ignores a field that it doesn't know" with scenarios {
   with_server(() => {
     parties = sign_up_parties()
-    id = parties.file("PO-1").text_at("id")
+    id = parties.try_propose().text_at("id")
     for (method, pattern) in scenarios.served_routes() {
       if method == "GET" or not pattern.starts_with("/disputes") { continue }
       path = pattern.replace(":id", id).replace(":round", "1")
@@ -1523,7 +1552,7 @@ test "an accept or a cancel goes through just when its body is missing or an emp
   with_server(() => {
     parties = sign_up_parties()
     for body_type in [scenarios.BodyType.json, :form, :text] {
-      path = parties.propose(body_type.name)
+      path = parties.propose(sample(body_type.name))
       proposed = parties.workshop.get(path).body
       reply = parties.workshop.post(
         "{path}/{if is_accept { "accept" } else { "cancel" }}",
@@ -1542,7 +1571,8 @@ test "a side seals one offer in the open round, and can read it back" with scena
   with_server(() => {
     parties = sign_up_parties()
     offer = sample_offer(900, 800, 700, [["late", "size"]])
-    expect refusal(seal(parties.dealer, parties.propose("PO-0"), 1, offer)) == "409 round_not_open"
+    expect refusal(seal(parties.dealer, parties.propose(sample("PO-0")), 1, offer))
+      == "409 round_not_open"
 
     path = parties.begin()
     expect refusal(seal(parties.arbitrator, path, 1, offer)) == "403 not_a_side"
@@ -1622,10 +1652,11 @@ test "leftover claims get a hearing of 72 hours, before the arbitrator has the c
 test "there's no hearing if it has no hours, or nothing is left over" with scenarios {
   with_server(() => {
     parties = sign_up_parties()
-    expect parties.stage(parties.usual_dispute(`,"hearing_hours":0`)) == "arbitrating"
+    expect parties.stage(parties.usual_dispute(Proposal { ..usual(), hearing_hours: 0 }))
+      == "arbitrating"
 
     for hours in [0, 2_160] {
-      path = parties.begin_usual(",\"hearing_hours\":{hours}", "{hours}")
+      path = parties.begin_usual(Proposal { ..usual("{hours}"), hearing_hours: hours })
       _ = seal(parties.workshop, path, 1, sample_offer(30_000, 40_000, 70_000))
       statement = parties.dealer.get("{path}/statement")
       expect statement.int_at("total") == 135_000 and not statement.contains("ruled_by")
@@ -1708,7 +1739,7 @@ test "a refusal doesn't use up a filing, which may have nothing to add" with sce
 test "at the hearing's deadline, a silent side is left out" with scenarios {
   with_server(() => {
     parties = sign_up_parties()
-    path = parties.usual_dispute(`,"hearing_hours":1`)
+    path = parties.usual_dispute(Proposal { ..usual(), hearing_hours: 1 })
     _ = argue(parties.dealer, path, dealer_arguments)
     wait(59m)
     expect parties.stage(path) == "hearing"
@@ -1768,7 +1799,7 @@ test "a reserve has to be a fourth member" with scenarios {
   with_server(() => {
     parties = sign_up_parties()
     for name in ["arda", "LOOM", "dana", "nobody", ""] {
-      reply = parties.dealer.post("/disputes", parties.usual_proposal(",\"reserve\":\"{name}\""))
+      reply = Parties { ..parties, reserve: as_user(name) }.try_propose()
       expect refusal(reply)
         == if name is "nobody" | "" { "400 unknown_member" } else { "400 same_member" }
     }
@@ -1779,7 +1810,7 @@ test "a reserve lists, cancels and accepts a proposal, and round 1 waits for the
   with_server(() => {
     (parties, rhea) = sign_up_with_reserve()
     for verb in ["cancel", "accept"] {
-      path = path_of(parties.dealer.post("/disputes", parties.usual_proposal()))
+      path = parties.propose(usual())
       listed = rhea.get("/disputes")
       expect listed.text_at("disputes.0.role") == "reserve"
         and listed.json_at("disputes.0") == rhea.get(path).body
@@ -1831,7 +1862,7 @@ test "a silent arbitrator's case passes to the reserve, after its full time desp
     with scenarios {
   with_server(() => {
     (parties, rhea) = sign_up_with_reserve()
-    path = parties.usual_dispute(`,"hearing_hours":1,"ruling_hours":24`)
+    path = parties.usual_dispute(Proposal { ..usual(), hearing_hours: 1, ruling_hours: 24 })
     _ = argue(parties.workshop, path, workshop_arguments)
     wait(30m)
     kill()
@@ -1859,7 +1890,7 @@ test "a silent arbitrator's case passes to the reserve, after its full time desp
 test "without a reserve, the hours for ruling have no effect" with scenarios {
   with_server(() => {
     parties = sign_up_parties()
-    path = parties.usual_dispute(`,"hearing_hours":0,"ruling_hours":1`)
+    path = parties.usual_dispute(Proposal { ..usual(), hearing_hours: 0, ruling_hours: 1 })
     wait(2h)
     expect parties.arbitrator.get(path).json_at("stage") == `{"name":"arbitrating"}`
     expect parties.arbitrator.post("{path}/ruling", usual_ruling).status() == 200
@@ -1884,7 +1915,7 @@ test "both sides get the same statement once every claim is settled" with scenar
     expect statement.int_at("lines.size") == 3 and statement.int_at("total") == 500 + 800 + 300
     expect parties.workshop.get("{path}/statement").body == statement.body
     expect refusal(parties.arbitrator.get("{path}/statement")) == "403 not_a_side"
-    expect refusal(parties.dealer.post("/disputes", parties.proposal())) == "409 already_filed"
+    expect refusal(parties.try_propose()) == "409 already_filed"
   })
 }
 
@@ -1923,7 +1954,7 @@ test "a proposal waits for those who haven't accepted, and a canceled one for no
     with scenarios {
   with_server(() => {
     (parties, _) = sign_up_with_reserve()
-    proposed = parties.dealer.post("/disputes", parties.usual_proposal())
+    proposed = parties.try_propose(usual())
     expect proposed.json_at("waiting_for") == `["workshop","arbitrator","reserve"]`
     path = path_of(proposed)
     expect parties.arbitrator.post("{path}/accept", "").json_at("waiting_for")
@@ -1938,9 +1969,8 @@ test "a proposal waits for those who haven't accepted, and a canceled one for no
 }
 
 // Returns the reply to the last acceptance of a usual dispute that has two rounds.
-fn Parties.begin_two_rounds(self, more: Str = "") -> Reply {
-  proposal = @usual_proposal(more).replace(`"rounds":1`, `"rounds":2`)
-  path = path_of(@dealer.post("/disputes", proposal))
+fn Parties.begin_two_rounds(self, proposal: Proposal = usual()) -> Reply {
+  path = @propose(Proposal { ..proposal, rounds: 2 })
   expect @workshop.post("{path}/accept", "").status() == 200
   @arbitrator.post("{path}/accept", "")
 }
@@ -1971,7 +2001,7 @@ test "each round waits for a side until it seals, which only that side is shown"
 test "an offer that stands from a round that timed out doesn't count in the next" with scenarios {
   with_server(() => {
     parties = sign_up_parties()
-    path = path_of(parties.begin_two_rounds(`,"round_hours":1`))
+    path = path_of(parties.begin_two_rounds(Proposal { ..usual(), round_hours: 1 }))
     expect seal(parties.dealer, path, 1, sample_offer(20_000, 40_000, 70_000)).status() == 200
     wait(61m)
     expect parties.dealer.get(path).int_at("stage.round") == 2
@@ -2011,7 +2041,7 @@ test "after a silent hearing, a dispute waits for the arbitrator and then the re
     with scenarios {
   with_server(() => {
     (parties, rhea) = sign_up_with_reserve()
-    path = parties.usual_dispute(`,"hearing_hours":1,"ruling_hours":24`)
+    path = parties.usual_dispute(Proposal { ..usual(), hearing_hours: 1, ruling_hours: 24 })
     wait(61m)
     expect_waiting_for(parties.members(), path, `["arbitrator"]`)
     wait(24h)
@@ -2062,12 +2092,12 @@ test "an outsider can't tell that a dispute exists, even by its own proposals an
   two_worlds.run(with_server, worlds => {
     parties = sign_up_parties()
     rival = Parties { ..parties, dealer: sign_up("dirk") }
-    _ = rival.propose("PO-0")
+    _ = rival.propose(sample("PO-0"))
     hidden = worlds.secretly(owner: parties.dealer, outsiders: [rival.dealer, anonymous()], () => {
       parties.dealer.get(parties.reach_arbitration("PO-1"))
     })
 
-    _ = rival.propose("PO-1")
+    _ = rival.propose(sample("PO-1"))
     first_page = rival.dealer.get("/disputes?limit=1")
     worlds.also_get(["/disputes?limit=1&from={first_page.text_at("next")}"])
     try_other_writes([rival.dealer], path_of(hidden))
@@ -2276,7 +2306,7 @@ test "if both arbitrators keep ruling as the case passes, just one ruling stands
   early = each(0ms, 20ms, 1s)
   with_server(() => {
     (parties, rhea) = sign_up_with_reserve()
-    path = parties.usual_dispute(`,"hearing_hours":0,"ruling_hours":1`)
+    path = parties.usual_dispute(Proposal { ..usual(), hearing_hours: 0, ruling_hours: 1 })
     passes_at = json.decode<Moment>(rhea.get(path).json_at("stage.passes_at"))
     wait(passes_at - early - Clock.now())
     counts = simulate(only: [], () => tasks.map([parties.arbitrator, rhea], client => {
@@ -2299,7 +2329,7 @@ test "if both arbitrators keep ruling as the case passes, just one ruling stands
 test "a full disk doesn't leave the case with an arbitrator whose time is up" with scenarios {
   with_server(() => {
     (parties, rhea) = sign_up_with_reserve()
-    path = parties.usual_dispute(`,"hearing_hours":0,"ruling_hours":1`)
+    path = parties.usual_dispute(Proposal { ..usual(), hearing_hours: 0, ruling_hours: 1 })
     scenarios.set_disk_fault(:full)
     wait(61m)
     expect parties.stage(path) == "arbitrating"
@@ -2484,7 +2514,8 @@ fn compare_with_model(
 ) -> List<Outcome> {
   parties = if extras.has_reserve { sign_up_with_reserve().0 } else { sign_up_parties() }
   hearing_hours = if extras.has_hearing { 24 } else { 0 }
-  path = path_of(parties.file("PO-1", claim_names[..claim_count], 24, hearing_hours))
+  claims = claim_names[..claim_count]
+  path = parties.propose(Proposal { ..sample("PO-1", claims), hearing_hours, ruling_hours: 24 })
   parties.accept(path)
   var model = Model(claim_count, extras)
   for action in actions { parties.play(edit model, path, action) }
@@ -2548,19 +2579,19 @@ test "a chain of packages holds until the two sides have split it" with scenario
 fn set_up_customer(name: Str) -> Customer {
   (with_reserve, reserve) = sign_up_with_reserve(name)
   parties = Parties { ..with_reserve, reserve: none }
-  _ = parties.propose("{name} 1")
+  _ = parties.propose(sample("{name} 1"))
   path = parties.begin("{name} 2")
   _ = seal(parties.dealer, path, 1, sample_offer(900, 800, 700, [["late", "size"]]))
   _ = parties.reach_arbitration("{name} 3")
   arguments = json.object().put("size", "{name} measured it").put("color", "{name} saw it").finish()
-  _ = argue(parties.dealer, parties.usual_dispute(order: "{name} 5"), arguments)
-  heard = with_reserve.usual_dispute(order: "{name} 6")
+  _ = argue(parties.dealer, parties.usual_dispute(usual("{name} 5")), arguments)
+  heard = with_reserve.usual_dispute(usual("{name} 6"))
   for side in [parties.dealer, parties.workshop] { _ = argue(side, heard, arguments) }
   _ = parties.arbitrator.get("{heard}/docket")
   ruled = parties.reach_arbitration("{name} 4")
   _ = parties.arbitrator.post("{ruled}/ruling", split_ruling)
   _ = views_of(parties.dealer, ruled)
-  _ = parties.workshop.post("{parties.propose("{name} 7")}/cancel", "")
+  _ = parties.workshop.post("{parties.propose(sample("{name} 7"))}/cancel", "")
   _ = log_in("{name}dana").post("/logout", "")
   Customer {
     people: [parties.dealer, parties.workshop, parties.arbitrator, reserve],

@@ -1,6 +1,7 @@
 // What the scenes in this folder share. A scene runs the real server on a simulated network, disk
 // and clock.
-import json
+import format
+import json { Json }
 import server/scenarios { Reply, TestClient, anonymous, as_user }
 import ../main
 import ../offer { Offer }
@@ -76,74 +77,78 @@ pub fn Parties.members(self) -> List<TestClient> {
 
 // ## Proposing
 
-fn complaint(kind: Str, details: Str) -> json.Writer {
-  json.object().put("kind", kind).put("details", details).put("amount", 1_000)
+// A proposal, apart from who takes part. These types are looser than the server's, so that a test
+// can send what it should refuse. A field that's none is left out, and gets the server's default.
+pub data Proposal is Json {
+  order: Text,
+  currency: Text = "EUR",
+  claims: Map<Text, Complaint>,
+  rounds: Int? = none,
+  round_hours: Int? = none,
+  hearing_hours: Int? = none,
+  ruling_hours: Int? = none,
 }
 
-// Three claims of 1,000 each, over three rounds of a day, with no hearing.
-pub fn Parties.proposal(self, order: Str = "PO-1") -> Text {
-  claims = json
-    .object()
-    .object("late", complaint("late_delivery", "{order} came in May"))
-    .object("size", complaint("wrong_size", "{order} is too short"))
-    .object("color", complaint("faded_color", "{order} has turned pink"))
-  json.object()
-    .put("order", order)
-    .put("currency", "EUR")
-    .put("workshop", @workshop.name)
-    .put("arbitrator", @arbitrator.name)
-    .object("claims", claims)
-    .put("rounds", 3)
-    .put("round_hours", 24)
-    .put("hearing_hours", 0)
-    .finish()
+pub data Complaint is Json { kind: Text, details: Text? = none, amount: Int }
+
+table kind_of(claim_name: Str) -> Str {
+  "late"  => "late_delivery"
+  "size"  => "wrong_size"
+  "color" => "faded_color"
+  else    => "other"
 }
 
-// Proposes a dispute over these claims, of 1,000 each.
-pub fn Parties.file(
-  self,
-  order: Str,
-  names: [Str] = ["late"],
-  round_hours: Int = 72,
-  hearing_hours: Int = 0,
-) -> Reply {
-  var claims = json.object()
-  for name in names { claims = claims.object(name, complaint("late_delivery", "")) }
-  var proposal = json.object()
-    .put("order", order)
-    .put("currency", "EUR")
-    .put("workshop", @workshop.name)
-    .put("arbitrator", @arbitrator.name)
-    .object("claims", claims)
-    .put("round_hours", round_hours)
-    .put("hearing_hours", hearing_hours)
-  if @reserve is some(reserve) {
-    proposal = proposal.put("reserve", reserve.name).put("ruling_hours", 24)
-  }
+// The sample dispute has claims of 1,000 each, three rounds of a day, and no hearing.
+pub fn sample(order: Str = "PO-1", names: [Str] = ["late", "size", "color"]) -> Proposal {
+  claims = Map.of(names, name => {
+    (copy name, Complaint { kind: kind_of(name), details: "{order} is at fault", amount: 1_000 })
+  })
 
-  @dealer.post("/disputes", proposal.finish())
+  Proposal { order, claims, rounds: 3, round_hours: 24, hearing_hours: 0 }
 }
 
-// One round over three claims. `more` has any other terms, each after a comma.
-pub fn Parties.usual_proposal(self, more: Str = "", order: Str = "PO-1") -> Text {
-  claims =
-    `"late":{"kind":"late_delivery","amount":50000},"size":{"kind":"wrong_size","amount":80000},`
-      + `"color":{"kind":"faded_color","amount":90000}`
-  var members = "\"workshop\":\"{@workshop.name}\",\"arbitrator\":\"{@arbitrator.name}\""
-  if @reserve is some(reserve) { members.add(",\"reserve\":\"{reserve.name}\"") }
-  "\{\"order\":\"{order}\",\"currency\":\"EUR\",{members},\"rounds\":1,\"claims\":\{{claims}}{more}}"
+pub fn late_only(order: Str) -> Proposal { sample(order, ["late"]) }
+
+// The usual dispute has larger claims and one round. Its hours, and so its hearing, are the
+// server's defaults.
+pub fn usual(order: Str = "PO-1") -> Proposal {
+  claims = Map.of([("late", 50_000), ("size", 80_000), ("color", 90_000)], ((name, amount)) => {
+    (copy name, Complaint { kind: kind_of(name), amount })
+  })
+
+  Proposal { order, claims, rounds: 1 }
 }
 
-pub fn path_of(filed: Reply) -> Text { "/disputes/{filed.text_at("id")}" }
+data ProposalBody is Json {
+  workshop: Text,
+  arbitrator: Text,
+  reserve: Text?,
+  proposal: format.Flat<Proposal>,
+}
+
+pub fn Parties.body_of(self, proposal: Proposal) -> Text {
+  json.encode(ProposalBody {
+    workshop: @workshop.name,
+    arbitrator: @arbitrator.name,
+    reserve: @reserve?.name,
+    proposal: format.Flat(proposal),
+  })
+}
+
+pub fn Parties.try_propose(self, proposal: Proposal = sample()) -> Reply {
+  @dealer.post("/disputes", @body_of(proposal))
+}
+
+pub fn path_of(overview: Reply) -> Text { "/disputes/{overview.text_at("id")}" }
 
 // Returns the new dispute's path.
-pub fn Parties.propose(self, order: Str = "PO-1") -> Text {
-  "/disputes/{@dealer.post("/disputes", @proposal(order)).text_at("id")}"
+pub fn Parties.propose(self, proposal: Proposal = sample()) -> Text {
+  path_of(@try_propose(proposal))
 }
 
 // Returns the name of the member that a proposal takes this for, or the refusal.
 pub fn Parties.workshop_named(self, name: Str) -> Text {
-  proposed = Parties { ..self, workshop: as_user(name) }.file("PO-named")
+  proposed = Parties { ..self, workshop: as_user(name) }.try_propose(sample("PO-named"))
   if proposed.status() != 201 { return refusal(proposed) }
   expect @dealer.post("{path_of(proposed)}/cancel", "").status() == 200
   proposed.text_at("workshop")
@@ -188,7 +193,7 @@ pub const usual_ruling = `{"awards":{"size":"workshop","color":"dealer"}}`
 
 // Returns the path of a new dispute whose first round is open.
 pub fn Parties.begin(self, order: Str = "PO-1") -> Text {
-  path = @propose(order)
+  path = @propose(sample(order))
   for client in [@workshop, @arbitrator] { expect client.post("{path}/accept", "").status() == 200 }
   path
 }
@@ -218,8 +223,8 @@ pub fn Parties.settle_late(self, path: Str) -> Reply {
 }
 
 // Returns the path of a usual dispute in which only the dealer has sealed.
-pub fn Parties.begin_usual(self, more: Str = "", order: Str = "PO-1") -> Text {
-  path = path_of(@dealer.post("/disputes", @usual_proposal(more, order)))
+pub fn Parties.begin_usual(self, proposal: Proposal = usual()) -> Text {
+  path = @propose(proposal)
   @accept(path)
   expect seal(@dealer, path, 1, sample_offer(20_000, 40_000, 70_000)).status() == 200
   path
@@ -227,8 +232,8 @@ pub fn Parties.begin_usual(self, more: Str = "", order: Str = "PO-1") -> Text {
 
 // Returns the path of a usual dispute in which "late" has settled at 25,000, and the rest is left
 // over.
-pub fn Parties.usual_dispute(self, more: Str = "", order: Str = "PO-1") -> Text {
-  path = @begin_usual(more, order)
+pub fn Parties.usual_dispute(self, proposal: Proposal = usual()) -> Text {
+  path = @begin_usual(proposal)
   expect seal(@workshop, path, 1, sample_offer(30_000, 35_000, 10_000)).status() == 200
   path
 }
