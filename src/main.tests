@@ -12,10 +12,10 @@ import ./samples { sample_offer }
 import ./terms { Amount, ClaimName, Role, Side }
 import ./scenes/helpers {
   Complaint, Parties, Proposal, argue, both_sides, code_for, dealer_arguments, expect_no_case,
-  expect_waiting_for, forged_end, invite, join, join_body, late_at, late_only, log_in,
-  omar_settings, password_of, path_of, refusal, rest, sample, seal, sign_up, sign_up_parties,
-  sign_up_with_reserve, split_ruling, try_login, usual, usual_ruling, views_of, with_server,
-  workshop_arguments,
+  expect_waiting_for, forged_end, invite, join, join_body, late_only, log_in, offer_on_late,
+  offer_on_size_and_color, omar_settings, password_of, path_of, refusal, sample, seal, sign_up,
+  sign_up_parties, sign_up_with_reserve, split_ruling, try_login, usual, usual_ruling, views_of,
+  with_server, workshop_arguments,
 }
 
 // ## Inviting
@@ -1072,7 +1072,7 @@ fn with_saved(folder: [(Str, [u8])], scene: fn(Parties)) {
 }
 
 // Returns the path of the dealer's dispute whose order was typed just like this.
-fn Parties.find(self, order: Str) -> Text {
+fn Parties.path_by_order(self, order: Str) -> Text {
   listing = @dealer.get("/disputes")
   for at in 0..listing.int_at("disputes.size") {
     if listing.text_at("disputes.{at}.order") == order {
@@ -1096,16 +1096,17 @@ test "saved duplicates keep their statements and offers, and can be carried on" 
         `{"order":"PO200","currency":"EUR","payer":"loom","payee":"dana","settled_at":"2027-03-01T09:00:00.169Z","lines":[{"name":"late","kind":"late_delivery","claimed":1000,"amount":500,"basis":{"negotiated_in_round":1}}],"total":500}`,
       ),
     ] {
-      expect parties.workshop.get("{parties.find(order)}/statement").body == statement
+      expect parties.workshop.get("{parties.path_by_order(order)}/statement").body == statement
     }
 
     for order in ["PO 400", "PO400"] {
-      expect parties.settle_late(parties.find(order)).int_at("total") == 500
+      expect parties.settle_late(parties.path_by_order(order)).int_at("total") == 500
     }
 
     // Of the two that are in round 1, an offer ends one, and deadlines and a ruling end the other.
-    (sealed, ruled) = (parties.find("PO 500"), parties.find("PO500"))
-    expect seal(parties.workshop, sealed, 1, late_at(600)).int_at("settled.late.amount") == 500
+    (sealed, ruled) = (parties.path_by_order("PO 500"), parties.path_by_order("PO500"))
+    expect seal(parties.workshop, sealed, 1, offer_on_late(600)).int_at("settled.late.amount")
+      == 500
     for _ in 1..=3 { wait(72h + 1m) }
     expect parties.arbitrator.post("{ruled}/ruling", `{"awards":{"late":"dealer"}}`).status() == 200
     expect parties.workshop.get("{ruled}/statement").int_at("total") == 400
@@ -1115,10 +1116,10 @@ test "saved duplicates keep their statements and offers, and can be carried on" 
 test "a claim with saved duplicates is refused until all of them are canceled" with scenarios {
   with_saved_duplicates(parties => {
     expect refusal(parties.try_propose(late_only("P O200"))) == "409 already_filed"
-    expect parties.workshop.post("{parties.find("PO 400")}/cancel", "").status() == 200
+    expect parties.workshop.post("{parties.path_by_order("PO 400")}/cancel", "").status() == 200
     expect refusal(parties.try_propose(late_only("PO 400"))) == "409 already_filed"
 
-    other = parties.find("PO400")
+    other = parties.path_by_order("PO400")
     expect parties.workshop.post("{other}/accept", "").status() == 200
     if each(true, false) {
       expect parties.arbitrator.post("{other}/accept", "").int_at("stage.round") == 1
@@ -1140,7 +1141,7 @@ const saved_stages = embed "../test/saved_stages/"
 const saved_replies: Str = embed "../test/saved_stages.replies"
 
 fn Parties.expect_saved_replies(self) {
-  @expect_replies(saved_replies, reply => with_waiting_for(with_new_fields(reply)))
+  @expect_replies(saved_replies, reply => with_waiting_for(with_hearing_and_ruling_fields(reply)))
 }
 
 fn Parties.expect_replies(self, lines: Str, updated: fn(Str) -> Text) {
@@ -1153,8 +1154,8 @@ fn Parties.expect_replies(self, lines: Str, updated: fn(Str) -> Text) {
   }
 }
 
-// Adds the fields that a reply has gained since it was saved.
-fn with_new_fields(reply: Str) -> Text {
+// Adds what hearings and reserves brought to a reply: `arguments`, `ruled_by` and the two hours.
+fn with_hearing_and_ruling_fields(reply: Str) -> Text {
   is_position_or_docket = reply.starts_with(`{"stage":`) or reply.starts_with(`{"final_figures":`)
   if is_position_or_docket { return reply[..reply.size - 1] + `,"arguments":{}}` }
   if reply.contains(`"payer":`) and reply.contains("final_figure_of") {
@@ -1198,7 +1199,7 @@ test "saved disputes at every stage read as they did, before and after a new wri
 // fringe + moths. The workshop's offer from round 1 ties color to fringe. Only moths is apart.
 test "saved offers still bind their sides, and their packages still hold" with scenarios {
   with_saved(saved_stages, parties => {
-    path = parties.find("Tied")
+    path = parties.path_by_order("Tied")
     amounts: Map<ClaimName, Amount> =
       Map.of_pairs([("size", 501), ("color", 500), ("fringe", 350), ("moths", 100)])
     untied = Offer { amounts, packages: [] }
@@ -1232,13 +1233,13 @@ test "saved disputes that are before the arbitrator can be ruled on, once" with 
       ("Arbitrating", awards, 999_999_999_999 + 400 + 520 + 300 + 200),
       ("Silent", split_ruling, 800 + 90),  // The dealer never sealed.
     ] {
-      path = parties.find(order)
+      path = parties.path_by_order(order)
       expect parties.arbitrator.post("{path}/ruling", ruling).status() == 200
       expect parties.workshop.get("{path}/statement").int_at("total") == total
     }
 
     for order in ["Arbitrating", "Silent", "Awarded", "Negotiated"] {
-      expect refusal(parties.arbitrator.post("{parties.find(order)}/ruling", awards))
+      expect refusal(parties.arbitrator.post("{parties.path_by_order(order)}/ruling", awards))
         == "409 not_arbitrating"
     }
   })
@@ -1251,14 +1252,15 @@ test "saved proposals can be accepted, and only canceled claims filed again" wit
     }
 
     for order in ["Canceled 1", "Canceled 2", "Canceled 3"] {
-      expect refusal(parties.workshop.post("{parties.find(order)}/accept", ""))
+      expect refusal(parties.workshop.post("{parties.path_by_order(order)}/accept", ""))
         == "409 not_proposed"
       expect parties.try_propose(sample(order, ["size"])).status() == 201
     }
 
-    expect parties.arbitrator.post("{parties.find("Proposed")}/accept", "").json_at("stage")
+    expect parties.arbitrator.post("{parties.path_by_order("Proposed")}/accept", "")
+        .json_at("stage")
       == `{"name":"proposed","waiting_for":["workshop"]}`
-    half_accepted = parties.find("Half accepted")
+    half_accepted = parties.path_by_order("Half accepted")
     expect parties.arbitrator.post("{half_accepted}/accept", "").int_at("stage.round") == 1
   })
 }
@@ -1283,9 +1285,9 @@ fn saved_tokens() -> Parties {
 test "saved tokens and passwords work, and their dispute carries on" with scenarios {
   with_saved(saved_sessions, by_password => {
     parties = each(by_password, saved_tokens())
-    path = parties.find("PO-1")
+    path = parties.path_by_order("PO-1")
     expect parties.arbitrator.get(path).int_at("stage.round") == 1
-    expect seal(parties.workshop, path, 1, late_at(600)).status() == 200
+    expect seal(parties.workshop, path, 1, offer_on_late(600)).status() == 200
     expect parties.dealer.get("{path}/statement").int_at("total") == 500
     expect refusal(join("dirk", none)) == "403 not_invited"
   })
@@ -1294,8 +1296,8 @@ test "saved tokens and passwords work, and their dispute carries on" with scenar
 test "naming a saved member as the operator changes nothing" with scenarios {
   with_saved(saved_sessions, parties => {
     name = each("dana", "DANA")
-    statement = "{parties.find("PO-1")}/statement"
-    _ = seal(parties.workshop, parties.find("PO-1"), 1, late_at(600))
+    statement = "{parties.path_by_order("PO-1")}/statement"
+    _ = seal(parties.workshop, parties.path_by_order("PO-1"), 1, offer_on_late(600))
     settled = parties.dealer.get(statement).body
 
     start(["OPERATOR_NAME={name}", "OPERATOR_PASSWORD=olga password"])
@@ -1318,8 +1320,8 @@ const saved_code = "13d78b56662bd2304bda2b311da2dd2952dcc6adaf3880f682db6e1ccd68
 
 test "saved disputes go straight to the arbitrator, who has no deadline" with scenarios {
   with_saved(saved_arbitration, parties => {
-    (sealed, waiting) = (parties.find("Sealed"), parties.find("Arbitrating"))
-    for path in [sealed, waiting, parties.find("Ruled")] {
+    (sealed, waiting) = (parties.path_by_order("Sealed"), parties.path_by_order("Arbitrating"))
+    for path in [sealed, waiting, parties.path_by_order("Ruled")] {
       overview = parties.dealer.get(path)
       expect overview.int_at("hearing_hours") == 0 and not overview.contains("reserve")
     }
@@ -1338,7 +1340,7 @@ test "saved disputes go straight to the arbitrator, who has no deadline" with sc
 
 test "a saved ruling keeps its statement, which now says who ruled" with scenarios {
   with_saved(saved_arbitration, parties => {
-    expect parties.dealer.get("{parties.find("Ruled")}/statement").body
+    expect parties.dealer.get("{parties.path_by_order("Ruled")}/statement").body
       == `{"order":"Ruled","currency":"EUR","payer":"loom","payee":"dana","settled_at":"2027-03-01T09:00:00.299Z","lines":[{"name":"late","kind":"late_delivery","claimed":50000,"amount":25000,"basis":{"negotiated_in_round":1}},{"name":"size","kind":"wrong_size","claimed":80000,"amount":35000,"basis":{"final_figure_of":"workshop"}},{"name":"color","kind":"faded_color","claimed":90000,"amount":70000,"basis":{"final_figure_of":"dealer"}}],"total":130000,"ruled_by":"arda"}`
   })
 }
@@ -1388,7 +1390,7 @@ test "saved orders read as they were typed, and their disputes carry on" with sc
     expect refusal(parties.try_propose(late_only("PO200"))) == "409 already_filed"
 
     with_dirk = Parties { ..parties, dealer: log_in("dirk") }
-    expect with_dirk.settle_late(with_dirk.find(forged_end)).text_at("order") == forged_end
+    expect with_dirk.settle_late(with_dirk.path_by_order(forged_end)).text_at("order") == forged_end
   })
 }
 
@@ -1599,15 +1601,22 @@ test "a round closes once both sides have sealed, and what overlaps settles" wit
     expect closed.json_at("settled") == `{"late":{"amount":500,"basis":{"negotiated_in_round":1}}}`
     expect closed.json_at("open") == `["size","color"]` and closed.int_at("stage.round") == 2
 
-    expect refusal(seal(parties.dealer, path, 1, rest(800, 700))) == "409 round_not_open"
+    expect refusal(seal(parties.dealer, path, 1, offer_on_size_and_color(800, 700)))
+      == "409 round_not_open"
     expect refusal(seal(parties.dealer, path, 2, sample_offer(0, 0, 0))) == "409 wrong_claims"
-    expect refusal(seal(parties.dealer, path, 2, rest(801, 0))) == "409 moves_away"
-    expect refusal(seal(parties.workshop, path, 2, rest(900, 99))) == "409 moves_away"
-    tied = Offer { ..rest(900, 700), packages: [["size", "color"]] }
+    expect refusal(seal(parties.dealer, path, 2, offer_on_size_and_color(801, 0)))
+      == "409 moves_away"
+    expect refusal(seal(parties.workshop, path, 2, offer_on_size_and_color(900, 99)))
+      == "409 moves_away"
+    tied = Offer { ..offer_on_size_and_color(900, 700), packages: [["size", "color"]] }
     expect refusal(seal(parties.workshop, path, 2, tied)) == "409 new_tie"
 
-    _ = seal(parties.workshop, path, 2, rest(900, 700))
-    ended = seal(parties.dealer, path, 2, Offer { ..tied, amounts: rest(800, 700).amounts })
+    _ = seal(parties.workshop, path, 2, offer_on_size_and_color(900, 700))
+    ended = seal(parties.dealer, path, 2, Offer {
+      ..tied,
+      amounts: offer_on_size_and_color(800, 700).amounts,
+    })
+
     expect ended.text_at("stage.name") == "settled" and ended.int_at("settled.size.amount") == 850
   })
 }
@@ -1656,7 +1665,8 @@ test "there's no hearing if it has no hours, or nothing is left over" with scena
       == "arbitrating"
 
     for hours in [0, 2_160] {
-      path = parties.begin_usual(Proposal { ..usual("{hours}"), hearing_hours: hours })
+      path =
+        parties.half_sealed_usual_dispute(Proposal { ..usual("{hours}"), hearing_hours: hours })
       _ = seal(parties.workshop, path, 1, sample_offer(30_000, 40_000, 70_000))
       statement = parties.dealer.get("{path}/statement")
       expect statement.int_at("total") == 135_000 and not statement.contains("ruled_by")
@@ -1667,7 +1677,7 @@ test "there's no hearing if it has no hours, or nothing is left over" with scena
 test "a hearing has its full time after an outage at the last round's deadline" with scenarios {
   with_server(() => {
     parties = sign_up_parties()
-    path = parties.begin_usual()
+    path = parties.half_sealed_usual_dispute()
     kill()
     wait(500h)
     start([])
@@ -1710,7 +1720,7 @@ test "each side files once, unseen, and the second filing closes the hearing" wi
 test "a refusal doesn't use up a filing, which may have nothing to add" with scenarios {
   with_server(() => {
     parties = sign_up_parties()
-    (dealer, path) = (parties.dealer, parties.begin_usual())
+    (dealer, path) = (parties.dealer, parties.half_sealed_usual_dispute())
     expect refusal(argue(dealer, path)) == "409 hearing_not_open"
     _ = seal(parties.workshop, path, 1, sample_offer(30_000, 35_000, 10_000))
 
@@ -1763,7 +1773,8 @@ test "the arbitrator picks one side's final figure for each leftover claim, once
     (arbitrator, path) = (parties.arbitrator, parties.reach_arbitration())
     expect arbitrator.get("{path}/docket").json_at("final_figures")
       == `{"size":{"dealer":800,"workshop":200},"color":{"dealer":700,"workshop":300}}`
-    expect refusal(seal(parties.dealer, path, 4, rest(0, 0))) == "409 round_not_open"
+    expect refusal(seal(parties.dealer, path, 4, offer_on_size_and_color(0, 0)))
+      == "409 round_not_open"
     for side in [parties.dealer, parties.workshop] {
       expect refusal(side.get("{path}/docket")) == "403 not_arbitrator"
       expect refusal(side.post("{path}/ruling", split_ruling)) == "403 not_arbitrator"
@@ -1968,18 +1979,11 @@ test "a proposal waits for those who haven't accepted, and a canceled one for no
   })
 }
 
-// Returns the reply to the last acceptance of a usual dispute that has two rounds.
-fn Parties.begin_two_rounds(self, proposal: Proposal = usual()) -> Reply {
-  path = @propose(Proposal { ..proposal, rounds: 2 })
-  expect @workshop.post("{path}/accept", "").status() == 200
-  @arbitrator.post("{path}/accept", "")
-}
-
 test "each round waits for a side until it seals, which only that side is shown" with scenarios {
   with_server(() => {
     parties = sign_up_parties()
     (dealer, workshop, arbitrator) = (parties.dealer, parties.workshop, parties.arbitrator)
-    accepted = parties.begin_two_rounds()
+    accepted = parties.accept(parties.propose(Proposal { ..usual(), rounds: 2 }))
     expect accepted.json_at("waiting_for") == both_sides
     path = path_of(accepted)
     expect seal(dealer, path, 1, sample_offer(20_000, 80_001, 70_000)).status() == 400
@@ -1991,7 +1995,7 @@ test "each round waits for a side until it seals, which only that side is shown"
     expect seal(workshop, path, 1, sample_offer(30_000, 35_000, 10_000)).int_at("stage.round") == 2
     expect_waiting_for(parties.members(), path, both_sides)
 
-    _ = seal(workshop, path, 2, rest(36_000, 20_000))
+    _ = seal(workshop, path, 2, offer_on_size_and_color(36_000, 20_000))
     start([])
     expect_waiting_for([workshop], path, `["dealer"]`)
     expect_waiting_for([dealer, arbitrator], path, both_sides)
@@ -2001,7 +2005,7 @@ test "each round waits for a side until it seals, which only that side is shown"
 test "an offer that stands from a round that timed out doesn't count in the next" with scenarios {
   with_server(() => {
     parties = sign_up_parties()
-    path = path_of(parties.begin_two_rounds(Proposal { ..usual(), round_hours: 1 }))
+    path = parties.begin(Proposal { ..usual(), rounds: 2, round_hours: 1 })
     expect seal(parties.dealer, path, 1, sample_offer(20_000, 40_000, 70_000)).status() == 200
     wait(61m)
     expect parties.dealer.get(path).int_at("stage.round") == 2
@@ -2030,7 +2034,7 @@ test "a hearing waits for a side until it files, which only that side is shown" 
 test "a dispute that settles in its rounds waits for nobody" with scenarios {
   with_server(() => {
     parties = sign_up_parties()
-    path = parties.begin_usual()
+    path = parties.half_sealed_usual_dispute()
     _ = seal(parties.workshop, path, 1, sample_offer(30_000, 40_000, 70_000))
     expect parties.stage(path) == "settled"
     expect_waiting_for(parties.members(), path, `[]`)
@@ -2101,7 +2105,7 @@ test "an outsider can't tell that a dispute exists, even by its own proposals an
     first_page = rival.dealer.get("/disputes?limit=1")
     worlds.also_get(["/disputes?limit=1&from={first_page.text_at("next")}"])
     try_other_writes([rival.dealer], path_of(hidden))
-    _ = seal(rival.dealer, path_of(hidden), 1, rest(0, 0))
+    _ = seal(rival.dealer, path_of(hidden), 1, offer_on_size_and_color(0, 0))
   })
 }
 
@@ -2117,7 +2121,7 @@ test "refusing an offer shows nothing of the other side's" with scenarios {
 
     for (round, offer, refused) in [
       (1, sample_offer(500, 500, 500), "409 round_not_open"),
-      (2, rest(500, 500), "409 wrong_claims"),
+      (2, offer_on_size_and_color(500, 500), "409 wrong_claims"),
       (2, sample_offer(500, 500, 1_001), "400 over_claimed"),
       (2, sample_offer(500, 500, 500, [["late"]]), "400 bad_package"),
       (2, sample_offer(499, 500, 500), "409 moves_away"),
@@ -2515,8 +2519,7 @@ fn compare_with_model(
   parties = if extras.has_reserve { sign_up_with_reserve().0 } else { sign_up_parties() }
   hearing_hours = if extras.has_hearing { 24 } else { 0 }
   claims = claim_names[..claim_count]
-  path = parties.propose(Proposal { ..sample("PO-1", claims), hearing_hours, ruling_hours: 24 })
-  parties.accept(path)
+  path = parties.begin(Proposal { ..sample("PO-1", claims), hearing_hours, ruling_hours: 24 })
   var model = Model(claim_count, extras)
   for action in actions { parties.play(edit model, path, action) }
   while model.stage() == "negotiating" { parties.play(edit model, path, :deadline) }
@@ -2580,7 +2583,7 @@ fn set_up_customer(name: Str) -> Customer {
   (with_reserve, reserve) = sign_up_with_reserve(name)
   parties = Parties { ..with_reserve, reserve: none }
   _ = parties.propose(sample("{name} 1"))
-  path = parties.begin("{name} 2")
+  path = parties.begin(sample("{name} 2"))
   _ = seal(parties.dealer, path, 1, sample_offer(900, 800, 700, [["late", "size"]]))
   _ = parties.reach_arbitration("{name} 3")
   arguments = json.object().put("size", "{name} measured it").put("color", "{name} saw it").finish()

@@ -17,6 +17,7 @@ pub fn with_server(scenario: fn()) {
 
 pub const omar_settings: List<Text> = ["OPERATOR_NAME=omar", "OPERATOR_PASSWORD=omar password"]
 
+// Returns the status and the code, as in "409 taken".
 pub fn refusal(reply: Reply) -> Text { "{reply.status()} {reply.text_at("error")}" }
 
 // ## Members
@@ -71,6 +72,7 @@ pub fn sign_up_with_reserve(prefix: Str = "") -> (Parties, TestClient) {
   (Parties { ..sign_up_parties(prefix), reserve }, reserve)
 }
 
+// These are in the order of their roles, so the dealer is first.
 pub fn Parties.members(self) -> List<TestClient> {
   [some(@dealer), some(@workshop), some(@arbitrator), @reserve].filter_map(it => it)
 }
@@ -154,26 +156,27 @@ pub fn Parties.workshop_named(self, name: Str) -> Text {
   proposed.text_at("workshop")
 }
 
+// An order that would pass for the end of the list, if a script printed it as it is.
 pub const forged_end = "PO-9\nnext: None\u{1b}_"
 
 // ## Acting in a dispute
 
-pub fn Parties.accept(self, path: Str) {
-  for client in [@workshop, @arbitrator] { expect client.post("{path}/accept", "").status() == 200 }
-  if @reserve is some(reserve) { expect reserve.post("{path}/accept", "").status() == 200 }
+// Everyone who has to accepts. Returns the reply to the last of them, which opens round 1.
+pub fn Parties.accept(self, path: Str) -> Reply {
+  replies = @members()[1..].map(client => client.post("{path}/accept", ""))
+  expect replies.all(reply => reply.status() == 200)
+  replies[replies.size - 1]
 }
 
 pub fn seal(client: TestClient, path: Str, round: Int, offer: Offer) -> Reply {
   client.post("{path}/rounds/{round}/offer", json.encode(offer))
 }
 
-// An offer on "late" alone.
-pub fn late_at(amount: Amount) -> Offer {
+pub fn offer_on_late(amount: Amount) -> Offer {
   Offer { amounts: Map.of_pairs([("late", amount)]), packages: [] }
 }
 
-// An offer for when "late" has settled.
-pub fn rest(size: Amount, color: Amount) -> Offer {
+pub fn offer_on_size_and_color(size: Amount, color: Amount) -> Offer {
   Offer { amounts: Map.of_pairs([("size", size), ("color", color)]), packages: [] }
 }
 
@@ -192,40 +195,39 @@ pub const usual_ruling = `{"awards":{"size":"workshop","color":"dealer"}}`
 // ## Taking a dispute to a stage
 
 // Returns the path of a new dispute whose first round is open.
-pub fn Parties.begin(self, order: Str = "PO-1") -> Text {
-  path = @propose(sample(order))
-  for client in [@workshop, @arbitrator] { expect client.post("{path}/accept", "").status() == 200 }
-  path
+pub fn Parties.begin(self, proposal: Proposal = sample()) -> Text {
+  path_of(@accept(@propose(proposal)))
 }
 
-// Returns the path of a new dispute in which "late" has settled at 500, and the rest is left over.
+// Returns the path of a sample dispute in which "late" has settled at 500, and the rest is left
+// over.
 pub fn Parties.reach_arbitration(self, order: Str = "PO-1") -> Text {
-  path = @begin(order)
+  path = @begin(sample(order))
   _ = seal(@dealer, path, 1, sample_offer(400, 900, 900, [["size", "color"]]))
   _ = seal(@workshop, path, 1, sample_offer(600, 100, 100))
   @finish_rounds(path)
   path
 }
 
+// Seals rounds 2 and 3 of a sample dispute, with offers on "size" and "color" that never meet.
 pub fn Parties.finish_rounds(self, path: Str) {
   for round in 2..=3 {
-    expect seal(@dealer, path, round, rest(800, 700)).status() == 200
-    expect seal(@workshop, path, round, rest(200, 100 * round)).status() == 200
+    expect seal(@dealer, path, round, offer_on_size_and_color(800, 700)).status() == 200
+    expect seal(@workshop, path, round, offer_on_size_and_color(200, 100 * round)).status() == 200
   }
 }
 
 // Takes a proposal of "late" alone to a settlement at 500, and returns the statement.
 pub fn Parties.settle_late(self, path: Str) -> Reply {
-  for client in [@workshop, @arbitrator] { expect client.post("{path}/accept", "").status() == 200 }
-  expect seal(@dealer, path, 1, late_at(400)).status() == 200
-  expect seal(@workshop, path, 1, late_at(600)).status() == 200
+  _ = @accept(path)
+  expect seal(@dealer, path, 1, offer_on_late(400)).status() == 200
+  expect seal(@workshop, path, 1, offer_on_late(600)).status() == 200
   @workshop.get("{path}/statement")
 }
 
 // Returns the path of a usual dispute in which only the dealer has sealed.
-pub fn Parties.begin_usual(self, proposal: Proposal = usual()) -> Text {
-  path = @propose(proposal)
-  @accept(path)
+pub fn Parties.half_sealed_usual_dispute(self, proposal: Proposal = usual()) -> Text {
+  path = @begin(proposal)
   expect seal(@dealer, path, 1, sample_offer(20_000, 40_000, 70_000)).status() == 200
   path
 }
@@ -233,7 +235,7 @@ pub fn Parties.begin_usual(self, proposal: Proposal = usual()) -> Text {
 // Returns the path of a usual dispute in which "late" has settled at 25,000, and the rest is left
 // over.
 pub fn Parties.usual_dispute(self, proposal: Proposal = usual()) -> Text {
-  path = @begin_usual(proposal)
+  path = @half_sealed_usual_dispute(proposal)
   expect seal(@workshop, path, 1, sample_offer(30_000, 35_000, 10_000)).status() == 200
   path
 }
