@@ -23,7 +23,7 @@ def printed_for(disputes):
     return lines
 
 
-# src/main.tests checks that the server shows loom these, on the data in test/saved_spellings/.
+# src/scenes/upgrades.tests checks that the server shows loom these, on test/saved_spellings/.
 replies = (tests / "saved_spellings.replies").read_text("utf-8").splitlines()
 saved = [
     json.loads(reply)
