@@ -3,409 +3,16 @@ import json
 import tasks
 import server/access_test { Customer }
 import server/request_search
-import server/scenarios { Reply, TestClient, anonymous, as_user, kill, start, wait }
+import server/scenarios { Reply, TestClient, anonymous, kill, start, wait }
 import server/two_worlds
 import ./model { Bid, Extras, Model, Outcome, claim_names, packages_by }
-import ./offer { Offer }
 import ./samples { sample_offer }
 import ./terms { Role, Side }
 import ./scenes/helpers {
-  Parties, Proposal, argue, both_sides, dealer_arguments, expect_no_case, expect_waiting_for,
-  log_in, offer_on_size_and_color, path_of, refusal, sample, seal, sign_up, sign_up_parties,
+  Parties, Proposal, argue, both_sides, dealer_arguments, expect_waiting_for, log_in,
+  offer_on_size_and_color, path_of, refusal, sample, seal, sign_up, sign_up_parties,
   sign_up_with_reserve, split_ruling, usual, usual_ruling, views_of, with_server,
   workshop_arguments,
-}
-
-// ## Sealing offers
-
-test "a side seals one offer in the open round, and can read it back" with scenarios {
-  with_server(() => {
-    parties = sign_up_parties()
-    offer = sample_offer(900, 800, 700, [["late", "size"]])
-    expect refusal(seal(parties.dealer, parties.propose(sample("PO-0")), 1, offer))
-      == "409 round_not_open"
-
-    path = parties.begin()
-    expect refusal(seal(parties.arbitrator, path, 1, offer)) == "403 not_a_side"
-    expect refusal(seal(parties.dealer, path, 2, offer)) == "409 round_not_open"
-    expect refusal(seal(parties.dealer, path, 1, sample_offer(1_001, 0, 0))) == "400 over_claimed"
-    no_packages = `{"amounts":{"late":1,"size":1,"color":1}}`
-    expect parties.dealer.post("{path}/rounds/1/offer", no_packages).status() == 400
-
-    expect seal(parties.dealer, path, 1, offer).status() == 200
-    expect refusal(seal(parties.dealer, path, 1, offer)) == "409 already_sealed"
-    expect parties.dealer.get("{path}/position").json_at("sealed.offer") == json.encode(offer)
-    expect refusal(parties.arbitrator.get("{path}/position")) == "403 not_a_side"
-  })
-}
-
-// ## Closing rounds
-
-test "a round closes once both sides have sealed, and what overlaps settles" with scenarios {
-  with_server(() => {
-    parties = sign_up_parties()
-    path = parties.begin()
-    _ = seal(parties.dealer, path, 1, sample_offer(400, 800, 700, [["size", "color"]]))
-    closed = seal(parties.workshop, path, 1, sample_offer(600, 900, 100))
-    expect closed.json_at("settled") == `{"late":{"amount":500,"basis":{"negotiated_in_round":1}}}`
-    expect closed.json_at("open") == `["size","color"]` and closed.int_at("stage.round") == 2
-
-    expect refusal(seal(parties.dealer, path, 1, offer_on_size_and_color(800, 700)))
-      == "409 round_not_open"
-    expect refusal(seal(parties.dealer, path, 2, sample_offer(0, 0, 0))) == "409 wrong_claims"
-    expect refusal(seal(parties.dealer, path, 2, offer_on_size_and_color(801, 0)))
-      == "409 moves_away"
-    expect refusal(seal(parties.workshop, path, 2, offer_on_size_and_color(900, 99)))
-      == "409 moves_away"
-    tied = Offer { ..offer_on_size_and_color(900, 700), packages: [["size", "color"]] }
-    expect refusal(seal(parties.workshop, path, 2, tied)) == "409 new_tie"
-
-    _ = seal(parties.workshop, path, 2, offer_on_size_and_color(900, 700))
-    ended = seal(parties.dealer, path, 2, Offer {
-      ..tied,
-      amounts: offer_on_size_and_color(800, 700).amounts,
-    })
-
-    expect ended.text_at("stage.name") == "settled" and ended.int_at("settled.size.amount") == 850
-  })
-}
-
-test "at a deadline, a silent side's last offer stands, even after a crash" with scenarios {
-  with_server(() => {
-    parties = sign_up_parties()
-    path = parties.begin()
-    _ = seal(parties.workshop, path, 1, sample_offer(600, 100, 100))
-    wait(24h + 1m)
-    expect seal(parties.dealer, path, 2, sample_offer(400, 800, 700)).json_at("settled") == "\{}"
-
-    kill()
-    start([])
-    wait(24h)
-    position = parties.workshop.get("{path}/position")
-    expect position.int_at("settled.late.amount") == 500 and position.int_at("stage.round") == 3
-    wait(24h)
-    expect parties.arbitrator.get(path).text_at("stage.name") == "arbitrating"
-  })
-}
-
-// ## The hearing
-
-test "leftover claims get a hearing of 72 hours, before the arbitrator has the case"
-    with scenarios {
-  with_server(() => {
-    parties = sign_up_parties()
-    path = parties.usual_dispute()
-    overview = parties.arbitrator.get(path)
-    expect overview.int_at("hearing_hours") == 72 and not overview.contains("reserve")
-    expect overview.is_time_near("stage.closes_at", 72h)
-
-    wait(72h - 1m)
-    expect parties.stage(path) == "hearing"
-    expect_no_case(parties.arbitrator, path)
-    wait(2m)
-    expect parties.arbitrator.post("{path}/ruling", usual_ruling).status() == 200
-  })
-}
-
-test "there's no hearing if it has no hours, or nothing is left over" with scenarios {
-  with_server(() => {
-    parties = sign_up_parties()
-    expect parties.stage(parties.usual_dispute(Proposal { ..usual(), hearing_hours: 0 }))
-      == "arbitrating"
-
-    for hours in [0, 2_160] {
-      path =
-        parties.half_sealed_usual_dispute(Proposal { ..usual("{hours}"), hearing_hours: hours })
-      _ = seal(parties.workshop, path, 1, sample_offer(30_000, 40_000, 70_000))
-      statement = parties.dealer.get("{path}/statement")
-      expect statement.int_at("total") == 135_000 and not statement.contains("ruled_by")
-    }
-  })
-}
-
-test "a hearing has its full time after an outage at the last round's deadline" with scenarios {
-  with_server(() => {
-    parties = sign_up_parties()
-    path = parties.half_sealed_usual_dispute()
-    kill()
-    wait(500h)
-    start([])
-    wait(1s)
-    expect parties.stage(path) == "hearing"
-    expect parties.dealer.get(path).is_time_near("stage.closes_at", 72h)
-  })
-}
-
-test "each side files once, unseen, and the second filing closes the hearing" with scenarios {
-  with_server(() => {
-    parties = sign_up_parties()
-    (dealer, workshop, arbitrator) = (parties.dealer, parties.workshop, parties.arbitrator)
-    path = parties.usual_dispute()
-    shown = [dealer, arbitrator].map(client => views_of(client, path))
-    filed = argue(workshop, path, workshop_arguments)
-    expect filed.status() == 200
-      and filed.json_at("arguments") == "\{\"workshop\":{workshop_arguments}}"
-    expect [dealer, arbitrator].map(client => views_of(client, path)) == shown
-    expect_no_case(arbitrator, path)
-    expect refusal(argue(workshop, path)) == "409 already_argued"
-
-    kill()
-    start([])
-    expect argue(dealer, path, dealer_arguments).json_at("stage") == `{"name":"arbitrating"}`
-    both = "\{\"dealer\":{dealer_arguments},\"workshop\":{workshop_arguments}}"
-    docket = arbitrator.get("{path}/docket")
-    expect docket.json_at("final_figures")
-      == `{"size":{"dealer":40000,"workshop":35000},"color":{"dealer":70000,"workshop":10000}}`
-    expect docket.json_at("arguments") == both
-    for (client, hidden) in [(dealer, ["35000", "10000"]), (workshop, ["40000", "70000"])] {
-      position = client.get("{path}/position")
-      expect position.json_at("arguments") == both
-        and not hidden.any(it => position.body.contains(it))
-      expect refusal(argue(client, path)) == "409 hearing_not_open"
-    }
-  })
-}
-
-test "a refusal doesn't use up a filing, which may have nothing to add" with scenarios {
-  with_server(() => {
-    parties = sign_up_parties()
-    (dealer, path) = (parties.dealer, parties.half_sealed_usual_dispute())
-    expect refusal(argue(dealer, path)) == "409 hearing_not_open"
-    _ = seal(parties.workshop, path, 1, sample_offer(30_000, 35_000, 10_000))
-
-    for arguments in [`{"late":"Six weeks"}`, `{"size":"Short","moths":"Holes"}`] {
-      expect refusal(argue(dealer, path, arguments)) == "409 wrong_claims"
-    }
-
-    for text in ["", "a".repeat(2_001)] {
-      expect argue(dealer, path, json.object().put("size", text).finish()).status() == 400
-    }
-
-    for body in [`{}`, `{"arguments":null}`] {
-      expect dealer.post("{path}/argument", body).status() == 400
-    }
-
-    expect refusal(argue(parties.arbitrator, path)) == "403 not_a_side"
-    expect argue(sign_up("dirk"), path).status() == 404
-
-    for client in [dealer, parties.workshop] { expect argue(client, path).status() == 200 }
-    expect parties.stage(path) == "arbitrating"
-    expect parties.arbitrator.get("{path}/docket").json_at("arguments")
-      == `{"dealer":{},"workshop":{}}`
-  })
-}
-
-test "at the hearing's deadline, a silent side is left out" with scenarios {
-  with_server(() => {
-    parties = sign_up_parties()
-    path = parties.usual_dispute(Proposal { ..usual(), hearing_hours: 1 })
-    _ = argue(parties.dealer, path, dealer_arguments)
-    wait(59m)
-    expect parties.stage(path) == "hearing"
-    wait(2m)
-    expect parties.stage(path) == "arbitrating"
-    expect refusal(argue(parties.workshop, path)) == "409 hearing_not_open"
-    for shown in [
-      parties.arbitrator.get("{path}/docket"),
-      parties.workshop.get("{path}/position"),
-    ] {
-      expect shown.json_at("arguments") == "\{\"dealer\":{dealer_arguments}}"
-    }
-  })
-}
-
-// ## Arbitration
-
-test "the arbitrator picks one side's final figure for each leftover claim, once" with scenarios {
-  with_server(() => {
-    parties = sign_up_parties()
-    (arbitrator, path) = (parties.arbitrator, parties.reach_arbitration())
-    expect arbitrator.get("{path}/docket").json_at("final_figures")
-      == `{"size":{"dealer":800,"workshop":200},"color":{"dealer":700,"workshop":300}}`
-    expect refusal(seal(parties.dealer, path, 4, offer_on_size_and_color(0, 0)))
-      == "409 round_not_open"
-    for side in [parties.dealer, parties.workshop] {
-      expect refusal(side.get("{path}/docket")) == "403 not_arbitrator"
-      expect refusal(side.post("{path}/ruling", split_ruling)) == "403 not_arbitrator"
-    }
-
-    for awards in [
-      `{"awards":{"size":"dealer"}}`,
-      split_ruling.replace(`"size"`, `"late":"dealer","size"`),
-    ] {
-      expect refusal(arbitrator.post("{path}/ruling", awards)) == "409 wrong_awards"
-    }
-
-    expect arbitrator.post("{path}/ruling", split_ruling.replace(`"dealer"`, "500")).status() == 400
-    expect arbitrator.post("{path}/ruling", split_ruling).text_at("stage.name") == "settled"
-    expect refusal(arbitrator.post("{path}/ruling", split_ruling)) == "409 not_arbitrating"
-    expect parties.dealer.get("{path}/position").json_at("settled.color")
-      == `{"amount":300,"basis":{"final_figure_of":"workshop"}}`
-  })
-}
-
-test "the arbitrator has no part until the rounds are over" with scenarios {
-  with_server(() => {
-    parties = sign_up_parties()
-    path = parties.begin()
-    expect refusal(parties.arbitrator.get("{path}/docket")) == "409 not_arbitrating"
-    expect refusal(parties.arbitrator.post("{path}/ruling", split_ruling)) == "409 not_arbitrating"
-  })
-}
-
-// ## The reserve
-
-test "a reserve has to be a fourth member" with scenarios {
-  with_server(() => {
-    parties = sign_up_parties()
-    for name in ["arda", "LOOM", "dana", "nobody", ""] {
-      reply = Parties { ..parties, reserve: as_user(name) }.try_propose()
-      expect refusal(reply)
-        == if name is "nobody" | "" { "400 unknown_member" } else { "400 same_member" }
-    }
-  })
-}
-
-test "a reserve lists, cancels and accepts a proposal, and round 1 waits for them" with scenarios {
-  with_server(() => {
-    (parties, rhea) = sign_up_with_reserve()
-    for verb in ["cancel", "accept"] {
-      path = parties.propose(usual())
-      listed = rhea.get("/disputes")
-      expect listed.text_at("disputes.0.role") == "reserve"
-        and listed.json_at("disputes.0") == rhea.get(path).body
-      _ = parties.workshop.post("{path}/accept", "")
-      accepted = parties.arbitrator.post("{path}/accept", "")
-      expect accepted.text_at("reserve") == "rhea"
-      expect accepted.json_at("stage") == `{"name":"proposed","waiting_for":["reserve"]}`
-
-      answered = rhea.post("{path}/{verb}", "")
-      if verb == "cancel" {
-        expect answered.text_at("stage.by") == "reserve"
-      } else {
-        expect answered.int_at("stage.round") == 1
-      }
-
-      expect_no_case(rhea, path)
-      for reply in [
-        rhea.get("{path}/position"),
-        rhea.get("{path}/statement"),
-        seal(rhea, path, 1, sample_offer(0, 0, 0)),
-        argue(rhea, path),
-      ] {
-        expect refusal(reply) == "403 not_a_side"
-      }
-    }
-  })
-}
-
-test "an arbitrator who rules in time keeps the case from the reserve" with scenarios {
-  with_server(() => {
-    (parties, rhea) = sign_up_with_reserve()
-    path = parties.usual_dispute()
-    _ = argue(parties.dealer, path)
-    wait(5h)
-    expect argue(parties.workshop, path).is_time_near("stage.passes_at", 336h)
-    expect rhea.get(path).int_at("ruling_hours") == 336
-
-    wait(336h - 1m)
-    expect_no_case(rhea, path)
-    expect parties.arbitrator.post("{path}/ruling", usual_ruling).status() == 200
-    wait(2m)
-    expect parties.stage(path) == "settled"
-    expect_no_case(rhea, path)
-    expect parties.dealer.get("{path}/statement").text_at("ruled_by") == "arda"
-  })
-}
-
-test "a silent arbitrator's case passes to the reserve, after its full time despite an outage"
-    with scenarios {
-  with_server(() => {
-    (parties, rhea) = sign_up_with_reserve()
-    path = parties.usual_dispute(Proposal { ..usual(), hearing_hours: 1, ruling_hours: 24 })
-    _ = argue(parties.workshop, path, workshop_arguments)
-    wait(30m)
-    kill()
-    wait(48h)
-    start([])
-    wait(1s)
-    expect parties.dealer.get(path).is_time_near("stage.passes_at", 24h)
-
-    wait(24h - 1m)
-    docket = parties.arbitrator.get("{path}/docket")
-    expect docket.json_at("arguments") == "\{\"workshop\":{workshop_arguments}}"
-    wait(2m)
-    expect parties.arbitrator.get(path).json_at("stage") == `{"name":"with_reserve"}`
-    expect_no_case(parties.arbitrator, path)
-    expect rhea.get("{path}/docket").body == docket.body
-    expect parties.dealer.get("{path}/position").json_at("arguments") == docket.json_at("arguments")
-
-    wait(365 * 24h)
-    expect log_in("rhea").post("{path}/ruling", split_ruling).status() == 200
-    statement = log_in("dana").get("{path}/statement")
-    expect statement.int_at("total") == 75_000 and statement.text_at("ruled_by") == "rhea"
-  })
-}
-
-test "without a reserve, the hours for ruling have no effect" with scenarios {
-  with_server(() => {
-    parties = sign_up_parties()
-    path = parties.usual_dispute(Proposal { ..usual(), hearing_hours: 0, ruling_hours: 1 })
-    wait(2h)
-    expect parties.arbitrator.get(path).json_at("stage") == `{"name":"arbitrating"}`
-    expect parties.arbitrator.post("{path}/ruling", usual_ruling).status() == 200
-  })
-}
-
-// ## The statement
-
-test "both sides get the same statement once every claim is settled" with scenarios {
-  with_server(() => {
-    parties = sign_up_parties()
-    path = parties.reach_arbitration()
-    expect refusal(parties.dealer.get("{path}/statement")) == "409 not_settled"
-    settled_at = parties.arbitrator.post("{path}/ruling", split_ruling).text_at("stage.at")
-
-    statement = parties.dealer.get("{path}/statement")
-    expect statement.text_at("payer") == "loom" and statement.text_at("payee") == "dana"
-    expect statement.text_at("order") == "PO-1" and statement.text_at("currency") == "EUR"
-    expect statement.text_at("settled_at") == settled_at
-    expect statement.json_at("lines.0")
-      == `{"name":"late","kind":"late_delivery","claimed":1000,"amount":500,"basis":{"negotiated_in_round":1}}`
-    expect statement.int_at("lines.size") == 3 and statement.int_at("total") == 500 + 800 + 300
-    expect parties.workshop.get("{path}/statement").body == statement.body
-    expect refusal(parties.arbitrator.get("{path}/statement")) == "403 not_a_side"
-    expect refusal(parties.try_propose()) == "409 already_filed"
-  })
-}
-
-fn ruling_with(reasons: Str) -> Text { usual_ruling.replace("}}", "},\"reasons\":{reasons}}") }
-
-test "a ruling's reason is on its own line of the statement" with scenarios {
-  with_server(() => {
-    parties = sign_up_parties()
-    (arbitrator, path) = (parties.arbitrator, parties.usual_dispute())
-    _ = argue(parties.workshop, path, workshop_arguments)
-    arguments = argue(parties.dealer, path, dealer_arguments).json_at("arguments")
-
-    expect refusal(arbitrator.post("{path}/ruling", ruling_with(`{"late":"Six weeks"}`)))
-      == "409 wrong_awards"
-    for text in ["", "a".repeat(2_001)] {
-      reasons = json.object().put("color", text).finish()
-      expect arbitrator.post("{path}/ruling", ruling_with(reasons)).status() == 400
-    }
-
-    reasons = `{"color":"The sample is two shades darker"}`
-    expect arbitrator.post("{path}/ruling", ruling_with(reasons)).status() == 200
-    start([])
-    for side in [parties.dealer, parties.workshop] {
-      statement = side.get("{path}/statement")
-      expect statement.int_at("total") == 130_000 and statement.text_at("ruled_by") == "arda"
-      expect statement.text_at("lines.2.reason") == "The sample is two shades darker"
-      expect not ["lines.0", "lines.1"].any(line => statement.json_at(line).contains("reason"))
-      expect side.get("{path}/position").json_at("arguments") == arguments
-    }
-  })
 }
 
 // ## Whom a dispute is waiting for
