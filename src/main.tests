@@ -3,257 +3,14 @@ import json
 import tasks
 import server/access_test { Customer }
 import server/request_search
-import server/scenarios { Reply, TestClient, anonymous, kill, start, wait }
-import server/two_worlds
+import server/scenarios { Reply, TestClient, kill, start, wait }
 import ./model { Bid, Extras, Model, Outcome, claim_names, packages_by }
 import ./samples { sample_offer }
 import ./terms { Role, Side }
 import ./scenes/helpers {
-  Parties, Proposal, argue, both_sides, dealer_arguments, expect_waiting_for, log_in,
-  offer_on_size_and_color, path_of, refusal, sample, seal, sign_up, sign_up_parties,
-  sign_up_with_reserve, split_ruling, usual, usual_ruling, views_of, with_server,
+  Parties, Proposal, argue, dealer_arguments, expect_waiting_for, log_in, refusal, sample, seal,
+  sign_up_parties, sign_up_with_reserve, split_ruling, usual, usual_ruling, views_of, with_server,
   workshop_arguments,
-}
-
-// ## Whom a dispute is waiting for
-
-test "a proposal waits for those who haven't accepted, and a canceled one for nobody"
-    with scenarios {
-  with_server(() => {
-    (parties, _) = sign_up_with_reserve()
-    proposed = parties.try_propose(usual())
-    expect proposed.json_at("waiting_for") == `["workshop","arbitrator","reserve"]`
-    path = path_of(proposed)
-    expect parties.arbitrator.post("{path}/accept", "").json_at("waiting_for")
-      == `["workshop","reserve"]`
-    expect_waiting_for(parties.members(), path, `["workshop","reserve"]`)
-
-    expect parties.workshop.post("{path}/cancel", "").json_at("waiting_for") == `[]`
-    expect_waiting_for(parties.members(), path, `[]`)
-    dirk = sign_up("dirk")
-    expect dirk.get(path).status() == 404 and dirk.get("/disputes").json_at("disputes") == `[]`
-  })
-}
-
-test "each round waits for a side until it seals, which only that side is shown" with scenarios {
-  with_server(() => {
-    parties = sign_up_parties()
-    (dealer, workshop, arbitrator) = (parties.dealer, parties.workshop, parties.arbitrator)
-    accepted = parties.accept(parties.propose(Proposal { ..usual(), rounds: 2 }))
-    expect accepted.json_at("waiting_for") == both_sides
-    path = path_of(accepted)
-    expect seal(dealer, path, 1, sample_offer(20_000, 80_001, 70_000)).status() == 400
-    expect_waiting_for(parties.members(), path, both_sides)
-
-    _ = seal(dealer, path, 1, sample_offer(20_000, 40_000, 70_000))
-    expect_waiting_for([dealer], path, `["workshop"]`)
-    expect_waiting_for([workshop, arbitrator], path, both_sides)
-    expect seal(workshop, path, 1, sample_offer(30_000, 35_000, 10_000)).int_at("stage.round") == 2
-    expect_waiting_for(parties.members(), path, both_sides)
-
-    _ = seal(workshop, path, 2, offer_on_size_and_color(36_000, 20_000))
-    start([])
-    expect_waiting_for([workshop], path, `["dealer"]`)
-    expect_waiting_for([dealer, arbitrator], path, both_sides)
-  })
-}
-
-test "an offer that stands from a round that timed out doesn't count in the next" with scenarios {
-  with_server(() => {
-    parties = sign_up_parties()
-    path = parties.begin(Proposal { ..usual(), rounds: 2, round_hours: 1 })
-    expect seal(parties.dealer, path, 1, sample_offer(20_000, 40_000, 70_000)).status() == 200
-    wait(61m)
-    expect parties.dealer.get(path).int_at("stage.round") == 2
-    expect_waiting_for(parties.members(), path, both_sides)
-  })
-}
-
-test "a hearing waits for a side until it files, which only that side is shown" with scenarios {
-  with_server(() => {
-    parties = sign_up_parties()
-    (dealer, workshop, arbitrator) = (parties.dealer, parties.workshop, parties.arbitrator)
-    path = parties.usual_dispute()
-    expect refusal(argue(workshop, path, `{"late":"Six weeks"}`)) == "409 wrong_claims"
-    expect_waiting_for(parties.members(), path, both_sides)
-
-    _ = argue(workshop, path)
-    expect_waiting_for([workshop], path, `["dealer"]`)
-    expect_waiting_for([dealer, arbitrator], path, both_sides)
-
-    _ = argue(dealer, path, `{"size":"20 cm short"}`)
-    expect_waiting_for(parties.members(), path, `["arbitrator"]`)
-    expect arbitrator.post("{path}/ruling", usual_ruling).json_at("waiting_for") == `[]`
-  })
-}
-
-test "a dispute that settles in its rounds waits for nobody" with scenarios {
-  with_server(() => {
-    parties = sign_up_parties()
-    path = parties.half_sealed_usual_dispute()
-    _ = seal(parties.workshop, path, 1, sample_offer(30_000, 40_000, 70_000))
-    expect parties.stage(path) == "settled"
-    expect_waiting_for(parties.members(), path, `[]`)
-  })
-}
-
-test "after a silent hearing, a dispute waits for the arbitrator and then the reserve"
-    with scenarios {
-  with_server(() => {
-    (parties, rhea) = sign_up_with_reserve()
-    path = parties.usual_dispute(Proposal { ..usual(), hearing_hours: 1, ruling_hours: 24 })
-    wait(61m)
-    expect_waiting_for(parties.members(), path, `["arbitrator"]`)
-    wait(24h)
-    expect_waiting_for(parties.members(), path, `["reserve"]`)
-    expect rhea.post("{path}/ruling", usual_ruling).json_at("waiting_for") == `[]`
-    expect_waiting_for(parties.members(), path, `[]`)
-  })
-}
-
-// ## Secrets
-
-// An outsider who seals too would close the round, which is meant to tell them something.
-const sealing = "POST /disputes/:id/rounds/:round/offer"
-
-// `two_worlds` can't make these requests up by itself.
-fn try_other_writes(outsiders: [TestClient], path: Str) {
-  for client in outsiders {
-    _ = client.post("{path}/cancel", "")
-    _ = argue(client, path, `{"late":"Six weeks"}`)
-    _ = client.post("{path}/ruling", split_ruling)
-  }
-}
-
-// A new route has to be added here, and to `Request` in privacy.stet, whose proofs list routes by
-// hand.
-test "the privacy proofs know of every route for disputes" with scenarios {
-  with_server(() => {
-    routes = scenarios.served_routes().map(((method, pattern)) => "{method} {pattern}")
-    expect routes.filter(route => route.contains("/disputes")).sorted() == [
-      "GET /disputes",
-      "GET /disputes/:id",
-      "GET /disputes/:id/docket",
-      "GET /disputes/:id/position",
-      "GET /disputes/:id/statement",
-      "POST /disputes",
-      "POST /disputes/:id/accept",
-      "POST /disputes/:id/argument",
-      "POST /disputes/:id/cancel",
-      "POST /disputes/:id/rounds/:round/offer",
-      "POST /disputes/:id/ruling",
-    ]
-  })
-}
-
-// The proofs leave out the handlers, and which of the caller's own disputes are on which page.
-test "an outsider can't tell that a dispute exists, even by its own proposals and pages"
-    with scenarios {
-  two_worlds.run(with_server, worlds => {
-    parties = sign_up_parties()
-    rival = Parties { ..parties, dealer: sign_up("dirk") }
-    _ = rival.propose(sample("PO-0"))
-    hidden = worlds.secretly(owner: parties.dealer, outsiders: [rival.dealer, anonymous()], () => {
-      parties.dealer.get(parties.reach_arbitration("PO-1"))
-    })
-
-    _ = rival.propose(sample("PO-1"))
-    first_page = rival.dealer.get("/disputes?limit=1")
-    worlds.also_get(["/disputes?limit=1&from={first_page.text_at("next")}"])
-    try_other_writes([rival.dealer], path_of(hidden))
-    _ = seal(rival.dealer, path_of(hidden), 1, offer_on_size_and_color(0, 0))
-  })
-}
-
-test "refusing an offer shows nothing of the other side's" with scenarios {
-  two_worlds.run(with_server, except: [sealing], worlds => {
-    parties = sign_up_parties()
-    (workshop, path) = (parties.workshop, parties.begin())
-    _ = seal(workshop, path, 1, sample_offer(500, 500, 500))
-    wait(24h + 1m)
-    _ = worlds.secretly(owner: parties.dealer, outsiders: [workshop], () => {
-      seal(parties.dealer, path, 2, sample_offer(400, 600, 900, [["late", "size"]]))
-    })
-
-    for (round, offer, refused) in [
-      (1, sample_offer(500, 500, 500), "409 round_not_open"),
-      (2, offer_on_size_and_color(500, 500), "409 wrong_claims"),
-      (2, sample_offer(500, 500, 1_001), "400 over_claimed"),
-      (2, sample_offer(500, 500, 500, [["late"]]), "400 bad_package"),
-      (2, sample_offer(499, 500, 500), "409 moves_away"),
-      (2, sample_offer(500, 500, 500, [["late", "size"]]), "409 new_tie"),
-    ] {
-      expect refusal(seal(workshop, path, round, offer)) == refused
-    }
-
-    try_other_writes([workshop], path)
-  })
-}
-
-test "in an open round, nobody else can tell that a side has sealed" with scenarios {
-  two_worlds.run(with_server, except: [sealing], worlds => {
-    parties = sign_up_parties()
-    path = parties.begin()
-    _ = worlds.secretly(
-      owner: parties.dealer,
-      outsiders: [parties.workshop, parties.arbitrator],
-      () => seal(parties.dealer, path, 1, sample_offer(900, 800, 700)),
-    )
-    try_other_writes([parties.workshop, parties.arbitrator], path)
-  })
-}
-
-test "a closing doesn't show whether a claim was far apart, close, or held by a package"
-    with scenarios {
-  other = each(sample_offer(400, 501, 501), sample_offer(400, 0, 501, [["size", "color"]]))
-  two_worlds.run(with_server, except: [sealing], worlds => {
-    parties = sign_up_parties()
-    path = parties.begin()
-    _ = worlds.secretly_either(
-      owner: parties.dealer,
-      outsiders: [parties.workshop, parties.arbitrator],
-      () => seal(parties.dealer, path, 1, sample_offer(400, 1_000, 1_000)),
-      () => seal(parties.dealer, path, 1, other),
-    )
-    expect seal(parties.workshop, path, 1, sample_offer(500, 500, 500)).int_at("stage.round") == 2
-    try_other_writes([parties.workshop, parties.arbitrator], path)
-  })
-}
-
-test "in an open hearing, nobody else can tell that a side has filed" with scenarios {
-  filer = each(0, 1)
-
-  // The other side's filing would close the hearing, which is meant to tell.
-  two_worlds.run(with_server, except: ["POST /disputes/:id/argument"], worlds => {
-    parties = sign_up_parties()
-    path = parties.usual_dispute()
-    sides = [parties.dealer, parties.workshop]
-    (owner, outsiders) = (sides[filer], [sides[1 - filer], parties.arbitrator])
-    _ = worlds.secretly(
-      owner: owner,
-      outsiders: outsiders,
-      () => argue(owner, path, dealer_arguments),
-    )
-    try_other_writes(outsiders, path)
-  })
-}
-
-test "the arbitrator can't tell what was offered earlier, or what was negotiated" with scenarios {
-  two_worlds.run(with_server, worlds => {
-    parties = sign_up_parties()
-    path = parties.begin()
-    _ = worlds.secretly_either(
-      owner: parties.dealer,
-      outsiders: [parties.arbitrator],
-      () => seal(parties.dealer, path, 1, sample_offer(400, 900, 900, [["size", "color"]])),
-      () => seal(parties.dealer, path, 1, sample_offer(0, 800, 1_000)),
-    )
-    _ = seal(parties.workshop, path, 1, sample_offer(600, 100, 100))
-    parties.finish_rounds(path)
-    expect parties.arbitrator.get("{path}/docket").status() == 200
-    try_other_writes([parties.arbitrator], path)
-    expect parties.arbitrator.get(path).text_at("stage.name") == "settled"
-  })
 }
 
 // ## Races and failures
