@@ -5,7 +5,7 @@ import ../samples { sample_offer }
 import ./helpers {
   Parties, Proposal, argue, dealer_arguments, expect_no_case, log_in, offer_on_size_and_color,
   refusal, seal, sign_up_parties, sign_up_with_reserve, split_ruling, usual, usual_ruling,
-  with_server, workshop_arguments,
+  usual_ruling_with, with_server, workshop_arguments,
 }
 
 // ## The arbitrator
@@ -44,6 +44,22 @@ test "the arbitrator has no part until the rounds are over" with scenarios {
     path = parties.begin()
     expect refusal(parties.arbitrator.get("{path}/docket")) == "409 not_arbitrating"
     expect refusal(parties.arbitrator.post("{path}/ruling", split_ruling)) == "409 not_arbitrating"
+  })
+}
+
+test "figures that crossed inside a package go to the arbitrator as they are" with scenarios {
+  with_server(() => {
+    (parties, _) = sign_up_with_reserve()
+    path = parties.usual_dispute()
+    for side in [parties.dealer, parties.workshop] { _ = argue(side, path) }
+    expect parties.arbitrator.get("{path}/docket").json_at("final_figures.size")
+      == `{"dealer":40000,"workshop":45000}`
+
+    expect parties.arbitrator.post("{path}/ruling", usual_ruling).status() == 200
+    statement = parties.dealer.get("{path}/statement")
+    expect List.filled_by(3, at => statement.int_at("lines.{at}.amount"))
+      == [25_000, 45_000, 70_000]
+    expect statement.int_at("total") == 140_000
   })
 }
 
@@ -173,8 +189,6 @@ test "both sides get the same statement once every claim is settled" with scenar
   })
 }
 
-fn ruling_with(reasons: Str) -> Text { usual_ruling.replace("}}", "},\"reasons\":{reasons}}") }
-
 test "a ruling's reason is on its own line of the statement" with scenarios {
   with_server(() => {
     parties = sign_up_parties()
@@ -182,22 +196,36 @@ test "a ruling's reason is on its own line of the statement" with scenarios {
     _ = argue(parties.workshop, path, workshop_arguments)
     arguments = argue(parties.dealer, path, dealer_arguments).json_at("arguments")
 
-    expect refusal(arbitrator.post("{path}/ruling", ruling_with(`{"late":"Six weeks"}`)))
+    expect refusal(arbitrator.post("{path}/ruling", usual_ruling_with(`{"late":"Six weeks"}`)))
       == "409 wrong_awards"
     for text in ["", "a".repeat(2_001)] {
       reasons = json.object().put("color", text).finish()
-      expect arbitrator.post("{path}/ruling", ruling_with(reasons)).status() == 400
+      expect arbitrator.post("{path}/ruling", usual_ruling_with(reasons)).status() == 400
     }
 
     reasons = `{"color":"The sample is two shades darker"}`
-    expect arbitrator.post("{path}/ruling", ruling_with(reasons)).status() == 200
+    expect arbitrator.post("{path}/ruling", usual_ruling_with(reasons)).status() == 200
     start([])
     for side in [parties.dealer, parties.workshop] {
       statement = side.get("{path}/statement")
-      expect statement.int_at("total") == 130_000 and statement.text_at("ruled_by") == "arda"
+      expect statement.int_at("total") == 140_000 and statement.text_at("ruled_by") == "arda"
       expect statement.text_at("lines.2.reason") == "The sample is two shades darker"
       expect not ["lines.0", "lines.1"].any(line => statement.json_at(line).contains("reason"))
       expect side.get("{path}/position").json_at("arguments") == arguments
     }
+  })
+}
+
+test "an argument and a reason keep their control characters" with scenarios {
+  text = "a\nb\u{1b}[m"
+  remarks = json.object().put("size", text).finish()
+  with_server(() => {
+    (parties, _) = sign_up_with_reserve()
+    path = parties.usual_dispute()
+    _ = argue(parties.dealer, path, remarks)
+    _ = argue(parties.workshop, path)
+    expect parties.arbitrator.get("{path}/docket").text_at("arguments.dealer.size") == text
+    expect parties.arbitrator.post("{path}/ruling", usual_ruling_with(remarks)).status() == 200
+    expect parties.dealer.get("{path}/statement").text_at("lines.1.reason") == text
   })
 }

@@ -72,9 +72,9 @@ test "each side files once, unseen, and the second filing closes the hearing" wi
     both = "\{\"dealer\":{dealer_arguments},\"workshop\":{workshop_arguments}}"
     docket = arbitrator.get("{path}/docket")
     expect docket.json_at("final_figures")
-      == `{"size":{"dealer":40000,"workshop":35000},"color":{"dealer":70000,"workshop":10000}}`
+      == `{"size":{"dealer":40000,"workshop":45000},"color":{"dealer":70000,"workshop":10000}}`
     expect docket.json_at("arguments") == both
-    for (client, hidden) in [(dealer, ["35000", "10000"]), (workshop, ["40000", "70000"])] {
+    for (client, hidden) in [(dealer, ["45000", "10000"]), (workshop, ["40000", "70000"])] {
       position = client.get("{path}/position")
       expect position.json_at("arguments") == both
         and not hidden.any(it => position.body.contains(it))

@@ -185,12 +185,16 @@ pub fn argue(client: TestClient, path: Str, arguments: Str = `{}`) -> Reply {
 }
 
 pub const dealer_arguments = `{"size":"20 cm short","color":"It has turned pink"}`
-
 pub const workshop_arguments = `{"size":"Within the 3% that the order allows"}`
 
 pub const split_ruling = `{"awards":{"size":"dealer","color":"workshop"}}`
 
-pub const usual_ruling = `{"awards":{"size":"workshop","color":"dealer"}}`
+const usual_awards = `{"size":"workshop","color":"dealer"}`
+pub const usual_ruling = "\{\"awards\":{usual_awards}}"
+
+pub fn usual_ruling_with(reasons: Str) -> Text {
+  "\{\"awards\":{usual_awards},\"reasons\":{reasons}}"
+}
 
 // ## Taking a dispute to a stage
 
@@ -228,15 +232,16 @@ pub fn Parties.settle_late(self, path: Str) -> Reply {
 // Returns the path of a usual dispute in which only the dealer has sealed.
 pub fn Parties.half_sealed_usual_dispute(self, proposal: Proposal = usual()) -> Text {
   path = @begin(proposal)
-  expect seal(@dealer, path, 1, sample_offer(20_000, 40_000, 70_000)).status() == 200
+  offer = sample_offer(20_000, 40_000, 70_000, [["size", "color"]])
+  expect seal(@dealer, path, 1, offer).status() == 200
   path
 }
 
 // Returns the path of a usual dispute in which "late" has settled at 25,000, and the rest is left
-// over.
+// over. The figures for "size" have crossed, but the dealer's package held it back.
 pub fn Parties.usual_dispute(self, proposal: Proposal = usual()) -> Text {
   path = @half_sealed_usual_dispute(proposal)
-  expect seal(@workshop, path, 1, sample_offer(30_000, 35_000, 10_000)).status() == 200
+  expect seal(@workshop, path, 1, sample_offer(30_000, 45_000, 10_000)).status() == 200
   path
 }
 

@@ -1,10 +1,11 @@
 // Joining with a code, and what a stranger can do without one.
+import json
 import tasks
 import unicode
 import server/scenarios { anonymous, as_user, kill, start, wait }
 import ./helpers {
-  Parties, code_for, invite, join, join_body, log_in, refusal, sample, sign_up, sign_up_parties,
-  try_login, with_server,
+  Parties, code_for, invite, join, join_body, log_in, password_of, refusal, sample, sign_up,
+  sign_up_parties, try_login, with_server,
 }
 
 // ## Codes
@@ -98,6 +99,24 @@ test "a join and a login can be sent as forms" with scenarios {
       dana = as_user("dana").with_login(anonymous().post(path, body, :form))
       expect dana.get("/disputes").status() == 200
     }
+  })
+}
+
+test "an unknown field is ignored, and a join that's repeated with its key is refused"
+    with scenarios {
+  with_server(() => {
+    invited = log_in("olga").post("/invitations", `{"name":"weft","note":"A weaver"}`)
+    expect invited.status() == 201
+    body = json.object()
+      .put("name", "weft")
+      .put("password", password_of("weft"))
+      .put("code", invited.text_at("code"))
+      .put("note", "A weaver")
+      .finish()
+    weft = anonymous().with_header("idempotency-key", "k")
+    expect weft.post("/join", body).status() == 200
+    expect refusal(weft.post("/join", body)) == "403 not_invited"
+    expect try_login("weft").status() == 200
   })
 }
 

@@ -24,6 +24,28 @@ test "a member's disputes are listed in pages, newest first" with scenarios {
   })
 }
 
+test "a page has 50 disputes, unless a limit of 1 to 200 is given" with scenarios {
+  with_server(() => {
+    parties = sign_up_parties()
+    dana = parties.dealer
+    for number in 0..51 { _ = parties.propose(sample("PO-{number}")) }
+    first = dana.get("/disputes")
+    expect first.int_at("disputes.size") == 50
+    last = dana.get("/disputes?from={first.text_at("next")}")
+    expect orders_in(last) == ["PO-0"] and last.json_at("next") == "null"
+
+    for limit in [51, 200] {
+      page = dana.get("/disputes?limit={limit}")
+      expect page.int_at("disputes.size") == 51 and page.json_at("next") == "null"
+    }
+
+    for limit in [0, 201] {
+      reply = dana.get("/disputes?limit={limit}")
+      expect refusal(reply) == "400 bad_request" and reply.text_at("field") == "limit"
+    }
+  })
+}
+
 test "a `from` that isn't a real `next` is refused, and a real one outlasts a restart"
     with scenarios {
   with_server(() => {

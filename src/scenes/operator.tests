@@ -1,5 +1,5 @@
 // How start-up makes and replaces the operator, and what the operator can't do.
-import server/scenarios { as_user, kill, start }
+import server/scenarios { anonymous, as_user, kill, start }
 import ./helpers {
   Parties, code_for, invite, join, log_in, omar_settings, refusal, sign_up, sign_up_parties,
   split_ruling, try_login, with_server,
@@ -41,6 +41,18 @@ test "naming a member as the operator doesn't replace the one that there is" wit
     start(["OPERATOR_NAME=dana"])
     expect refusal(invite(dana, "weft")) == "403 not_operator"
     expect invite(log_in("olga"), "weft").status() == 201
+  })
+}
+
+test "a new operator whose password is too short doesn't replace the old one" with scenarios {
+  with_server(() => {
+    since = scenarios.checkpoint()
+    start(["OPERATOR_NAME=omar", "OPERATOR_PASSWORD=short"])
+    expect since.was_logged("OPERATOR_PASSWORD")
+    health = anonymous().get("/healthz")
+    expect health.status() == 200 and health.body == "ok"
+    expect try_login("omar", "short").status() == 401
+    expect invite(log_in("olga"), "warp").status() == 201
   })
 }
 

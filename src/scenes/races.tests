@@ -1,4 +1,4 @@
-// Requests to a dispute that race each other, a deadline or a failure.
+// Requests to a dispute that are repeated, or race each other, a deadline or a failure.
 import json
 import tasks
 import server/scenarios { Reply, wait }
@@ -29,6 +29,18 @@ test "whatever fails, an acknowledged offer is kept, and a retry settles once" w
 
     expect parties.seal_together(path).all(reply => reply.status() == 200)
     expect parties.dealer.get("{path}/statement").int_at("total") == 1_500
+  })
+}
+
+test "a repeat gets its first reply for a day, and then runs again" with scenarios {
+  with_server(() => {
+    parties = sign_up_parties()
+    keyed = Parties { ..parties, dealer: parties.dealer.with_header("idempotency-key", "k") }
+    path = keyed.propose()
+    wait(24h - 1m)
+    expect keyed.propose() == path
+    wait(2h)
+    expect refusal(keyed.try_propose()) == "409 already_filed"
   })
 }
 
