@@ -3,7 +3,7 @@
 import error
 import unicode
 import server/members { Members }
-import ./terms { without_dots_on_i }
+import ./turkish_i { without_dots_on_i }
 
 // Spellings that server/members takes for one name have to share a key, and it has no function for
 // that. `unicode.name_key` won't do, since Weiß and Weiss are two members. Invitations are saved

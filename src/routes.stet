@@ -8,10 +8,9 @@ import server/verbs { Verbs }
 import ./dispute { Docket, Overview, Position, Remarks, Ruling, Statement }
 import ./names
 import ./offer { Offer }
+import ./orders { NewOrder }
 import ./state { database }
-import ./terms {
-  Claims, Currency, HearingHours, NewOrder, Person, Round, RoundHours, RulingHours, Terms,
-}
+import ./terms { Claims, Currency, HearingHours, Person, Round, RoundHours, RulingHours, Terms }
 
 pub fn add_routes(edit router: http.Router<Text>) {
   // The most claims with the longest details fit, even if every character is escaped.

@@ -1,5 +1,5 @@
 import unicode
-import ./terms { order_key }
+import ./orders { order_key }
 
 fn can_be_proposed(order: Str) -> Bool {
   rest = `"currency":"EUR","workshop":"","arbitrator":"","claims":{"a":{"kind":"other","amount":1}}`

@@ -19,8 +19,9 @@ import ./dispute {
 }
 import ./names { case_key, with_one_i }
 import ./offer { Offer }
+import ./orders { order_key }
 import ./refusal { Refusal }
-import ./terms { Role, Round, Side, Terms, order_key }
+import ./terms { Role, Round, Side, Terms }
 
 // A claim is known by its dealer, its workshop, its order and its name.
 pub type Filing = (Text, Text, Text, Text)

@@ -1,6 +1,6 @@
 // What a dispute is about, and who takes part. None of this changes once the dispute is open.
 import json { Json }
-import unicode
+import ./orders { OrderReference }
 
 // Money, in the smallest unit of the dispute's currency. With this limit, a dispute's total is
 // still exact in a client that reads JSON numbers as floats.
@@ -11,50 +11,6 @@ const name_characters = ascii_set_where(c => c is 'a'..='z' | '0'..='9' | '-' | 
 
 pub type Currency = Text
   where it.size == 3 and it.skip(0, capitals) == it.size, "must be three capitals, such as EUR"
-
-// A saved order may have any character, since earlier releases took them all.
-pub type OrderReference = Text
-  where not it.is_blank() and it.char_count() <= 80, "must have 1 to 80 characters"
-
-// What a proposal may name.
-pub type NewOrder = OrderReference
-  where not it.chars.any(c => is_control(c)), "can't have a line break or a control character",
-    not it.chars.all(c => is_unseen(c)), "must have a character that can be seen"
-
-fn is_control(c: Char) -> Bool {
-  c != '\t' and unicode.category(c) is :control | :line_separator | :paragraph_separator
-}
-
-// Two references name the same order if they have the same key, which ignores case and all that
-// can't be seen.
-pub fn order_key(order: Str) -> Text {
-  visible = unicode.split_where(order, c => is_unseen(c)).join("")
-  without_dots_on_i(unicode.name_key(visible))
-}
-
-// Turkish pairs ı with I and i with İ, so all four have to be one letter. Unicode's lower case of İ
-// is an i with a dot added, which may stand anywhere among that i's accents.
-pub fn without_dots_on_i(lowered: Str) -> Text {
-  var plain = "", is_on_i = false
-  for c in unicode.nfd(lowered.replace("ı", "i")).chars {
-    if unicode.category(c) is not :nonspacing_mark { is_on_i = c == 'i' }
-    if not (is_on_i and c == '\u{307}') { plain.push_char(c) }
-  }
-
-  plain
-}
-
-// These are drawn as nothing or as a gap, though Unicode calls them symbols, letters or marks: the
-// blank Braille cell, the object replacement character, two Egyptian blanks, the Khitan filler and
-// the null notehead.
-const blanks: [Char] = ['\u{2800}', '\u{fffc}', '\u{13441}', '\u{13442}', '\u{16fe4}', '\u{1d159}']
-
-fn is_unseen(c: Char) -> Bool {
-  c.is_space()
-    or unicode.is_default_ignorable(c)
-    or unicode.category(c) is :control | :format
-    or blanks.has(c)
-}
 
 pub type ClaimName = Text
   where 1 <= it.size <= 40 and it.skip(0, name_characters) == it.size,
