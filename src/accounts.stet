@@ -89,7 +89,7 @@ fn sent(request: Request, field: Literal) -> Text {
 
 fn log_in(_: Anyone<NoLimit>, request: Request) -> Response {
   typed = members.login_in(request, "name")
-  login = members.Login(names.respelled(database.members(), typed.name), typed.password)
+  login = names.login_for(database.members(), typed)
   members.log_in(request, login, database, (_, member) => member.to_response())
 }
 

@@ -14,7 +14,7 @@ pub data Invitation { name: Text, code: CodeHash, expires_at: Moment }
 
 data InvitationIndexes { name: store.Index<Text> }
 
-// This isn't unique, since earlier releases gave Işık and IŞIK a code each.
+// By `invitee_key`. This isn't unique, since earlier releases gave Işık and IŞIK a code each.
 InvitationIndexes is store.Indexes<Text, Invitation> {
   fn add_keys(edit self, key: Text, _invitation: Invitation) { @name.add(with_one_i(key)) }
 }
@@ -25,7 +25,7 @@ fn State.invitation_keys(self, name: Str) -> List<Text> {
     result.has(key) == (@invitations.row(key) is not none and is_key_for(key, name))
   }
 
-  @invitations.all_with_key(it => it.name, with_one_i(case_key(name))).keys()
+  @invitations.all_with_key(it => it.name, invitee_key(name)).keys()
 }
 
 // This replaces the name's earlier invitations, if it has any.
@@ -45,7 +45,7 @@ pub fn State.invite(edit self, tx: Tx, name: Str, code: CodeHash) {
     }
   }
 
-  claim @invitations.count_by(it => it.name, with_one_i(case_key(name))) > 0
+  claim @invitations.count_by(it => it.name, invitee_key(name)) > 0
 
   for key in @invitation_keys(name) { @invitations.remove(key) }
   invitation = Invitation { name, code, expires_at: tx.now + invitation_lifetime }
@@ -94,6 +94,7 @@ pub fn not_invited() -> error.Error {
   error.new(403, "joining needs a current invitation for that name", code: "not_invited")
 }
 
+// This doesn't call `invitee_key`, or a slip there would change the claims along with the code.
 spec fn is_key_for(key: Str, name: Str) -> Bool { with_one_i(key) == with_one_i(case_key(name)) }
 
 spec fn State.is_invited(self, key: Text, code: CodeHash, now: Moment) -> Bool {

@@ -85,7 +85,7 @@ fn terms_of(proposal: Proposal, tx: Tx) -> Terms {
 }
 
 fn person_named(name: Str, field: Str, tx: Tx) -> Person {
-  member = tx.members.by_name(names.respelled(tx.members, name)) else fail error.with_field(
+  member = names.member_named(tx.members, name) else fail error.with_field(
     error.bad_request("nobody has that name", code: "unknown_member"),
     field,
   )

@@ -17,7 +17,7 @@ import ./dispute {
   negotiates_only_at_closings, negotiates_within_limits, offers_only_concede,
   only_sides_move_their_offers, rounds_get_their_time, seals_once_in_a_round, stage_moves_forward,
 }
-import ./names { case_key, with_one_i }
+import ./names { case_key, invitee_key, with_one_i }
 import ./offer { Offer }
 import ./orders { order_key }
 import ./refusal { Refusal }
