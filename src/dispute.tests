@@ -138,10 +138,10 @@ test "of every pair of stages, only a step forward is allowed" {
   ])
 
   for (from, was) in stages {
-    for (to, now) in stages {
+    for (to, became) in stages {
       expect stage_moves_forward(
         Dispute { ..at_stage(was), terms },
-        Dispute { ..at_stage(now), terms },
+        Dispute { ..at_stage(became), terms },
       ) == (from == to or next_steps.get(from)?.has(to) == true)
     }
   }
@@ -164,22 +164,22 @@ fn with_settlements(amounts: [(ClaimName, Amount)]) -> Dispute {
 
 test "a negotiated settlement is within both sides' limits" {
   amount: Amount = each(399, 400, 600, 601)
-  now = with_settlements([("color", amount)])
-  expect negotiates_within_limits(sample_dispute(), now) == (amount is 400 | 600)
-  expect not negotiates_within_limits(sample_dispute(), Dispute { ..now, workshop_sealed: none })
+  became = with_settlements([("color", amount)])
+  expect negotiates_within_limits(sample_dispute(), became) == (amount is 400 | 600)
+  expect not negotiates_within_limits(sample_dispute(), Dispute { ..became, workshop_sealed: none })
 }
 
 test "a negotiated settlement is at the midpoint" {
   amount: Amount = each(400, 499, 500, 501, 600)
-  now = with_settlements([("color", amount)])
-  expect negotiates_at_midpoints(sample_dispute(), now) == (amount == 500)
-  expect not negotiates_at_midpoints(sample_dispute(), Dispute { ..now, dealer_sealed: none })
+  became = with_settlements([("color", amount)])
+  expect negotiates_at_midpoints(sample_dispute(), became) == (amount == 500)
+  expect not negotiates_at_midpoints(sample_dispute(), Dispute { ..became, dealer_sealed: none })
 }
 
 test "a side can't seal before the first round, or after the last" {
   stage = each(Dispute(sample_terms(), start).stage, arbitrating)
-  now = Dispute { ..with_settlements([]), stage }
-  expect not seals_once_in_a_round(at_stage(stage), now, start)
+  became = Dispute { ..with_settlements([]), stage }
+  expect not seals_once_in_a_round(at_stage(stage), became, start)
 }
 
 test "one side's offer doesn't close a round" {
@@ -194,19 +194,19 @@ test "one side's offer doesn't close a round" {
 }
 
 test "a negotiated settlement is made only at the closing of the round that it names" {
-  (was, now) = (each(in_round(1), in_round(2), arbitrating), each(1, 2, 3))
-  settled = Dispute { ..with_settlements([("color", 500)]), stage: in_round(now) }
-  expect negotiates_only_at_closings(at_stage(was), settled) == (was == in_round(1) and now != 1)
+  (was, became) = (each(in_round(1), in_round(2), arbitrating), each(1, 2, 3))
+  settled = Dispute { ..with_settlements([("color", 500)]), stage: in_round(became) }
+  expect negotiates_only_at_closings(at_stage(was), settled) == (was == in_round(1) and became != 1)
   expect negotiates_only_at_closings(Dispute { ..settled, stage: was }, settled)
 }
 
 test "outside a ruling, nobody is named for one, and its reasons don't change" {
   was = at_stage(each(in_round(1), arbitrating, Stage.settled(Settled { at: start })))
-  for now in [
+  for became in [
     Dispute { ..was, ruled_by: was.terms.arbitrator },
     Dispute { ..was, reasons: no_remarks() },
   ] {
-    expect not holder_rules_in_own_name(was, now, "arbitrator", start)
+    expect not holder_rules_in_own_name(was, became, "arbitrator", start)
   }
 }
 
@@ -226,10 +226,10 @@ test "a settlement never changes" {
 test "an award is a side's final figure, chosen by the arbitrator" {
   was = Dispute { ..with_settlements([]), stage: arbitrating }
   (side, amount) = (each(Side.all), each(400, 500, 600))
-  var now = copy was
-  now.settlements["color"] = Settlement { amount, basis: :final_figure_of(side) }
+  var became = copy was
+  became.settlements["color"] = Settlement { amount, basis: :final_figure_of(side) }
   is_figure = (side, amount) is (:dealer, 400) | (:workshop, 600)
-  expect awards_final_figures(was, now, "arbitrator", start) == is_figure
-  expect not awards_final_figures(was, now, each("dealer", "workshop", ""), start)
-  expect not awards_final_figures(with_settlements([]), now, "arbitrator", start)
+  expect awards_final_figures(was, became, "arbitrator", start) == is_figure
+  expect not awards_final_figures(was, became, each("dealer", "workshop", ""), start)
+  expect not awards_final_figures(with_settlements([]), became, "arbitrator", start)
 }

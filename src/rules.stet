@@ -1,5 +1,7 @@
 // How a dispute may change. The store holds every change to these, whatever made it. They're
 // written apart from the code that they judge, so that one slip can't change both.
+//
+// A change at the time `at` turned `was` into `became`.
 part of dispute
 
 // ## Stages
@@ -24,10 +26,10 @@ fn is_awaited(stage: Stage, role: Role) -> Bool {
 
 // No round or hearing is skipped, repeated or added, no deadline moves, and an ended dispute stays
 // as it is.
-pub fn stage_moves_forward(was: Dispute, now: Dispute) -> Bool {
-  match (was.stage, now.stage) {
+pub fn stage_moves_forward(was: Dispute, became: Dispute) -> Bool {
+  match (was.stage, became.stage) {
     (:proposed(_), :proposed(_)) =>
-      Role.all.all(role => is_awaited(was.stage, role) or not is_awaited(now.stage, role))
+      Role.all.all(role => is_awaited(was.stage, role) or not is_awaited(became.stage, role))
     (:proposed(_), :canceled(_)) => true
     (:proposed(_), :negotiating(first)) => first.round == 1
     (:negotiating(earlier), :negotiating(later)) =>
@@ -39,16 +41,17 @@ pub fn stage_moves_forward(was: Dispute, now: Dispute) -> Bool {
     (:hearing(_), :arbitrating(_)) => true
     (:arbitrating(ended), :with_reserve) => ended.passes_at is not none
     (:negotiating(_) | :arbitrating(_) | :with_reserve, :settled(_)) => true
-    else => now.stage == was.stage
+    else => became.stage == was.stage
   }
 }
 
 // Nobody is bound by terms, or to an arbitrator, that someone else accepted for them.
-pub fn members_answer_for_themselves(was: Dispute, now: Dispute, member_id: Str) -> Bool {
+pub fn members_answer_for_themselves(was: Dispute, became: Dispute, member_id: Str) -> Bool {
   if was.stage is not :proposed(_) { return true }
-  if now.stage is :canceled(canceled) { return plays(was.terms, canceled.by, member_id) }
+  if became.stage is :canceled(canceled) { return plays(was.terms, canceled.by, member_id) }
   Role.all.all(role => {
-    is_awaited(was.stage, role) == is_awaited(now.stage, role) or plays(was.terms, role, member_id)
+    is_awaited(was.stage, role) == is_awaited(became.stage, role)
+      or plays(was.terms, role, member_id)
   })
 }
 
@@ -65,32 +68,33 @@ fn plays(terms: Terms, role: Role, member_id: Str) -> Bool {
 
 // A side that could seal twice in a round could change its mind unseen, and one that could seal
 // between rounds could change its final figure.
-pub fn seals_once_in_a_round(was: Dispute, now: Dispute, at: Moment) -> Bool {
-  is_sealed_in_turn(was.dealer_sealed, now.dealer_sealed, was.stage, at)
-    and is_sealed_in_turn(was.workshop_sealed, now.workshop_sealed, was.stage, at)
+pub fn seals_once_in_a_round(was: Dispute, became: Dispute, at: Moment) -> Bool {
+  is_sealed_in_turn(was.dealer_sealed, became.dealer_sealed, was.stage, at)
+    and is_sealed_in_turn(was.workshop_sealed, became.workshop_sealed, was.stage, at)
 }
 
-fn is_sealed_in_turn(was: Sealed?, now: Sealed?, stage: Stage, at: Moment) -> Bool {
-  if now == was { return true }
+fn is_sealed_in_turn(was: Sealed?, became: Sealed?, stage: Stage, at: Moment) -> Bool {
+  if became == was { return true }
   :negotiating(open) = stage else return false
-  at < open.closes_at and was?.round != open.round and now?.round == open.round
+  at < open.closes_at and was?.round != open.round and became?.round == open.round
 }
 
 // Returns the round that a change closed, if it closed one.
-fn closed_round(was: Dispute, now: Dispute) -> OpenRound? {
-  if was.stage is :negotiating(open) and now.stage != was.stage { open } else { none }
+fn closed_round(was: Dispute, became: Dispute) -> OpenRound? {
+  if was.stage is :negotiating(open) and became.stage != was.stage { open } else { none }
 }
 
 // Neither side is cut off before it has sealed or had the round's full time.
-pub fn rounds_get_their_time(was: Dispute, now: Dispute, at: Moment) -> Bool {
-  closes_in_time = if closed_round(was, now) is some(closed) {
+pub fn rounds_get_their_time(was: Dispute, became: Dispute, at: Moment) -> Bool {
+  closes_in_time = if closed_round(was, became) is some(closed) {
     at >= closed.closes_at
-      or (now.dealer_sealed?.round == closed.round and now.workshop_sealed?.round == closed.round)
+      or (became.dealer_sealed?.round == closed.round
+        and became.workshop_sealed?.round == closed.round)
   } else {
     true
   }
 
-  opens_in_full = if now.stage is :negotiating(opened) and now.stage != was.stage {
+  opens_in_full = if became.stage is :negotiating(opened) and became.stage != was.stage {
     opened.closes_at == at + 1h * was.terms.round_hours
   } else {
     true
@@ -100,41 +104,41 @@ pub fn rounds_get_their_time(was: Dispute, now: Dispute, at: Moment) -> Bool {
 }
 
 // A settlement at any other time would tell a side that its offer had crossed, with no round spent.
-pub fn negotiates_only_at_closings(was: Dispute, now: Dispute) -> Bool {
-  now.settlements.all((name, settlement) => {
+pub fn negotiates_only_at_closings(was: Dispute, became: Dispute) -> Bool {
+  became.settlements.all((name, settlement) => {
     :negotiated_in_round(round) = settlement.basis else return true
-    was.settlements.has(name) or closed_round(was, now)?.round == round
+    was.settlements.has(name) or closed_round(was, became)?.round == round
   })
 }
 
 // ## The hearing
 
 // Neither side is cut off before it has filed or had the hearing's full time.
-pub fn hearing_gets_its_time(was: Dispute, now: Dispute, at: Moment) -> Bool {
-  match (was.stage, now.stage) {
-    (:hearing(_), :hearing(_)) => now.stage == was.stage
+pub fn hearing_gets_its_time(was: Dispute, became: Dispute, at: Moment) -> Bool {
+  match (was.stage, became.stage) {
+    (:hearing(_), :hearing(_)) => became.stage == was.stage
     (:hearing(closed), _) => at >= closed.closes_at
-      or (now.arguments.dealer is not none and now.arguments.workshop is not none)
+      or (became.arguments.dealer is not none and became.arguments.workshop is not none)
     (_, :hearing(opened)) => opened.closes_at == at + 1h * was.terms.hearing_hours
     else => true
   }
 }
 
 // An argument never changes, so it can't be an answer to the other side's.
-pub fn sides_argue_once(was: Dispute, now: Dispute, member_id: Str, at: Moment) -> Bool {
+pub fn sides_argue_once(was: Dispute, became: Dispute, member_id: Str, at: Moment) -> Bool {
   is_open = was.stage is :hearing(hearing) and at < hearing.closes_at
   dealer_may = is_open and was.arguments.dealer is none and member_id == was.terms.dealer.id
   workshop_may = is_open and was.arguments.workshop is none and member_id == was.terms.workshop.id
-  (dealer_may or now.arguments.dealer == was.arguments.dealer)
-    and (workshop_may or now.arguments.workshop == was.arguments.workshop)
+  (dealer_may or became.arguments.dealer == was.arguments.dealer)
+    and (workshop_may or became.arguments.workshop == was.arguments.workshop)
 }
 
 // ## Who has the case
 
 // The arbitrator has all of their time, counted from when the case really came before them.
-pub fn arbitrator_gets_their_time(was: Dispute, now: Dispute, at: Moment) -> Bool {
-  match (was.stage, now.stage) {
-    (:arbitrating(_), :arbitrating(_)) => now.stage == was.stage
+pub fn arbitrator_gets_their_time(was: Dispute, became: Dispute, at: Moment) -> Bool {
+  match (was.stage, became.stage) {
+    (:arbitrating(_), :arbitrating(_)) => became.stage == was.stage
     (:arbitrating(ended), :with_reserve) => ended.passes_at is some(passes_at) and at >= passes_at
     (_, :arbitrating(begun)) => if was.terms.reserve is none {
       begun.passes_at is none
@@ -160,30 +164,30 @@ pub fn has_the_case(dispute: Dispute, member_id: Str, at: Moment) -> Bool {
 }
 
 // Nobody else ends an arbitration, and nobody is named for a ruling or reasons that aren't theirs.
-pub fn holder_rules_in_own_name(was: Dispute, now: Dispute, member_id: Str, at: Moment) -> Bool {
-  if was.stage is :arbitrating(_) | :with_reserve and now.stage is :settled(_) {
+pub fn holder_rules_in_own_name(was: Dispute, became: Dispute, member_id: Str, at: Moment) -> Bool {
+  if was.stage is :arbitrating(_) | :with_reserve and became.stage is :settled(_) {
     ruler = if was.stage is :with_reserve { was.terms.reserve } else { was.terms.arbitrator }
-    has_the_case(was, member_id, at) and now.ruled_by == ruler
+    has_the_case(was, member_id, at) and became.ruled_by == ruler
   } else {
-    now.ruled_by == was.ruled_by and now.reasons == was.reasons
+    became.ruled_by == was.ruled_by and became.reasons == was.reasons
   }
 }
 
 // ## Offers
 
-pub fn only_sides_move_their_offers(was: Dispute, now: Dispute, member_id: Str) -> Bool {
-  (now.dealer_sealed == was.dealer_sealed or member_id == was.terms.dealer.id)
-    and (now.workshop_sealed == was.workshop_sealed or member_id == was.terms.workshop.id)
+pub fn only_sides_move_their_offers(was: Dispute, became: Dispute, member_id: Str) -> Bool {
+  (became.dealer_sealed == was.dealer_sealed or member_id == was.terms.dealer.id)
+    and (became.workshop_sealed == was.workshop_sealed or member_id == was.terms.workshop.id)
 }
 
-pub fn offers_only_concede(was: Dispute, now: Dispute) -> Bool {
-  concedes(was.dealer_sealed, now.dealer_sealed, :dealer)
-    and concedes(was.workshop_sealed, now.workshop_sealed, :workshop)
+pub fn offers_only_concede(was: Dispute, became: Dispute) -> Bool {
+  concedes(was.dealer_sealed, became.dealer_sealed, :dealer)
+    and concedes(was.workshop_sealed, became.workshop_sealed, :workshop)
 }
 
-fn concedes(was: Sealed?, now: Sealed?, side: Side) -> Bool {
+fn concedes(was: Sealed?, became: Sealed?, side: Side) -> Bool {
   earlier = (was else return true).offer
-  later = (now else return false).offer
+  later = (became else return false).offer
   moves_closer = every name, amount in later.amounts {
     earlier.amounts.get(name) is some(before)
       and if side is :dealer { amount <= before } else { amount >= before }
@@ -205,34 +209,35 @@ fn fits_claims(sealed: Sealed?, claims: Claims, settlements: Settlements) -> Boo
 
 // ## Settlements
 
-pub fn keeps_settlements(was: Dispute, now: Dispute) -> Bool {
-  was.settlements.all((name, settlement) => now.settlements.get(name) == settlement)
+pub fn keeps_settlements(was: Dispute, became: Dispute) -> Bool {
+  was.settlements.all((name, settlement) => became.settlements.get(name) == settlement)
 }
 
-pub fn negotiates_within_limits(was: Dispute, now: Dispute) -> Bool {
-  now.settlements.all((name, settlement) => {
+pub fn negotiates_within_limits(was: Dispute, became: Dispute) -> Bool {
+  became.settlements.all((name, settlement) => {
     was.settlements.has(name)
       or settlement.basis is :final_figure_of(_)
-      or (limit(now.dealer_sealed, name) is some(least)
-        and limit(now.workshop_sealed, name) is some(most)
+      or (limit(became.dealer_sealed, name) is some(least)
+        and limit(became.workshop_sealed, name) is some(most)
         and least <= settlement.amount <= most)
   })
 }
 
-pub fn negotiates_at_midpoints(was: Dispute, now: Dispute) -> Bool {
-  now.settlements.all((name, settlement) => {
+pub fn negotiates_at_midpoints(was: Dispute, became: Dispute) -> Bool {
+  became.settlements.all((name, settlement) => {
     was.settlements.has(name)
       or settlement.basis is :final_figure_of(_)
-      or (limit(now.dealer_sealed, name) is some(least)
-        and limit(now.workshop_sealed, name) is some(most)
+      or (limit(became.dealer_sealed, name) is some(least)
+        and limit(became.workshop_sealed, name) is some(most)
         and settlement.amount == (least + most) / 2)
   })
 }
 
 fn limit(sealed: Sealed?, name: ClaimName) -> Amount? { (try sealed).offer.amounts.get(name) }
 
-pub fn keeps_packages_whole(now: Dispute) -> Bool {
-  is_whole(now.dealer_sealed, now.settlements) and is_whole(now.workshop_sealed, now.settlements)
+pub fn keeps_packages_whole(became: Dispute) -> Bool {
+  is_whole(became.dealer_sealed, became.settlements)
+    and is_whole(became.workshop_sealed, became.settlements)
 }
 
 fn is_whole(sealed: Sealed?, settlements: Settlements) -> Bool {
@@ -241,9 +246,9 @@ fn is_whole(sealed: Sealed?, settlements: Settlements) -> Bool {
   })
 }
 
-pub fn awards_final_figures(was: Dispute, now: Dispute, member_id: Str, at: Moment) -> Bool {
+pub fn awards_final_figures(was: Dispute, became: Dispute, member_id: Str, at: Moment) -> Bool {
   may_award = has_the_case(was, member_id, at)
-  now.settlements.all((name, settlement) => {
+  became.settlements.all((name, settlement) => {
     :final_figure_of(side) = settlement.basis else return true
     was.settlements.has(name) or (may_award and last_word(was, side, name) == settlement.amount)
   })
@@ -260,33 +265,35 @@ fn last_word(dispute: Dispute, side: Side, name: ClaimName) -> Amount? {
 // ## Rules that are only for proofs
 
 // When a round ends, no claim stays open that the two offers and their packages would let settle.
-pub spec fn closes_on_all_that_overlaps(was: Dispute, now: Dispute) -> Bool {
-  has_closed = closed_round(was, now) is not none
-  if has_closed and now.dealer_sealed is some(dealer) and now.workshop_sealed is some(workshop) {
+pub spec fn closes_on_all_that_overlaps(was: Dispute, became: Dispute) -> Bool {
+  has_closed = closed_round(was, became) is not none
+  if has_closed
+      and became.dealer_sealed is some(dealer)
+      and became.workshop_sealed is some(workshop) {
     every deal: Deal {
       if closing.is_allowed(deal, was.open_claims(), dealer.offer, workshop.offer) {
-        every name, _ in deal { now.settlements.has(name) }
+        every name, _ in deal { became.settlements.has(name) }
       }
     }
   }
 }
 
-spec fn makes_no_award(was: Dispute, now: Dispute) -> Bool {
-  every name, settlement in now.settlements {
+spec fn makes_no_award(was: Dispute, became: Dispute) -> Bool {
+  every name, settlement in became.settlements {
     was.settlements.has(name) or settlement.basis is :negotiated_in_round(_)
   }
 }
 
 // New settlements follow the old, in the order that their claims were filed. So their order shows
 // nothing of the offers, such as which claims overlapped and were then held back.
-spec fn settles_in_claims_order(was: Dispute, now: Dispute) -> Bool {
-  identical(now.settlements, was.settlements)
-    or adds_in_order(was.settlements, now.settlements, was.open_claims())
+spec fn settles_in_claims_order(was: Dispute, became: Dispute) -> Bool {
+  identical(became.settlements, was.settlements)
+    or adds_in_order(was.settlements, became.settlements, was.open_claims())
 }
 
-spec fn adds_in_order(was: Settlements, now: Settlements, open: [ClaimName]) -> Bool {
+spec fn adds_in_order(was: Settlements, became: Settlements, open: [ClaimName]) -> Bool {
   opaque
-  now.keys() == was.keys() + open.filter(name => now.has(name))
+  became.keys() == was.keys() + open.filter(name => became.has(name))
 }
 
 // Two members never both have the case, even if their clocks disagree, and it's never a side's.

@@ -110,18 +110,18 @@ pub State is saved_state.Stored {
   fn rules(before: State, after: State, edit tx: Tx) {
     State { disputes, invitations } = after
 
-    invited_by_operator = invitations.all_changes(before.invitations, (_, _, now) => {
-      now is none or (tx.role >= operator_role and now?.expires_at == tx.now + 168h)
+    invited_by_operator = invitations.all_changes(before.invitations, (_, _, became) => {
+      became is none or (tx.role >= operator_role and became?.expires_at == tx.now + 168h)
     })
 
     kept_invited_by_operator =
       tx.keeps_rule("only the operator invites, and for seven days", invited_by_operator)
     proved require kept_invited_by_operator
 
-    used_by_invitee = invitations.all_changes(before.invitations, (key, was, now) => {
+    used_by_invitee = invitations.all_changes(before.invitations, (key, was, became) => {
       is_replaced =
         tx.role >= operator_role and invitations.count_by(it => it.name, with_one_i(key)) > 0
-      now is not none
+      became is not none
         or is_replaced
         or (was is some(used)
           and tx.now < used.expires_at
@@ -132,15 +132,15 @@ pub State is saved_state.Stored {
       tx.keeps_rule("an invitation is used only by that very name, in time", used_by_invitee)
     proved require kept_used_by_invitee
 
-    opened_by_dealer = disputes.all_changes(before.disputes, (_, was, now) => {
-      was is not none or (now is some(dispute) and dispute.terms.dealer.id == tx.user_id)
+    opened_by_dealer = disputes.all_changes(before.disputes, (_, was, became) => {
+      was is not none or (became is some(dispute) and dispute.terms.dealer.id == tx.user_id)
     })
 
     kept_opened_by_dealer = tx.keeps_rule("only its dealer opens a dispute", opened_by_dealer)
     proved require kept_opened_by_dealer
 
-    terms_are_fixed = disputes.all_changes(before.disputes, (_, was, now) => {
-      was is none or now?.terms == was?.terms
+    terms_are_fixed = disputes.all_changes(before.disputes, (_, was, became) => {
+      was is none or became?.terms == was?.terms
     })
 
     kept_terms_are_fixed =
@@ -148,95 +148,110 @@ pub State is saved_state.Stored {
     proved require kept_terms_are_fixed
 
     // Terms are fixed, so a dispute can only gain a claim by being opened or brought back.
-    filed_once = disputes.all_changes(before.disputes, (_, was, now) => {
+    filed_once = disputes.all_changes(before.disputes, (_, was, became) => {
       if was is some(earlier) and earlier.stage is not :canceled(_) { return true }
-      dispute = now else return true
+      dispute = became else return true
       filings(dispute).all(filing => disputes.count_by(it => it.filed, filing) == 1)
     })
 
     kept_filed_once = tx.keeps_rule("a claim isn't filed again unless it was canceled", filed_once)
     proved require kept_filed_once
 
-    moved_by_owner =
-      all_edits(before, after, (was, now) => only_sides_move_their_offers(was, now, tx.user_id))
+    moved_by_owner = all_edits(
+      before,
+      after,
+      (was, became) => only_sides_move_their_offers(was, became, tx.user_id),
+    )
     kept_moved_by_owner = tx.keeps_rule("only a side moves its own offer", moved_by_owner)
     proved require kept_moved_by_owner
 
-    conceded = all_edits(before, after, (was, now) => offers_only_concede(was, now))
+    conceded = all_edits(before, after, (was, became) => offers_only_concede(was, became))
     kept_conceded = tx.keeps_rule("offers only move toward the other side", conceded)
     proved require kept_conceded
 
-    within_limits = all_edits(before, after, (was, now) => negotiates_within_limits(was, now))
+    within_limits = all_edits(before, after, (was, became) => negotiates_within_limits(was, became))
     kept_within_limits =
       tx.keeps_rule("a negotiated settlement is within both sides' limits", within_limits)
     proved require kept_within_limits
 
-    at_midpoints = all_edits(before, after, (was, now) => negotiates_at_midpoints(was, now))
+    at_midpoints = all_edits(before, after, (was, became) => negotiates_at_midpoints(was, became))
     kept_at_midpoints = tx.keeps_rule("a negotiated settlement is at the midpoint", at_midpoints)
     proved require kept_at_midpoints
 
     // This one is proved as a claim on Dispute.
-    packages_whole = all_edits(before, after, (_, now) => keeps_packages_whole(now))
+    packages_whole = all_edits(before, after, (_, became) => keeps_packages_whole(became))
     tx.guard_rule("a package settles whole or not at all", packages_whole)
 
-    settled_once = all_edits(before, after, (was, now) => keeps_settlements(was, now))
+    settled_once = all_edits(before, after, (was, became) => keeps_settlements(was, became))
     kept_settled_once = tx.keeps_rule("a settlement never changes", settled_once)
     proved require kept_settled_once
 
-    awarded_fairly =
-      all_edits(before, after, (was, now) => awards_final_figures(was, now, tx.user_id, tx.now))
+    awarded_fairly = all_edits(
+      before,
+      after,
+      (was, became) => awards_final_figures(was, became, tx.user_id, tx.now),
+    )
     kept_awarded_fairly =
       tx.keeps_rule("an award is a side's final figure, chosen by the arbitrator", awarded_fairly)
     proved require kept_awarded_fairly
 
-    begins_proposed = disputes.all_changes(before.disputes, (_, was, now) => {
-      was is not none or (now is some(dispute) and is_new_proposal(dispute))
+    begins_proposed = disputes.all_changes(before.disputes, (_, was, became) => {
+      was is not none or (became is some(dispute) and is_new_proposal(dispute))
     })
 
     kept_begins_proposed = tx.keeps_rule("a dispute begins as a bare proposal", begins_proposed)
     proved require kept_begins_proposed
 
-    moved_forward = all_edits(before, after, (was, now) => stage_moves_forward(was, now))
+    moved_forward = all_edits(before, after, (was, became) => stage_moves_forward(was, became))
     kept_moved_forward = tx.keeps_rule("a stage only moves forward, by one step", moved_forward)
     proved require kept_moved_forward
 
-    answered_in_person =
-      all_edits(before, after, (was, now) => members_answer_for_themselves(was, now, tx.user_id))
+    answered_in_person = all_edits(
+      before,
+      after,
+      (was, became) => members_answer_for_themselves(was, became, tx.user_id),
+    )
     kept_answered_in_person =
       tx.keeps_rule("a member accepts or cancels only for themselves", answered_in_person)
     proved require kept_answered_in_person
 
-    sealed_once = all_edits(before, after, (was, now) => seals_once_in_a_round(was, now, tx.now))
+    sealed_once =
+      all_edits(before, after, (was, became) => seals_once_in_a_round(was, became, tx.now))
     kept_sealed_once = tx.keeps_rule("a side seals once in a round, while it's open", sealed_once)
     proved require kept_sealed_once
 
-    given_time = all_edits(before, after, (was, now) => rounds_get_their_time(was, now, tx.now))
+    given_time =
+      all_edits(before, after, (was, became) => rounds_get_their_time(was, became, tx.now))
     kept_given_time =
       tx.keeps_rule("a round runs its full time, unless both sides seal", given_time)
     proved require kept_given_time
 
-    at_closings = all_edits(before, after, (was, now) => negotiates_only_at_closings(was, now))
+    at_closings =
+      all_edits(before, after, (was, became) => negotiates_only_at_closings(was, became))
     kept_at_closings =
       tx.keeps_rule("a negotiated settlement is made only at a closing", at_closings)
     proved require kept_at_closings
 
-    heard = all_edits(before, after, (was, now) => hearing_gets_its_time(was, now, tx.now))
+    heard = all_edits(before, after, (was, became) => hearing_gets_its_time(was, became, tx.now))
     kept_heard = tx.keeps_rule("a hearing runs its full time, unless both sides file", heard)
     proved require kept_heard
 
     argued_once =
-      all_edits(before, after, (was, now) => sides_argue_once(was, now, tx.user_id, tx.now))
+      all_edits(before, after, (was, became) => sides_argue_once(was, became, tx.user_id, tx.now))
     kept_argued_once =
       tx.keeps_rule("a side files its own argument once, in the hearing", argued_once)
     proved require kept_argued_once
 
     passed_in_time =
-      all_edits(before, after, (was, now) => arbitrator_gets_their_time(was, now, tx.now))
+      all_edits(before, after, (was, became) => arbitrator_gets_their_time(was, became, tx.now))
     kept_passed_in_time = tx.keeps_rule("the arbitrator gets their full time", passed_in_time)
     proved require kept_passed_in_time
 
-    ruled_by_holder =
-      all_edits(before, after, (was, now) => holder_rules_in_own_name(was, now, tx.user_id, tx.now))
+    ruled_by_holder = all_edits(
+      before,
+      after,
+      (was, became) => holder_rules_in_own_name(was, became, tx.user_id, tx.now),
+    )
     kept_ruled_by_holder =
       tx.keeps_rule("only whoever has the case rules, in their own name", ruled_by_holder)
     proved require kept_ruled_by_holder
@@ -244,17 +259,17 @@ pub State is saved_state.Stored {
     // This rule is about every deal that could be made, so it's proved and never run.
     if not tx.skips_proof {
       proved require every id: Text {
-        if before.disputes.row(id) is some(was) and disputes.row(id) is some(now) {
-          closes_on_all_that_overlaps(was, now)
+        if before.disputes.row(id) is some(was) and disputes.row(id) is some(became) {
+          closes_on_all_that_overlaps(was, became)
         }
       }
     }
   }
 }
 
-// Tests each dispute that a change edited, as it was and as it is now.
+// Tests each dispute that a change edited, as it was and as it became.
 fn all_edits(before: State, after: State, rule: fn(Dispute, Dispute) -> Bool) -> Bool {
   after.disputes.all_changes(before.disputes, (_, old_row, new_row) => {
-    if old_row is some(was) and new_row is some(now) { rule(was, now) } else { true }
+    if old_row is some(was) and new_row is some(became) { rule(was, became) } else { true }
   })
 }

@@ -12,11 +12,11 @@ fn proposed(order: Str = "PO-1") -> Dispute {
   Dispute(Terms { ..sample_terms(), order }, Moment.epoch())
 }
 
-// Returns the rule that stops this member from changing a dispute from `was` to `now`, if any does.
+// Returns the rule that stops this member from changing a dispute from `was` to `became`, if any.
 fn broken_rule(
   member_id: Str,
   was: Dispute?,
-  now: Dispute?,
+  became: Dispute?,
   others: [Dispute] = [],
   at: Moment = Moment.epoch(),
 ) -> Text? {
@@ -24,7 +24,12 @@ fn broken_rule(
   for number, other in others { before.disputes.put("{number}", other) }
   if was is some(dispute) { before.disputes.put("id", dispute) }
   after = copy before
-  if now is some(dispute) { after.disputes.put("id", dispute) } else { after.disputes.remove("id") }
+  if became is some(dispute) {
+    after.disputes.put("id", dispute)
+  } else {
+    after.disputes.remove("id")
+  }
+
   saved_state.run_rules(before, after, edit tx)
   tx.broken_rule.map(rule => "{rule.text()}")
 }
@@ -76,13 +81,13 @@ test "a member accepts or cancels only for themselves" {
   member_id = each("dealer", "workshop", "arbitrator", "")
   var canceled = proposed()
   canceled.cancel(:dealer)
-  for (actor, was, now) in [
+  for (actor, was, became) in [
     ("dealer", proposed(), canceled),
     ("workshop", proposed(), accepted_by(:workshop)),
     ("workshop", accepted_by(:arbitrator), sample_dispute()),
     ("arbitrator", accepted_by(:workshop), sample_dispute()),
   ] {
-    expect broken_rule(member_id, was, now)
+    expect broken_rule(member_id, was, became)
       == if member_id == actor { none } else { "a member accepts or cancels only for themselves" }
   }
 }
@@ -93,9 +98,9 @@ test "a reserve is awaited too, and answers only for themselves" {
   accepted.accept(:reserve, Moment.epoch())
   canceled.cancel(:reserve)
   expect broken_rule("dealer", none, accepted) == "a dispute begins as a bare proposal"
-  for now in [accepted, canceled] {
-    expect broken_rule("reserve", was, now) is none
-    expect broken_rule(each("dealer", "workshop", "arbitrator", ""), was, now)
+  for became in [accepted, canceled] {
+    expect broken_rule("reserve", was, became) is none
+    expect broken_rule(each("dealer", "workshop", "arbitrator", ""), was, became)
       == "a member accepts or cancels only for themselves"
   }
 }
@@ -142,14 +147,14 @@ test "a side seals once in a round, while it's open" {
   rule = "a side seals once in a round, while it's open"
   side = each(Side.all)
   (first, closer) = (sample_offer(5, 5, 5), sample_offer(5, 5, if side is :dealer { 4 } else { 6 }))
-  (was, now) = (sample_dispute(), sealed(side, first))
-  expect broken_rule(side.name, was, now, at: first_deadline - 1ms) is none
-  expect broken_rule(side.name, was, now, at: first_deadline) == rule
-  expect broken_rule(side.name, now, sealed(side, closer)) == rule
+  (was, became) = (sample_dispute(), sealed(side, first))
+  expect broken_rule(side.name, was, became, at: first_deadline - 1ms) is none
+  expect broken_rule(side.name, was, became, at: first_deadline) == rule
+  expect broken_rule(side.name, became, sealed(side, closer)) == rule
 
   // Nor may it slip an offer into a round that has closed, or the one that the same change opens.
   expect broken_rule(side.name, in_round_two(side, first), in_round_two(side, closer)) == rule
-  expect broken_rule(side.name, now, in_round_two(side, first, closer)) == rule
+  expect broken_rule(side.name, became, in_round_two(side, first, closer)) == rule
 }
 
 test "a round runs its full time, unless both sides seal" {
@@ -201,15 +206,15 @@ test "a hearing closes early on two arguments, and not on one" {
 test "a side files its own argument once, in the hearing" {
   rule = "a side files its own argument once, in the hearing"
   side = each(Side.all)
-  (was, now) = (sample_hearing(), argued(side, "Too short"))
+  (was, became) = (sample_hearing(), argued(side, "Too short"))
   for member_id in ["dealer", "workshop", "arbitrator", ""] {
-    expect broken_rule(member_id, was, now, at: first_deadline - 1ms)
+    expect broken_rule(member_id, was, became, at: first_deadline - 1ms)
       == if member_id == side.name { none } else { rule }
   }
 
-  expect broken_rule(side.name, was, now, at: first_deadline) == rule
-  expect broken_rule(side.name, now, argued(side, "Too long")) == rule
-  expect broken_rule(side.name, now, was) == rule
+  expect broken_rule(side.name, was, became, at: first_deadline) == rule
+  expect broken_rule(side.name, became, argued(side, "Too long")) == rule
+  expect broken_rule(side.name, became, was) == rule
 }
 
 // The sample dispute before the arbitrator, with no offers sealed.
@@ -295,7 +300,7 @@ fn broken_invitation_rule(
   name: Str,
   role: Int,
   was: Invitation?,
-  now: Invitation?,
+  became: Invitation?,
   at: Moment = Moment.epoch(),
 ) -> Text? {
   var before = State {}, after = State {}, tx = saved_state.fake_tx("", at, role)
@@ -305,7 +310,7 @@ fn broken_invitation_rule(
   )
   if was is some(invitation) { before.invitations.put("weft", invitation) }
   after = copy before
-  if now is some(invitation) {
+  if became is some(invitation) {
     after.invitations.put("weft", invitation)
   } else {
     after.invitations.remove("weft")
