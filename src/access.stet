@@ -103,7 +103,7 @@ pub fn State.statement(self, caller: SignedIn<Text>, id: Str) -> Statement {
 
 const max_disputes_per_dealer = 1_000
 
-pub fn State.open(edit self, tx: Tx, id: Str, take terms: Terms) -> Overview {
+pub fn State.propose(edit self, tx: Tx, id: Str, take terms: Terms) -> Overview {
   require terms.dealer.id == tx.user_id
 
   claim if succeeds { @is_overview_for(tx.user_id, id, result) }
@@ -113,7 +113,7 @@ pub fn State.open(edit self, tx: Tx, id: Str, take terms: Terms) -> Overview {
   }
 
   dispute = Dispute(terms, tx.now)
-  if filings(dispute).any(filing => @disputes.count_by(it => it.filed, filing) > 0) {
+  if standing_claims(dispute).any(identity => @disputes.count_by(it => it.filed, identity) > 0) {
     fail error.conflict("one of these claims is already filed", code: "already_filed")
   }
 

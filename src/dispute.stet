@@ -125,7 +125,7 @@ pub fn Dispute.seal(edit self, side: Side, round: Round, take offer: Offer, now:
   claim if succeeds { has_sealed(self, side, round, old offer) }
   claim if succeeds { is_closed_if_both_sealed(self, round) }
 
-  is_open = @stage is :negotiating(open) and open.round == round and now < open.closes_at
+  is_open = @stage is :negotiating(current) and current.round == round and now < current.closes_at
   if not is_open { fail Refusal.round_not_open }
   if @sealed_by(side)?.round == round { fail Refusal.already_sealed }
   if offer.misfit(@open_claims(), @terms.claims) is some(refusal) { fail refusal }
@@ -170,7 +170,7 @@ fn Dispute.are_all_open(self, remarks: Remarks) -> Bool {
 // When the stage ends, even if someone hasn't acted in it.
 pub fn Dispute.deadline(self) -> Moment? {
   match @stage {
-    :negotiating(open) => open.closes_at
+    :negotiating(current) => current.closes_at
     :hearing(hearing) => hearing.closes_at
     :arbitrating(arbitrating) => arbitrating.passes_at
     :proposed(_) | :canceled(_) | :with_reserve | :settled(_) => none
@@ -181,7 +181,7 @@ pub fn Dispute.close_if_due(edit self, now: Moment) {
   claim (@stage != old @stage) == is_due(old @stage, now)
 
   match @stage {
-    :negotiating(open) if now >= open.closes_at => @close(open.round, now)
+    :negotiating(current) if now >= current.closes_at => @close(current.round, now)
     :hearing(hearing) if now >= hearing.closes_at => @stage = arbitration_opening(@terms, now)
     :arbitrating(arbitrating) if arbitrating.has_passed(now) => @stage = :with_reserve
     else => {}

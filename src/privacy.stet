@@ -4,7 +4,7 @@
 part of state
 
 // Every route under /disputes/:id, with its inputs. Add a case for each new one.
-pub type Request =
+pub type Call =
   | overview
   | position
   | docket
@@ -15,22 +15,23 @@ pub type Request =
   | argue(Remarks)
   | rule(Ruling)
 
-type Reply =
+// What a route replies, before it's turned into JSON.
+type Answer =
   | overview(Overview)
   | position(Position)
   | docket(Docket)
   | statement(Statement)
   | refused(error.Error)
 
-fn reply_to(state: State, caller: SignedIn<Text>, tx: Tx, id: Str, request: Request) -> Reply {
+fn answer_to(state: State, caller: SignedIn<Text>, tx: Tx, id: Str, call: Call) -> Answer {
   var draft = copy state
 
-  // allow(lost-edit): Only the reply is compared.
-  draft.answer(caller, tx, id, request) catch refusal { :refused(refusal) }
+  // allow(lost-edit): Only the answer is compared.
+  draft.answer(caller, tx, id, call) catch refusal { :refused(refusal) }
 }
 
-fn State.answer(edit self, caller: SignedIn<Text>, tx: Tx, id: Str, request: Request) -> Reply {
-  match request {
+fn State.answer(edit self, caller: SignedIn<Text>, tx: Tx, id: Str, call: Call) -> Answer {
+  match call {
     :overview => :overview(@overview(caller, id))
     :position => :position(@position(caller, id))
     :docket => :docket(@docket(caller, id, tx.now))
@@ -66,7 +67,7 @@ pub fn dispute_is_hidden_from_outsiders(
   caller: SignedIn<Text>,
   tx: Tx,
   id: Str,
-  request: Request,
+  call: Call,
 ) -> ProofOnly<Bool> fails nothing {
   claim result
 
@@ -74,12 +75,12 @@ pub fn dispute_is_hidden_from_outsiders(
     return proof_only(true)
   }
 
-  first = reply_to(state, caller, tx, id, request)
-  second = reply_to(state.without(hidden_id), caller, tx, id, request)
+  first = answer_to(state, caller, tx, id, call)
+  second = answer_to(state.without(hidden_id), caller, tx, id, call)
   proof_only(identical(first, second))
 }
 
-// Nor does it count toward their quota, or keep them from filing a claim.
+// Nor does it count toward their quota, or keep them from proposing a claim.
 pub fn dispute_is_hidden_from_other_dealers(
   state: State,
   hidden_id: Str,
@@ -94,25 +95,25 @@ pub fn dispute_is_hidden_from_other_dealers(
   }
 
   rest = state.without(hidden_id)
-  prove every filing: Filing {
-    if filing.0 == tx.user_id {
-      state.disputes.rows_with(it => it.filed, filing).size()
-        == rest.disputes.rows_with(it => it.filed, filing).size()
+  prove every identity: ClaimIdentity {
+    if identity.0 == tx.user_id {
+      state.disputes.rows_with(it => it.filed, identity).size()
+        == rest.disputes.rows_with(it => it.filed, identity).size()
     }
   }
 
   prove state.disputes.rows_with(it => it.dealer, tx.user_id).size()
     == rest.disputes.rows_with(it => it.dealer, tx.user_id).size()
-  first = reply_to_proposal(state, tx, id, terms)
-  second = reply_to_proposal(rest, tx, id, terms)
+  first = answer_to_proposal(state, tx, id, terms)
+  second = answer_to_proposal(rest, tx, id, terms)
   proof_only(identical(first, second))
 }
 
-fn reply_to_proposal(state: State, tx: Tx, id: Str, terms: Terms) -> Reply {
+fn answer_to_proposal(state: State, tx: Tx, id: Str, terms: Terms) -> Answer {
   var draft = copy state
 
-  // allow(lost-edit): Only the reply is compared.
-  Reply.overview(draft.open(tx, id, terms)) catch refusal { :refused(refusal) }
+  // allow(lost-edit): Only the answer is compared.
+  Answer.overview(draft.propose(tx, id, terms)) catch refusal { :refused(refusal) }
 }
 
 fn State.replacing(self, id: Str, dispute: Dispute) -> State {
@@ -133,27 +134,21 @@ pub fn offer_and_argument_are_hidden_from_the_other_side(
   caller: SignedIn<Text>,
   tx: Tx,
   id: Str,
-  request: Request,
+  call: Call,
 ) -> ProofOnly<Bool> fails nothing {
   claim result
 
   // Sealing and filing have the next two proofs.
-  if tx.user_id != caller.id or request is :seal(_, _) | :argue(_) { return proof_only(true) }
-  first = reply_to(state.replacing(id, a), caller, tx, id, request)
-  second = reply_to(state.replacing(id, b), caller, tx, id, request)
-  prove if request is :overview and look_alike_to_caller(a, b, caller.id) {
-    identical(first, second)
-  }
+  if tx.user_id != caller.id or call is :seal(_, _) | :argue(_) { return proof_only(true) }
+  first = answer_to(state.replacing(id, a), caller, tx, id, call)
+  second = answer_to(state.replacing(id, b), caller, tx, id, call)
+  prove if call is :overview and look_alike_to_caller(a, b, caller.id) { identical(first, second) }
 
-  prove if request is :position and look_alike_to_caller(a, b, caller.id) {
-    identical(first, second)
-  }
+  prove if call is :position and look_alike_to_caller(a, b, caller.id) { identical(first, second) }
 
-  prove if request is :statement and look_alike_to_caller(a, b, caller.id) {
-    identical(first, second)
-  }
+  prove if call is :statement and look_alike_to_caller(a, b, caller.id) { identical(first, second) }
 
-  prove if look_alike_to_caller(a, b, caller.id) { identical(first, second) } by { cases request }
+  prove if look_alike_to_caller(a, b, caller.id) { identical(first, second) } by { cases call }
   proof_only(if look_alike_to_caller(a, b, caller.id) { identical(first, second) })
 }
 
@@ -171,8 +166,8 @@ pub fn refusing_an_offer_hides_the_other(
 ) -> ProofOnly<Bool> fails nothing {
   claim result
 
-  first = reply_to(state.replacing(id, a), caller, tx, id, :seal(round, offer))
-  second = reply_to(state.replacing(id, b), caller, tx, id, :seal(round, offer))
+  first = answer_to(state.replacing(id, a), caller, tx, id, :seal(round, offer))
+  second = answer_to(state.replacing(id, b), caller, tx, id, :seal(round, offer))
   is_refused = first is :refused(_) or second is :refused(_)
   proof_only(if is_refused and look_alike_to_caller(a, b, tx.user_id) { identical(first, second) })
 }
@@ -190,8 +185,8 @@ pub fn filing_an_argument_hides_the_other(
 ) -> ProofOnly<Bool> fails nothing {
   claim result
 
-  first = reply_to(state.replacing(id, a), caller, tx, id, :argue(remarks))
-  second = reply_to(state.replacing(id, b), caller, tx, id, :argue(remarks))
+  first = answer_to(state.replacing(id, a), caller, tx, id, :argue(remarks))
+  second = answer_to(state.replacing(id, b), caller, tx, id, :argue(remarks))
   is_refused = first is :refused(_) or second is :refused(_)
   proof_only(
     if (is_refused or have_same_arguments(a, b)) and look_alike_to_caller(a, b, tx.user_id) {
@@ -208,7 +203,7 @@ pub fn earlier_offers_are_hidden_from_the_arbitrators(
   caller: SignedIn<Text>,
   tx: Tx,
   id: Str,
-  request: Request,
+  call: Call,
   role: Role,
 ) -> ProofOnly<Bool> fails nothing {
   claim result
@@ -217,18 +212,18 @@ pub fn earlier_offers_are_hidden_from_the_arbitrators(
   is_reserve = role is :reserve and a.terms.reserve is some(reserve) and caller.id == reserve.id
   if tx.user_id != caller.id or not (is_arbitrator or is_reserve) { return proof_only(true) }
   proof if look_alike_to_arbitrator(a, b, role, tx.now) { dockets_agree(a, b, role, tx.now) }
-  first = reply_to(state.replacing(id, a), caller, tx, id, request)
-  second = reply_to(state.replacing(id, b), caller, tx, id, request)
-  prove if request is :docket and look_alike_to_arbitrator(a, b, role, tx.now) {
+  first = answer_to(state.replacing(id, a), caller, tx, id, call)
+  second = answer_to(state.replacing(id, b), caller, tx, id, call)
+  prove if call is :docket and look_alike_to_arbitrator(a, b, role, tx.now) {
     identical(first, second)
   }
 
-  prove if request is :rule(_) and look_alike_to_arbitrator(a, b, role, tx.now) {
+  prove if call is :rule(_) and look_alike_to_arbitrator(a, b, role, tx.now) {
     identical(first, second)
   }
 
   prove if look_alike_to_arbitrator(a, b, role, tx.now) { identical(first, second) } by {
-    cases request
+    cases call
   }
 
   proof_only(if look_alike_to_arbitrator(a, b, role, tx.now) { identical(first, second) })

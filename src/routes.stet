@@ -14,7 +14,7 @@ import ./terms { Claims, Currency, HearingHours, Person, Round, RoundHours, Ruli
 
 pub fn add_routes(edit router: http.Router<Text>) {
   // The most claims with the longest details fit, even if every character is escaped.
-  router.with(http.Options { max_body: 400_000 }, group => group.write("POST /disputes", open))
+  router.with(http.Options { max_body: 400_000 }, group => group.write("POST /disputes", propose))
   router.read("GET /disputes", list)
   router.read("GET /disputes/:id", show)
   router.write("POST /disputes/:id/accept", accept)
@@ -45,11 +45,11 @@ data Proposal is Json {
   ruling_hours: RulingHours = 336,
 }
 
-fn open(caller: SignedIn<Text>, request: Request, proposal: Proposal) -> Response {
+fn propose(caller: SignedIn<Text>, request: Request, proposal: Proposal) -> Response {
   // The store's own ids begin with a counter, which would show how many disputes others have.
   id = codec.hex(Random.bytes(16))
   database.write(request, caller, (state, tx) => {
-    Created(state.open(tx, id, terms_of(proposal, tx))).respond()
+    Created(state.propose(tx, id, terms_of(proposal, tx))).respond()
   })
 }
 

@@ -75,13 +75,13 @@ pub fn seals_once_in_a_round(was: Dispute, became: Dispute, at: Moment) -> Bool 
 
 fn is_sealed_in_turn(was: Sealed?, became: Sealed?, stage: Stage, at: Moment) -> Bool {
   if became == was { return true }
-  :negotiating(open) = stage else return false
-  at < open.closes_at and was?.round != open.round and became?.round == open.round
+  :negotiating(current) = stage else return false
+  at < current.closes_at and was?.round != current.round and became?.round == current.round
 }
 
 // Returns the round that a change closed, if it closed one.
 fn closed_round(was: Dispute, became: Dispute) -> OpenRound? {
-  if was.stage is :negotiating(open) and became.stage != was.stage { open } else { none }
+  if was.stage is :negotiating(current) and became.stage != was.stage { current } else { none }
 }
 
 // Neither side is cut off before it has sealed or had the round's full time.
@@ -315,8 +315,8 @@ pub proof fn one_neutral_member_has_the_case(
 spec fn has_yet_to_act(dispute: Dispute, role: Role) -> Bool {
   match (dispute.stage, role) {
     (:proposed(_), _) => is_awaited(dispute.stage, role)
-    (:negotiating(open), :dealer) => dispute.dealer_sealed?.round != open.round
-    (:negotiating(open), :workshop) => dispute.workshop_sealed?.round != open.round
+    (:negotiating(current), :dealer) => dispute.dealer_sealed?.round != current.round
+    (:negotiating(current), :workshop) => dispute.workshop_sealed?.round != current.round
     (:hearing(_), :dealer) => dispute.arguments.dealer is none
     (:hearing(_), :workshop) => dispute.arguments.workshop is none
     (:arbitrating(_), :arbitrator) | (:with_reserve, :reserve) => true
@@ -333,9 +333,9 @@ spec fn acts_in_secret(stage: Stage, role: Role) -> Bool {
 
 pub spec fn may_seal(dispute: Dispute, side: Side, round: Round, offer: Offer, at: Moment) -> Bool {
   earlier = if side is :dealer { dispute.dealer_sealed } else { dispute.workshop_sealed }
-  dispute.stage is :negotiating(open)
-    and open.round == round
-    and at < open.closes_at
+  dispute.stage is :negotiating(current)
+    and current.round == round
+    and at < current.closes_at
     and earlier?.round != round
     and offer.suits(dispute.open_claims(), dispute.terms.claims)
     and concedes(earlier, Sealed { round, offer }, side)
@@ -356,7 +356,7 @@ spec fn are_left_over(dispute: Dispute, remarks: Remarks) -> Bool {
 }
 
 pub spec fn is_due(stage: Stage, at: Moment) -> Bool {
-  (stage is :negotiating(open) and at >= open.closes_at)
+  (stage is :negotiating(current) and at >= current.closes_at)
     or (stage is :hearing(hearing) and at >= hearing.closes_at)
     or (stage is :arbitrating(Arbitrating { passes_at: some(passes_at) }) and at >= passes_at)
 }
@@ -384,7 +384,7 @@ pub spec fn has_sealed(dispute: Dispute, side: Side, round: Round, offer: Offer)
 
 pub spec fn is_closed_if_both_sealed(dispute: Dispute, round: Round) -> Bool {
   if dispute.dealer_sealed?.round == round and dispute.workshop_sealed?.round == round {
-    not (dispute.stage is :negotiating(open) and open.round == round)
+    not (dispute.stage is :negotiating(current) and current.round == round)
   }
 }
 

@@ -24,12 +24,12 @@ import ./refusal { Refusal }
 import ./terms { Role, Round, Side, Terms }
 
 // A claim is known by its dealer, its workshop, its order and its name.
-pub type Filing = (Text, Text, Text, Text)
+pub type ClaimIdentity = (Text, Text, Text, Text)
 
-// The claims that a dispute keeps others from filing. A canceled one settled nothing, so it has
+// The claims that a dispute keeps out of new proposals. A canceled one settled nothing, so it has
 // none.
-fn filings(dispute: Dispute) -> List<Filing> {
-  // The rule about filing shares this function with the code that it judges, so it must miss none.
+fn standing_claims(dispute: Dispute) -> List<ClaimIdentity> {
+  // The rule against duplicates shares this with the code that it judges, so it must miss none.
   claim every name, _ in dispute.terms.claims {
     dispute.stage is :canceled(_)
       or result.has(
@@ -38,7 +38,7 @@ fn filings(dispute: Dispute) -> List<Filing> {
   }
 
   // It never stands in another dealer's way.
-  claim every filing in result { filing.0 == dispute.terms.dealer.id }
+  claim every identity in result { identity.0 == dispute.terms.dealer.id }
 
   if dispute.stage is :canceled(_) { return [] }
   terms = dispute.terms
@@ -49,15 +49,16 @@ fn filings(dispute: Dispute) -> List<Filing> {
 pub data DisputeIndexes {
   deadline: store.Due,
   dealer: store.Index<Text>,
-  party: store.Index<(Text, Moment)>,  // by each member's id, and then when it was opened
+  party: store.Index<(Text, Moment)>,  // by each member's id, and then when it was proposed
   // This isn't unique, since saved disputes may share a claim. `rules` keeps new ones from it.
-  filed: store.Index<Filing>,
+  filed: store.Index<ClaimIdentity>,
 }
 
 pub DisputeIndexes is store.Indexes<Text, Dispute> {
   fn add_keys(edit self, _id: Text, dispute: Dispute) {
-    claim every filing: Filing {
-      @filed.has(filing) == ((old self).filed.has(filing) or filings(dispute).has(filing))
+    claim every identity: ClaimIdentity {
+      @filed.has(identity)
+        == ((old self).filed.has(identity) or standing_claims(dispute).has(identity))
     }
 
     claim every member_id: Text {
@@ -73,7 +74,7 @@ pub DisputeIndexes is store.Indexes<Text, Dispute> {
     }
 
     if terms.reserve is some(reserve) { @party.add((reserve.id, dispute.opened_at)) }
-    for filing in filings(dispute) { @filed.add(filing) }
+    for identity in standing_claims(dispute) { @filed.add(identity) }
   }
 }
 
@@ -132,12 +133,13 @@ pub State is saved_state.Stored {
       tx.keeps_rule("an invitation is used only by that very name, in time", used_by_invitee)
     proved require kept_used_by_invitee
 
-    opened_by_dealer = disputes.all_changes(before.disputes, (_, was, became) => {
+    proposed_by_dealer = disputes.all_changes(before.disputes, (_, was, became) => {
       was is not none or (became is some(dispute) and dispute.terms.dealer.id == tx.user_id)
     })
 
-    kept_opened_by_dealer = tx.keeps_rule("only its dealer opens a dispute", opened_by_dealer)
-    proved require kept_opened_by_dealer
+    kept_proposed_by_dealer =
+      tx.keeps_rule("only its dealer proposes a dispute", proposed_by_dealer)
+    proved require kept_proposed_by_dealer
 
     terms_are_fixed = disputes.all_changes(before.disputes, (_, was, became) => {
       was is none or became?.terms == was?.terms
@@ -147,11 +149,11 @@ pub State is saved_state.Stored {
       tx.keeps_rule("a dispute is never removed, and its terms never change", terms_are_fixed)
     proved require kept_terms_are_fixed
 
-    // Terms are fixed, so a dispute can only gain a claim by being opened or brought back.
+    // Terms are fixed, so a dispute can only gain a claim by being proposed or brought back.
     filed_once = disputes.all_changes(before.disputes, (_, was, became) => {
       if was is some(earlier) and earlier.stage is not :canceled(_) { return true }
       dispute = became else return true
-      filings(dispute).all(filing => disputes.count_by(it => it.filed, filing) == 1)
+      standing_claims(dispute).all(identity => disputes.count_by(it => it.filed, identity) == 1)
     })
 
     kept_filed_once = tx.keeps_rule("a claim isn't filed again unless it was canceled", filed_once)

@@ -34,9 +34,9 @@ fn broken_rule(
   tx.broken_rule.map(rule => "{rule.text()}")
 }
 
-test "only its dealer opens a dispute" {
+test "only its dealer proposes a dispute" {
   expect broken_rule("dealer", none, proposed()) is none
-  expect broken_rule("workshop", none, proposed()) == "only its dealer opens a dispute"
+  expect broken_rule("workshop", none, proposed()) == "only its dealer proposes a dispute"
 }
 
 test "a dispute is never removed, and its terms never change" {
@@ -285,14 +285,14 @@ test "not even the arbitrator can change a settlement" {
   expect broken_rule("arbitrator", awarded_to(:dealer), arbitrating()) == rule
 }
 
-test "a dealer may open 1,000 disputes" {
+test "a dealer may propose 1,000 disputes" {
   var state = State {}
   tx = saved_state.fake_tx("dealer", Moment.epoch())
   for number in 0..1_000 {
-    _ = state.open(tx, "{number}", proposed("PO-{number}").terms)
+    _ = state.propose(tx, "{number}", proposed("PO-{number}").terms)
   }
 
-  expect state.open(tx, "more", proposed("PO-more").terms) fails error.Error { status: 409, .. }
+  expect state.propose(tx, "more", proposed("PO-more").terms) fails error.Error { status: 409, .. }
 }
 
 // Returns the rule that stops a member from changing weft's invitation, if any does.

@@ -1,4 +1,4 @@
-// What a dispute is about, and who takes part. None of this changes once the dispute is open.
+// What a dispute is about, and who takes part. None of this changes once it's proposed.
 import json { Json }
 import ./orders { OrderReference }
 

@@ -8,7 +8,7 @@ pub Dispute is store.Row {
     stage: Stage = match old.stage {
       :proposed(proposed) => :proposed(proposed)
       :canceled(canceled) => :canceled(canceled)
-      :negotiating(open) => :negotiating(open)
+      :negotiating(current) => :negotiating(current)
       :arbitrating => :arbitrating(Arbitrating { passes_at: none })
       :settled(settled) => :settled(settled)
     }

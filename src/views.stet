@@ -57,7 +57,7 @@ pub fn Dispute.overview(self, id: Str, role: Role) -> Overview {
 fn Dispute.waiting_for(self, viewer: Role) -> List<Role> {
   match @stage {
     :proposed(proposed) => proposed.waiting_for
-    :negotiating(open) => sides_awaited(viewer, side => @sealed_by(side)?.round == open.round)
+    :negotiating(current) => sides_awaited(viewer, side => @sealed_by(side)?.round == current.round)
     :hearing(_) => sides_awaited(viewer, side => @arguments.of(side) is not none)
     :arbitrating(_) => [:arbitrator]
     :with_reserve => [:reserve]

@@ -180,21 +180,21 @@ table Complaints | names: List<Text> {
 }
 
 // `cancel` picks one of the disputes that stand.
-type FilingStep = file(OrderNumber, [Keystroke; 6], Complaints) | cancel(u8) | crash
-type FilingSteps = List<FilingStep> where it.size <= 14
+type ProposingStep = propose(OrderNumber, [Keystroke; 6], Complaints) | cancel(u8) | crash
+type ProposingSteps = List<ProposingStep> where it.size <= 14
 
 // The test knows an order by its number, so it needs no rule for comparing spellings.
 data Standing { path: Text, order: OrderNumber, names: List<Text> }
 
 test "however an order is typed, a claim is refused just when a standing dispute has it" (
-  steps: FilingSteps,
+  steps: ProposingSteps,
 ) with scenarios {
   with_server(() => {
     parties = sign_up_parties()
     var standing = List<Standing>()
     for step in steps {
       match step {
-        :file(order, keystrokes, complaints) => {
+        :propose(order, keystrokes, complaints) => {
           (pasted, names) = (retype(orders[order], keystrokes), complaints.names)
           typed = unicode.split_where(pasted, c => controls.has(c)).join("")
           if pasted != typed {

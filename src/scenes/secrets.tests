@@ -19,7 +19,7 @@ fn try_other_writes(outsiders: [TestClient], path: Str) {
   }
 }
 
-// A new route has to be added here, and to `Request` in privacy.stet, whose proofs list routes by
+// A new route has to be added here, and to `Call` in privacy.stet, whose proofs list routes by
 // hand.
 test "the privacy proofs know of every route for disputes" with scenarios {
   with_server(() => {
