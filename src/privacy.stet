@@ -189,7 +189,7 @@ pub fn filing_an_argument_hides_the_other(
   second = answer_to(state.replacing(id, b), caller, tx, id, :argue(remarks))
   is_refused = first is :refused(_) or second is :refused(_)
   proof_only(
-    if (is_refused or have_same_arguments(a, b)) and look_alike_to_caller(a, b, tx.user_id) {
+    if (is_refused or agree_on_both_arguments(a, b)) and look_alike_to_caller(a, b, tx.user_id) {
       identical(first, second)
     }
   )

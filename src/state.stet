@@ -10,12 +10,13 @@ import server/store
 import ./dispute {
   Dispute, Docket, Overview, Position, Remarks, Ruling, has_argued, is_heard_if_both_argued,
   may_argue, sides_argue_once, Statement, arbitrator_gets_their_time, has_the_case,
-  have_same_arguments, holder_rules_in_own_name, awards_final_figures, closes_on_all_that_overlaps,
-  dockets_agree, follows_ruling, has_sealed, hearing_gets_its_time, is_closed_if_both_sealed,
-  is_due, is_new_proposal, keeps_packages_whole, keeps_settlements, look_alike_to_arbitrator,
-  look_alike_to_side, may_rule, may_seal, members_answer_for_themselves, negotiates_at_midpoints,
-  negotiates_only_at_closings, negotiates_within_limits, offers_only_concede,
-  only_sides_move_their_offers, rounds_get_their_time, seals_once_in_a_round, stage_moves_forward,
+  agree_on_both_arguments, holder_rules_in_own_name, awards_final_figures,
+  closes_on_all_that_overlaps, dockets_agree, follows_ruling, has_sealed, hearing_gets_its_time,
+  is_closed_if_both_sealed, is_due, is_new_proposal, keeps_packages_whole, keeps_settlements,
+  look_alike_to_arbitrator, look_alike_to_side, may_rule, may_seal, members_answer_for_themselves,
+  negotiates_at_midpoints, negotiates_only_at_closings, negotiates_within_limits,
+  offers_only_concede, only_sides_move_their_offers, rounds_get_their_time, seals_once_in_a_round,
+  stage_moves_forward,
 }
 import ./names { case_key, invitee_key, with_one_i }
 import ./offer { Offer }

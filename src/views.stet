@@ -223,24 +223,76 @@ pub fn Dispute.statement(self) -> Statement {
   }
 }
 
-// ## What each view hides
-// Each of these takes two disputes that agree on what a member may know, and may differ in anything
-// else. The member is shown the same thing in both.
+// ## What each member may know
+// privacy.stet proves that no reply to a member depends on anything else.
 
-pub proof fn overview_hides_offers_and_settlements(a: Dispute, b: Dispute, id: Str, role: Role) {
-  require identical(a.terms, b.terms), a.opened_at == b.opened_at, a.stage == b.stage
-  require role is not (:dealer | :workshop) or has_yet_to_act(a, role) == has_yet_to_act(b, role)
-
-  claim identical(a.overview(id, role), b.overview(id, role))
+// All of a dispute's members know these. An overview may still differ, since its `waiting_for`
+// tells a side whether it has sealed or filed.
+spec fn agree_on_common_facts(a: Dispute, b: Dispute) -> Bool {
+  identical(a.terms, b.terms) and a.opened_at == b.opened_at and a.stage == b.stage
 }
 
-pub proof fn position_hides_the_other_offer_and_argument(a: Dispute, b: Dispute, side: Side) {
-  require identical(a.terms, b.terms), a.stage == b.stage, identical(a.settlements, b.settlements)
-  require side is not :dealer or identical(a.dealer_sealed, b.dealer_sealed)
-  require side is not :workshop or identical(a.workshop_sealed, b.workshop_sealed)
-  require have_same_arguments_for(a, b, side)
+// A side knows everything but the other's offer and, until the hearing has closed, the other's
+// argument. It doesn't even know whether there is either.
+pub spec fn look_alike_to_side(a: Dispute, b: Dispute, side: Side) -> Bool {
+  agree_on_common_facts(a, b)
+    and identical(a.settlements, b.settlements)
+    and agree_on_ruling(a, b)
+    and show_same_arguments_to(a, b, side)
+    and match side {
+      :dealer => identical(a.dealer_sealed, b.dealer_sealed)
+      :workshop => identical(a.workshop_sealed, b.workshop_sealed)
+    }
+}
 
-  claim identical(a.position(side), b.position(side))
+spec fn agree_on_ruling(a: Dispute, b: Dispute) -> Bool {
+  a.ruled_by == b.ruled_by and identical(a.reasons, b.reasons)
+}
+
+// A side is shown its own argument, and the other's too once the hearing has closed.
+spec fn show_same_arguments_to(a: Dispute, b: Dispute, side: Side) -> Bool {
+  match (a.stage, side) {
+    (:arbitrating(_) | :with_reserve | :settled(_), _) => identical(a.arguments, b.arguments)
+    (_, :dealer) => identical(a.arguments.dealer, b.arguments.dealer)
+    (_, :workshop) => identical(a.arguments.workshop, b.arguments.workshop)
+  }
+}
+
+pub spec fn agree_on_both_arguments(a: Dispute, b: Dispute) -> Bool {
+  identical(a.arguments, b.arguments)
+}
+
+// The arbitrator and the reserve know of no offer, argument or settlement, except for the leftover
+// claims' final figures and the arguments, while they themselves have the case.
+pub spec fn look_alike_to_arbitrator(a: Dispute, b: Dispute, role: Role, now: Moment) -> Bool {
+  agree_on_common_facts(a, b)
+    and if case_holder(a.stage, now) == role {
+      agree_on_both_arguments(a, b) and every name, _ in a.terms.claims {
+        a.settlements.has(name) == b.settlements.has(name)
+          and if not a.settlements.has(name) {
+            last_word(a, :dealer, name) == last_word(b, :dealer, name)
+              and last_word(a, :workshop, name) == last_word(b, :workshop, name)
+          }
+      }
+    }
+}
+
+// This and the next are steps in privacy.stet's proof about the arbitrators.
+pub proof fn dockets_agree(a: Dispute, b: Dispute, role: Role, now: Moment) {
+  require look_alike_to_arbitrator(a, b, role, now)
+
+  claim if a.docket(role, now) returns first and b.docket(role, now) returns second {
+    identical(first, second)
+  }
+
+  if case_holder(a.stage, now) == role {
+    filter_same(
+      a.terms.claims.keys(),
+      name => not a.settlements.has(name),
+      name => not b.settlements.has(name),
+    )
+    docket_hides_all_but_figures_and_arguments(a, b, role, now)
+  }
 }
 
 pub proof fn docket_hides_all_but_figures_and_arguments(
@@ -271,77 +323,36 @@ pub proof fn docket_hides_all_but_figures_and_arguments(
   }
 }
 
+// ## What a view leaves out, though its reader may know it
+// privacy.stet would let any reply show all that its reader may know. These say more of one view
+// each, so nothing has to call them. Each takes two disputes that differ in what the view leaves
+// out, and shows that it's the same for both.
+
+// An overview has no amount or text from a settlement, an offer, an argument or a ruling, not even
+// from the reader's own.
+pub proof fn overview_hides_offers_and_settlements(a: Dispute, b: Dispute, id: Str, role: Role) {
+  require identical(a.terms, b.terms), a.opened_at == b.opened_at, a.stage == b.stage
+  require role is not (:dealer | :workshop) or has_yet_to_act(a, role) == has_yet_to_act(b, role)
+
+  claim identical(a.overview(id, role), b.overview(id, role))
+}
+
+// Besides the other side's secrets, a position leaves out who ruled, their reasons, and when the
+// dispute was proposed.
+pub proof fn position_hides_the_other_offer_and_argument(a: Dispute, b: Dispute, side: Side) {
+  require identical(a.terms, b.terms), a.stage == b.stage, identical(a.settlements, b.settlements)
+  require side is not :dealer or identical(a.dealer_sealed, b.dealer_sealed)
+  require side is not :workshop or identical(a.workshop_sealed, b.workshop_sealed)
+  require show_same_arguments_to(a, b, side)
+
+  claim identical(a.position(side), b.position(side))
+}
+
+// A statement depends on no offer or argument, not even the reader's own, except through the
+// settlements.
 pub proof fn statement_hides_offers(a: Dispute, b: Dispute) {
   require identical(a.terms, b.terms), a.stage == b.stage, identical(a.settlements, b.settlements)
-  require have_same_ruling(a, b)
+  require agree_on_ruling(a, b)
 
   claim if a.statement() returns first and b.statement() returns second { first == second }
-}
-
-// ## What each member may know
-// privacy.stet proves that no reply to a member depends on anything else.
-
-// A side knows everything but the other's offer and, until the hearing has closed, the other's
-// argument. It doesn't even know whether there is either.
-pub spec fn look_alike_to_side(a: Dispute, b: Dispute, side: Side) -> Bool {
-  have_same_overview(a, b)
-    and identical(a.settlements, b.settlements)
-    and have_same_ruling(a, b)
-    and have_same_arguments_for(a, b, side)
-    and match side {
-      :dealer => identical(a.dealer_sealed, b.dealer_sealed)
-      :workshop => identical(a.workshop_sealed, b.workshop_sealed)
-    }
-}
-
-spec fn have_same_ruling(a: Dispute, b: Dispute) -> Bool {
-  a.ruled_by == b.ruled_by and identical(a.reasons, b.reasons)
-}
-
-spec fn have_same_arguments_for(a: Dispute, b: Dispute, side: Side) -> Bool {
-  match (a.stage, side) {
-    (:arbitrating(_) | :with_reserve | :settled(_), _) => identical(a.arguments, b.arguments)
-    (_, :dealer) => identical(a.arguments.dealer, b.arguments.dealer)
-    (_, :workshop) => identical(a.arguments.workshop, b.arguments.workshop)
-  }
-}
-
-pub spec fn have_same_arguments(a: Dispute, b: Dispute) -> Bool {
-  identical(a.arguments, b.arguments)
-}
-
-// The arbitrator and the reserve know of no offer, argument or settlement, except for the leftover
-// claims' final figures and the arguments, while they themselves have the case.
-pub spec fn look_alike_to_arbitrator(a: Dispute, b: Dispute, role: Role, now: Moment) -> Bool {
-  have_same_overview(a, b)
-    and if case_holder(a.stage, now) == role {
-      have_same_arguments(a, b) and every name, _ in a.terms.claims {
-        a.settlements.has(name) == b.settlements.has(name)
-          and if not a.settlements.has(name) {
-            last_word(a, :dealer, name) == last_word(b, :dealer, name)
-              and last_word(a, :workshop, name) == last_word(b, :workshop, name)
-          }
-      }
-    }
-}
-
-pub proof fn dockets_agree(a: Dispute, b: Dispute, role: Role, now: Moment) {
-  require look_alike_to_arbitrator(a, b, role, now)
-
-  claim if a.docket(role, now) returns first and b.docket(role, now) returns second {
-    identical(first, second)
-  }
-
-  if case_holder(a.stage, now) == role {
-    filter_same(
-      a.terms.claims.keys(),
-      name => not a.settlements.has(name),
-      name => not b.settlements.has(name),
-    )
-    docket_hides_all_but_figures_and_arguments(a, b, role, now)
-  }
-}
-
-spec fn have_same_overview(a: Dispute, b: Dispute) -> Bool {
-  identical(a.terms, b.terms) and a.opened_at == b.opened_at and a.stage == b.stage
 }
