@@ -38,22 +38,32 @@ pub fn State.overviews(
     every overview in result.items { @is_overview_for(caller.id, overview.id, overview) }
   }
 
-  rows = @disputes.all_by(it => it.party).under(caller.id).reversed()
-  page = rows.page(cursor, limit, (id, dispute) => {
+  page = @disputes_of(caller.id).page(cursor, limit, (id, dispute) => {
     // This is a bug, and gets 500. It isn't a panic, since the claim can't see past one here.
     role =
       dispute.terms.role_of(caller.id) else fail error.other("a dispute is indexed by its members")
     dispute.overview(id, role)
   })
 
-  // The store gives the first page for a cursor that it didn't make for this list. A real one never
-  // leads back to the newest dispute, since it follows one and none is ever removed.
-  newest = @disputes.all_by(it => it.party).under(caller.id).reversed().limit(1).keys()
-  if not cursor.is_empty() and page.items.first()?.id == newest.first() {
+  @check_cursor(caller.id, cursor, page)
+  page
+}
+
+type DisputeList = store.Iter<Text, Dispute, store.InMemory, store.ByIndex<(Text, Moment)>>
+
+// Newest first.
+fn State.disputes_of(self, member_id: Str) -> DisputeList {
+  @disputes.all_by(it => it.party).under(member_id).reversed()
+}
+
+// The store gives the first page for a cursor that it didn't make for this list. A real one never
+// leads back to the newest dispute, since it follows one and none is ever removed.
+fn State.check_cursor(self, member_id: Str, cursor: Str, page: store.Page<Overview>) {
+  if cursor.is_empty() { return }
+  newest = @disputes_of(member_id).limit(1).keys()
+  if page.items.first()?.id == newest.first() {
     fail error.bad_request("`from` has to be the `next` of an earlier page", code: "bad_cursor")
   }
-
-  page
 }
 
 pub fn State.position(self, caller: SignedIn<Text>, id: Str) -> Position {

@@ -112,18 +112,20 @@ fn show(caller: SignedIn<Text>, request: Request, id: Str) -> Overview {
 // refused.
 data Empty is Json {}
 
-fn check_is_empty(body: http.Body, fields: http.Later<Empty>) {
-  if not body.bytes.is_empty() { _ = fields.read() }
+// These are two views of one body, which is why the handlers take it twice. No body at all is fine,
+// but isn't JSON, so `as_bytes` says whether there is one, and only then is `as_json` read.
+fn check_is_empty(as_bytes: http.Body, as_json: http.Later<Empty>) {
+  if not as_bytes.bytes.is_empty() { _ = as_json.read() }
 }
 
 fn accept(
   caller: SignedIn<Text>,
   request: Request,
   id: Str,
-  body: http.Body,
-  fields: http.Later<Empty>,
+  body_as_bytes: http.Body,
+  body_as_json: http.Later<Empty>,
 ) -> Response {
-  check_is_empty(body, fields)
+  check_is_empty(body_as_bytes, body_as_json)
   database.write(request, caller, (state, tx) => http.json_of(200, state.accept(tx, id)))
 }
 
@@ -131,10 +133,10 @@ fn cancel(
   caller: SignedIn<Text>,
   request: Request,
   id: Str,
-  body: http.Body,
-  fields: http.Later<Empty>,
+  body_as_bytes: http.Body,
+  body_as_json: http.Later<Empty>,
 ) -> Response {
-  check_is_empty(body, fields)
+  check_is_empty(body_as_bytes, body_as_json)
   database.write(request, caller, (state, tx) => http.json_of(200, state.cancel(tx, id)))
 }
 
