@@ -12,6 +12,22 @@ fn proposed(order: Str = "PO-1") -> Dispute {
   Dispute(Terms { ..sample_terms(), order }, Moment.epoch())
 }
 
+// Returns the first rule that this change breaks, if it breaks any.
+fn rule_broken_by(before: State, take tx: Tx, change: fn(edit State)) -> Text? {
+  var after = copy before
+  change(edit after)
+  saved_state.run_rules(before, after, edit tx)
+  tx.broken_rule.map(rule => "{rule.text()}")
+}
+
+fn set_row<V: Copy + Owned, By: store.Indexes<Text, V>>(
+  edit rows: store.Table<Text, V, store.InMemory, By>,
+  key: Str,
+  row: V?,
+) {
+  if row is some(value) { rows.put(key, value) } else { rows.remove(key) }
+}
+
 // Returns the rule that stops this member from changing a dispute from `was` to `became`, if any.
 fn broken_rule(
   member_id: Str,
@@ -20,18 +36,11 @@ fn broken_rule(
   others: [Dispute] = [],
   at: Moment = Moment.epoch(),
 ) -> Text? {
-  var before = State {}, after = State {}, tx = saved_state.fake_tx(member_id, at)
+  var before = State {}
   for number, other in others { before.disputes.put("{number}", other) }
-  if was is some(dispute) { before.disputes.put("id", dispute) }
-  after = copy before
-  if became is some(dispute) {
-    after.disputes.put("id", dispute)
-  } else {
-    after.disputes.remove("id")
-  }
-
-  saved_state.run_rules(before, after, edit tx)
-  tx.broken_rule.map(rule => "{rule.text()}")
+  set_row(edit before.disputes, "id", was)
+  tx = saved_state.fake_tx(member_id, at)
+  rule_broken_by(before, tx, (edit after) => set_row(edit after.disputes, "id", became))
 }
 
 test "only its dealer proposes a dispute" {
@@ -224,10 +233,14 @@ fn arbitrating() -> Dispute {
   dispute
 }
 
-fn awarded_to(side: Side) -> Dispute {
-  var dispute = arbitrating()
+// The dispute once every claim has been awarded to this side.
+fn awarded_to(
+  side: Side,
+  take dispute: Dispute = arbitrating(),
+  by: Role = :arbitrator,
+) -> Dispute {
   awards = Map.of(dispute.terms.claims.keys(), name => (name, side))
-  dispute.rule(:arbitrator, Ruling { awards }, Moment.epoch())
+  dispute.rule(by, Ruling { awards }, Moment.epoch())
   dispute
 }
 
@@ -253,29 +266,27 @@ test "the arbitrator gets their full time" {
   expect broken_rule("", begun, passed, at: first_deadline - 1ms) == rule
 }
 
-fn ruled_on(take dispute: Dispute, role: Role) -> Dispute {
-  awards = Map.of(dispute.terms.claims.keys(), name => (name, Side.dealer))
-  dispute.rule(role, Ruling { awards }, Moment.epoch())
-  dispute
-}
-
 test "with a reserve, only whoever has the case makes an award" {
   rule = "an award is a side's final figure, chosen by the arbitrator"
   member_id = each("dealer", "arbitrator", "reserve", "")
   begun = after_deadline(sample_reserve_round(), Moment.epoch())
-  expect broken_rule(member_id, begun, ruled_on(begun, :arbitrator), at: first_deadline - 1ms)
+  expect broken_rule(member_id, begun, awarded_to(:dealer, begun), at: first_deadline - 1ms)
     == if member_id == "arbitrator" { none } else { rule }
-  expect broken_rule(member_id, begun, ruled_on(begun, :arbitrator), at: first_deadline) == rule
+  expect broken_rule(member_id, begun, awarded_to(:dealer, begun), at: first_deadline) == rule
 
   passed = after_deadline(begun, first_deadline)
-  expect broken_rule(member_id, passed, ruled_on(passed, :reserve), at: first_deadline)
-    == if member_id == "reserve" { none } else { rule }
+  expect broken_rule(
+    member_id,
+    passed,
+    awarded_to(:dealer, passed, by: :reserve),
+    at: first_deadline,
+  ) == if member_id == "reserve" { none } else { rule }
 }
 
 test "only whoever has the case rules, in their own name" {
   begun = after_deadline(sample_reserve_round(), Moment.epoch())
   passed = after_deadline(begun, first_deadline)
-  expect broken_rule("reserve", passed, ruled_on(begun, :arbitrator))
+  expect broken_rule("reserve", passed, awarded_to(:dealer, begun))
     == "only whoever has the case rules, in their own name"
 }
 
@@ -303,21 +314,11 @@ fn broken_invitation_rule(
   became: Invitation?,
   at: Moment = Moment.epoch(),
 ) -> Text? {
-  var before = State {}, after = State {}, tx = saved_state.fake_tx("", at, role)
-  saved_state.act_as(
-    edit tx,
-    members.add_account(edit tx, name, members.no_password(), database).id,
-  )
-  if was is some(invitation) { before.invitations.put("weft", invitation) }
-  after = copy before
-  if became is some(invitation) {
-    after.invitations.put("weft", invitation)
-  } else {
-    after.invitations.remove("weft")
-  }
-
-  saved_state.run_rules(before, after, edit tx)
-  tx.broken_rule.map(rule => "{rule.text()}")
+  var before = State {}, tx = saved_state.fake_tx("", at, role)
+  member = members.add_account(edit tx, name, members.no_password(), database)
+  saved_state.act_as(edit tx, member.id)
+  set_row(edit before.invitations, "weft", was)
+  rule_broken_by(before, tx, (edit after) => set_row(edit after.invitations, "weft", became))
 }
 
 fn invitation_for(time: Duration) -> Invitation {
@@ -348,10 +349,11 @@ test "only the operator ends an invitation unused, by giving its name another" {
     (operator_role, "weft", false),
     (0, "weit", false),
   ] {
-    var after = copy before, tx = saved_state.fake_tx("", Moment.epoch(), role)
-    after.invitations.remove("weıt")
-    after.invitations.put(replacement, Invitation { ..invitation_for(168h), name: replacement })
-    saved_state.run_rules(before, after, edit tx)
-    expect (tx.broken_rule is none) == is_allowed
+    broken = rule_broken_by(before, saved_state.fake_tx("", Moment.epoch(), role), (edit after) => {
+      after.invitations.remove("weıt")
+      after.invitations.put(replacement, Invitation { ..invitation_for(168h), name: replacement })
+    })
+
+    expect (broken is none) == is_allowed
   }
 }
