@@ -2,6 +2,11 @@
 // can't choose whose view of one it gets.
 part of state
 
+import ./dispute {
+  Docket, Overview, Position, Remarks, Ruling, Statement, follows_ruling, has_argued, has_sealed,
+  has_the_case, is_closed_if_both_sealed, is_heard_if_both_argued, may_argue, may_rule, may_seal,
+}
+
 // To an outsider, a dispute doesn't exist.
 fn State.find(self, member_id: Str, id: Str) -> (Dispute, Role) {
   dispute = error.found(@disputes.get(id))

@@ -223,7 +223,7 @@ test "a settlement never changes" {
   expect not keeps_settlements(was, with_settlements([]))
 }
 
-test "an award is a side's final figure, chosen by the arbitrator" {
+test "an award is a side's final figure, chosen by whoever has the case" {
   was = Dispute { ..with_settlements([]), stage: arbitrating }
   (side, amount) = (each(Side.all), each(400, 500, 600))
   var became = copy was

@@ -3,6 +3,10 @@
 // this code.
 part of state
 
+import ./dispute {
+  agree_on_both_arguments, dockets_agree, look_alike_to_arbitrator, look_alike_to_side,
+}
+
 // Every route under /disputes/:id, with its inputs. Add a case for each new one.
 pub type Call =
   | overview

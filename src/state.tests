@@ -1,4 +1,4 @@
-// These tests break each rule in `State.rules` on purpose. The routes never do, so nothing else
+// These tests break each rule in state_rules.stet on purpose. The routes never do, so nothing else
 // would notice if a rule were weakened or removed.
 import server/members
 import ./dispute { Remark }
@@ -247,7 +247,7 @@ fn awarded_to(
 test "only the arbitrator makes an award" {
   expect broken_rule("arbitrator", arbitrating(), awarded_to(:dealer)) is none
   expect broken_rule(each("dealer", "workshop", ""), arbitrating(), awarded_to(:dealer))
-    == "an award is a side's final figure, chosen by the arbitrator"
+    == "an award is a side's final figure, chosen by whoever has the case"
 }
 
 fn after_deadline(take dispute: Dispute, now: Moment) -> Dispute {
@@ -267,7 +267,7 @@ test "the arbitrator gets their full time" {
 }
 
 test "with a reserve, only whoever has the case makes an award" {
-  rule = "an award is a side's final figure, chosen by the arbitrator"
+  rule = "an award is a side's final figure, chosen by whoever has the case"
   member_id = each("dealer", "arbitrator", "reserve", "")
   begun = after_deadline(sample_reserve_round(), Moment.epoch())
   expect broken_rule(member_id, begun, awarded_to(:dealer, begun), at: first_deadline - 1ms)
@@ -334,7 +334,7 @@ test "only the operator invites, and for seven days" {
 }
 
 test "an invitation is used only by that very name, in time" {
-  rule = "an invitation is used only by that very name, in time"
+  rule = "an invitation ends only if that very name uses it in time, or the operator replaces it"
   invitation = invitation_for(1h)
   expect broken_invitation_rule("weft", 0, invitation, none, invitation.expires_at - 1ms) is none
   expect broken_invitation_rule("weft", 0, invitation, none, invitation.expires_at) == rule
