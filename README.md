@@ -1,25 +1,19 @@
 # Blind Offers on Disputed Orders
 
-An HTTP service that settles a dealer's claims against a carpet workshop. In each round, both sides
-seal an amount for every open claim. Claims whose amounts overlap settle at the midpoint. After the
-last round, each side may argue its case in a hearing. An arbitrator then picks one side's final
-figure for each claim that's left, and both sides get a statement. If the arbitrator stays silent,
-the case can pass to a reserve.
+This HTTP service settles a dealer's claims against a carpet workshop. In each round, both sides seal
+an amount for every open claim. Claims whose amounts overlap settle at the midpoint. After the last
+round, each side may argue its case in a hearing. An arbitrator then picks one side's final figure for
+each claim that's left, and both sides get a statement. If the arbitrator stays silent, the case can
+pass to a reserve.
 
-## Running it
+## A dispute from start to finish
+
+Start the server. It makes an account for the operator, who invites everyone else.
 
     stet build && OPERATOR_NAME=olga OPERATOR_PASSWORD='only olga knows this' tmp/main
 
-It listens on 127.0.0.1:8080 and keeps its data in data/. Set `HOST`, `PORT` or `DATA` to change that.
-
-People join only by invitation, from an operator who vouches for each name. The operator's account is
-made at start-up, from those two settings, so choose your own password. It logs in like any other,
-and stays the operator after a restart, with or without the settings. To replace the operator, start
-with a new name. All earlier operators become ordinary members, and the codes that they gave still
-work. Naming an existing member there changes nothing, not even their password. With no operator,
-nobody can be invited, and all else works.
-
-This takes one dispute from start to finish:
+Then run this in another terminal. It needs curl and python3, and a server that has no members yet
+but olga.
 
 ```sh
 url=http://127.0.0.1:8080
@@ -60,6 +54,78 @@ post $arbitrator /disputes/$id/ruling \
 get $dealer /disputes/$id/statement  # The total is 75000.
 ```
 
+## Settling a dispute
+
+A dispute is proposed and accepted, and then goes through its rounds. Any claims that are left over go
+to a hearing and a ruling. Every amount is a whole number of the currency's smallest unit.
+
+### Proposing and accepting
+
+The dealer proposes the terms, and names the workshop, the arbitrator and perhaps a reserve. They all
+have to be different members. A dealer may propose 1,000 disputes, counting those that have ended.
+
+A dispute has up to 50 claims. Each has a name of up to 40 of `a-z0-9_-`, an `amount` of up to 10^12,
+and `details` of up to 500 characters. Its `kind` is `late_delivery`, `wrong_size`, `faded_color` or
+`other`. These terms may be left out:
+
+| Term | Default | Range | What it sets |
+|-|-|-|-|
+| `rounds` | 3 | 1 to 20 | The number of rounds |
+| `round_hours` | 72 | 1 to 2,160 | The length of each round |
+| `hearing_hours` | 72 | 0 to 2,160 | The length of the hearing. With 0 there's none |
+| `reserve` | Nobody | | The member who takes over from a silent arbitrator |
+| `ruling_hours` | 336 | 1 to 2,160 | The arbitrator's time to rule, if there's a reserve |
+
+Round 1 opens once everyone named has accepted, and until then any of the dispute's members may cancel
+it. An accept or a cancel takes `{}`, or no body. Any other body gets 400 and changes nothing, so to
+turn a proposal down, cancel it.
+
+A proposal never expires. The last to accept starts round 1's clock, and nobody is notified, so keep
+looking for [the disputes that need you](#finding-the-disputes-that-need-you).
+
+### The rounds
+
+In each round, a side seals one offer, which has an amount for every open claim. The dealer seals the
+least it would take, and the workshop the most it would pay, up to the amount claimed. A later offer
+can only stay put or move toward the other side.
+
+A round closes when both sides have sealed, or at its deadline, when a silent side's last offer
+stands. Each claim whose amounts overlap then settles at their midpoint, rounded down. Of the rest,
+the sides are told only that they're still open.
+
+A side may tie claims together as a package. That settles only if all its claims overlap, along with
+any that the other side has tied to them. Tie claims in your first offer, since later offers can only
+keep, split or drop a package.
+
+An outage doesn't extend a round, so a side can miss one. The next round runs for its full time from
+the closing, even if the server was down at the deadline. The same goes for the hearing, and for the
+arbitrator's time to rule.
+
+### The hearing
+
+A hearing follows the last round if claims are left over. Each side files once, and may argue any of
+those claims, or send `{"arguments": {}}` for nothing to add. The hearing closes when both sides have
+filed, or at its `closes_at`. Until then, a side sees only its own arguments.
+
+An argument has 1 to 2,000 characters, and is passed on as written. The other side and whoever rules
+will read it, so take care not to give away a figure.
+
+### The ruling and the statement
+
+The arbitrator has the case in the stage `arbitrating`. They read the docket, and in one ruling pick a
+side's final figure for each leftover claim. That's the last amount that the side sealed. If it never
+sealed, it's the whole amount claimed for the dealer, and 0 for the workshop. The arbitrator isn't
+shown packages, and may award a package's claims to different sides.
+
+A ruling may give a reason for each of those claims. A reason has 1 to 2,000 characters and is passed
+on as written, so it too can give away a figure. Only the two sides read it, in the statement, which
+says what the workshop owes the dealer.
+
+With a reserve, the stage has a `passes_at`, which is `ruling_hours` after it began. It then becomes
+`with_reserve`, and the reserve has the case. Whichever of the two doesn't have the case gets 409
+`not_arbitrating` for the docket and the ruling. The reserve has no deadline or substitute, and nor
+does an arbitrator with no reserve. If they never rule, the leftover claims wait.
+
 ## Finding the disputes that need you
 
 Every overview has your `role` and a `waiting_for`, in the list too. A dispute needs you just when
@@ -75,9 +141,12 @@ for it in page['disputes']:
 print('next:', page['next'])"
 ```
 
-Until `next` is null, pass it as `from` to get the rest. Keep the `repr`, which escapes control
-characters. An order that an earlier release saved may have some, and so may a claim's `details`, an
-argument or a reason.
+Keep the `repr`, which escapes control characters. An order that an earlier release saved may have
+some, and so may a claim's `details`, an argument or a reason.
+
+A page has up to 50 disputes, or up to a `limit` of 1 to 200. Until `next` is null, pass it as `from`
+to get the rest. A `next` that you were given still works after a restart or a new proposal. An empty
+or missing `from` gives the first page, and any other gets 400 `bad_cursor`.
 
 | Stage | `waiting_for`, in the order `dealer`, `workshop`, `arbitrator`, `reserve` |
 |-|-|
@@ -91,14 +160,71 @@ argument or a reason.
 Nobody else is told that a side has sealed or filed. So in a round or a hearing, a side that isn't
 yours is listed until the closing, even if it has acted.
 
-## The API
+## Checking that a claim is new
+
+A claim is known by its dealer, workshop, order and name. A proposal with any claim that another
+dispute has is refused whole, with 409 `already_filed`, unless every such dispute was canceled.
+
+An order is shown as it was typed, but compared without its case, its white space or its invisible
+characters. So `PO 200` and `po200` are one order, and the Turkish `ı` and `İ` are cases of `i`. The
+invisible characters are Unicode's control, format and default ignorable ones, such as zero-width
+spaces and direction marks, and also U+2800, U+FFFC, U+13441, U+13442, U+16FE4 and U+1D159.
+
+Punctuation, digits and accents count, so `PO-200` and `PO 0200` are other orders. So is any other
+look-alike, such as reversed text, wide letters, or letters or digits from another script. Nothing
+notices the same complaint under one of those, or under a new claim name. So check a proposal before
+you accept it, and cancel one that repeats a complaint.
+
+A new order can't have U+2028, U+2029 or any control character but a tab, or be nothing but white
+space and invisible characters. That gets 400 `bad_request`, whether or not its claim is already filed.
+
+## Joining and logging in
+
+People join only by invitation. The operator vouches for a name by inviting it, and passes on the code
+that comes back. Inviting an email address, or any name with an `@` after its first character, gets 400
+`bad_name`. Inviting one that a member has gets 409 `taken`.
+
+A code works once, for seven days, and only for its own name. Inviting the name again ends it, and so
+does a member's having the name. Any other join gets 403 `not_invited`. A refused join saves nothing,
+and doesn't use up a code. A repeated join gets that 403 too, even with its `Idempotency-Key`, so if
+you lose the reply, log in instead.
+
+A name is shown as the operator spelled it, and a proposal can use it once its member has joined. It
+may be typed in any case, and the Turkish i's (`i`, `I`, `ı` and `İ`) are one letter. That goes for
+inviting, joining, logging in, proposals and `OPERATOR_NAME`. Other accents count, so `Gül` and `Gul`
+are two names.
+
+Joining or logging in gives a bearer token, which lasts 30 days. A member keeps 20, and a further
+login ends the one that was used least recently. A forgotten password has no cure. Wrong passwords
+slow down the next tries, so a guesser at the same address as you can hold up your login.
+
+## Running the server
+
+The server listens on 127.0.0.1:8080 and keeps its data in data/. Set `HOST`, `PORT` or `DATA` to
+change that. `GET /healthz` needs no token, and answers `ok` while the server is up.
+
+The operator's account is made at start-up, from `OPERATOR_NAME` and `OPERATOR_PASSWORD`, so choose
+your own password. It logs in like any other, and stays the operator after a restart, with or without
+those settings. With no operator, nobody can be invited, and all else works.
+
+To replace the operator, start with a new name. All earlier operators become ordinary members, and the
+codes that they gave still work. Naming an existing member there changes nothing, not even their
+password. A new operator whose password is too short (under 8 characters) doesn't replace the old one,
+and only the log says so.
+
+- Stop the server before moving or restoring its data folder.
+- Keep its clock right, because a clock that's wrong closes rounds for good.
+- Looking up a name can read every member, even for a stranger's login. So inviting, joining, logging
+  in and proposing can get slower as members are added.
+
+## The routes
 
 | Request | Who | What it does |
 |-|-|-|
 | `POST /invitations` | The operator | Invites a `name`, and returns it with a `code` to pass on |
 | `POST /join` | Whoever has a code | Makes an account from a `name`, a `password` and the `code`, and returns a bearer token |
 | `POST /login`, `/logout` | Any member | Begins or ends a session. The first returns a bearer token |
-| `POST /disputes` | The dealer | Proposes a dispute. By default it has 3 `rounds`, with `round_hours` of 72, `hearing_hours` of 72, no `reserve`, and `ruling_hours` of 336 |
+| `POST /disputes` | The dealer | Proposes a dispute |
 | `GET /disputes?from=&limit=` | Any member | Lists their disputes, newest first. Pass a page's `next` as `from` |
 | `GET /disputes/:id` | All of its members | Shows the overview, which has the terms, the stage and `waiting_for` |
 | `POST /disputes/:id/accept` | Workshop, arbitrator, reserve | Agrees to the terms. Round 1 opens once all have |
@@ -109,57 +235,13 @@ yours is listed until the closing, even if it has acted.
 | `GET /disputes/:id/docket` | Whoever has the case | Shows the two final figures for each leftover claim, and both sides' arguments |
 | `POST /disputes/:id/ruling` | Whoever has the case | Picks a side for every leftover claim, and may give `reasons`, by claim |
 | `GET /disputes/:id/statement` | Either side | Shows what the workshop owes, once all is settled, with any `reason` and `ruled_by` |
+| `GET /healthz` | Anyone | Says that the server is up |
 
-- **A member's name** is how a proposal finds them, in any case, once they've joined. It's spelled as
-  the operator spelled it. Inviting an email address, or any name with an `@` after its first
-  character, gets 400 `bad_name`. Inviting one that a member has gets 409 `taken`.
-- **The Turkish i's** (`i`, `I`, `ı` and `İ`) are one letter in a name, for inviting, joining, logging
-  in, proposals and `OPERATOR_NAME`. Other accents count, so `Gül` and `Gul` are two names.
-- **A code** works once, for seven days, and only for its own name, in any case. Inviting the name
-  again ends it, and so does a member's having the name. Any other join gets 403 `not_invited`. A
-  refused join saves nothing, and doesn't use up a code.
-- **An accept or a cancel** takes `{}`, or no body. Any other body gets 400 and changes nothing, so to
-  turn a proposal down, cancel it.
-- **Amounts** are whole numbers of the currency's smallest unit. The dealer seals the least it would
-  take, and the workshop the most it would pay, up to the amount claimed. A midpoint rounds down.
-- **A round closes** when both sides have sealed, or at its deadline. A silent side's last offer stands.
-- **A package** settles only if all its claims overlap, along with any that the other side has tied
-  to them. Tie claims in your first offer. Later offers can keep, split or drop a package.
-- **The hearing** follows the last round if claims are left over, unless `hearing_hours` is 0. It
-  closes when both sides have filed, or at its `closes_at`. Until then, a side sees only its own
-  arguments. Argue any of the leftover claims, or send `{"arguments": {}}` for nothing to add.
-- **Arguments and reasons are passed on as written,** so their author can give away a figure. The
-  other side reads your arguments, and both sides read the arbitrator's reasons.
-- **The reserve** is a fourth member. The arbitrator has the case in the stage `arbitrating`. With a
-  reserve, that has a `passes_at`, `ruling_hours` after it began. The stage then becomes
-  `with_reserve`, which has no deadline. Whichever of the two doesn't have the case gets 409
-  `not_arbitrating` for the docket and the ruling.
-- **A list's `from`** has to be a `next` that you were given, which still works after a restart or a
-  new proposal. An empty or missing one gives the first page, and any other gets 400 `bad_cursor`.
-- **A refusal** looks like `{"error": "moves_away", "message": "…"}`. Outsiders get 404. Send an
-  `Idempotency-Key` header to make a write safe to repeat.
-- **A claim** has a name of up to 40 of `a-z0-9_-`, a `kind` (one of the three above, or `other`), an
-  `amount` of up to 10^12, and `details` of up to 500 characters.
-- **A claim is filed once.** It's known by its dealer, workshop, order and name. A proposal with any
-  claim that another dispute has is refused whole, with 409 `already_filed`, unless every such
-  dispute was canceled.
-- **An order** is shown as it was typed. It's compared without its case, its white space (tabs and
-  no-break spaces too) or its invisible characters, such as zero-width spaces and direction marks.
-  So `PO 200` and `po200` are one order. Punctuation, digits and accents still count, so `PO-200`
-  and `PO 0200` are other orders, and a claim on one of those isn't noticed as a duplicate. The
-  Turkish `ı` and `İ` are cases of `i`.
-- **Invisible characters** are Unicode's control, format and default ignorable ones, and U+2800,
-  U+FFFC, U+13441, U+13442, U+16FE4 and U+1D159. Any other disguise, such as reversed text or letters
-  from another script, is a look-alike, and so another order. A claim can be filed again under one,
-  so check a proposal's order before you accept it.
-- **A new order** can't have U+2028, U+2029 or any control character but a tab, or be nothing but
-  white space and invisible characters. That gets 400 `bad_request`, whether or not its claim is
-  already filed.
-- **Limits.** A dispute has up to 50 claims, and up to 20 rounds of up to 2,160 hours. A hearing and
-  the time to rule have that limit too. An argument or a reason has 1 to 2,000 characters. A dealer
-  may open 1,000 disputes.
+A refusal looks like `{"error": "moves_away", "message": "…"}`. Someone who has no part in a dispute
+gets 404 for it. Send an `Idempotency-Key` header to make a write safe to repeat. A key lasts a day,
+and after that a repeat is taken for a new request.
 
-NOTES.md has the choices that were made where the spec is silent.
+NOTES.md has the rules that must always hold, and the finer ones that this page leaves out.
 
 ## Whom you have to trust
 
@@ -179,9 +261,9 @@ The proofs take it as given that sign-in and the store work, and say nothing of 
 
 **What's saved.** These hold for every route and for the job that watches deadlines. All but the one
 that's marked are also checked at each change, which isn't saved if it breaks one.
-- A dispute is opened by its dealer, with no acceptance, offer, argument or settlement. It's never
+- A dispute is proposed by its dealer, with no acceptance, offer, argument or settlement. It's never
   removed, and its terms never change.
-- A dispute is never opened with a claim that another has, unless that one was canceled. Which
+- A dispute is never proposed with a claim that another has, unless that one was canceled. Which
   spellings name the same order is only tested.
 - A member accepts or cancels only for themselves, and round 1 opens only once the workshop, the
   arbitrator and any reserve have accepted.
@@ -260,23 +342,26 @@ large offer.
 
 ## What's only tested
 
-- That a valid proposal is accepted, and saved with the terms that were sent.
-- Which orders, which bodies of an accept or a cancel, and which cursors are refused.
-- That the script above prints any order on one line, with no control character.
-- That an invited name can join, in any case, and can then be named in a proposal. Which names can be
-  invited, and which spellings are one name, are only tested too. So is that no spelling of a member's
-  name gets another account, or comes to find someone else.
-- That a stranger saves nothing by any route, and that a code isn't saved or logged.
-- That start-up makes the operator and replaces the earlier ones, and that neither it nor an
-  invitation opens a member's account.
-- That the deadline job runs when a stage is due.
-- That a position and the rest of an overview have the right contents, that `waiting_for` is in order
-  with no role twice, and that a list misses no dispute.
-- That a list's pages give nothing away, and that the secrets above are kept over a whole dispute.
-- That crashes, retries and races lose or repeat nothing.
-- That an upgrade loses nothing. Six data folders from earlier releases have to read as they did,
-  but for the new fields. One has hearings, arguments and reasons, and one has control characters in
-  its orders, and members and codes that now share a name. The others have to be carried on with no
+Tests check each of these, and no proof does.
+
+- A valid proposal is accepted, and saved with the terms that were sent.
+- The right orders, cursors and bodies of an accept or a cancel are refused.
+- The script for finding your disputes prints any order on one line, with no control character.
+- An invited name can join, in any case, and can then be named in a proposal. The right names can be
+  invited, and the right spellings are one name. No spelling of a member's name gets another account,
+  or comes to find someone else.
+- A token and an `Idempotency-Key` last as long as this page says.
+- A stranger saves nothing by any route, and a code isn't saved or logged.
+- Start-up makes the operator and replaces the earlier ones, and neither it nor an invitation opens a
+  member's account.
+- The deadline job runs when a stage is due.
+- A position and the rest of an overview have the right contents, `waiting_for` is in order with no
+  role twice, and a list misses no dispute.
+- A list's pages give nothing away, and the secrets above are kept over a whole dispute.
+- Crashes, retries and races lose or repeat nothing.
+- An upgrade loses nothing. Six data folders from earlier releases have to read as they did, but for
+  the new fields. One has hearings, arguments and reasons, and one has control characters in its
+  orders, and members and codes that now share a name. The others have to be carried on with no
   hearing or reserve. Of those, one has duplicate claims, one has every stage, packages and awards,
   one has sessions whose tokens have to work, and one has two operators.
 
