@@ -62,7 +62,8 @@ test "whoever can join can be brought into a dispute by their name" (picks: Name
       return
     }
 
-    member = as_user(name).with_login(join(name, invited.text_at("code")))
+    // For a name like "@", the usual password would be refused as too common.
+    member = as_user(name).with_login(join(name, invited.text_at("code"), "wool and silk"))
     for (role, named) in [
       ("workshop", Parties { ..parties, workshop: member }),
       ("arbitrator", Parties { ..parties, arbitrator: member }),

@@ -63,7 +63,7 @@ test "any spelling of a name finds its member, and none gets another account" (
     ended = code_for(spell(word, 4))
     code = code_for(name)
     expect refusal(join(spell(word, 4), ended)) == "403 not_invited"
-    expect join(spell(word, 1), code).text_at("name") == name
+    expect join(spell(word, 1), code, "wool and silk").text_at("name") == name
 
     invited = invite(log_in("olga"), spell(other, 0))
     if other.map(it => it.number) == word.map(it => it.number) {
@@ -73,7 +73,7 @@ test "any spelling of a name finds its member, and none gets another account" (
     }
 
     for _ in 0..2 {
-      expect try_login(spell(word, 2), password_of(spell(word, 1))).text_at("name") == name
+      expect try_login(spell(word, 2), "wool and silk").text_at("name") == name
       expect parties.workshop_named(spell(word, 3)) == name
       expect refusal(invite(log_in("olga"), spell(word, 4))) == "409 taken"
       start(["OPERATOR_NAME={spell(word, 4)}"])
